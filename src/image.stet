@@ -1,0 +1,20 @@
+// A screenshot as a grid of pixels.
+
+// 0xRRGGBB
+pub type Color = u32
+
+pub type Image { pub readonly width: Size, pub readonly rows: List<List<Color>> }
+  claim every row in @rows { row.size == @width }
+
+// Builds an image from the color at each (x, y).
+pub fn Image.drawn(width: Size, height: Size, color_at: fn(Int, Int) -> Color) -> Image {
+  var rows = List<List<Color>>()
+  for y in 0..height { rows.push(List.filled_by(width, x => color_at(x, y))) }
+  Image { width, rows }
+}
+
+pub fn Image.height(self) -> Size { @rows.size }
+
+pub fn Image.has_size_of(self, other: Image) -> Bool {
+  @width == other.width and @height() == other.height()
+}

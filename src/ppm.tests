@@ -1,0 +1,32 @@
+import ./sketches { ppm_of, sketch }
+
+const plain = "P3\n# a comment\n2 1\n255\n1 2 3  255 254 253\n"
+
+test "both kinds of file give their pixels" {
+  expect decode(plain).rows == [[0x010203, 0xfffefd]]
+  expect decode(ppm_of("abc/def")) == sketch("abc/def")
+  expect decode("P6 1 1 255\nabc").rows == [[0x616263]]
+}
+
+test "binary pixels that look like spaces or a comment are still pixels" {
+  expect decode("P6 1 1 255\n\n #").rows == [[0x0a2023]]
+}
+
+test "no beginning of a file passes for an image" {
+  file = each(copy plain, ppm_of("abc/def"))
+  for size in 0..file.size { expect decode(file[..size]) fails :cut_short }
+}
+
+expect decode("GIF89a") fails :not_ppm
+expect decode("P6 1 1 65535\naabbcc") fails :other_depth
+expect decode("P6 1 1 255\nabcd") fails :extra_data
+expect decode("P6 0 1 255\n") fails :bad_number
+expect decode("P3 1 1 255\n1 2 256\n") fails :bad_number
+expect decode("P6 99999999999999999999 1 255\nabc") fails :bad_number
+expect decode("P6 72057594037927935 72057594037927935 255\nabc") fails :cut_short
+
+test "a damaged file is read or refused, without a panic" (position: u8, byte: u8) {
+  var file = each(copy plain, ppm_of("abc/def")).into_bytes()
+  file[Int(position) % file.size] = byte
+  _ = decode(file) catch _ { return }
+}
