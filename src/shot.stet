@@ -1,0 +1,65 @@
+// A finished screenshot file, and how it differs from another.
+import bytes { Bytes }
+import codec
+import sha256
+import ./digest { Digest }
+import ./image { Image }
+import ./patch { Area, Spot }
+import ./ppm
+
+// `id` stands for the exact bytes of `file`.
+pub type Shot { pub readonly file: List<u8>, pub readonly id: Digest, pub readonly image: Image }
+
+pub fn Shot.decode(take file: List<u8>) -> Shot {
+  image = ppm.decode(file)
+  id = digest.of(file)
+  Shot { file, id, image }
+}
+
+// Stands for the pixels alone, however the file spells them.
+pub fn Shot.appearance(self) -> Digest {
+  var hash = sha256.Sha256.new(), line = List<u8>()
+  hash.add("{@image.width} {@image.height()}\n")
+  for row in @image.rows {
+    line.clear()
+    for color in row { line.put_le32(color) }
+    hash.add(line)
+  }
+
+  codec.hex(hash.digest())
+}
+
+// All that screens have to share to be in one group. Without an approved image of the same size,
+// every pixel counts as changed.
+type Change = pixels(List<Spot>) | resized(before: Digest, after: Digest) | added(Digest)
+
+Change is Bytes
+
+fn Change.key(self) -> Digest { digest.of(bytes.encode(self)) }
+
+pub type Kind = pixels(count: Size) | resized(old_width: Size, old_height: Size) | added
+
+// `change` is the same for two screens just if their changed pixels are.
+pub data Difference { change: Digest, kind: Kind, area: Area }
+
+// Returns none if the two look the same.
+pub fn compare(approved: read Shot?, incoming: Shot) -> Difference? {
+  whole = Area { left: 0, top: 0, width: incoming.image.width, height: incoming.image.height() }
+  before = approved else return Difference {
+    change: Change.added(incoming.appearance()).key(),
+    kind: :added,
+    area: whole,
+  }
+
+  if not before.image.has_size_of(incoming.image) {
+    return Difference {
+      change: Change.resized(before.appearance(), incoming.appearance()).key(),
+      kind: :resized(before.image.width, before.image.height()),
+      area: whole,
+    }
+  }
+
+  patch.Patch { area, spots } = try patch.between(before.image, incoming.image)
+  kind: Kind = :pixels(spots.size)
+  Difference { change: Change.pixels(spots).key(), kind, area }
+}
