@@ -1,0 +1,36 @@
+// What to make of one screen, given its two files.
+import ./digest { Digest }
+import ./shot { Difference, Shot }
+
+// What a look at a file found. An unfinished file is still being written.
+pub type Sight = missing | unfinished | unreadable(reason: Text) | finished(Shot)
+
+pub fn Sight.id(self) -> Digest? {
+  if self is :finished(found) { found.id } else { none }
+}
+
+// `before` and `after` are the files that were compared. A new screen has no `before`.
+pub data Comparison { before: Digest?, after: Digest, difference: Difference }
+
+pub type Finding = absent | waiting | problem(Text) | same | differs(Comparison)
+
+fn compared(approved: read Shot?, incoming: Shot) -> Finding {
+  difference = shot.compare(approved, incoming) else return :same
+  :differs(Comparison { before: approved?.id, after: incoming.id, difference })
+}
+
+pub fn assess(previous: Finding, approved: Sight, incoming: Sight) -> Finding {
+  match (approved, incoming) {
+    (_, :missing) => :absent
+    (_, :unreadable(reason)) => :problem("the screenshot can't be used: {reason}")
+    (:unreadable(reason), _) => :problem("the approved image can't be used: {reason}")
+    (:unfinished, _) => :waiting
+    // A test run that writes the same image again shouldn't take its summary from the reviewers,
+    // so the last comparison stands meanwhile, unless its approved image has been replaced.
+    (_, :unfinished) => {
+      if previous is :differs(last) and last.before == approved.id() { previous } else { :waiting }
+    }
+    (:missing, :finished(after)) => compared(none, after)
+    (:finished(before), :finished(after)) => compared(before, after)
+  }
+}

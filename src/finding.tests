@@ -1,0 +1,22 @@
+import ./sketches { ppm_of }
+
+fn seen(picture: Str) -> Sight { :finished(Shot.decode(ppm_of(picture).into_bytes())) }
+
+test "a screen is compared once both files are finished" {
+  expect assess(:absent, seen("a"), seen("a")) == :same
+  expect assess(:absent, seen("a"), seen("b")) is :differs(_)
+  expect assess(:absent, :missing, seen("b")) is :differs(Comparison { before: none, .. })
+  expect assess(:absent, :unfinished, seen("b")) == :waiting
+  expect assess(:absent, seen("a"), :unfinished) == :waiting
+  expect assess(:same, seen("a"), :missing) == :absent
+}
+
+test "an approved image that can't be read isn't taken for a missing one" {
+  expect assess(:absent, :unreadable("damaged"), seen("b")) is :problem(_)
+}
+
+test "a comparison outlasts the writing of a newer screenshot, but not its approved image" {
+  previous = assess(:absent, seen("a"), seen("b"))
+  expect assess(previous, seen("a"), :unfinished) == previous
+  expect assess(previous, each(seen("c"), :missing, :unfinished), :unfinished) == :waiting
+}

@@ -1,0 +1,68 @@
+// Groups of screens with the same change, and the text that describes one to a reviewer.
+import ./digest { Digest }
+import ./finding { Comparison }
+
+pub data Member { screen: Text, comparison: Comparison }
+
+pub type Group = List<Member> where it.size > 0
+
+pub fn group(members: [Member]) -> List<Group> {
+  members.group_by(member => member.comparison.difference.change).values().map(same => same)
+}
+
+// A summary is named after its text, so the text under a name never changes. Otherwise a reviewer
+// could read one version and move another.
+pub data Summary { id: Digest, name: Text, text: Text, members: Group }
+
+// Escapes the characters with which a name could pass for another line, or turn one around.
+pub fn printable(name: Str) -> Text {
+  var text = ""
+  for char in name.chars {
+    if char.is_unsafe_to_print() or char == '\\' {
+      text.add("\\u\{{Int(char).hex(4)}}")
+    } else {
+      text.push_char(char)
+    }
+  }
+
+  text
+}
+
+pub fn headline(members: Group) -> Text {
+  difference = members[0].comparison.difference
+  size = "{difference.area.width}x{difference.area.height}"
+  change = match difference.kind {
+    :pixels(count) => "{count.with_noun("pixel", "pixels")} changed in a {size} patch"
+    :resized(old_width, old_height) => "resized from {old_width}x{old_height} to {size}"
+    :added => "a new {size} image"
+  }
+
+  "{members.size.with_noun("screen", "screens")}: {change}"
+}
+
+fn describe(member: Member) -> Text {
+  Comparison { before, after, difference } = member.comparison
+  var text = "{printable(member.screen)}\n"
+  if difference.kind is :pixels(_) {
+    text.add("  at       x={difference.area.left} y={difference.area.top}\n")
+  }
+
+  if before is some(id) { text.add("  replaces {id}\n") }
+  text + "  with     images/{after}.ppm\n"
+}
+
+pub fn Summary.of(take members: Group) -> Summary {
+  text = """
+    {headline(members)}
+    To approve exactly these images, move this file, unedited, into accepted/.
+
+    {members.map(describe).join("")}
+    """
+  id = digest.of(text)
+  name = "group-of-{members.size}-{digest.short(id)}.txt"
+  Summary { id, name, text, members }
+}
+
+pub fn is_summary_name(name: Str) -> Bool {
+  name.starts_with("group-of-") and name.ends_with(".txt")
+}

@@ -1,0 +1,36 @@
+import ./shot { Shot }
+import ./sketches { ppm_of }
+
+fn seen(picture: Str) -> finding.Sight { :finished(Shot.decode(ppm_of(picture).into_bytes())) }
+
+fn member(screen: Str, before: Str, after: Str) -> Member {
+  :differs(comparison) =
+    finding.assess(:absent, seen(before), seen(after)) else panic("they differ")
+  Member { screen, comparison }
+}
+
+test "screens are grouped by their change" {
+  groups = group([member("a", "..", "x."), member("b", "..", "y."), member("c", "...", "..x")])
+  expect groups.map(same => same.map(one => one.screen).join(" ")) == ["a c", "b"]
+}
+
+test "a summary names each screen, its position and both of its images" {
+  summary = Summary.of([member("ur/ہوم.ppm", "../..", "../.x")])
+  expect summary.text == """
+    1 screen: 1 pixel changed in a 1x1 patch
+    To approve exactly these images, move this file, unedited, into accepted/.
+
+    ur/ہوم.ppm
+      at       x=1 y=1
+      replaces {digest.of(ppm_of("../.."))}
+      with     images/{digest.of(ppm_of("../.x"))}.ppm
+
+    """
+  expect is_summary_name(summary.name)
+}
+
+test "a summary of other images has another name, even if the change is the same" {
+  expect Summary.of([member("a", "..", "x.")]).name != Summary.of([member("a", ".o", "xo")]).name
+}
+
+expect printable("a\nb\\") == `a\u{000a}b\u{005c}`
