@@ -1,0 +1,38 @@
+// Brings review/ and status.txt up to date with the screens.
+import ./screens { Standing }
+import ./summary { Summary, printable }
+import ./workspace { Workspace }
+
+fn section(title: Str, lines: [Text]) -> Text {
+  if lines.is_empty() { return "" }
+  "\n{title}\n" + lines.map(line => "  {line}\n").join("")
+}
+
+fn status(standing: Standing, summaries: [Summary]) -> Text {
+  largest_first = summaries.sorted_by(one => -one.members.size)
+  "{standing.changed.size} changed in {summaries.size.with_noun("group", "groups")}, "
+    + "{standing.same_count} as approved\n"
+    + section(
+      "To review",
+      largest_first.map(one => "review/{one.name}  {summary.headline(one.members)}"),
+    )
+    + section("Still being written", standing.waiting.map(screen => printable(screen)))
+    + section(
+      "Can't be compared",
+      standing.problems.map(((name, why)) => "{printable(name)}: {why}"),
+    )
+}
+
+pub fn publish(files: Workspace, standing: Standing) {
+  summaries = summary.group(standing.changed).map(members => Summary.of(members))
+  for one in summaries { files.keep(:review, one.name, one.text) }
+
+  current = Set.of(summaries.map(one => one.name))
+  for name in files.files_in(:review) {
+    if summary.is_summary_name(name) and not current.has(name) {
+      files.move(name, :review, :outdated)
+    }
+  }
+
+  files.update("status.txt", status(standing, summaries))
+}

@@ -1,0 +1,43 @@
+// What test runs and reviewers do in the folder w, on a simulated machine.
+import io
+import server/scenarios { main_host, read_file, run_command, write_file }
+import ./sketches { ppm_of }
+
+pub fn arrive(screen: Str, picture: Str) { write_file("w/incoming/{screen}.ppm", ppm_of(picture)) }
+
+pub fn set_approved(screen: Str, picture: Str) {
+  write_file("w/approved/{screen}.ppm", ppm_of(picture))
+}
+
+// Sets up a screen with both of its images.
+pub fn change(screen: Str, before: Str, after: Str) {
+  set_approved(screen, before)
+  arrive(screen, after)
+}
+
+pub fn run_once() { expect run_command("w").exit_code == 0 }
+
+pub fn text_of(path: Str) -> Text { read_file("w/{path}") else "" }
+
+pub fn names_in(folder: Str) -> List<Text> {
+  names = main_host().run_function(() => io.list_names("w/{folder}") catch e { panic("{e}") })
+  names.filter(name => not name.starts_with("."))
+}
+
+fn screens_in(summary: Str) -> List<Text> {
+  text_of("review/{summary}")
+    .lines()
+    .filter(line => not line.starts_with(" "))
+    .filter_map(line => line.strip_suffix(".ppm").map(screen => "{screen}"))
+}
+
+// The screens of each summary in review/, as in "a b, c".
+pub fn groups() -> Text {
+  names_in("review").map(name => screens_in(name).join(" ")).sorted().join(", ")
+}
+
+// The name of the summary in review/ that has this screen.
+pub fn summary_with(screen: Str) -> Text {
+  names_in("review").first_where(name => screens_in(name).any(other => other == screen))
+    else panic("{screen} isn't in review")
+}

@@ -1,0 +1,96 @@
+// The watched folder and its parts. Other programs fill it, so no link in it is followed, and any
+// name may appear or vanish between two calls.
+import io
+import system
+
+pub table Place | folder: Str {
+  incoming      | "incoming"
+  approved      | "approved"
+  review        | "review"
+  outdated      | "outdated"
+  images        | "images"
+}
+
+pub fn Place.path(self, name: Str) -> Text { "{@folder}/{name}" }
+
+// Programs often give a file a hidden name until it's complete.
+pub fn is_hidden(path: Str) -> Bool { path.split('/').any(name => name.starts_with(".")) }
+
+pub fn image_name(id: Str) -> Text { "{id}.ppm" }
+
+// Whether the failure is about this one name, so that trying again won't help.
+pub fn is_lasting(reason: system.FsError) -> Bool {
+  reason is :denied | :link | :not_file | :is_folder | :not_folder | :invalid | :too_large
+}
+
+pub type Contents = missing | unfinished | unreadable(system.FsError) | whole(List<u8>)
+
+pub data InUse {}
+
+pub type Workspace { pub readonly root: io.Folder, lock: io.Lock }
+
+pub fn Workspace.open(top: Path) -> Workspace {
+  root = io.Folder.open_or_create(top)
+
+  // The system releases the lock however this process ends, so it's never left stale.
+  lock = root.lock(0s) catch io.Error { reason: :busy, .. } { fail InUse {} }
+  for place in Place.all { root.make_folders(place.folder) }
+  Workspace { root, lock }
+}
+
+// Returns none if there's no such file, or no way to it.
+pub fn Workspace.stat(self, path: Str) -> io.Stat? {
+  @root.stat(path) catch e {
+    if is_lasting(e.reason) { none } else { fail e }
+  }
+}
+
+fn Workspace.is_being_written(self, path: Str) -> Bool { @root.is_open_for_writing(path) == true }
+
+fn Workspace.read_between_writes(self, path: Str) -> Contents {
+  before = @root.stat(path) else return :missing
+  if @is_being_written(path) { return :unfinished }
+  contents = @root.read(path)
+
+  // A writer that came during the read either still has the file open, or has changed its Stat.
+  if @is_being_written(path) or @root.stat(path) != before { return :unfinished }
+  :whole(contents)
+}
+
+// Reads a file, unless somebody is still writing it.
+pub fn Workspace.read_finished(self, path: Str) -> Contents {
+  @read_between_writes(path) catch e {
+    match e.reason {
+      :missing => :missing
+      :changed | :busy => :unfinished
+      else => if is_lasting(e.reason) { :unreadable(e.reason) } else { fail e }
+    }
+  }
+}
+
+// The names of the regular files that are directly in a place.
+pub fn Workspace.files_in(self, place: Place) -> List<Text> {
+  entries = @root.list(place.folder) catch io.Error { reason: :missing, .. } { [] }
+  entries
+    .filter(entry => entry.stat.kind == :file and not is_hidden(entry.name))
+    .map(entry => entry.name)
+}
+
+// Saves a file whose name stands for its contents, unless it's already there.
+pub fn Workspace.keep(self, place: Place, name: Str, contents: [u8]) {
+  if @root.exists(place.path(name)) { return }
+  @root.make_folders(place.folder)
+  @root.save(place.path(name), contents)
+}
+
+// Does nothing if the file is gone, since a reviewer may have moved it first.
+pub fn Workspace.move(self, name: Str, from: Place, to: Place) {
+  @root.make_folders(to.folder)
+  @root.rename(from.path(name), to.path(name)) catch io.Error { reason: :missing, .. } {}
+}
+
+// Leaves the file alone if it wouldn't change, so that its time says when it last did.
+pub fn Workspace.update(self, path: Str, contents: [u8]) {
+  if @read_finished(path) is :whole(current) and current == contents { return }
+  @root.save(path, contents)
+}
