@@ -1,9 +1,12 @@
 // shotwatch FOLDER
 //
 // Compares the screenshots in FOLDER/incoming with those in FOLDER/approved, and writes a summary
-// of each group of identical changes to FOLDER/review.
+// of each group of identical changes to FOLDER/review. Moving one to FOLDER/accepted approves its
+// images.
 import cli
 import io
+import ./acceptance
+import ./records
 import ./reports
 import ./screens { Screens }
 import ./workspace { Workspace }
@@ -17,6 +20,7 @@ Options is cli.Cli { folder as "FOLDER" }
 
 fn run(options: Options) {
   files = Workspace.open(options.folder.path())
+  acceptance.accept_waiting(files)
   var all = Screens.new()
   all.survey(files)
   all.examine_pending(files)
@@ -28,6 +32,7 @@ fn main() -> u8 {
   run(options) catch e {
     return match e {
       workspace.InUse(_) => io.report(1, "shotwatch: another shotwatch is using {options.folder}")
+      records.Damaged(damaged) => io.report(1, "shotwatch: {damaged}")
       io.Error(failure) => io.report(1, "shotwatch: {failure}")
     }
   }

@@ -1,8 +1,13 @@
 // These tests run the real main on a simulated machine, one pass at a time.
 import io
+import sim
 import server/scenarios { CommandResult, main_host, remove_file, run_command, write_file }
+import ./digest
 import ./sketches { ppm_of }
-import ./team { arrive, change, groups, names_in, run_once, set_approved, summary_with, text_of }
+import ./team {
+  accept, arrive, change, groups, is_approved, names_in, rename, run_once, set_approved,
+  summary_with, text_of,
+}
 
 fn with_tool(scene: fn()) { scenarios.run(main, autostart: false, scene) }
 
@@ -84,5 +89,141 @@ test "each exit code" with scenarios {
     _lock = main_host().run_function(() => io.lock("w/") catch e { panic("{e}") })
     expect run_command("w")
       == CommandResult { exit_code: 1, stderr: "shotwatch: another shotwatch is using w\n" }
+  })
+}
+
+test "accepting a group approves its screens and no others" with scenarios {
+  with_tool(() => {
+    change("a", "..", "x.")
+    change("ur/b", "..", ".x")
+    change("c", "..", "y.")
+    arrive("new/d", "zz")
+    run_once()
+    accepted = [summary_with("a"), summary_with("new/d")].sorted()
+    for name in accepted { accept(name) }
+    run_once()
+    expect is_approved("a", "x.") and is_approved("ur/b", ".x") and is_approved("new/d", "zz")
+    expect is_approved("c", "..") and groups() == "c"
+    expect names_in("done") == accepted and names_in("accepted").is_empty()
+    expect text_of("approvals.log").contains(": approved ur/b.ppm\n")
+  })
+}
+
+test "an outdated summary approves the images that it described, not the newer ones"
+    with scenarios {
+  with_tool(() => {
+    change("a", "..", "x.")
+    run_once()
+    read_by_reviewer = summary_with("a")
+    arrive("a", "xy")
+    change("b", "..", "x.")
+    run_once()
+    accept(read_by_reviewer, from: "outdated")
+    run_once()
+    expect is_approved("a", "x.") and is_approved("b", "..")
+    expect text_of("review/{summary_with("a")}").contains("at       x=1 y=0")
+  })
+}
+
+test "a screen whose approved image was replaced or removed is skipped" with scenarios {
+  with_tool(() => {
+    for screen in ["a", "b", "c"] { change(screen, "..", "x.") }
+    run_once()
+    accept(summary_with("a"))
+    set_approved("a", "oo")
+    remove_file("w/approved/b.ppm")
+    run_once()
+    expect is_approved("a", "oo") and text_of("approved/b.ppm") == "" and is_approved("c", "x.")
+    expect groups() == "a, b"
+    expect text_of("approvals.log").contains("skipped a.ppm: its approved image was replaced")
+  })
+}
+
+test "a summary may be renamed, but one that was edited approves nothing" with scenarios {
+  with_tool(() => {
+    for screen in ["a", "b"] { change(screen, "..", "x.") }
+    run_once()
+    write_file("w/accepted/edited", text_of("review/{summary_with("a")}").replace("b.ppm\n", ""))
+    run_once()
+    expect names_in("refused") == ["edited"] and groups() == "a b"
+
+    rename("review/{summary_with("a")}", "accepted/looks-fine")
+    run_once()
+    expect names_in("done") == ["looks-fine"] and groups() == ""
+  })
+}
+
+test "a kept image that was damaged isn't approved, and is offered again" with scenarios {
+  with_tool(() => {
+    change("a", "..", "x.")
+    run_once()
+    write_file("w/images/{digest.of(ppm_of("x."))}.ppm", ppm_of("yy"))
+    accept(summary_with("a"))
+    run_once()
+    expect is_approved("a", "..")
+    accept(summary_with("a"))
+    run_once()
+    expect is_approved("a", "x.")
+  })
+}
+
+test "a screen that can't be written doesn't hold up the rest of its group" with scenarios {
+  with_tool(() => {
+    for screen in ["a/a", "b"] { arrive(screen, "x") }
+    write_file("w/approved/a", "a file where a folder is needed")
+    run_once()
+    accept(summary_with("b"))
+    run_once()
+    expect is_approved("b", "x") and text_of("approvals.log").contains("skipped a/a.ppm")
+  })
+}
+
+test "a replacement survives at whatever point of an acceptance it comes" with scenarios {
+  with_tool(() => {
+    arrive("a", "x.")
+    if each(true, false) { set_approved("a", "..") }
+    run_once()
+    accept(summary_with("a"))
+    operation = each(1..=200)
+    (_, replaced) = sim.pause_at_file_operation(operation, 1m, run_once, _ => {
+      write_file("w/new", ppm_of("oo"))
+      rename("new", "approved/a.ppm")
+    })
+
+    if operation == 200 { expect replaced is none }  // So no operation was left out.
+    expect is_approved("a", if replaced is none { "x." } else { "oo" })
+  })
+}
+
+test "whatever fails, an acceptance is finished by the next run" with scenarios {
+  with_tool(() => {
+    change("a", "..", "x.")
+    change("ur/b", "..", ".x")
+    run_once()
+    accept(summary_with("a"))
+    arrive("a", "xy")
+    _ = simulate(() => run_command("w"))
+    expect is_approved("a", "..") or is_approved("a", "x.")
+    expect is_approved("ur/b", "..") or is_approved("ur/b", ".x")
+
+    run_once()
+    scenarios.power_loss()
+    expect is_approved("a", "x.") and is_approved("ur/b", ".x") and groups() == "a"
+  })
+}
+
+test "whatever fails, a summary that has appeared can be accepted" with scenarios {
+  with_tool(() => {
+    change("a", "..", "x.")
+    run_once()
+    arrive("a", "xy")
+    _ = simulate(() => run_command("w"))
+    if names_in("review").size != 1 { run_once() }
+    name = summary_with("a")
+    described = if text_of("review/{name}").contains("2 pixels") { "xy" } else { "x." }
+    arrive("a", "zz")
+    accept(name)
+    run_once()
+    expect is_approved("a", described)
   })
 }

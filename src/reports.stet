@@ -1,4 +1,5 @@
 // Brings review/ and status.txt up to date with the screens.
+import ./records
 import ./screens { Standing }
 import ./summary { Summary, printable }
 import ./workspace { Workspace }
@@ -25,7 +26,11 @@ fn status(standing: Standing, summaries: [Summary]) -> Text {
 
 pub fn publish(files: Workspace, standing: Standing) {
   summaries = summary.group(standing.changed).map(members => Summary.of(members))
-  for one in summaries { files.keep(:review, one.name, one.text) }
+  for one in summaries {
+    // The record comes first, since the summary may be accepted as soon as it appears.
+    records.save(files, one)
+    files.keep(:review, one.name, one.text)
+  }
 
   current = Set.of(summaries.map(one => one.name))
   for name in files.files_in(:review) {

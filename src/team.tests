@@ -41,3 +41,17 @@ pub fn summary_with(screen: Str) -> Text {
   names_in("review").first_where(name => screens_in(name).any(other => other == screen))
     else panic("{screen} isn't in review")
 }
+
+pub fn rename(from: Str, to: Str) {
+  main_host().run_function(() => {
+    io.Folder.open_to_edit("w").rename(from, to) catch e { panic("{e}") }
+  })
+}
+
+pub fn accept(summary: Str, from: Str = "review") {
+  rename("{from}/{summary}", "accepted/{summary}")
+}
+
+pub fn is_approved(screen: Str, picture: Str) -> Bool {
+  text_of("approved/{screen}.ppm") == ppm_of(picture)
+}

@@ -8,7 +8,12 @@ pub table Place | folder: Str {
   approved      | "approved"
   review        | "review"
   outdated      | "outdated"
+  accepted      | "accepted"
+  done          | "done"
+  refused       | "refused"
   images        | "images"
+  records       | ".shotwatch/records"
+  accepting     | ".shotwatch/accepting"
 }
 
 pub fn Place.path(self, name: Str) -> Text { "{@folder}/{name}" }

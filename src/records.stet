@@ -1,0 +1,41 @@
+// What each summary described. A record is found by the digest of its summary's text, so a summary
+// can be renamed or copied, but one that has been edited matches nothing.
+import io
+import json { Json }
+import ./digest { Digest }
+import ./summary { Summary }
+import ./workspace { Place, Workspace }
+
+// The screen's approved image is to go from `before` to `after`. A new screen has no `before`.
+pub data Approval { screen: Text, before: Digest?, after: Digest }
+
+data Record { approvals: List<Approval> }
+
+Record is Json { is_saved = true }
+
+// One of the program's own files can't be understood.
+pub data Damaged { path: Text, cause: json.Error }
+
+Damaged is Shown {
+  fn text(self) -> LogLine { "{@path} is damaged: {@cause}" }
+}
+
+pub fn name_for(summary_id: Str) -> Text { "{summary_id}.json" }
+
+pub fn save(files: Workspace, described: Summary) {
+  approvals = described.members.map(member => Approval {
+    screen: member.screen,
+    before: member.comparison.before,
+    after: member.comparison.after,
+  })
+
+  files.keep(:records, name_for(described.id), json.encode(Record { approvals }))
+}
+
+// Returns none if no summary had this text.
+pub fn find(files: Workspace, text: [u8]) -> List<Approval>? {
+  path = Place.records.path(name_for(digest.of(text)))
+  saved = files.root.read(path) catch io.Error { reason: :missing, .. } { return none }
+  record = json.decode_saved<Record>(saved) catch cause { fail Damaged { path, cause } }
+  record.approvals
+}
