@@ -3,6 +3,7 @@
 // done/ when all its images are in place. So whatever a crash interrupts is simply done again.
 import ./approving { Outcome }
 import ./records
+import ./screens { Screens }
 import ./summary { printable }
 import ./workspace { Place, Workspace }
 
@@ -28,7 +29,7 @@ fn refuse(files: Workspace, name: Str, reason: Str) {
   Log.line("{name}: refused, see approvals.log")
 }
 
-fn carry_out(files: Workspace, name: Str) {
+fn carry_out(files: Workspace, name: Str, edit all: Screens) {
   text = match take files.read_finished(Place.accepting.path(name)) {
     :whole(contents) => contents
     :unreadable(reason) => return refuse(files, name, "it can't be read: {reason}")
@@ -43,6 +44,7 @@ fn carry_out(files: Workspace, name: Str) {
 
   var entries = List<Text>(), approved_count = 0
   for approval in approvals {
+    all.mark(approval.screen)
     outcome = approving.approve(files, approval)
     if outcome is :approved | :already_approved { approved_count += 1 }
     entries.push(log_entry(approval.screen, outcome))
@@ -52,12 +54,20 @@ fn carry_out(files: Workspace, name: Str) {
   Log.line("{name}: approved {approved_count} of {approvals.size}")
 }
 
-pub fn accept_waiting(files: Workspace) {
-  for name in files.files_in(:accepting) { carry_out(files, name) }
+// Returns how many summaries are still being written, and so have to wait.
+pub fn accept_all(files: Workspace, edit all: Screens) -> Int {
+  for name in files.files_in(:accepting) { carry_out(files, name, edit all) }
+
+  var unfinished = 0
   for name in files.files_in(:accepted) {
     // A summary that's being copied in is empty at first.
-    if files.read_finished(Place.accepted.path(name)) is :unfinished | :whole([]) { continue }
-    files.move(name, :accepted, :accepting)
-    carry_out(files, name)
+    if files.read_finished(Place.accepted.path(name)) is :unfinished | :whole([]) {
+      unfinished += 1
+    } else {
+      files.move(name, :accepted, :accepting)
+      carry_out(files, name, edit all)
+    }
   }
+
+  unfinished
 }

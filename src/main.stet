@@ -1,30 +1,26 @@
-// shotwatch FOLDER
+// shotwatch FOLDER [--once]
 //
 // Compares the screenshots in FOLDER/incoming with those in FOLDER/approved, and writes a summary
 // of each group of identical changes to FOLDER/review. Moving one to FOLDER/accepted approves its
 // images.
 import cli
 import io
-import ./acceptance
 import ./records
-import ./reports
-import ./screens { Screens }
-import ./workspace { Workspace }
+import ./watcher { Watcher }
+import ./workspace
 
 // Compares arriving screenshots with approved ones, and groups identical changes for review.
 data Options {
   folder: cli.File,  // where to keep incoming/, approved/ and the other folders
+  once: Bool,        // deal with what's there now, and exit
 }
 
 Options is cli.Cli { folder as "FOLDER" }
 
 fn run(options: Options) {
-  files = Workspace.open(options.folder.path())
-  acceptance.accept_waiting(files)
-  var all = Screens.new()
-  all.survey(files)
-  all.examine_pending(files)
-  reports.publish(files, all.standing())
+  top = options.folder.path()
+  var watching = Watcher.open(top)
+  if options.once { watching.run_once() } else { watching.watch(top) }
 }
 
 fn main() -> u8 {

@@ -87,7 +87,7 @@ test "each exit code" with scenarios {
 
     run_once()
     _lock = main_host().run_function(() => io.lock("w/") catch e { panic("{e}") })
-    expect run_command("w")
+    expect run_command("w --once")
       == CommandResult { exit_code: 1, stderr: "shotwatch: another shotwatch is using w\n" }
   })
 }
@@ -184,13 +184,13 @@ test "a replacement survives at whatever point of an acceptance it comes" with s
     if each(true, false) { set_approved("a", "..") }
     run_once()
     accept(summary_with("a"))
-    operation = each(1..=200)
+    operation = each(1..=320)
     (_, replaced) = sim.pause_at_file_operation(operation, 1m, run_once, _ => {
       write_file("w/new", ppm_of("oo"))
       rename("new", "approved/a.ppm")
     })
 
-    if operation == 200 { expect replaced is none }  // So no operation was left out.
+    if operation == 320 { expect replaced is none }  // So no operation was left out.
     expect is_approved("a", if replaced is none { "x." } else { "oo" })
   })
 }
@@ -202,7 +202,7 @@ test "whatever fails, an acceptance is finished by the next run" with scenarios 
     run_once()
     accept(summary_with("a"))
     arrive("a", "xy")
-    _ = simulate(() => run_command("w"))
+    _ = simulate(() => run_command("w --once"))
     expect is_approved("a", "..") or is_approved("a", "x.")
     expect is_approved("ur/b", "..") or is_approved("ur/b", ".x")
 
@@ -217,7 +217,7 @@ test "whatever fails, a summary that has appeared can be accepted" with scenario
     change("a", "..", "x.")
     run_once()
     arrive("a", "xy")
-    _ = simulate(() => run_command("w"))
+    _ = simulate(() => run_command("w --once"))
     if names_in("review").size != 1 { run_once() }
     name = summary_with("a")
     described = if text_of("review/{name}").contains("2 pixels") { "xy" } else { "x." }

@@ -1,8 +1,9 @@
 // Brings review/ and status.txt up to date with the screens.
+import system
 import ./records
 import ./screens { Standing }
 import ./summary { Summary, printable }
-import ./workspace { Workspace }
+import ./workspace { Place, Workspace }
 
 fn section(title: Str, lines: [Text]) -> Text {
   if lines.is_empty() { return "" }
@@ -24,12 +25,18 @@ fn status(standing: Standing, summaries: [Summary]) -> Text {
     )
 }
 
-pub fn publish(files: Workspace, standing: Standing) {
+// Returns how many screens are in the summaries that it had to write.
+pub fn publish(files: Workspace, standing: Standing) -> Int {
+  files.root.make_folders(Place.accepted.folder)
+  var written = 0
   summaries = summary.group(standing.changed).map(members => Summary.of(members))
   for one in summaries {
     // The record comes first, since the summary may be accepted as soon as it appears.
     records.save(files, one)
+    if files.has(:review, one.name) { continue }
     files.keep(:review, one.name, one.text)
+    written += one.members.size
+    Log.line("{one.name}: {system.unquoted_line(summary.headline(one.members))}")
   }
 
   current = Set.of(summaries.map(one => one.name))
@@ -40,4 +47,5 @@ pub fn publish(files: Workspace, standing: Standing) {
   }
 
   files.update("status.txt", status(standing, summaries))
+  written
 }

@@ -6,12 +6,23 @@ import ./shot { Shot }
 import ./summary { Member }
 import ./workspace { Place, Workspace }
 
-pub fn is_screen(path: Str) -> Bool {
+fn is_screen(path: Str) -> Bool {
   path.lower_ascii().ends_with(".ppm") and not workspace.is_hidden(path)
+}
+
+// The Stats of a screen's incoming and approved files.
+type Stamps = (io.Stat?, io.Stat?)
+
+fn stamps_of(files: Workspace, screen: Str) -> Stamps {
+  (files.stat(Place.incoming.path(screen)), files.stat(Place.approved.path(screen)))
 }
 
 pub type Screens {
   findings: Map<Text, Finding> = Map(),
+  // What each screen's files were like just before they were last read.
+  stamps: Map<Text, Stamps> = Map(),
+  // The screens that had a file open for writing then.
+  unfinished: Set<Text> = Set(),
   // The screens that have to be compared again.
   pending: Set<Text> = Set(),
   // The folders below incoming/ that couldn't be listed, with the reasons.
@@ -20,7 +31,27 @@ pub type Screens {
 
 pub fn Screens.new() -> Screens { Screens {} }
 
-// Lists incoming/, and marks the screens in it.
+// Has a screen compared again. Any other path is ignored.
+pub fn Screens.mark(edit self, path: Str) {
+  if is_screen(path) { @pending.add(path) }
+}
+
+pub fn Screens.mark_all(edit self) { @pending.extend(@findings.keys()) }
+
+pub fn Screens.has_pending(self) -> Bool { not @pending.is_empty() }
+
+pub fn Screens.has_unfinished(self) -> Bool { not @unfinished.is_empty() }
+
+// A file can still count as open just after its close is reported, so one look isn't enough.
+pub fn Screens.mark_newly_finished(edit self, files: Workspace) {
+  for screen in @unfinished {
+    paths = [Place.incoming.path(screen), Place.approved.path(screen)]
+    if not paths.any(path => files.is_being_written(path)) { @pending.add(screen) }
+  }
+}
+
+// Lists incoming/, and marks the screens that are new, gone or different. This finds what no event
+// names, such as the files of a folder that was moved, or a write through another hard link.
 pub fn Screens.survey(edit self, files: Workspace) {
   var closed = List<(Text, Text)>()
   entries = files.root.walk(
@@ -39,7 +70,11 @@ pub fn Screens.survey(edit self, files: Workspace) {
 
   @closed_folders = closed
   for entry in entries {
-    if is_screen(entry.name) and entry.stat.kind != :folder { @pending.add(entry.name) }
+    if entry.stat.kind != :folder and not @stamps.has(entry.name) { @mark(entry.name) }
+  }
+
+  for screen, stamps in @stamps {
+    if stamps_of(files, screen) != stamps { @pending.add(screen) }
   }
 }
 
@@ -52,7 +87,16 @@ fn look(files: Workspace, path: Str) -> Sight {
   }
 }
 
+fn Screens.forget(edit self, screen: Str) {
+  @findings.swap_remove(screen)
+  @stamps.swap_remove(screen)
+  @unfinished.swap_remove(screen)
+}
+
 fn Screens.examine(edit self, files: Workspace, screen: Str) {
+  stamps = stamps_of(files, screen)
+  if stamps.0 is none { return @forget(screen) }
+
   incoming = look(files, Place.incoming.path(screen))
   approved = look(files, Place.approved.path(screen))
   found = finding.assess(@findings.get(screen) else :absent, approved, incoming)
@@ -62,7 +106,13 @@ fn Screens.examine(edit self, files: Workspace, screen: Str) {
     files.keep(:images, workspace.image_name(arrived.id), arrived.file)
   }
 
-  if found is :absent { @findings.swap_remove(screen) } else { @findings[screen] = found }
+  @findings[screen] = found
+  @stamps[screen] = stamps
+  if incoming is :unfinished or approved is :unfinished {
+    @unfinished.add(screen)
+  } else {
+    @unfinished.swap_remove(screen)
+  }
 }
 
 // If this fails, the screens that it didn't finish stay pending.

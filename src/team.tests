@@ -15,7 +15,7 @@ pub fn change(screen: Str, before: Str, after: Str) {
   arrive(screen, after)
 }
 
-pub fn run_once() { expect run_command("w").exit_code == 0 }
+pub fn run_once() { expect run_command("w --once").exit_code == 0 }
 
 pub fn text_of(path: Str) -> Text { read_file("w/{path}") else "" }
 

@@ -2,6 +2,7 @@
 // name may appear or vanish between two calls.
 import io
 import system
+import unix
 
 pub table Place | folder: Str {
   incoming      | "incoming"
@@ -32,7 +33,12 @@ pub type Contents = missing | unfinished | unreadable(system.FsError) | whole(Li
 
 pub data InUse {}
 
-pub type Workspace { pub readonly root: io.Folder, lock: io.Lock }
+pub type Workspace {
+  pub readonly root: io.Folder,
+  lock: io.Lock,
+  // The files that the watch has seen written to, and hasn't seen closed.
+  unclosed: Set<Text> = Set(),
+}
 
 pub fn Workspace.open(top: Path) -> Workspace {
   root = io.Folder.open_or_create(top)
@@ -50,7 +56,24 @@ pub fn Workspace.stat(self, path: Str) -> io.Stat? {
   }
 }
 
-fn Workspace.is_being_written(self, path: Str) -> Bool { @root.is_open_for_writing(path) == true }
+pub fn Workspace.note_change(edit self, path: Str, kind: unix.ChangeKind) {
+  match kind {
+    :written => @unclosed.add(path)
+    :closed_after_write | :created | :removed | :moved_away | :moved_here =>
+      @unclosed.swap_remove(path)
+    :events_lost => @unclosed.clear()
+    :metadata_changed | :unreadable | :watch_ended => {}
+  }
+}
+
+// Linux only says whether a file is open to its owner, so for the rest this goes by the watch.
+pub fn Workspace.is_being_written(self, path: Str) -> Bool {
+  is_open = @root.is_open_for_writing(path) catch e {
+    if is_lasting(e.reason) or e.reason is :missing { none } else { fail e }
+  }
+
+  is_open else @unclosed.has(path)
+}
 
 fn Workspace.read_between_writes(self, path: Str) -> Contents {
   before = @root.stat(path) else return :missing
@@ -81,9 +104,11 @@ pub fn Workspace.files_in(self, place: Place) -> List<Text> {
     .map(entry => entry.name)
 }
 
+pub fn Workspace.has(self, place: Place, name: Str) -> Bool { @root.exists(place.path(name)) }
+
 // Saves a file whose name stands for its contents, unless it's already there.
 pub fn Workspace.keep(self, place: Place, name: Str, contents: [u8]) {
-  if @root.exists(place.path(name)) { return }
+  if @has(place, name) { return }
   @root.make_folders(place.folder)
   @root.save(place.path(name), contents)
 }

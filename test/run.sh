@@ -1,14 +1,63 @@
 #!/bin/sh
-# Tests the built program, $PROGRAM, with real files. It runs in an empty folder.
+# Tests the built program, $PROGRAM, with real files and events. It runs in an empty folder.
 set -eu
 
-mkdir -p w/incoming w/approved
-echo 'P3 2 1 255  0 0 0  0 0 0' | tee w/approved/a.ppm > w/approved/b.ppm
-echo 'P3 2 1 255  9 9 9  0 0 0' > w/incoming/a.ppm
-echo 'P3 2 1 255  0 0 0  9 9 9' > w/incoming/b.ppm
+# wait_for TEST...: waits up to twenty seconds for the test to pass.
+wait_for() {
+  for _ in $(seq 200); do
+    if "$@"; then return; fi
+    sleep 0.1
+  done
+  echo "still not true: $*"
+  cat w/status.txt
+  exit 1
+}
+
+status_has() { grep -qsF -- "$1" w/status.txt; }
+picture() { echo "P3 2 1 255  $1 $1 $1  $2 $2 $2"; }
+
+"$PROGRAM" w &
+watcher=$!
+trap 'kill $watcher 2> /dev/null || true' EXIT
+wait_for status_has '0 changed'
+if "$PROGRAM" w --once; then echo "a second copy started"; exit 1; fi
+
+# Two screens share a patch. One has a name that's partly Urdu, and partly not UTF-8.
+odd=$(printf 'ur/ہوم \377.ppm')
+mkdir w/incoming/ur w/approved/ur
+picture 0 0 | tee w/approved/a.ppm > "w/approved/$odd"
+picture 9 0 > w/incoming/a.ppm
+picture 0 9 > "w/incoming/$odd"
+wait_for status_has '2 screens: 1 pixel changed'
+summary=$(basename w/review/*)
+
+# A newer screenshot arrives before the summary is accepted, and isn't approved with it.
+picture 9 5 > w/incoming/a.ppm
+wait_for test -e "w/outdated/$summary"
+mv "w/outdated/$summary" w/accepted/
+wait_for status_has '1 changed in 1 group, 1 as approved'
+picture 9 0 | cmp - w/approved/a.ppm
+picture 0 9 | cmp - "w/approved/$odd"
+
+# Replacing the approved image redoes the comparison.
+cp w/incoming/a.ppm w/approved/a.ppm
+wait_for status_has '0 changed in 0 groups, 2 as approved'
+
+# A file that's still open isn't finished, however whole it looks.
+exec 3> w/incoming/open.ppm
+picture 1 1 >&3
+wait_for status_has 'Still being written'
+test -z "$(ls w/review)"
+exec 3>&-
+wait_for status_has 'a new 2x1 image'
+
 mkfifo w/incoming/pipe.ppm
 ln -s a.ppm w/incoming/link.ppm
-"$PROGRAM" w
-grep -q '^2 screens: 1 pixel changed' w/review/*.txt
-grep -q "pipe.ppm: the screenshot can't be used" w/status.txt
-grep -q "link.ppm: the screenshot can't be used" w/status.txt
+wait_for status_has "pipe.ppm: the screenshot can't be used"
+wait_for status_has "link.ppm: the screenshot can't be used"
+
+# It stops if its folder is taken away.
+mv w gone
+status=0
+wait $watcher || status=$?
+test $status = 1

@@ -1,0 +1,118 @@
+// The event loop. An event only says where to look, and every decision goes by the files
+// themselves.
+import file_watch
+import io
+import system
+import tasks
+import unix
+import ./acceptance
+import ./reports
+import ./screens { Screens }
+import ./workspace { Place, Workspace }
+
+// Screenshots that arrive within this time of each other are reported together.
+const gathering_time = 500ms
+
+// A group gets a whole new summary whenever it grows. So that a long test run doesn't leave
+// thousands of long ones, the next report waits this long for each screen in those that were just
+// written.
+const pause_per_screen = 10ms
+
+const recheck_interval = 1s
+const retry_interval = 5s
+const survey_interval = 1m
+
+pub type Watcher {
+  files: Workspace,
+  all: Screens,
+  next_survey: MonotonicTime,
+  // When to bring the reports up to date. It's none if they are.
+  next_report: MonotonicTime?,
+  paused_until: MonotonicTime,
+}
+
+pub fn Watcher.open(top: Path) -> Watcher {
+  now = Clock.monotonic()
+  Watcher {
+    files: Workspace.open(top),
+    all: Screens.new(),
+    next_survey: now,
+    next_report: now,
+    paused_until: now,
+  }
+}
+
+fn Watcher.plan_report(edit self) {
+  if @next_report is none {
+    @next_report = max(Clock.monotonic() + gathering_time, @paused_until)
+  }
+}
+
+fn Watcher.notice(edit self, change: unix.Change) {
+  path = system.decode_file_name(change.name)
+  @files.note_change(path, change.kind)
+  if change.kind is :events_lost {
+    @all.mark_all()
+    @next_survey = Clock.monotonic()
+  }
+
+  // A write is followed by a close, and there's nothing to compare until then.
+  if change.kind is :written or workspace.is_hidden(path) { return }
+
+  (folder, below) = path.cut('/')
+  if folder == Place.review.folder or folder == Place.accepted.folder { @plan_report() }
+  if folder == Place.incoming.folder or folder == Place.approved.folder {
+    if below is some(screen) and not change.is_folder {
+      @all.mark(screen)
+    } else {
+      @next_survey = Clock.monotonic()
+    }
+  }
+}
+
+// Does all the work that's due, and returns when to do so again if no event comes first. If this
+// fails, the work that's left is still due.
+fn Watcher.catch_up(edit self) -> MonotonicTime {
+  unfinished_summaries = acceptance.accept_all(@files, edit @all)
+  if Clock.monotonic() >= @next_survey {
+    @all.survey(@files)
+    @next_survey = Clock.monotonic() + survey_interval
+    @plan_report()
+  }
+
+  @all.mark_newly_finished(@files)
+  if @all.has_pending() { @plan_report() }
+  @all.examine_pending(@files)
+
+  if @next_report is some(due) and Clock.monotonic() >= due {
+    written = reports.publish(@files, @all.standing())
+    @next_report = none
+    @paused_until = Clock.monotonic() + pause_per_screen * written
+  }
+
+  wake = min(@next_survey, @next_report else @next_survey)
+  is_waiting = unfinished_summaries > 0 or @all.has_unfinished()
+  if is_waiting { min(wake, Clock.monotonic() + recheck_interval) } else { wake }
+}
+
+pub fn Watcher.run_once(edit self) { _ = @catch_up() }
+
+// Runs until the task is canceled. A full or failing disk is waited out.
+pub fn Watcher.watch(edit self, top: Path) {
+  // The watch begins before the first survey, so that nothing can arrive unseen between the two.
+  var tree =
+    file_watch.watch_tree(top, ["/.shotwatch", "/images", "/outdated", "/done", "/refused", ".git"])
+  while not tasks.is_canceled() {
+    wake = @catch_up() catch io.Error(e) {
+      Log.line("{e}, so trying again in {retry_interval}")
+      _ = tasks.sleep(retry_interval)
+      Clock.monotonic()
+    }
+
+    changes = tasks.limit_waits(max(wake - Clock.monotonic(), 1ms), () => tree.next()) else []
+    for change in changes {
+      if change.kind is :watch_ended { fail io.error(top, :missing) }
+      @notice(change)
+    }
+  }
+}

@@ -1,0 +1,129 @@
+// These tests leave the real main running on a simulated machine, while others use its folder.
+import server/scenarios { main_host, remove_file, set_disk_fault, start_command, wait, write_file }
+import ./main as program
+import ./sketches { ppm_of }
+import ./team {
+  accept, arrive, change, groups, is_approved, names_in, rename, set_approved, summary_with,
+  text_of,
+}
+
+fn with_watcher(scene: fn()) {
+  scenarios.run(program.main, autostart: false, () => {
+    process = start_command("w")
+    settle()
+    scene()
+    expect process.exit_code() is none
+  })
+}
+
+fn settle() { wait(2s) }
+
+test "screenshots are grouped as they arrive, and approved when their summary is moved"
+    with scenarios {
+  with_watcher(() => {
+    change("en/a", "..", "x.")
+    settle()
+    expect groups() == "en/a"
+    change("ur/a", "..", ".x")
+    settle()
+    expect groups() == "en/a ur/a"
+    accept(summary_with("en/a"))
+    settle()
+    expect is_approved("en/a", "x.") and is_approved("ur/a", ".x") and groups() == ""
+  })
+}
+
+test "replacing an approved image, or all of approved/, redoes the comparisons" with scenarios {
+  with_watcher(() => {
+    for screen in ["a", "b", "c"] { change(screen, "..", "x.") }
+    settle()
+    set_approved("a", "o.")
+    settle()
+    expect groups() == "a, b c"
+
+    for screen in ["a", "b"] { write_file("w/next/{screen}.ppm", ppm_of("x.")) }
+    rename("approved", "last")
+    rename("next", "approved")
+    settle()
+    expect groups() == "c" and text_of("status.txt").contains("a new 2x1 image")
+  })
+}
+
+test "screens that are removed or moved away leave their group" with scenarios {
+  with_watcher(() => {
+    for screen in ["a", "b", "ur/c"] { change(screen, "..", "x.") }
+    settle()
+    remove_file("w/incoming/a.ppm")
+    rename("incoming/ur", "elsewhere")
+    settle()
+    expect groups() == "b"
+  })
+}
+
+test "a file isn't compared while it's open for writing, even if it looks whole" with scenarios {
+  with_watcher(() => {
+    change("a", "..", "x.")
+    settle()
+    first = summary_with("a")
+    var writer: io.File? = main_host().run_function(() => {
+      file = io.open_to_write("w/incoming/a.ppm") catch e { panic("{e}") }
+      file.write_at(0, ppm_of("xy")) catch e { panic("{e}") }
+      file
+    })
+
+    wait(2m)
+    expect names_in("review") == [first]
+    main_host().run_function(() => { _ = writer.take() })
+    settle()
+    expect text_of("review/{summary_with("a")}").contains("2 pixels")
+  })
+}
+
+test "a summary that's taken out of review/ comes back, and both copies can be accepted"
+    with scenarios {
+  with_watcher(() => {
+    change("a", "..", "x.")
+    settle()
+    name = summary_with("a")
+    rename("review/{name}", "mine")
+    settle()
+    accept(name)
+    rename("mine", "accepted/mine")
+    settle()
+    expect is_approved("a", "x.") and names_in("done") == [name, "mine"]
+  })
+}
+
+test "work that a full disk held up is done once there's room" with scenarios {
+  with_watcher(() => {
+    change("a", "..", "x.")
+    settle()
+    change("b", "..", "y.")
+    accept(summary_with("a"))
+    set_disk_fault(:full)
+    wait(20s)
+    set_disk_fault(:ok)
+    wait(10s)
+    expect is_approved("a", "x.") and groups() == "b"
+  })
+}
+
+test "two reviewers and a test run act at the same time" with scenarios {
+  with_watcher(() => {
+    change("a", "..", "x.")
+    change("b", "..", "y.")
+    settle()
+    texts = ["a", "b"].map(screen => text_of("review/{summary_with(screen)}"))
+    simulate(only: [], () => {
+      _ = tasks.all(
+        () => write_file("w/accepted/first", texts[0]),
+        () => write_file("w/accepted/second", texts[1]),
+        () => for screen in ["a", "b"] { arrive(screen, "zz") },
+      )
+      settle()
+    })
+
+    wait(1m)
+    expect is_approved("a", "x.") and is_approved("b", "y.") and groups() == "a, b"
+  })
+}
