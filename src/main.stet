@@ -5,6 +5,7 @@
 // images.
 import cli
 import io
+import sockets
 import ./records
 import ./watcher { Watcher }
 import ./workspace
@@ -20,11 +21,12 @@ Options is cli.Cli { folder as "FOLDER" }
 fn run(options: Options) {
   top = options.folder.path()
   var watching = Watcher.open(top)
-  if options.once { watching.run_once() } else { watching.watch(top) }
+  if options.once { return watching.run_once() }
+  watching.watch(top)
+  as_cleanup(() => watching.remember())
 }
 
-fn main() -> u8 {
-  options = cli.read<Options>("shotwatch") catch e { return cli.report(e) }
+fn run_and_report(options: Options) -> u8 {
   run(options) catch e {
     return match e {
       workspace.InUse(_) => io.report(1, "shotwatch: another shotwatch is using {options.folder}")
@@ -34,4 +36,12 @@ fn main() -> u8 {
   }
 
   0
+}
+
+fn main() -> u8 {
+  options = cli.read<Options>("shotwatch") catch e { return cli.report(e) }
+  (exit_code, received) =
+    sockets.until_signal([:int, :term, :hup], 10s, () => run_and_report(options))
+  if received is some(signal) { Signals.exit_with_signal(signal) }
+  exit_code
 }

@@ -20,7 +20,7 @@ test "screens with the same patch share a summary, at any position and size" wit
     run_once()
     expect groups() == "en/small/home ur/large/home, ur/small/home"
     expect text_of("status.txt") == """
-      3 changed in 2 groups, 1 as approved
+      3 changed in 2 groups, 1 as approved, 0 unstable
 
       To review
         review/{summary_with("en/small/home")}  2 screens: 2 pixels changed in a 2x1 patch
@@ -225,5 +225,56 @@ test "whatever fails, a summary that has appeared can be accepted" with scenario
     accept(name)
     run_once()
     expect is_approved("a", described)
+  })
+}
+
+fn test_runs(screen: Str, pictures: [Str]) {
+  for picture in pictures {
+    arrive(screen, picture)
+    run_once()
+  }
+}
+
+test "an alternating screen is listed apart from the groups, until it settles" with scenarios {
+  with_tool(() => {
+    change("steady", "..", "x.")
+    set_approved("flaky", "..")
+    test_runs("flaky", ["..", "x.", ".."])
+    expect text_of("unstable.txt") == ""
+    test_runs("flaky", ["x."])
+    expect text_of("unstable.txt") == "flaky.ppm: has switched between two appearances 3 times\n"
+    expect groups() == "steady"
+
+    // It's still unstable when it happens to look as approved, and a restart isn't an arrival.
+    test_runs("flaky", [".."])
+    for _ in 0..5 { run_once() }
+    expect text_of("status.txt").starts_with("1 changed in 1 group, 0 as approved, 1 unstable")
+
+    test_runs("flaky", ["x.", "x.", "x.", "x."])
+    expect groups() == "steady"
+    test_runs("flaky", ["x."])
+    expect groups() == "flaky steady" and text_of("unstable.txt") == ""
+  })
+}
+
+test "alternation is noticed even if incoming/ is emptied between test runs" with scenarios {
+  with_tool(() => {
+    for picture in ["a", "b", "a"] {
+      test_runs("flaky", [picture])
+      remove_file("w/incoming/flaky.ppm")
+      run_once()
+    }
+
+    test_runs("flaky", ["b"])
+    expect text_of("unstable.txt").starts_with("flaky.ppm")
+  })
+}
+
+test "a damaged memory is reported, and isn't overwritten" with scenarios {
+  with_tool(() => {
+    write_file("w/.shotwatch/memory.json", "junk")
+    result = run_command("w --once")
+    expect result.exit_code == 1 and result.stderr.contains("is damaged")
+    expect text_of(".shotwatch/memory.json") == "junk"
   })
 }

@@ -1,5 +1,6 @@
-// Brings review/ and status.txt up to date with the screens.
+// Brings review/, status.txt and unstable.txt up to date with the screens.
 import system
+import ./history { History }
 import ./records
 import ./screens { Standing }
 import ./summary { Summary, printable }
@@ -13,7 +14,7 @@ fn section(title: Str, lines: [Text]) -> Text {
 fn status(standing: Standing, summaries: [Summary]) -> Text {
   largest_first = summaries.sorted_by(one => -one.members.size)
   "{standing.changed.size} changed in {summaries.size.with_noun("group", "groups")}, "
-    + "{standing.same_count} as approved\n"
+    + "{standing.same_count} as approved, {standing.unstable.size} unstable\n"
     + section(
       "To review",
       largest_first.map(one => "review/{one.name}  {summary.headline(one.members)}"),
@@ -23,6 +24,10 @@ fn status(standing: Standing, summaries: [Summary]) -> Text {
       "Can't be compared",
       standing.problems.map(((name, why)) => "{printable(name)}: {why}"),
     )
+}
+
+fn unstable_line(screen: Str, past: History) -> Text {
+  "{printable(screen)}: has switched between two appearances {past.flips} times\n"
 }
 
 // Returns how many screens are in the summaries that it had to write.
@@ -46,6 +51,10 @@ pub fn publish(files: Workspace, standing: Standing) -> Int {
     }
   }
 
+  files.update(
+    "unstable.txt",
+    standing.unstable.map(((screen, past)) => unstable_line(screen, past)).join(""),
+  )
   files.update("status.txt", status(standing, summaries))
   written
 }

@@ -1,7 +1,9 @@
 // The latest finding for each screen. A screen is a path below incoming/, and its approved image
 // has the same path below approved/.
 import io
+import tasks
 import ./finding { Finding, Sight }
+import ./history { History }
 import ./shot { Shot }
 import ./summary { Member }
 import ./workspace { Place, Workspace }
@@ -18,6 +20,8 @@ fn stamps_of(files: Workspace, screen: Str) -> Stamps {
 }
 
 pub type Screens {
+  // These outlast their files, since a test run may begin by emptying incoming/.
+  pub readonly histories: Map<Text, History>,
   findings: Map<Text, Finding> = Map(),
   // What each screen's files were like just before they were last read.
   stamps: Map<Text, Stamps> = Map(),
@@ -29,7 +33,7 @@ pub type Screens {
   closed_folders: List<(Text, Text)> = [],
 }
 
-pub fn Screens.new() -> Screens { Screens {} }
+pub fn Screens.new(take histories: Map<Text, History>) -> Screens { Screens { histories } }
 
 // Has a screen compared again. Any other path is ignored.
 pub fn Screens.mark(edit self, path: Str) {
@@ -93,17 +97,26 @@ fn Screens.forget(edit self, screen: Str) {
   @unfinished.swap_remove(screen)
 }
 
+fn Screens.note_arrival(edit self, screen: Str, appearance: Str, stamp: Str) {
+  @histories[screen] =
+    @histories.get(screen)?.after(appearance, stamp) else History.new(appearance, stamp)
+}
+
 fn Screens.examine(edit self, files: Workspace, screen: Str) {
   stamps = stamps_of(files, screen)
-  if stamps.0 is none { return @forget(screen) }
+  stat = stamps.0 else return @forget(screen)
 
   incoming = look(files, Place.incoming.path(screen))
   approved = look(files, Place.approved.path(screen))
   found = finding.assess(@findings.get(screen) else :absent, approved, incoming)
 
-  // The screenshot may be overwritten at any time, so what a summary describes is a copy.
-  if found is :differs(_) and incoming is :finished(arrived) {
-    files.keep(:images, workspace.image_name(arrived.id), arrived.file)
+  if incoming is :finished(arrived) {
+    // The screenshot may be overwritten at any time, so what a summary describes is a copy.
+    if found is :differs(_) {
+      files.keep(:images, workspace.image_name(arrived.id), arrived.file)
+    }
+
+    @note_arrival(screen, arrived.appearance(), "{stat.inode} {stat.modified}")
   }
 
   @findings[screen] = found
@@ -115,9 +128,10 @@ fn Screens.examine(edit self, files: Workspace, screen: Str) {
   }
 }
 
-// If this fails, the screens that it didn't finish stay pending.
+// If this fails or is canceled, the screens that it didn't finish stay pending.
 pub fn Screens.examine_pending(edit self, files: Workspace) {
   for screen in @pending.keys().sorted() {
+    if not tasks.yield_now() { fail files.root.error("", :canceled) }
     @examine(files, screen)
     @pending.swap_remove(screen)
   }
@@ -126,6 +140,7 @@ pub fn Screens.examine_pending(edit self, files: Workspace) {
 // Where every screen stands. Each list is sorted by name, so it's the same after a restart.
 pub data Standing {
   changed: List<Member> = [],
+  unstable: List<(Text, History)> = [],
   waiting: List<Text> = [],
   problems: List<(Text, Text)> = [],
   same_count: Int = 0,
@@ -134,7 +149,15 @@ pub data Standing {
 pub fn Screens.standing(self) -> Standing {
   var standing = Standing { problems: @closed_folders }
   for screen in @findings.keys().sorted() {
-    match @findings[screen] {
+    found = @findings[screen]
+    if found is :same | :differs(_) | :waiting
+        and @histories.get(screen) is some(past)
+        and past.is_unstable() {
+      standing.unstable.push((screen, past))
+      continue
+    }
+
+    match found {
       :differs(comparison) => standing.changed.push(Member { screen, comparison })
       :same => standing.same_count += 1
       :waiting => standing.waiting.push(screen)

@@ -6,6 +6,7 @@ import system
 import tasks
 import unix
 import ./acceptance
+import ./memory { Memory }
 import ./reports
 import ./screens { Screens }
 import ./workspace { Place, Workspace }
@@ -32,15 +33,19 @@ pub type Watcher {
 }
 
 pub fn Watcher.open(top: Path) -> Watcher {
+  files = Workspace.open(top)
+  remembered = Memory.load(files)
   now = Clock.monotonic()
   Watcher {
-    files: Workspace.open(top),
-    all: Screens.new(),
+    files,
+    all: Screens.new(remembered.histories),
     next_survey: now,
     next_report: now,
     paused_until: now,
   }
 }
+
+pub fn Watcher.remember(self) { Memory { histories: @all.histories }.save(@files) }
 
 fn Watcher.plan_report(edit self) {
   if @next_report is none {
@@ -85,6 +90,7 @@ fn Watcher.catch_up(edit self) -> MonotonicTime {
   @all.examine_pending(@files)
 
   if @next_report is some(due) and Clock.monotonic() >= due {
+    @remember()
     written = reports.publish(@files, @all.standing())
     @next_report = none
     @paused_until = Clock.monotonic() + pause_per_screen * written
@@ -104,6 +110,7 @@ pub fn Watcher.watch(edit self, top: Path) {
     file_watch.watch_tree(top, ["/.shotwatch", "/images", "/outdated", "/done", "/refused", ".git"])
   while not tasks.is_canceled() {
     wake = @catch_up() catch io.Error(e) {
+      if tasks.is_canceled() { return }
       Log.line("{e}, so trying again in {retry_interval}")
       _ = tasks.sleep(retry_interval)
       Clock.monotonic()

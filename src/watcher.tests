@@ -127,3 +127,19 @@ test "two reviewers and a test run act at the same time" with scenarios {
     expect is_approved("a", "x.") and is_approved("b", "y.") and groups() == "a, b"
   })
 }
+
+test "quick alternation is noticed, and SIGTERM doesn't make it forgotten" with scenarios {
+  scenarios.run(program.main, autostart: false, () => {
+    process = start_command("w")
+    settle()
+    for picture in ["a", "b", "a", "b"] {
+      arrive("flaky", picture)
+      wait(100ms)
+    }
+
+    process.signal(:term)
+    expect process.wait_for_exit(5s) == 143 and process.stderr() == ""
+    team.run_once()
+    expect text_of("unstable.txt").starts_with("flaky.ppm")
+  })
+}

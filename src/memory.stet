@@ -1,0 +1,22 @@
+// What the watcher remembers from one run to the next. All else is worked out again from the files.
+import io
+import json { Json }
+import ./history { History }
+import ./records { Damaged }
+import ./workspace { Workspace }
+
+const path = ".shotwatch/memory.json"
+
+pub data Memory { histories: Map<Text, History> = Map() }
+
+Memory is Json { is_saved = true }
+
+pub fn Memory.load(files: Workspace) -> Memory {
+  saved = files.root.read(path) catch io.Error { reason: :missing, .. } { return Memory {} }
+  json.decode_saved<Memory>(saved) catch cause { fail Damaged { path, cause } }
+}
+
+pub fn Memory.save(self, files: Workspace) {
+  files.root.make_folders(".shotwatch")
+  files.update(path, json.encode(self))
+}
