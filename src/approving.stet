@@ -3,6 +3,7 @@ import io
 import system
 import ./digest
 import ./records { Approval }
+import ./summary
 import ./workspace { Contents, Place, Workspace }
 
 pub type Outcome = approved | already_approved | replaced | image_lost | blocked(system.FsError)
@@ -65,7 +66,7 @@ fn install(files: Workspace, approval: Approval, image: [u8]) -> Outcome {
 
 // It's safe to repeat this after a crash or a failure.
 pub fn approve(files: Workspace, approval: Approval) -> Outcome {
-  kept = Place.images.path(workspace.image_name(approval.after))
+  kept = Place.images.path(summary.image_name(approval.after))
   image = files.root.read(kept) catch io.Error { reason: :missing, .. } { return :image_lost }
   if digest.of(image) != approval.after {
     files.root.remove(kept)  // That lets the next comparison keep a good copy.

@@ -4,7 +4,9 @@ import io
 import tasks
 import ./finding { Finding, Sight }
 import ./history { History }
-import ./shot { Shot }
+import ./png
+import ./preview
+import ./shot { Difference, Shot }
 import ./summary { Member }
 import ./workspace { Place, Workspace }
 
@@ -91,6 +93,21 @@ fn look(files: Workspace, path: Str) -> Sight {
   }
 }
 
+fn keep_for_review(files: Workspace, approved: Sight, arrived: Shot, difference: Difference) {
+  // The screenshot may be overwritten at any time, so what a summary describes is a copy.
+  files.keep(:images, summary.image_name(arrived.id), arrived.file)
+
+  name = summary.preview_name(difference.change)
+  if files.has(:previews, name) { return }
+  picture = if approved is :finished(before) {
+    preview.draw(before.image, arrived.image, difference)
+  } else {
+    arrived.image
+  }
+
+  files.keep(:previews, name, png.encode(picture))
+}
+
 fn Screens.forget(edit self, screen: Str) {
   @findings.swap_remove(screen)
   @stamps.swap_remove(screen)
@@ -111,9 +128,8 @@ fn Screens.examine(edit self, files: Workspace, screen: Str) {
   found = finding.assess(@findings.get(screen) else :absent, approved, incoming)
 
   if incoming is :finished(arrived) {
-    // The screenshot may be overwritten at any time, so what a summary describes is a copy.
-    if found is :differs(_) {
-      files.keep(:images, workspace.image_name(arrived.id), arrived.file)
+    if found is :differs(comparison) {
+      keep_for_review(files, approved, arrived, comparison.difference)
     }
 
     @note_arrival(screen, arrived.appearance(), "{stat.inode} {stat.modified}")

@@ -14,6 +14,10 @@ pub fn group(members: [Member]) -> List<Group> {
 // could read one version and move another.
 pub data Summary { id: Digest, name: Text, text: Text, members: Group }
 
+pub fn image_name(id: Str) -> Text { "{id}.ppm" }
+
+pub fn preview_name(change: Str) -> Text { "{digest.short(change)}.png" }
+
 // Escapes the characters with which a name could pass for another line, or turn one around.
 pub fn printable(name: Str) -> Text {
   var text = ""
@@ -48,12 +52,13 @@ fn describe(member: Member) -> Text {
   }
 
   if before is some(id) { text.add("  replaces {id}\n") }
-  text + "  with     images/{after}.ppm\n"
+  text + "  with     images/{image_name(after)}\n"
 }
 
 pub fn Summary.of(take members: Group) -> Summary {
   text = """
     {headline(members)}
+    See previews/{preview_name(members[0].comparison.difference.change)}
     To approve exactly these images, move this file, unedited, into accepted/.
 
     {members.map(describe).join("")}

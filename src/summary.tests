@@ -18,6 +18,7 @@ test "a summary names each screen, its position and both of its images" {
   summary = Summary.of([member("ur/ہوم.ppm", "../..", "../.x")])
   expect summary.text == """
     1 screen: 1 pixel changed in a 1x1 patch
+    See previews/{digest.short(summary.members[0].comparison.difference.change)}.png
     To approve exactly these images, move this file, unedited, into accepted/.
 
     ur/ہوم.ppm

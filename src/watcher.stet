@@ -106,8 +106,9 @@ pub fn Watcher.run_once(edit self) { _ = @catch_up() }
 // Runs until the task is canceled. A full or failing disk is waited out.
 pub fn Watcher.watch(edit self, top: Path) {
   // The watch begins before the first survey, so that nothing can arrive unseen between the two.
-  var tree =
-    file_watch.watch_tree(top, ["/.shotwatch", "/images", "/outdated", "/done", "/refused", ".git"])
+  var tree = file_watch.watch_tree(top, [
+    "/.shotwatch", "/images", "/previews", "/outdated", "/done", "/refused", ".git",
+  ])
   while not tasks.is_canceled() {
     wake = @catch_up() catch io.Error(e) {
       if tasks.is_canceled() { return }

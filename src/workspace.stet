@@ -13,6 +13,7 @@ pub table Place | folder: Str {
   done          | "done"
   refused       | "refused"
   images        | "images"
+  previews      | "previews"
   records       | ".shotwatch/records"
   accepting     | ".shotwatch/accepting"
 }
@@ -21,8 +22,6 @@ pub fn Place.path(self, name: Str) -> Text { "{@folder}/{name}" }
 
 // Programs often give a file a hidden name until it's complete.
 pub fn is_hidden(path: Str) -> Bool { path.split('/').any(name => name.starts_with(".")) }
-
-pub fn image_name(id: Str) -> Text { "{id}.ppm" }
 
 // Whether the failure is about this one name, so that trying again won't help.
 pub fn is_lasting(reason: system.FsError) -> Bool {

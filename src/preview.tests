@@ -1,0 +1,21 @@
+import ./shot { Shot }
+import ./sketches { ppm_of }
+
+fn drawn(before: Str, after: Str) -> Image {
+  approved = Shot.decode(ppm_of(before).into_bytes())
+  incoming = Shot.decode(ppm_of(after).into_bytes())
+  draw(approved.image, incoming.image, shot.compare(approved, incoming) else panic("they differ"))
+}
+
+test "a patch is shown before, after and picked out, enlarged" {
+  picture = drawn("ab", "ac")
+  expect picture.width == 3 * 400 + 2 * gap and picture.height() == 200
+  expect [0, 399, 400, 408, 807, 816, 1215].map(x => picture.rows[199][x])
+    == [0x616161, 0x626262, background, 0x616161, 0x636363, faded(0x616161), highlight]
+}
+
+test "a resized screen is shown whole, beside what it was" {
+  picture = drawn("a", "b/c")
+  expect picture.rows.map(row => (row[0], row[1 + gap]))
+    == [(0x616161, 0x626262), (background, 0x636363)]
+}
