@@ -1,4 +1,4 @@
-// shotwatch FOLDER [--once]
+// shotwatch FOLDER [--once] [--keep-for DURATION]
 //
 // Compares the screenshots in FOLDER/incoming with those in FOLDER/approved, and writes a summary
 // of each group of identical changes to FOLDER/review. Moving one to FOLDER/accepted approves its
@@ -12,15 +12,18 @@ import ./workspace
 
 // Compares arriving screenshots with approved ones, and groups identical changes for review.
 data Options {
-  folder: cli.File,  // where to keep incoming/, approved/ and the other folders
-  once: Bool,        // deal with what's there now, and exit
+  folder: cli.File,          // where to keep incoming/, approved/ and the other folders
+  once: Bool,                // deal with what's there now, and exit
+  keep_for: KeepFor = 168h,  // how long an outdated summary can still be accepted
 }
 
-Options is cli.Cli { folder as "FOLDER" }
+Options is cli.Cli { folder as "FOLDER", keep_for as "--keep-for DURATION" }
+
+type KeepFor = Duration where it > 0s
 
 fn run(options: Options) {
   top = options.folder.path()
-  var watching = Watcher.open(top)
+  var watching = Watcher.open(top, options.keep_for)
   if options.once { return watching.run_once() }
   watching.watch(top)
   as_cleanup(() => watching.remember())

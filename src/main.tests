@@ -278,3 +278,43 @@ test "a damaged memory is reported, and isn't overwritten" with scenarios {
     expect text_of(".shotwatch/memory.json") == "junk"
   })
 }
+
+fn run_after(time: Duration) {
+  scenarios.move_clock(time)
+  run_once()
+}
+
+test "a summary can be accepted for a week after it was last current" with scenarios {
+  with_tool(() => {
+    set_approved("a", "..")
+    test_runs("a", ["x."])
+    name = summary_with("a")
+    run_after(1000h)
+    test_runs("a", ["y."])
+    run_after(100h)
+
+    // It's current again for a moment, which starts its week over.
+    test_runs("a", ["x.", "z."])
+    run_after(167h)
+    accept(name, from: "outdated")
+    run_once()
+    expect is_approved("a", "x.")
+  })
+}
+
+test "after that its files are removed, and a copy of it approves nothing" with scenarios {
+  with_tool(() => {
+    write_file("w/images/logo.ppm", "not ours")
+    set_approved("a", "..")
+    test_runs("a", ["x."])
+    text = text_of("review/{summary_with("a")}")
+    test_runs("a", ["y."])
+    run_after(169h)
+    expect names_in("outdated").is_empty() and names_in("previews").size == 1
+    expect names_in("images") == ["{digest.of(ppm_of("y."))}.ppm", "logo.ppm"]
+
+    write_file("w/accepted/late", text)
+    run_once()
+    expect names_in("refused") == ["late"] and is_approved("a", "..")
+  })
+}

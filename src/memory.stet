@@ -7,7 +7,11 @@ import ./workspace { Workspace }
 
 const path = ".shotwatch/memory.json"
 
-pub data Memory { histories: Map<Text, History> = Map() }
+pub data Memory {
+  histories: Map<Text, History> = Map(),
+  // For each file that no current summary needs, when that was first so.
+  unused_since: Map<Text, Moment> = Map(),
+}
 
 Memory is Json { is_saved = true }
 

@@ -31,10 +31,9 @@ fn unstable_line(screen: Str, past: History) -> Text {
 }
 
 // Returns how many screens are in the summaries that it had to write.
-pub fn publish(files: Workspace, standing: Standing) -> Int {
+pub fn publish(files: Workspace, standing: Standing, summaries: [Summary]) -> Int {
   files.root.make_folders(Place.accepted.folder)
   var written = 0
-  summaries = summary.group(standing.changed).map(members => Summary.of(members))
   for one in summaries {
     // The record comes first, since the summary may be accepted as soon as it appears.
     records.save(files, one)

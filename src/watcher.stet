@@ -6,9 +6,11 @@ import system
 import tasks
 import unix
 import ./acceptance
+import ./expiry
 import ./memory { Memory }
 import ./reports
 import ./screens { Screens }
+import ./summary { Summary }
 import ./workspace { Place, Workspace }
 
 // Screenshots that arrive within this time of each other are reported together.
@@ -26,26 +28,32 @@ const survey_interval = 1m
 pub type Watcher {
   files: Workspace,
   all: Screens,
+  keep_for: Duration,
+  unused_since: Map<Text, Moment>,
   next_survey: MonotonicTime,
   // When to bring the reports up to date. It's none if they are.
   next_report: MonotonicTime?,
   paused_until: MonotonicTime,
 }
 
-pub fn Watcher.open(top: Path) -> Watcher {
+pub fn Watcher.open(top: Path, keep_for: Duration) -> Watcher {
   files = Workspace.open(top)
   remembered = Memory.load(files)
   now = Clock.monotonic()
   Watcher {
     files,
     all: Screens.new(remembered.histories),
+    keep_for,
+    unused_since: remembered.unused_since,
     next_survey: now,
     next_report: now,
     paused_until: now,
   }
 }
 
-pub fn Watcher.remember(self) { Memory { histories: @all.histories }.save(@files) }
+pub fn Watcher.remember(self) {
+  Memory { histories: @all.histories, unused_since: @unused_since }.save(@files)
+}
 
 fn Watcher.plan_report(edit self) {
   if @next_report is none {
@@ -75,6 +83,23 @@ fn Watcher.notice(edit self, change: unix.Change) {
   }
 }
 
+fn Watcher.report(edit self) {
+  standing = @all.standing()
+  summaries = summary.group(standing.changed).map(members => Summary.of(members))
+
+  // A file that's back in use loses its old clock before any summary relies on it.
+  used = expiry.files_used_by(summaries)
+  @unused_since.retain((path, _) => not used.has(path))
+  @remember()
+
+  written = reports.publish(@files, standing, summaries)
+  @unused_since = expiry.sweep(@files, used, @unused_since, @keep_for)
+  @remember()
+
+  @next_report = none
+  @paused_until = Clock.monotonic() + pause_per_screen * written
+}
+
 // Does all the work that's due, and returns when to do so again if no event comes first. If this
 // fails, the work that's left is still due.
 fn Watcher.catch_up(edit self) -> MonotonicTime {
@@ -89,12 +114,7 @@ fn Watcher.catch_up(edit self) -> MonotonicTime {
   if @all.has_pending() { @plan_report() }
   @all.examine_pending(@files)
 
-  if @next_report is some(due) and Clock.monotonic() >= due {
-    @remember()
-    written = reports.publish(@files, @all.standing())
-    @next_report = none
-    @paused_until = Clock.monotonic() + pause_per_screen * written
-  }
+  if @next_report is some(due) and Clock.monotonic() >= due { @report() }
 
   wake = min(@next_survey, @next_report else @next_survey)
   is_waiting = unfinished_summaries > 0 or @all.has_unfinished()

@@ -1,5 +1,6 @@
 // The watched folder and its parts. Other programs fill it, so no link in it is followed, and any
 // name may appear or vanish between two calls.
+import file_changes
 import io
 import system
 import unix
@@ -45,6 +46,12 @@ pub fn Workspace.open(top: Path) -> Workspace {
   // The system releases the lock however this process ends, so it's never left stale.
   lock = root.lock(0s) catch io.Error { reason: :busy, .. } { fail InUse {} }
   for place in Place.all { root.make_folders(place.folder) }
+
+  // A save that was killed leaves a hidden file behind.
+  for place in [Place.review, Place.images, Place.previews] {
+    _ = file_changes.remove_temps("{top}/{place.folder}")
+  }
+
   Workspace { root, lock }
 }
 
