@@ -10,6 +10,25 @@ pub type Outcome = approved | already_approved | replaced | image_lost | blocked
 
 // Says why an approval mustn't go ahead, given what the screen's approved file holds now.
 fn obstacle(approval: Approval, current: Contents) -> Outcome? {
+  // It only goes ahead over the very image that the reviewer compared with, or over nothing if the
+  // screen was new.
+  claim if result is none {
+    if approval.before is some(compared) {
+      current is :whole(held) and digest.of(held) == compared
+    } else {
+      current is :missing
+    }
+  }
+
+  // Over that, it always does.
+  claim if current is :whole(held)
+      and digest.of(held) == approval.before
+      and approval.before != approval.after {
+    result is none
+  }
+
+  claim if current is :missing and approval.before is none { result is none }
+
   match current {
     :missing => if approval.before is none { none } else { :replaced }
     :unfinished => :replaced
@@ -43,6 +62,8 @@ fn put_in_place(files: Workspace, approval: Approval, draft: Str, target: Str) -
 }
 
 fn install(files: Workspace, approval: Approval, image: [u8]) -> Outcome {
+  claim before put_in_place(_, _, _, _) { last obstacle returned none }
+
   target = Place.approved.path(approval.screen)
   (folder, _) = target.cut_last('/')
   draft = "{folder}/.shotwatch-draft"
@@ -66,6 +87,16 @@ fn install(files: Workspace, approval: Approval, image: [u8]) -> Outcome {
 
 // It's safe to repeat this after a crash or a failure.
 pub fn approve(files: Workspace, approval: Approval) -> Outcome {
+  // The only bytes that it writes are those that the summary named.
+  claim before io.Folder.stage(data: written) { digest.of(written) == approval.after }
+  claim never uses files except [
+    files.read,
+    io.Folder.stage,
+    io.Folder.make_folders,
+    io.Folder.remove,
+    put_in_place,
+  ]
+
   kept = Place.images.path(summary.image_name(approval.after))
   image = files.root.read(kept) catch io.Error { reason: :missing, .. } { return :image_lost }
   if digest.of(image) != approval.after {

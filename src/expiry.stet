@@ -11,7 +11,7 @@ pub fn files_used_by(summaries: [Summary]) -> Set<Text> {
   for one in summaries {
     used.add(Place.records.path(records.name_for(one.id)))
     used.add(Place.outdated.path(one.name))  // It may have been outdated once before.
-    used.add(Place.previews.path(summary.preview_name(one.members[0].comparison.difference.change)))
+    used.add(Place.previews.path(summary.preview_name(one.members[0].change())))
     for member in one.members {
       used.add(Place.images.path(summary.image_name(member.comparison.after)))
     }

@@ -20,6 +20,27 @@ fn compared(approved: read Shot?, incoming: Shot) -> Finding {
 }
 
 pub fn assess(previous: Finding, approved: Sight, incoming: Sight) -> Finding {
+  // No comparison outlives the approved image that it used.
+  claim if result is :differs(found) {
+    found.before == approved.id() and approved is :finished(_) | :missing
+  }
+
+  // A new comparison is of the finished screenshot that's there now.
+  claim if result is :differs(found) {
+    found.after == incoming.id() or (incoming is :unfinished and result == previous)
+  }
+
+  // Two finished images are always compared, and a new screen is always a change.
+  claim if approved is :finished(base) and incoming is :finished(arrived) {
+    if shot.compare(base, arrived) is some(difference) {
+      result is :differs(found) and found.difference == difference
+    } else {
+      result is :same
+    }
+  }
+
+  claim if approved is :missing and incoming is :finished(_) { result is :differs(_) }
+
   match (approved, incoming) {
     (_, :missing) => :absent
     (_, :unreadable(reason)) => :problem("the screenshot can't be used: {reason}")

@@ -25,6 +25,19 @@ pub History is Json
 pub fn History.new(appearance: Str, stamp: Str) -> History { History { latest: appearance, stamp } }
 
 pub fn History.after(self, appearance: Str, stamp: Str) -> History {
+  claim result.latest == appearance
+
+  // A third appearance is a real change, so it's never held back from review as unstable.
+  claim if appearance != @latest and @other != appearance { not result.is_unstable() }
+
+  // Nor does a screen become unstable by staying the same.
+  claim if appearance == @latest and result.is_unstable() { @is_unstable() }
+
+  // One that goes on alternating stays unstable.
+  claim if @is_unstable() and @other == appearance and appearance != @latest {
+    result.is_unstable()
+  }
+
   if appearance == @latest {
     return if stamp == @stamp { self } else { History { ..self, repeats: @repeats + 1, stamp } }
   }

@@ -11,13 +11,54 @@ pub data Area { left: Int, top: Int, width: Int, height: Int }
 // The same change has the same spots wherever it is on the screen, so only its area differs.
 pub data Patch { area: Area, spots: List<Spot> }
 
+// The pixel at (x, y) is on both images, and went from the spot's one color to its other.
+pub spec fn changed_like(before: Image, after: Image, x: Int, y: Int, spot: Spot) -> Bool {
+  0 <= y < before.rows.size
+    and y < after.rows.size
+    and 0 <= x < before.rows[y].size
+    and x < after.rows[y].size
+    and before.rows[y][x] == spot.before
+    and after.rows[y][x] == spot.after
+    and spot.before != spot.after
+}
+
+// If the pixel at (x, y) changed, one of the spots is there when their corner is at (left, top).
+spec fn is_covered(
+  before: Image,
+  after: Image,
+  x: Int,
+  y: Int,
+  spots: [Spot],
+  left: Int,
+  top: Int,
+) -> Bool {
+  before.rows.get(y)?.get(x) == after.rows.get(y)?.get(x)
+    or any spot in spots { left + spot.x == x and top + spot.y == y }
+}
+
 // Returns the changed pixels in reading order, measured from the corner of the image.
 fn changed_pixels(before: Image, after: Image) -> List<Spot> {
   require before.has_size_of(after)
+  claim every spot in result { changed_like(before, after, spot.x, spot.y, spot) }
+  claim every y in 0..before.height() {
+    every x in 0..before.width { is_covered(before, after, x, y, result, 0, 0) }
+  }
 
   var spots = List<Spot>()
   for y in 0..before.height() {
+    invariant every spot in spots { changed_like(before, after, spot.x, spot.y, spot) }
+    invariant every row in 0..y {
+      every column in 0..before.width { is_covered(before, after, column, row, spots, 0, 0) }
+    }
+
     for x in 0..before.width {
+      invariant every spot in spots { changed_like(before, after, spot.x, spot.y, spot) }
+      invariant every row in 0..y {
+        every column in 0..before.width { is_covered(before, after, column, row, spots, 0, 0) }
+      }
+
+      invariant every column in 0..x { is_covered(before, after, column, y, spots, 0, 0) }
+
       spot = Spot { x, y, before: before.rows[y][x], after: after.rows[y][x] }
       if spot.before != spot.after { spots.push(spot) }
     }
@@ -37,6 +78,24 @@ fn area_around(spots: [Spot]) -> Area? {
 // Returns none if no pixel differs.
 pub fn between(before: Image, after: Image) -> Patch? {
   require before.has_size_of(after)
+  claim (result is none) == every y in 0..before.height() {
+    every x in 0..before.width { before.rows[y][x] == after.rows[y][x] }
+  }
+
+  // The spots are the changed pixels: no others, and all of them.
+  claim if result is some(found) {
+    every spot in found.spots {
+      changed_like(before, after, found.area.left + spot.x, found.area.top + spot.y, spot)
+    }
+  }
+
+  claim if result is some(found) {
+    every y in 0..before.height() {
+      every x in 0..before.width {
+        is_covered(before, after, x, y, found.spots, found.area.left, found.area.top)
+      }
+    }
+  }
 
   spots = changed_pixels(before, after)
   area = try area_around(spots)

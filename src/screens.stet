@@ -162,14 +162,37 @@ pub data Standing {
   same_count: Int = 0,
 }
 
+fn Screens.is_unstable(self, screen: Str) -> Bool {
+  @histories.get(screen) is some(past) and past.is_unstable()
+}
+
+// A changed screen goes to review, unless it's unstable, and then it's listed as that.
+spec fn Screens.is_placed(self, screen: Text, standing: Standing) -> Bool {
+  if @findings.get(screen) is some(:differs(comparison)) {
+    if @is_unstable(screen) {
+      any listed in standing.unstable { listed.0 == screen }
+    } else {
+      any member in standing.changed { member.screen == screen and member.comparison == comparison }
+    }
+  } else {
+    true
+  }
+}
+
 pub fn Screens.standing(self) -> Standing {
+  claim every screen, _ in @findings { @is_placed(screen, result) }
+  claim every member in result.changed {
+    not @is_unstable(member.screen) and @findings.get(member.screen) == :differs(member.comparison)
+  }
+
   var standing = Standing { problems: @closed_folders }
-  for screen in @findings.keys().sorted() {
+  names = @findings.keys().sorted()
+  for at, screen in names {
+    invariant every done in 0..at { @is_placed(names[done], standing) }
+
     found = @findings[screen]
-    if found is :same | :differs(_) | :waiting
-        and @histories.get(screen) is some(past)
-        and past.is_unstable() {
-      standing.unstable.push((screen, past))
+    if found is :same | :differs(_) | :waiting and @is_unstable(screen) {
+      standing.unstable.push((screen, @histories[screen]))
       continue
     }
 

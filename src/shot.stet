@@ -35,6 +35,13 @@ type Change = pixels(List<Spot>) | resized(before: Digest, after: Digest) | adde
 
 Change is Bytes
 
+// Different changes are never hashed from the same bytes.
+claim every one: Change, other: Change {
+  if bytes.encode(one) == bytes.encode(other) {
+    bytes.try_decode<Change>(bytes.encode(one)) == one and one == other
+  }
+}
+
 fn Change.key(self) -> Digest { digest.of(bytes.encode(self)) }
 
 pub type Kind = pixels(count: Size) | resized(old_width: Size, old_height: Size) | added
@@ -44,6 +51,20 @@ pub data Difference { change: Digest, kind: Kind, area: Area }
 
 // Returns none if the two look the same.
 pub fn compare(approved: read Shot?, incoming: Shot) -> Difference? {
+  claim (result is none)
+    == (approved is some(base)
+      and base.image.has_size_of(incoming.image)
+      and every y in 0..base.image.height() {
+        every x in 0..base.image.width { base.image.rows[y][x] == incoming.image.rows[y][x] }
+      })
+
+  // Between images of one size, the change is named after the patch's spots and nothing else.
+  claim if approved is some(base)
+      and base.image.has_size_of(incoming.image)
+      and patch.between(base.image, incoming.image) is some(found) {
+    result?.change == Change.pixels(found.spots).key()
+  }
+
   whole = Area { left: 0, top: 0, width: incoming.image.width, height: incoming.image.height() }
   before = approved else return Difference {
     change: Change.added(incoming.appearance()).key(),

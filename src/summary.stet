@@ -4,10 +4,27 @@ import ./finding { Comparison }
 
 pub data Member { screen: Text, comparison: Comparison }
 
+pub fn Member.change(self) -> Str { @comparison.difference.change }
+
 pub type Group = List<Member> where it.size > 0
 
 pub fn group(members: [Member]) -> List<Group> {
-  members.group_by(member => member.comparison.difference.change).values().map(same => same)
+  // A group never mixes changes, and has every screen with its change.
+  claim every same in result {
+    every one in same { members.has(one) and one.change() == same[0].change() }
+  }
+
+  claim every same in result {
+    every one in members {
+      if one.change() == same[0].change() { same.has(one) }
+    }
+  }
+
+  claim every one in members {
+    any same in result { same.has(one) }
+  }
+
+  members.group_by(member => copy member.change()).values().map(same => same)
 }
 
 // A summary is named after its text, so the text under a name never changes. Otherwise a reviewer
@@ -58,7 +75,7 @@ fn describe(member: Member) -> Text {
 pub fn Summary.of(take members: Group) -> Summary {
   text = """
     {headline(members)}
-    See previews/{preview_name(members[0].comparison.difference.change)}
+    See previews/{preview_name(members[0].change())}
     To approve exactly these images, move this file, unedited, into accepted/.
 
     {members.map(describe).join("")}
