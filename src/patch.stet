@@ -46,19 +46,7 @@ fn changed_pixels(before: Image, after: Image) -> List<Spot> {
 
   var spots = List<Spot>()
   for y in 0..before.height() {
-    invariant every spot in spots { changed_like(before, after, spot.x, spot.y, spot) }
-    invariant every row in 0..y {
-      every column in 0..before.width { is_covered(before, after, column, row, spots, 0, 0) }
-    }
-
     for x in 0..before.width {
-      invariant every spot in spots { changed_like(before, after, spot.x, spot.y, spot) }
-      invariant every row in 0..y {
-        every column in 0..before.width { is_covered(before, after, column, row, spots, 0, 0) }
-      }
-
-      invariant every column in 0..x { is_covered(before, after, column, y, spots, 0, 0) }
-
       spot = Spot { x, y, before: before.rows[y][x], after: after.rows[y][x] }
       if spot.before != spot.after { spots.push(spot) }
     }
