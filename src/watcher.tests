@@ -1,4 +1,5 @@
 // These tests leave the real main running on a simulated machine, while others use its folder.
+import file_details
 import server/scenarios { main_host, remove_file, set_disk_fault, start_command, wait, write_file }
 import ./main as program
 import ./sketches { ppm_of }
@@ -141,5 +142,50 @@ test "quick alternation is noticed, and SIGTERM doesn't make it forgotten" with 
     expect process.wait_for_exit(5s) == 143 and process.stderr() == ""
     team.run_once()
     expect text_of("unstable.txt").starts_with("flaky.ppm")
+  })
+}
+
+fn set_mode(path: Path, mode: Int) {
+  main_host().run_function(() => file_details.chmod(path, mode) catch e { panic("{e}") })
+}
+
+test "a folder that can't be listed is reported, and is compared once it can be" with scenarios {
+  with_watcher(() => {
+    change("ur/a", "..", "x.")
+    change("b", "..", "x.")
+    set_mode("w/incoming/ur", 0)
+    settle()
+    expect groups() == "b" and text_of("status.txt").contains("ur/: the folder can't be listed")
+    set_mode("w/incoming/ur", 0o755)
+    settle()
+    expect groups() == "b ur/a" and not text_of("status.txt").contains("can't be listed")
+  })
+}
+
+test "a file in accepted/ that can't be read holds up nothing else" with scenarios {
+  with_watcher(() => {
+    write_file("w/secret", "text")
+    set_mode("w/secret", 0)
+    rename("secret", "accepted/secret")
+    change("a", "..", "x.")
+    settle()
+    expect names_in("refused") == ["secret"] and groups() == "a"
+  })
+}
+
+test "a write through a hard link outside the folder is found within a minute" with scenarios {
+  with_watcher(() => {
+    change("a", "..", "x.")
+    main_host().run_function(() => {
+      file_details.make_hard_link("w/approved/a.ppm", "outside") catch e { panic("{e}") }
+    })
+
+    settle()
+    main_host().run_function(() => {
+      io.open_to_write("outside").write_at(0, ppm_of("x.")) catch e { panic("{e}") }
+    })
+
+    wait(62s)
+    expect groups() == ""
   })
 }

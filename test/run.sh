@@ -56,6 +56,16 @@ ln -s a.ppm w/incoming/link.ppm
 wait_for status_has "pipe.ppm: the screenshot can't be used"
 wait_for status_has "link.ppm: the screenshot can't be used"
 
+# The system's queue of events overflows while the watcher is stopped. The new screenshot has the
+# old one's size, time and inode, so only reading it again shows the change.
+kill -STOP $watcher
+seq "$(cat /proc/sys/fs/inotify/max_queued_events)" | head -n 100000 | (cd w/incoming && xargs touch)
+touch -r w/incoming/a.ppm time
+picture 7 7 > w/incoming/a.ppm
+touch -r time w/incoming/a.ppm
+kill -CONT $watcher
+wait_for status_has '2 pixels changed'
+
 # It stops if its folder is taken away.
 mv w gone
 status=0

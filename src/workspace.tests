@@ -1,0 +1,17 @@
+import file_details
+import system { FakeDisk }
+
+with Fs, Disk, FileInfo, FileControl = FakeDisk.new()
+
+test "another user's file, which Linux can't be asked about, waits for its close" {
+  var files = Workspace.open("w")
+  io.save("w/incoming/a.ppm", "so far")
+  file_details.chown("w/incoming/a.ppm", 1001, none)
+  Fs.user = 1000
+  expect files.root.is_open_for_writing("incoming/a.ppm") is none
+
+  files.note_change("incoming/a.ppm", :written)
+  expect files.read_finished("incoming/a.ppm") is :unfinished
+  files.note_change("incoming/a.ppm", :closed_after_write)
+  expect files.read_finished("incoming/a.ppm") is :whole(_)
+}
