@@ -218,6 +218,8 @@ test "whatever fails, a summary that has appeared can be accepted" with scenario
     run_once()
     arrive("a", "xy")
     _ = simulate(() => run_command("w --once"))
+    if each(true, false) or names_in("review").size != 1 { run_once() }
+    scenarios.power_loss()
     if names_in("review").size != 1 { run_once() }
     name = summary_with("a")
     described = if text_of("review/{name}").contains("2 pixels") { "xy" } else { "x." }

@@ -33,6 +33,11 @@ fn unstable_line(screen: Str, past: History) -> Text {
 // Returns how many screens are in the summaries that it had to write.
 pub fn publish(files: Workspace, standing: Standing, summaries: [Summary]) -> Int {
   files.root.make_folders(Place.accepted.folder)
+
+  // A file that's already there isn't saved again, but the run that saved it may have been killed
+  // before it synced. A power cut mustn't take a summary away, or leave one without its images.
+  for place in [Place.images, Place.previews, Place.records, Place.review] { files.sync(place) }
+
   var written = 0
   for one in summaries {
     // The record comes first, since the summary may be accepted as soon as it appears.

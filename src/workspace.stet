@@ -119,6 +119,12 @@ pub fn Workspace.keep(self, place: Place, name: Str, contents: [u8]) {
   @root.save(place.path(name), contents)
 }
 
+// Makes the place if it's missing, and makes the names in it durable.
+pub fn Workspace.sync(self, place: Place) {
+  @root.make_folders(place.folder)
+  @root.sync(place.folder)
+}
+
 // Does nothing if the file is gone, since a reviewer may have moved it first.
 pub fn Workspace.move(self, name: Str, from: Place, to: Place) {
   @root.make_folders(to.folder)
