@@ -73,10 +73,7 @@ fn install(files: Workspace, approval: Approval, image: [u8]) -> Outcome {
 
   // Staging is slow, so the target is checked after it.
   outcome = obstacle(approval, files.read_finished(target)) else {
-    put_in_place(files, approval, draft, target) catch io.Error {
-      reason: :exists | :missing | :busy,
-      ..,
-    } {
+    put_in_place(files, approval, draft, target) catch io.Error { reason: :exists | :missing, .. } {
       :replaced
     }
   }

@@ -196,6 +196,7 @@ test "a replacement survives at whatever point of an acceptance it comes" with s
 }
 
 test "whatever fails, an acceptance is finished by the next run" with scenarios {
+  set_time_limit(120s)
   with_tool(() => {
     change("a", "..", "x.")
     change("ur/b", "..", ".x")
@@ -212,7 +213,21 @@ test "whatever fails, an acceptance is finished by the next run" with scenarios 
   })
 }
 
+test "a busy disk puts an acceptance off, and isn't taken for a replaced image" with scenarios {
+  with_tool(() => {
+    change("a", "..", "x.")
+    change("ur/b", "..", ".x")
+    run_once()
+    accept(summary_with("a"))
+    faults = "error(Disk.open, 11, failed(other)), error(FileInfo.stat_of, 1, failed(other))"
+    expect simulate(replay: faults, () => run_command("w --once")).exit_code == 1
+    run_once()
+    expect is_approved("a", "x.") and is_approved("ur/b", ".x")
+  })
+}
+
 test "whatever fails, a summary that has appeared can be accepted" with scenarios {
+  set_time_limit(120s)
   with_tool(() => {
     change("a", "..", "x.")
     run_once()

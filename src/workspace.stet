@@ -96,7 +96,7 @@ pub fn Workspace.read_finished(self, path: Str) -> Contents {
   @read_between_writes(path) catch e {
     match e.reason {
       :missing => :missing
-      :changed | :busy => :unfinished
+      :changed => :unfinished
       else => if is_lasting(e.reason) { :unreadable(e.reason) } else { fail e }
     }
   }
