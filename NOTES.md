@@ -20,12 +20,12 @@
 - A screen with no approved image is new. New screens share a group only if they look the same, and resized ones only if both their old and their new images do.
 - An approved image with no screenshot is left alone, and isn't reported.
 - Files that don't end in .ppm, and paths with a name that begins with a dot, are ignored. No link is followed: one in place of an image is listed in status.txt.
-- A file is finished when it has all its pixels and nobody has it open for writing. For another user's file, only writes since the watcher started are known. While a screenshot is being rewritten, its last summary stays in review/.
+- A file is finished when it has all its pixels and nobody has it open for writing. For another user's file, only writes since the watcher started are known. While a screenshot is being rewritten, its last summary stays in review/. If the watcher restarts meanwhile, that summary moves to outdated/.
 - A summary's text never changes, and its name comes from that text. It can be renamed or copied. One that's taken out of review/ without being accepted comes back, since there's no way to reject a change but to fix the app.
 - "Exact" means the file's bytes. So an approved image that's saved again with the same pixels and another header counts as replaced.
 - If two summaries of one screen are accepted, the first wins. Those that wait together go in order of name.
 - A group's preview is drawn from the first screen that had its change, so the pixels around the patch may be another screen's.
-- An unstable screen is listed even while it looks as approved. It goes back into review when a third appearance arrives, or five screenshots in a row look the same, and is unstable again if it then switches back. A summary from before it became unstable can still be accepted.
+- An unstable screen is listed even while it looks as approved or can't be compared, but not while it has no screenshot. It goes back into review when a third appearance arrives, or five screenshots in a row look the same, and is unstable again if it then switches back. A summary from before it became unstable can still be accepted.
 - A screenshot that's overwritten before the watcher reads it doesn't count toward alternation. A kill or a power cut forgets the arrivals since the last report.
 - Reports follow a change by half a second. After summaries are written, the next report also waits 10 ms for each screen in them. Acceptances don't wait.
 - Changes that Linux doesn't announce, such as a write through a hard link elsewhere, are found within a minute.

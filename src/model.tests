@@ -1,39 +1,106 @@
 // Compares the running watcher with a plain model of the spec, after each of a series of steps.
-import server/scenarios { remove_file, start_command, wait, write_file }
+import io
+import server/scenarios { HostProcess, remove_file, start_command, wait, write_file }
 import ./main as program
 import ./sketches { ppm_of }
 import ./team
 
 type Screen = a | b | c
 
-table Picture | pixels: Str {
-  blank       | "..."
-  left        | "x.."
-  right       | "..x"
-  both        | "x.x"
+table Shape | width: Int | height: Int {
+  wide      | 3          | 2
+  tall      | 2          | 3
+  large     | 4          | 3
+  line      | 3          | 1
 }
 
-// A reviewer reads the summary that has a screen, and accepts it some steps later.
-type Step =
-  | arrive(Screen, Picture)
-  | arrive_everywhere(Picture)
-  | alternate(Screen, Picture, Picture)
-  | replace_approved(Screen, Picture)
-  | remove_approved(Screen)
-  | read_summary(Screen)
-  | accept_oldest
+// What's drawn on a blank screen, from its first corner or its last. A slope's first pixel isn't
+// its leftmost one.
+type Mark = blank | first_dot | last_dot | both_dots | other_color | first_slope | last_slope
 
-data Review { text: Text, screens: List<(Screen, Picture?, Picture)> }
+data Picture { shape: Shape, mark: Mark }
+
+fn Picture.pixel(self, x: Int, y: Int) -> Char {
+  from_first = x + y
+  from_last = @shape.width + @shape.height - 2 - from_first
+  is_marked = match @mark {
+    :blank => false
+    :first_dot | :other_color => from_first == 0
+    :last_dot => from_last == 0
+    :both_dots => from_first == 0 or from_last == 0
+    :first_slope => from_first == 1
+    :last_slope => from_last == 1
+  }
+
+  if not is_marked { '.' } else if @mark == :other_color { 'o' } else { 'x' }
+}
+
+fn Picture.file(self) -> Text {
+  rows =
+    List.filled_by(@shape.height, y => List.filled_by(@shape.width, x => "{@pixel(x, y)}").join(""))
+  ppm_of(rows.join("/"))
+}
+
+// A new screen has no `before`.
+data Pair { before: Picture?, after: Picture }
+
+// The changed pixels in words, measured from the first. It's empty if there are none.
+fn Pair.change(self) -> Text {
+  before = @before else return "new {@after.file()}"
+  if before.shape != @after.shape { return "{before.file()} resized to {@after.file()}" }
+
+  var changed = List<(Int, Int)>()
+  for y in 0..before.shape.height {
+    for x in 0..before.shape.width {
+      if before.pixel(x, y) != @after.pixel(x, y) { changed.push((x, y)) }
+    }
+  }
+
+  changed
+    .map(((x, y)) => {
+      "{x - changed[0].0},{y - changed[0].1}: {before.pixel(x, y)} to {@after.pixel(x, y)}"
+    })
+    .join(", ")
+}
+
+type Stop = terminate | kill | power_cut
+
+type Step =
+  | arrive(Screen, Mark)
+  | arrive_everywhere(Mark)
+  | alternate(Screen, Mark, Mark)
+  | resize(Screen, Shape, Mark)
+  | remove_screenshot(Screen)
+  | write_half(Screen, Mark)  // The file stays open until one of the next two steps.
+  | finish_writing
+  | abandon_writing
+  | replace_approved(Screen, Mark)
+  | remove_approved(Screen)
+  | read_summary(Screen)  // A reviewer reads it now, and accepts it some steps later.
+  | accept_oldest
+  | restart(Stop)
+  | miss_next_step(Stop)
+
+type Screenshot = finished(Picture) | open(Picture) | cut_short
+
+data Review { text: Text, screens: List<(Screen, Pair)> }
 
 type Model {
+  process: HostProcess? = none,
+  writers: Map<Screen, io.File> = Map(),
+  shapes: Map<Screen, Shape> = Map.of_pairs([(:a, :wide), (:b, :wide), (:c, :large)]),
+  incoming: Map<Screen, Screenshot> = Map(),
   approved: Map<Screen, Picture> = Map(),
-  arrivals: Map<Screen, List<Picture>> = Map(),
+  // The screenshots that the watcher has had a chance to see, and the screens that have a newer
+  // one.
+  arrivals: Map<Screen, List<Text>> = Map(),
+  unseen: Set<Screen> = Set(),
+  compared: Map<Screen, Pair> = Map(),
   reviews: List<Review> = [],
 }
 
-fn Model.latest(self, screen: Screen) -> Picture? { @arrivals.get(screen)?.last() }
-
 fn Model.is_unstable(self, screen: Screen) -> Bool {
+  if not @incoming.has(screen) { return false }
   arrivals = @arrivals.get(screen) else return false
   var turns = copy arrivals
   turns.dedup()
@@ -43,33 +110,109 @@ fn Model.is_unstable(self, screen: Screen) -> Bool {
     and arrivals.last_items(5).any(one => one != s)
 }
 
-// The changed pixels in words, measured from the first. It's empty if there's nothing to review.
+// It's empty if there's nothing to review.
 fn Model.change(self, screen: Screen) -> Text {
-  after = (@latest(screen) else return "").pixels
-  if @is_unstable(screen) { return "" }
-  before = (@approved.get(screen) else return "new {after}").pixels
-  changed = [0, 1, 2].filter(at => before[at] != after[at])
-  changed.map(at => "{at - changed[0]}: {before[at]} to {after[at]}").join(", ")
+  if @is_unstable(screen) { "" } else { @compared.get(screen)?.change() else "" }
 }
 
 fn Model.groups(self) -> List<List<Screen>> {
   Screen.all.filter(screen => @change(screen) != "").group_by(screen => @change(screen)).values()
 }
 
-fn Model.arrive(edit self, screen: Screen, picture: Picture) {
-  team.arrive(screen.name, picture.pixels)
-  @arrivals.get_or_insert(screen, []).push(picture)
-  wait(100ms)
+// Lets time pass, in which the watcher sees the files if it's running.
+fn Model.pass(edit self, time: Duration) {
+  wait(time)
+  if @process is none { return }
+  for screen in Screen.all {
+    before = copy @approved.get(screen)
+    match copy @incoming.get(screen) {
+      some(:finished(after)) => {
+        @compared[screen] = Pair { before, after }
+        if @unseen.has(screen) { @arrivals.get_or_insert(screen, []).push(after.file()) }
+      }
+      some(:open(_))
+        if @compared.get(screen) is some(pair) and pair.before?.file() == before?.file() => {}
+      else => @compared.swap_remove(screen)
+    }
+  }
+
+  @unseen.clear()
+}
+
+fn Model.start(edit self) {
+  if @process is none { @process = start_command("w") }
+}
+
+fn Model.stop(edit self, how: Stop) {
+  process = @process.take() else return
+  @compared.clear()  // The next run compares the files afresh.
+  match how {
+    :terminate => process.signal(:term)
+    :kill => process.signal(:kill)
+    :power_cut => {
+      for screen in Screen.all { @abandon(screen) }
+      scenarios.power_loss()
+    }
+  }
+
+  expect process.wait_for_exit(5s) == if how == :terminate { 143 } else { 137 }
+}
+
+// Closes the screen's file, if it's open, with what has been written so far.
+fn Model.abandon(edit self, screen: Screen) {
+  team.end_writing(@writers.swap_remove(screen) else return, "")
+  @incoming[screen] = :cut_short
+}
+
+fn Model.remove_screenshot(edit self, screen: Screen) {
+  @abandon(screen)
+  remove_file("w/incoming/{screen.name}.ppm")
+  @incoming.swap_remove(screen)
+}
+
+fn Model.write_half(edit self, screen: Screen, mark: Mark) {
+  if @writers.has(screen) { return }
+  picture = Picture { shape: @shapes[screen], mark }
+  file = picture.file()
+  @writers[screen] = team.start_writing("incoming/{screen.name}.ppm", file[..file.size - 4])
+  @incoming[screen] = :open(picture)
+}
+
+fn Model.finish_writing(edit self, screen: Screen) {
+  some(:open(picture)) = copy @incoming.get(screen) else return
+  team.end_writing(
+    @writers.swap_remove(screen) else panic("it's open"),
+    picture.file().last_bytes(4),
+  )
+  @incoming[screen] = :finished(picture)
+  @unseen.add(screen)
+}
+
+fn Model.arrive(edit self, screen: Screen, mark: Mark) {
+  if @writers.has(screen) { @remove_screenshot(screen) }
+  picture = Picture { shape: @shapes[screen], mark }
+  write_file("w/incoming/{screen.name}.ppm", picture.file())
+  @incoming[screen] = :finished(picture)
+  @unseen.add(screen)
+  @pass(100ms)
 }
 
 fn Model.take_step(edit self, step: Step) {
   match step {
-    :arrive(screen, picture) => @arrive(screen, picture)
-    :arrive_everywhere(picture) => for screen in Screen.all { @arrive(screen, picture) }
-    :alternate(screen, one, other) => for picture in [one, other, one] { @arrive(screen, picture) }
-    :replace_approved(screen, picture) => {
-      team.set_approved(screen.name, picture.pixels)
-      @approved[screen] = picture
+    :arrive(screen, mark) => @arrive(screen, mark)
+    :arrive_everywhere(mark) => for screen in Screen.all { @arrive(screen, mark) }
+    :alternate(screen, one, other) => for mark in [one, other, one] { @arrive(screen, mark) }
+    :resize(screen, shape, mark) => {
+      @shapes[screen] = shape
+      @arrive(screen, mark)
+    }
+    :remove_screenshot(screen) => @remove_screenshot(screen)
+    :write_half(screen, mark) => @write_half(screen, mark)
+    :finish_writing => for screen in Screen.all { @finish_writing(screen) }
+    :abandon_writing => for screen in Screen.all { @abandon(screen) }
+    :replace_approved(screen, mark) => {
+      @approved[screen] = Picture { shape: @shapes[screen], mark }
+      write_file("w/approved/{screen.name}.ppm", @approved[screen].file())
     }
     :remove_approved(screen) => {
       remove_file("w/approved/{screen.name}.ppm")
@@ -80,9 +223,7 @@ fn Model.take_step(edit self, step: Step) {
       group = groups.first_where(members => members.has(screen)) else return
       review = Review {
         text: team.text_of("review/{team.summary_with(screen.name)}"),
-        screens: group.map(
-          one => (one, copy @approved.get(one), @latest(one) else panic("it arrived"))
-        ),
+        screens: group.map(one => (one, @compared[one])),
       }
 
       @reviews.push(review)
@@ -91,34 +232,100 @@ fn Model.take_step(edit self, step: Step) {
       if @reviews.is_empty() { return }
       review = @reviews.remove(0)
       write_file("w/accepted/mine", review.text)
-      for (screen, before, after) in review.screens {
-        if @approved.get(screen) == before { @approved[screen] = after }
+      for (screen, pair) in review.screens {
+        if @approved.get(screen)?.file() == pair.before?.file() { @approved[screen] = pair.after }
       }
     }
+    :restart(how) | :miss_next_step(how) => @stop(how)
   }
 }
 
 fn Model.check(self) {
   expect team.groups()
     == @groups().map(group => group.map(screen => screen.name).join(" ")).join(", ")
+
   for screen in Screen.all {
     expect team.text_of("unstable.txt").contains("{screen.name}.ppm") == @is_unstable(screen)
-    expect team.text_of("approved/{screen.name}.ppm")
-      == (@approved.get(screen).map(picture => ppm_of(picture.pixels)) else "")
+    expect team.text_of("approved/{screen.name}.ppm") == (@approved.get(screen)?.file() else "")
+  }
+
+  // A file that's open keeps its old status until the watcher's next look, which may be at its
+  // close.
+  if @writers.is_empty() { @check_status(team.text_of("status.txt")) }
+}
+
+fn Model.check_status(self, status: Str) {
+  same_count = @compared.count((screen, pair) => pair.change() == "" and not @is_unstable(screen))
+  expect status.contains(", {same_count} as approved") and not status.contains("being written")
+  for screen in Screen.all {
+    expect status.contains("{screen.name}.ppm: the screenshot can't be used")
+      == (@incoming.get(screen) is some(:cut_short))
   }
 }
 
-test "the watcher agrees with a plain model" (steps: [Step; 16]) with scenarios {
-  set_time_limit(120s)
+fn play(steps: [Step]) {
   scenarios.run(program.main, autostart: false, () => {
-    _ = start_command("w")
-    wait(1s)
     var model = Model {}
+    model.start()
+    wait(1s)
     for screen in Screen.all { model.take_step(:replace_approved(screen, :blank)) }
     for step in steps {
       model.take_step(step)
-      wait(2s)
+      if step is :miss_next_step(_) { continue }
+      model.start()
+      model.pass(2s)
       model.check()
     }
+
+    model.take_step(:abandon_writing)
   })
+}
+
+test "the watcher agrees with a plain model" (steps: [Step; 32]) with scenarios {
+  set_time_limit(120s)
+  play(steps)
+}
+
+// Generated steps seldom line up like these.
+test "a review, an alternation and a half-written file each outlast a restart" with scenarios {
+  how = each(Stop.all)
+  play([
+    :arrive_everywhere(:first_slope),
+    :arrive(:c, :last_slope),
+    :read_summary(:a),
+    :alternate(:b, :blank, :first_dot),
+    :write_half(:a, :both_dots),
+    :restart(how),
+    :arrive(:b, :first_dot),
+    :miss_next_step(how),
+    :accept_oldest,
+    :finish_writing,
+    :remove_screenshot(:b),
+    :restart(how),
+    :arrive(:b, :blank),
+  ])
+}
+
+test "screens that are resized alike are accepted together, even once one is gone" with scenarios {
+  play([
+    :resize(:a, :tall, :blank),
+    :resize(:b, :tall, :blank),
+    :resize(:c, :tall, :blank),
+    :read_summary(:a),
+    :remove_screenshot(:a),
+    :write_half(:b, :first_dot),
+    :accept_oldest,
+    :abandon_writing,
+    :arrive_everywhere(:last_dot),
+  ])
+}
+
+test "an unstable screen stays listed when a screenshot of it is cut short" with scenarios {
+  play([
+    :alternate(:a, :first_dot, :blank),
+    :arrive(:a, :blank),
+    :write_half(:a, :first_dot),
+    :abandon_writing,
+    :write_half(:a, :first_dot),
+  ])
 }

@@ -190,17 +190,15 @@ pub fn Screens.standing(self) -> Standing {
   for at, screen in names {
     invariant every done in 0..at { @is_placed(names[done], standing) }
 
-    found = @findings[screen]
-    if found is :same | :differs(_) | :waiting and @is_unstable(screen) {
-      standing.unstable.push((screen, @histories[screen]))
-      continue
-    }
+    is_unstable = @is_unstable(screen)
+    if is_unstable { standing.unstable.push((screen, @histories[screen])) }
 
-    match found {
+    match @findings[screen] {
+      :problem(problem) => standing.problems.push((screen, problem))
+      _ if is_unstable => {}
       :differs(comparison) => standing.changed.push(Member { screen, comparison })
       :same => standing.same_count += 1
       :waiting => standing.waiting.push(screen)
-      :problem(problem) => standing.problems.push((screen, problem))
       :absent => {}
     }
   }

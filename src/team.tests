@@ -55,3 +55,29 @@ pub fn accept(summary: Str, from: Str = "review") {
 pub fn is_approved(screen: Str, picture: Str) -> Bool {
   text_of("approved/{screen}.ppm") == ppm_of(picture)
 }
+
+// Writes a file in place, and leaves it open.
+pub fn start_writing(path: Str, contents: [u8]) -> io.File {
+  main_host().run_function(() => {
+    {
+      file = io.Folder.open_to_edit("w").open_to_write(path)
+      file.resize(0)
+      file.write_at(0, contents)
+      file.sync()
+      file
+    } catch e {
+      panic("{e}")
+    }
+  })
+}
+
+// The simulated disk doesn't announce the close of a file that's only dropped.
+pub fn end_writing(take file: io.File, rest: [u8]) {
+  var open: io.File? = file
+  main_host().run_function(() => {
+    writer = open.take() else panic("this runs once")
+    writer.add(rest) catch e { panic("{e}") }
+    writer.sync() catch e { panic("{e}") }
+    writer.close() catch e { panic("{e}") }
+  })
+}
