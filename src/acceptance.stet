@@ -13,6 +13,7 @@ fn log_entry(screen: Str, outcome: Outcome) -> Text {
     :approved => "approved {name}"
     :already_approved => "already approved {name}"
     :replaced => "skipped {name}: its approved image was replaced after this summary was written"
+    :replaced_twice(aside) => "skipped {name}: its approved image was replaced twice, and one version is in {printable(aside)}"
     :image_lost => "skipped {name}: its copy in images/ is missing or damaged"
     :blocked(reason) => "skipped {name}: its approved image can't be replaced: {reason}"
   }

@@ -1,4 +1,8 @@
 // Replaces one approved image. Nothing else writes to approved/.
+//
+// Linux can't rename on a condition, and someone may replace the image at the last moment. So the
+// new image goes into a hidden spare file, the two are swapped, and the spare then shows what was
+// really there. If that's somebody's replacement, it's put back, by the next try if need be.
 import io
 import system
 import ./digest
@@ -6,7 +10,26 @@ import ./records { Approval }
 import ./summary
 import ./workspace { Contents, Place, Workspace }
 
-pub type Outcome = approved | already_approved | replaced | image_lost | blocked(system.FsError)
+pub type Outcome =
+  | approved
+  | already_approved
+  | replaced
+  | replaced_twice(set_aside: Text)
+  | image_lost
+  | blocked(system.FsError)
+
+fn target_of(approval: Approval) -> Text { Place.approved.path(approval.screen) }
+
+fn folder_of(approval: Approval) -> Text {
+  target = target_of(approval)
+  target.cut_last('/').0
+}
+
+// Each approval has a spare of its own, so that what a crash leaves is never taken for another's.
+fn spare_of(approval: Approval) -> Text {
+  id = digest.of("{approval.before else "new"} {approval.after} {approval.screen}")
+  "{folder_of(approval)}/.shotwatch-{digest.short(id)}"
+}
 
 // Says why an approval mustn't go ahead, given what the screen's approved file holds now.
 fn obstacle(approval: Approval, current: Contents) -> Outcome? {
@@ -46,40 +69,79 @@ fn obstacle(approval: Approval, current: Contents) -> Outcome? {
   }
 }
 
-// Puts the draft in the target's place. Linux can't rename on a condition, and someone may replace
-// the target at the last moment. So this swaps the two, and swaps back if it got the wrong file.
-fn put_in_place(files: Workspace, approval: Approval, draft: Str, target: Str) -> Outcome {
-  if approval.before is none {
-    files.root.rename_new(draft, target)
-  } else if not files.root.swap(draft, target) {
-    files.root.rename(draft, target)  // This disk can't swap.
-  } else if obstacle(approval, files.read_finished(draft)) is some(outcome) {
-    _ = files.root.swap(draft, target)
-    return outcome
+// The approval's own two images can go. Anything else may be the only copy of a replacement.
+fn is_expendable(approval: Approval, contents: Contents) -> Bool {
+  :whole(file) = contents else return false
+  id = digest.of(file)
+  id == approval.before or id == approval.after
+}
+
+// Returns false, and leaves the spare, unless it's expendable.
+fn discard(files: Workspace, approval: Approval, spare: Str) -> Bool {
+  if not is_expendable(approval, files.read_finished(spare)) { return false }
+  files.root.remove(spare)
+  true
+}
+
+// Another replacement may come just before any swap, and then that one has to go back in turn.
+fn swap_back(files: Workspace, spare: Str, target: Str, ours: io.Stat?) {
+  var expected = ours
+  loop {
+    placed = files.stat(spare)
+    _ = files.root.swap(spare, target)
+    if files.stat(spare) == expected { return }
+    expected = placed
+  }
+}
+
+// Clears the spare away. Returns an outcome if it held a replacement.
+fn settle(files: Workspace, approval: Approval) -> Outcome? {
+  (spare, target) = (spare_of(approval), target_of(approval))
+  if files.stat(spare) is none or discard(files, approval, spare) { return none }
+
+  // If the target no longer has the approval's image, it has been replaced again since the swap.
+  ours = files.stat(target)
+  if files.read_finished(target) is :whole(file) and digest.of(file) == approval.after {
+    swap_back(files, spare, target, ours)
+    if discard(files, approval, spare) { return :replaced }
   }
 
-  :approved
+  aside = "{folder_of(approval)}/displaced-{Clock.now().ms()}"
+  files.root.rename_new(spare, aside)
+  :replaced_twice(aside)
+}
+
+fn put_in_place(files: Workspace, approval: Approval, spare: Str, target: Str) {
+  if approval.before is none {
+    files.root.rename_new(spare, target)
+  } else if not files.root.swap(spare, target) {
+    files.root.rename(spare, target)  // This disk can't swap.
+  }
 }
 
 fn install(files: Workspace, approval: Approval, image: [u8]) -> Outcome {
   claim before put_in_place(_, _, _, _) { last obstacle returned none }
 
-  target = Place.approved.path(approval.screen)
-  (folder, _) = target.cut_last('/')
+  (folder, spare, target) = (folder_of(approval), spare_of(approval), target_of(approval))
+
+  // The spare only appears once it's whole, since half an image would pass for a replacement.
   draft = "{folder}/.shotwatch-draft"
   files.root.make_folders(folder)
-  files.root.remove(draft)  // A crash may have left one.
+  files.root.remove(draft, durable: false)  // A crash may have left one.
   files.root.stage(target, image, at: draft)
 
   // Staging is slow, so the target is checked after it.
-  outcome = obstacle(approval, files.read_finished(target)) else {
-    put_in_place(files, approval, draft, target) catch io.Error { reason: :exists | :missing, .. } {
-      :replaced
-    }
+  if obstacle(approval, files.read_finished(target)) is some(outcome) {
+    files.root.remove(draft)
+    return outcome
   }
 
-  files.root.remove(draft)
-  outcome
+  files.root.rename(draft, spare, durable: false)
+  put_in_place(files, approval, spare, target) catch io.Error { reason: :exists | :missing, .. } {
+    return :replaced
+  }
+
+  :approved
 }
 
 // It's safe to repeat this after a crash or a failure.
@@ -91,8 +153,12 @@ pub fn approve(files: Workspace, approval: Approval) -> Outcome {
     io.Folder.stage,
     io.Folder.make_folders,
     io.Folder.remove,
-    put_in_place,
+    io.Folder.rename,
+    io.Folder.rename_new,
+    io.Folder.swap,
   ]
+
+  if settle(files, approval) is some(outcome) { return outcome }
 
   kept = Place.images.path(summary.image_name(approval.after))
   image = files.root.read(kept) catch io.Error { reason: :missing, .. } { return :image_lost }
@@ -101,7 +167,9 @@ pub fn approve(files: Workspace, approval: Approval) -> Outcome {
     return :image_lost
   }
 
-  install(files, approval, image) catch e {
+  outcome = install(files, approval, image) catch e {
     if workspace.is_lasting(e.reason) or e.reason is :exists { :blocked(e.reason) } else { fail e }
   }
+
+  settle(files, approval) else outcome
 }

@@ -195,6 +195,26 @@ test "a replacement survives at whatever point of an acceptance it comes" with s
   })
 }
 
+test "so does one that's written in place, and is still open" with scenarios {
+  with_tool(() => {
+    change("a", "..", "x.")
+    run_once()
+    accept(summary_with("a"))
+    operation = each(1..=320)
+    (_, writer) = sim.pause_at_file_operation(
+      operation,
+      1m,
+      () => run_command("w --once"),
+      _ => team.start_writing("approved/a.ppm", ""),
+    )
+
+    if operation == 320 { expect writer is none }  // So no operation was left out.
+    team.end_writing(writer else return, ppm_of("oo"))
+    run_once()
+    expect is_approved("a", "oo") and names_in("approved") == ["a.ppm"]
+  })
+}
+
 test "whatever fails, an acceptance is finished by the next run" with scenarios {
   set_time_limit(120s)
   with_tool(() => {
@@ -220,7 +240,8 @@ test "a busy disk puts an acceptance off, and isn't taken for a replaced image" 
     run_once()
     accept(summary_with("a"))
     faults = "error(Disk.open, 11, failed(other)), error(FileInfo.stat_of, 1, failed(other))"
-    expect simulate(replay: faults, () => run_command("w --once")).exit_code == 1
+    result = simulate(replay: faults, () => run_command("w --once"))
+    expect result.exit_code == 1 and result.stderr.contains(`"w/approved/a.ppm": it's busy`)
     run_once()
     expect is_approved("a", "x.") and is_approved("ur/b", ".x")
   })

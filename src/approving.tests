@@ -1,0 +1,134 @@
+import file_details
+import system { FakeDisk, OpenFile }
+import unix { FileControl }
+
+// Someone who replaces an approved image at the worst moment: after any check, just before a swap.
+// The replacements are the files 1, 2 and so on in the rival's folder.
+type Rival { folder: io.Folder, swaps: Int = 0 }
+
+Rival is FileControl {
+  fn swap_in(
+    edit self,
+    from_folder: OpenFile,
+    from: [u8],
+    to_folder: OpenFile,
+    to: [u8],
+  ) -> FileControl.swap_in {
+    @swaps += 1
+    _ = FileControl.swap_in(@folder.handle, "{@swaps}", to_folder, to)
+    FileControl.swap_in(from_folder, from, to_folder, to)
+  }
+
+  forward reopen, check_write_access_in, open_append, append, set_crash_log, set_crash_file
+  forward make_pipe_in, remove_in, remove_folder_in, rename_new_in, link_in, symlink_in, any_link_in
+  forward chmod_in, chown_in, set_times_in, flock, sync_filesystem, send_to_drive, set_attribute
+  forward clone_file
+}
+
+with Fs, Disk, FileInfo, FileControl = FakeDisk.new()
+
+fn approval_of(screen: Str) -> Approval {
+  Approval { screen, before: digest.of("old"), after: digest.of("new") }
+}
+
+fn set_up(replacement_count: Int) {
+  files = Workspace.open("w")
+  files.keep(:images, summary.image_name(digest.of("new")), "new")
+  for screen in ["a.ppm", "b.ppm"] { files.keep(:approved, screen, "old") }
+  io.make_folders("rival")
+  for n in 1..=replacement_count { io.save("rival/{n}", "theirs {n}") }
+}
+
+fn has_replaced(n: Int) -> Bool { io.read_text("rival/{n}") != "theirs {n}" }
+
+fn approve_against_rival(files: Workspace) -> Outcome {
+  with FileControl = Rival { folder: io.Folder.open_to_edit("rival") } {
+    approve(files, approval_of("a.ppm"))
+  }
+}
+
+// Another screen of the same folder goes first, which mustn't disturb what the last try left.
+fn try_again() {
+  files = Workspace.open("w")
+  for screen in ["b.ppm", "a.ppm"] { _ = approve(files, approval_of(screen)) }
+}
+
+// What the files in approved/ hold, in order of name. Hidden ones count too.
+fn approved_files() -> List<Text> {
+  io.list_names("w/approved").map(name => io.read_text("w/approved/{name}"))
+}
+
+// After a failure of one call the program carries on, but after a kill no call does anything.
+type Mishap = failure | kill | power_cut(seed: Int)
+
+const most_calls = 300
+
+// Returns false if the approval was over before the mishap came.
+fn approve_until(mishap: Mishap, calls: Int) -> Bool {
+  has_come = {
+    files = Workspace.open("w")
+    match mishap {
+      :failure => Fs.failing_calls = [calls]
+      :kill | :power_cut(_) => Fs.failing_calls = [calls] + List.filled(most_calls, 0)
+    }
+
+    planned = Fs.failing_calls.size
+    _ = approve_against_rival(files) catch _ { Outcome.replaced }
+    Fs.failing_calls.size < planned
+  }
+
+  Fs.failing_calls = []
+  if mishap is :power_cut(seed) { Disk.restart(seed) }
+  has_come
+}
+
+fn approve_until_any_mishap() {
+  mishap = each(Mishap.failure, :kill, :power_cut(0), :power_cut(1), :power_cut(2), :power_cut(3))
+  calls = each(0..=most_calls)
+  has_come = approve_until(mishap, calls)
+  if calls == most_calls { expect not has_come }  // So no call was left out.
+}
+
+test "a replacement that comes just before the swap survives a mishap at any call" {
+  set_time_limit(120s)
+  set_up(replacement_count: 1)
+  approve_until_any_mishap()
+  try_again()
+  expect approved_files() == [if has_replaced(1) { "theirs 1" } else { "new" }, "new"]
+}
+
+test "one that comes while another is being put back is never lost either" {
+  set_time_limit(120s)
+  set_up(replacement_count: 2)
+  approve_until_any_mishap()
+  try_again()
+  expect not has_replaced(2) or approved_files().has("theirs 2")
+}
+
+test "the last replacement wins, however many come between the swaps" {
+  count = each(1..=3)
+  set_up(count)
+  outcome = approve_against_rival(Workspace.open("w"))
+  if count == 1 {
+    expect outcome is :replaced
+  } else {
+    expect outcome is :replaced_twice(aside) and Fs.files["w/{aside}"] == "theirs {count - 1}".bytes
+  }
+
+  expect io.read_text("w/approved/a.ppm") == "theirs {count}"
+}
+
+test "a disk that can't swap still takes approvals, and keeps an earlier replacement" {
+  set_up(replacement_count: 0)
+  Fs.supports_swaps = false
+  io.save("w/approved/a.ppm", "theirs")
+  try_again()
+  expect approved_files() == ["theirs", "new"]
+}
+
+test "an approved image that can't be read is left alone, with nothing beside it" {
+  set_up(replacement_count: 0)
+  file_details.chmod("w/approved/a.ppm", 0)
+  expect approve(Workspace.open("w"), approval_of("a.ppm")) == :blocked(:denied)
+  expect io.list_names("w/approved") == ["a.ppm", "b.ppm"]
+}
