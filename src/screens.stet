@@ -6,6 +6,7 @@ import ./finding { Finding, Sight }
 import ./history { History }
 import ./png
 import ./preview
+import ./setbacks { Setbacks }
 import ./shot { Difference, Shot }
 import ./summary { Member }
 import ./workspace { Place, Workspace }
@@ -25,14 +26,14 @@ pub type Screens {
   // These outlast their files, since a test run may begin by emptying incoming/.
   pub readonly histories: Map<Text, History>,
   findings: Map<Text, Finding> = Map(),
-  // What each screen's files were like just before they were last read.
+  // What each screen's files were like just before they were last read, unless that failed.
   stamps: Map<Text, Stamps> = Map(),
   // The screens that had a file open for writing then.
   unfinished: Set<Text> = Set(),
   // The screens that have to be compared again.
   pending: Set<Text> = Set(),
-  // The folders below incoming/ that couldn't be listed, with the reasons.
-  closed_folders: List<(Text, Text)> = [],
+  // What the last survey couldn't see into, with the reasons.
+  unlisted: List<(Text, Text)> = [],
 }
 
 pub fn Screens.new(take histories: Map<Text, History>) -> Screens { Screens { histories } }
@@ -52,35 +53,35 @@ pub fn Screens.has_unfinished(self) -> Bool { not @unfinished.is_empty() }
 pub fn Screens.mark_newly_finished(edit self, files: Workspace) {
   for screen in @unfinished {
     paths = [Place.incoming.path(screen), Place.approved.path(screen)]
-    if not paths.any(path => files.is_being_written(path)) { @pending.add(screen) }
+
+    // The look reports it.
+
+    // If this fails, so will the look, which reports it.
+    is_open = paths.any(path => files.is_being_written(path)) catch _ { false }
+    if not is_open { @pending.add(screen) }
   }
 }
 
-// Lists incoming/, and marks the screens that are new, gone or different. This finds what no event
-// names, such as the files of a folder that was moved, or a write through another hard link.
+// Lists incoming/, and marks the screens that are new, gone or different, or whose last look
+// failed. This finds what no event names, such as the files of a folder that was moved, or a write
+// through another hard link. It does all that it can before it fails.
 pub fn Screens.survey(edit self, files: Workspace) {
-  var closed = List<(Text, Text)>()
-  entries = files.root.walk(
-    Place.incoming.folder,
-    below => not workspace.is_hidden(below),
-    on_failure: (below, e) => {
-      if workspace.is_lasting(e.reason) {
-        closed.push(("{below}/", "the folder can't be listed: {e.reason}"))
-      } else if e.reason is not :missing {
-        fail e
-      }
-    },
-  ) catch io.Error { reason: :missing, .. } {
-    []
+  listing = files.files_below(:incoming)
+  for path in listing.files {
+    if not @findings.has(path) { @mark(path) }
   }
 
-  @closed_folders = closed
-  for entry in entries {
-    if entry.stat.kind != :folder and not @stamps.has(entry.name) { @mark(entry.name) }
+  for screen, _ in @findings {
+    is_unchanged = (@stamps.get(screen) == stamps_of(files, screen)) catch _ { false }
+    if not is_unchanged { @pending.add(screen) }
   }
 
-  for screen, stamps in @stamps {
-    if stamps_of(files, screen) != stamps { @pending.add(screen) }
+  @unlisted = listing.failures.map(((path, e)) => {
+    (path, "{if path.ends_with("/") { "the folder" } else { "it" }} can't be listed: {e.reason}")
+  })
+
+  for (_, e) in listing.failures {
+    if not workspace.is_lasting(e.reason) { fail e }
   }
 }
 
@@ -120,19 +121,18 @@ fn Screens.note_arrival(edit self, screen: Str, appearance: Str, stamp: Str) {
 }
 
 fn Screens.examine(edit self, files: Workspace, screen: Str) {
-  stamps = stamps_of(files, screen)
-  stat = stamps.0 else return @forget(screen)
-
-  incoming = look(files, Place.incoming.path(screen))
-  approved = look(files, Place.approved.path(screen))
-  found = finding.assess(@findings.get(screen) else :absent, approved, incoming)
-
+  (incoming_path, approved_path) = (Place.incoming.path(screen), Place.approved.path(screen))
+  stat = files.stat(incoming_path) else return @forget(screen)
+  incoming = look(files, incoming_path)
   if incoming is :finished(arrived) {
-    if found is :differs(comparison) {
-      keep_for_review(files, approved, arrived, comparison.difference)
-    }
-
     @note_arrival(screen, arrived.appearance(), "{stat.inode} {stat.modified}")
+  }
+
+  stamps: Stamps = (stat, files.stat(approved_path))
+  approved = look(files, approved_path)
+  found = finding.assess(@findings.get(screen) else :absent, approved, incoming)
+  if incoming is :finished(arrived) and found is :differs(comparison) {
+    keep_for_review(files, approved, arrived, comparison.difference)
   }
 
   @findings[screen] = found
@@ -144,13 +144,22 @@ fn Screens.examine(edit self, files: Workspace, screen: Str) {
   }
 }
 
-// If this fails or is canceled, the screens that it didn't finish stay pending.
+// A screen whose look fails has that as its finding, until the next survey marks it again. This
+// then fails too, but only after it has looked at the others.
 pub fn Screens.examine_pending(edit self, files: Workspace) {
+  var setbacks = Setbacks()
   for screen in @pending.keys().sorted() {
     if not tasks.yield_now() { fail files.root.error("", :canceled) }
-    @examine(files, screen)
+    @examine(files, screen) catch e {
+      setbacks.add(e)
+      @forget(screen)
+      @findings[screen] = :problem(summary.printable("{e}"))
+    }
+
     @pending.swap_remove(screen)
   }
+
+  setbacks.fail_if_any()
 }
 
 // Where every screen stands. Each list is sorted by name, so it's the same after a restart.
@@ -185,7 +194,7 @@ pub fn Screens.standing(self) -> Standing {
     not @is_unstable(member.screen) and @findings.get(member.screen) == :differs(member.comparison)
   }
 
-  var standing = Standing { problems: @closed_folders }
+  var standing = Standing { problems: @unlisted.filter(((path, _)) => not @findings.has(path)) }
   names = @findings.keys().sorted()
   for at, screen in names {
     invariant every done in 0..at { @is_placed(names[done], standing) }

@@ -10,6 +10,7 @@ import ./expiry
 import ./memory { Memory }
 import ./reports
 import ./screens { Screens }
+import ./setbacks { Setbacks }
 import ./summary { Summary }
 import ./workspace { Place, Workspace }
 
@@ -34,6 +35,7 @@ pub type Watcher {
   // When to bring the reports up to date. It's none if they are.
   next_report: MonotonicTime?,
   paused_until: MonotonicTime,
+  unfinished_summaries: Int = 0,
 }
 
 pub fn Watcher.open(top: Path, keep_for: Duration) -> Watcher {
@@ -100,28 +102,43 @@ fn Watcher.report(edit self) {
   @paused_until = Clock.monotonic() + pause_per_screen * written
 }
 
-// Does all the work that's due, and returns when to do so again if no event comes first. If this
-// fails, the work that's left is still due.
-fn Watcher.catch_up(edit self) -> MonotonicTime {
-  unfinished_summaries = acceptance.accept_all(@files, edit @all)
+// Compares the screens that need it. Those that fail are left for the next survey.
+fn Watcher.compare(edit self) {
+  var setbacks = Setbacks()
   if Clock.monotonic() >= @next_survey {
-    @all.survey(@files)
+    @all.survey(@files) catch e { setbacks.add(e) }
     @next_survey = Clock.monotonic() + survey_interval
     @plan_report()
   }
 
   @all.mark_newly_finished(@files)
   if @all.has_pending() { @plan_report() }
-  @all.examine_pending(@files)
+  @all.examine_pending(@files) catch e { setbacks.add(e) }
 
+  if not setbacks.failures.is_empty() {
+    @next_survey = min(@next_survey, Clock.monotonic() + retry_interval)
+  }
+
+  setbacks.fail_if_any()
+}
+
+// Does all the work that's due. What fails is due again after `retry_interval`.
+fn Watcher.catch_up(edit self) -> Setbacks {
+  var setbacks = Setbacks()
+  @unfinished_summaries = acceptance.accept_all(@files, edit @all)
+  @compare() catch e { setbacks.add(e) }
   if @next_report is some(due) and Clock.monotonic() >= due { @report() }
+  setbacks
+}
 
+// When to catch up again, if no event comes first.
+fn Watcher.next_wake(self) -> MonotonicTime {
   wake = min(@next_survey, @next_report else @next_survey)
-  is_waiting = unfinished_summaries > 0 or @all.has_unfinished()
+  is_waiting = @unfinished_summaries > 0 or @all.has_unfinished()
   if is_waiting { min(wake, Clock.monotonic() + recheck_interval) } else { wake }
 }
 
-pub fn Watcher.run_once(edit self) { _ = @catch_up() }
+pub fn Watcher.run_once(edit self) { @catch_up().fail_if_any() }
 
 // Runs until the task is canceled. A full or failing disk is waited out.
 pub fn Watcher.watch(edit self, top: Path) {
@@ -130,13 +147,15 @@ pub fn Watcher.watch(edit self, top: Path) {
     "/.shotwatch", "/images", "/previews", "/outdated", "/done", "/refused", ".git",
   ])
   while not tasks.is_canceled() {
-    wake = @catch_up() catch io.Error(e) {
-      if tasks.is_canceled() { return }
-      Log.line("{e}, so trying again in {retry_interval}")
+    failures = @catch_up().failures catch io.Error(e) {
       _ = tasks.sleep(retry_interval)
-      Clock.monotonic()
+      [e]
     }
 
+    if tasks.is_canceled() { return }
+    for failure in failures { Log.line("{failure}, so trying again in {retry_interval}") }
+
+    wake = @next_wake()
     changes = tasks.limit_waits(max(wake - Clock.monotonic(), 1ms), () => tree.next()) else []
     for change in changes {
       if change.kind is :watch_ended { fail io.error(top, :missing) }

@@ -110,6 +110,35 @@ pub fn Workspace.files_in(self, place: Place) -> List<Text> {
     .map(entry => entry.name)
 }
 
+// Paths are below the place that was listed. That of a folder ends in a slash.
+pub data Listing { files: List<Text> = [], failures: List<(Text, io.Error)> = [] }
+
+// Finds all that isn't a folder or hidden. Each name is looked up by itself, since in a walk, one
+// that can't be would hide its whole folder.
+pub fn Workspace.files_below(self, place: Place) -> Listing {
+  var listing = Listing {}, folders: List<Text> = [""]
+  while folders.pop() is some(folder) {
+    names = @root.list_names(place.path(folder).trim_suffix("/")) catch e {
+      if e.reason is not :missing {
+        listing.failures.push((if folder == "" { "./" } else { folder }, e))
+      }
+
+      continue
+    }
+
+    for path in names.filter(name => not is_hidden(name)).map(name => folder + name) {
+      stat = @root.stat(place.path(path)) catch e {
+        listing.failures.push((path, e))
+        continue
+      }
+
+      if stat?.kind == :folder { folders.push("{path}/") } else { listing.files.push(path) }
+    }
+  }
+
+  listing
+}
+
 pub fn Workspace.has(self, place: Place, name: Str) -> Bool { @root.exists(place.path(name)) }
 
 // Saves a file whose name stands for its contents, unless it's already there.

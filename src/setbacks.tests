@@ -1,0 +1,123 @@
+// These tests run the real main on a disk where one file keeps giving I/O errors.
+import system { At }
+import unix { FileInfo }
+import server/scenarios { HostProcess, remove_file, run_command, start_command, wait, write_file }
+import ./main as program
+import ./team {
+  accept, arrive, change, groups, is_approved, names_in, set_approved, summary_with, text_of,
+}
+
+// A file with a bad inode can't even be looked up, which also fails a listing that has its Stat.
+type Flaw = bad_contents | bad_inode
+
+port Damage {
+  flaw_of(path: [u8]) -> Flaw?
+}
+
+// The bad file is any whose path ends with this text.
+shared type OneBadFile { bad: (Text, Flaw)? = none }
+
+OneBadFile is Damage {
+  fn flaw_of(self, path: [u8]) -> Flaw? {
+    (ending, flaw) = try @bad
+    if path.ends_with(ending) { flaw } else { none }
+  }
+}
+
+with Damage = OneBadFile {}
+
+fn path_of(at: At) -> Text {
+  if at is :below(_, path) { path.utf8_lossy() } else { "" }
+}
+
+type DamagedDisk {}
+
+DamagedDisk is Fs {
+  fn read(self, at: At, max_bytes: Int) -> Fs.read {
+    if Damage.flaw_of(path_of(at)) is none { Fs.read(at, max_bytes) } else { :failed(:other) }
+  }
+
+  fn list_with_stat(self, at: At) -> Fs.list_with_stat {
+    listing = Fs.list_with_stat(at)
+    if listing is :ok(entries)
+        and entries.any(entry => Damage.flaw_of("{path_of(at)}/{entry.name}") == :bad_inode) {
+      return :failed(:other)
+    }
+
+    listing
+  }
+
+  forward begin, write, list, stat_path, prefetch, mkdir, mkdir_above, rename, remove
+}
+
+DamagedDisk is FileInfo {
+  fn stat(self, at: At, follow: Bool) -> FileInfo.stat {
+    if Damage.flaw_of(path_of(at)) == :bad_inode {
+      :failed(:other)
+    } else {
+      FileInfo.stat(at, follow)
+    }
+  }
+
+  forward stat_of, id_of, open_parent, read_folder, read_names, read_link_in, disk_space
+  forward get_attribute, read_attributes, check_access, has_writer_in, real_path_of, take_cause
+  forward forget_causes, are_new_files_private
+}
+
+fn main_on_damaged_disk() -> u8 {
+  with Fs, FileInfo = DamagedDisk {} { program.main() }
+}
+
+fn with_watcher(scene: fn(HostProcess)) {
+  scenarios.run(main_on_damaged_disk, autostart: false, () => {
+    process = start_command("w")
+    wait(2s)
+    scene(process)
+    expect process.exit_code() is none
+  })
+}
+
+test "a screen with a bad file is listed, holds up no others, and is compared once it mends"
+    with scenarios {
+  with_watcher(process => {
+    change("ur/a", "..", "x.")
+    wait(2s)
+    Damage.bad = ("{each("incoming", "approved")}/ur/a.ppm", each(Flaw.all))
+    set_approved("ur/a", "o.")
+    change("ur/b", "..", "x.")
+    wait(2s)
+    expect groups() == "ur/b" and text_of("status.txt").count("ur/a.ppm: ") == 1
+
+    change("ur/c", "..", "x.")
+    wait(1s)
+    expect groups() == "ur/b ur/c"
+    wait(1m)
+    expect process.stderr().count("so trying again in 5s") == 13
+
+    Damage.bad = none
+    wait(6s)
+    expect groups() == "ur/a, ur/b ur/c" and not text_of("status.txt").contains("ur/a.ppm")
+  })
+}
+
+test "--once reports the other screens, and then exits with 1" with scenarios {
+  scenarios.run(main_on_damaged_disk, autostart: false, () => {
+    for screen in ["a", "b", "ur/c"] { change(screen, "..", "x.") }
+    Damage.bad = ("{each("incoming", "approved")}/a.ppm", each(Flaw.all))
+    expect run_command("w --once").exit_code == 1
+    expect groups() == "b ur/c" and text_of("status.txt").contains("Can't be compared\n  a.ppm: ")
+  })
+}
+
+test "alternation is noticed while the approved image is bad" with scenarios {
+  with_watcher(_ => {
+    set_approved("a", ".")
+    Damage.bad = ("approved/a.ppm", each(Flaw.all))
+    for picture in ["a", "b", "a", "b"] {
+      arrive("a", picture)
+      wait(1s)
+    }
+
+    expect text_of("unstable.txt").starts_with("a.ppm")
+  })
+}
