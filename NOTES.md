@@ -30,5 +30,7 @@
 - A screenshot that's overwritten before the watcher reads it doesn't count toward alternation. A kill or a power cut forgets the arrivals since the last report.
 - Reports follow a change by half a second. After summaries are written, the next report also waits 10 ms for each screen in them. Acceptances don't wait.
 - Changes that Linux doesn't announce, such as a write through a hard link elsewhere, are found within a minute.
-- On a full or failing disk the watcher logs the failure and tries again every 5 seconds, and `--once` exits with 1. Both exit with 1 if another watcher has the folder, or a file in .shotwatch/ is damaged. The watcher also does if its folder is moved or removed.
+- On a full or failing disk the watcher logs the failure, does the rest of its work and tries again every 5 seconds. A screen whose files fail leaves its group meanwhile, and is listed in status.txt. `--once` does the rest too, and exits with 1.
+- If an acceptance fails in that way, its other screens are approved, and status.txt names the file. Until that's mended, replaced or removed, later acceptances wait and nothing expires.
+- The watcher and `--once` both exit with 1 if another watcher has the folder, or a file in .shotwatch/ is damaged. The watcher also does if its folder is moved or removed.
 - done/, refused/ and approvals.log are never cleared out.

@@ -2,10 +2,15 @@
 // their reach, so that another of the same name can't be mistaken for it, and it only moves on to
 // done/ when all its images are in place. So whatever a crash interrupts is simply done again.
 import ./approving { Outcome }
-import ./records
+import ./records { Approval }
 import ./screens { Screens }
+import ./setbacks { Setbacks }
 import ./summary { printable }
 import ./workspace { Place, Workspace }
+
+// The approvals that are over, of the summary that's being carried out. Another may fail for hours,
+// and doing these again at each try would overwrite an image that someone had changed back.
+pub type Progress = Map<Approval, Outcome>
 
 fn log_entry(screen: Str, outcome: Outcome) -> Text {
   name = printable(screen)
@@ -30,7 +35,7 @@ fn refuse(files: Workspace, name: Str, reason: Str) {
   Log.line("{name}: refused, see approvals.log")
 }
 
-fn carry_out(files: Workspace, name: Str, edit all: Screens) {
+fn carry_out(files: Workspace, name: Str, edit progress: Progress, edit all: Screens) {
   text = match take files.read_finished(Place.accepting.path(name)) {
     :whole(contents) => contents
     :unreadable(reason) => return refuse(files, name, "it can't be read: {reason}")
@@ -43,21 +48,28 @@ fn carry_out(files: Workspace, name: Str, edit all: Screens) {
     "it was edited, has expired or isn't a summary from this folder",
   )
 
-  var entries = List<Text>(), approved_count = 0
+  var setbacks = Setbacks()
   for approval in approvals {
+    if progress.has(approval) { continue }
     all.mark(approval.screen)
-    outcome = approving.approve(files, approval)
-    if outcome is :approved | :already_approved { approved_count += 1 }
-    entries.push(log_entry(approval.screen, outcome))
+    progress[approval] = approving.approve(files, approval) catch e {
+      setbacks.add(e)
+      continue
+    }
   }
 
+  setbacks.fail_if_any()
+
+  entries = approvals.map(approval => log_entry(approval.screen, progress[approval]))
+  approved_count = approvals.count(approval => progress[approval] is :approved | :already_approved)
   finish(files, name, entries, :done)
   Log.line("{name}: approved {approved_count} of {approvals.size}")
 }
 
+// The first summary of a screen wins, so those after one that fails have to wait for it.
 // Returns how many summaries are still being written, and so have to wait.
-pub fn accept_all(files: Workspace, edit all: Screens) -> Int {
-  for name in files.files_in(:accepting) { carry_out(files, name, edit all) }
+pub fn accept_all(files: Workspace, edit progress: Progress, edit all: Screens) -> Int {
+  for name in files.files_in(:accepting) { carry_out(files, name, edit progress, edit all) }
 
   var unfinished = 0
   for name in files.files_in(:accepted) {
@@ -65,8 +77,9 @@ pub fn accept_all(files: Workspace, edit all: Screens) -> Int {
     if files.read_finished(Place.accepted.path(name)) is :unfinished | :whole([]) {
       unfinished += 1
     } else {
+      progress.clear()
       files.move(name, :accepted, :accepting)
-      carry_out(files, name, edit all)
+      carry_out(files, name, edit progress, edit all)
     }
   }
 

@@ -1,8 +1,10 @@
 // Brings review/, status.txt and unstable.txt up to date with the screens.
+import io
 import system
 import ./history { History }
 import ./records
 import ./screens { Standing }
+import ./setbacks { Setbacks }
 import ./summary { Summary, printable }
 import ./workspace { Place, Workspace }
 
@@ -11,7 +13,7 @@ fn section(title: Str, lines: [Text]) -> Text {
   "\n{title}\n" + lines.map(line => "  {line}\n").join("")
 }
 
-fn status(standing: Standing, summaries: [Summary]) -> Text {
+fn status(standing: Standing, summaries: [Summary], holdup: io.Error?) -> Text {
   largest_first = summaries.sorted_by(one => -one.members.size)
   "{standing.changed.size} changed in {summaries.size.with_noun("group", "groups")}, "
     + "{standing.same_count} as approved, {standing.unstable.size} unstable\n"
@@ -24,41 +26,65 @@ fn status(standing: Standing, summaries: [Summary]) -> Text {
       "Can't be compared",
       standing.problems.map(((name, why)) => "{printable(name)}: {why}"),
     )
+    + if holdup is some(failure) {
+      section("Acceptances are held up", [printable("{failure}")])
+    } else {
+      ""
+    }
 }
 
 fn unstable_line(screen: Str, past: History) -> Text {
   "{printable(screen)}: has switched between two appearances {past.flips} times\n"
 }
 
-// Returns how many screens are in the summaries that it had to write.
-pub fn publish(files: Workspace, standing: Standing, summaries: [Summary]) -> Int {
-  files.root.make_folders(Place.accepted.folder)
+// Returns false if the summary was already there.
+fn offer(files: Workspace, one: Summary) -> Bool {
+  // The record comes first, since the summary may be accepted as soon as it appears.
+  records.save(files, one)
+  if files.has(:review, one.name) { return false }
+  files.keep(:review, one.name, one.text)
+  Log.line("{one.name}: {system.unquoted_line(summary.headline(one.members))}")
+  true
+}
 
-  // A file that's already there isn't saved again, but the run that saved it may have been killed
-  // before it synced. A power cut mustn't take a summary away, or leave one without its images.
-  for place in [Place.images, Place.previews, Place.records, Place.review] { files.sync(place) }
-
-  var written = 0
-  for one in summaries {
-    // The record comes first, since the summary may be accepted as soon as it appears.
-    records.save(files, one)
-    if files.has(:review, one.name) { continue }
-    files.keep(:review, one.name, one.text)
-    written += one.members.size
-    Log.line("{one.name}: {system.unquoted_line(summary.headline(one.members))}")
-  }
-
+fn withdraw_all_but(files: Workspace, summaries: [Summary]) {
   current = Set.of(summaries.map(one => one.name))
   for name in files.files_in(:review) {
     if summary.is_summary_name(name) and not current.has(name) {
       files.move(name, :review, :outdated)
     }
   }
+}
 
-  files.update(
-    "unstable.txt",
-    standing.unstable.map(((screen, past)) => unstable_line(screen, past)).join(""),
-  )
-  files.update("status.txt", status(standing, summaries))
+// Returns how many screens are in the summaries that it had to write. If one file fails, it writes
+// the others first. `holdup` is what the acceptances are waiting on.
+pub fn publish(
+  files: Workspace,
+  standing: Standing,
+  summaries: [Summary],
+  holdup: io.Error?,
+) -> Int {
+  var setbacks = Setbacks(), written = 0
+  files.root.make_folders(Place.accepted.folder) catch e { setbacks.add(e) }
+
+  // A file that's already there isn't saved again, but the run that saved it may have been killed
+  // before it synced. A power cut mustn't take a summary away, or leave one without its images.
+  for place in [Place.images, Place.previews, Place.records, Place.review] { files.sync(place) }
+
+  for one in summaries {
+    is_new = offer(files, one) catch e {
+      setbacks.add(e)
+      continue
+    }
+
+    if is_new { written += one.members.size }
+  }
+
+  withdraw_all_but(files, summaries) catch e { setbacks.add(e) }
+
+  unstable = standing.unstable.map(((screen, past)) => unstable_line(screen, past)).join("")
+  files.update("unstable.txt", unstable) catch e { setbacks.add(e) }
+  files.update("status.txt", status(standing, summaries, holdup)) catch e { setbacks.add(e) }
+  setbacks.fail_if_any()
   written
 }

@@ -121,3 +121,85 @@ test "alternation is noticed while the approved image is bad" with scenarios {
     expect text_of("unstable.txt").starts_with("a.ppm")
   })
 }
+
+test "whichever of the watcher's own files goes bad, a new change reaches review/" with scenarios {
+  with_watcher(_ => {
+    change("a", "..", "x.")
+    wait(2s)
+    folder = each("", "images/", "previews/", "review/", ".shotwatch/records/")
+    name = if folder == "" {
+      "{each("status.txt", "unstable.txt", "memory.json")}"
+    } else {
+      names_in(folder.trim_suffix("/"))[0]
+    }
+
+    Damage.bad = (folder + name, each(Flaw.all))
+    change("b", "..", "y.")
+    wait(2s)
+    expect groups() == "a, b"
+
+    Damage.bad = none
+    wait(6s)
+    expect text_of("status.txt").starts_with("2 changed in 2 groups")
+  })
+}
+
+// Accepts the group of a and b, once a's approved image has gone bad.
+fn hold_up_acceptance() {
+  for screen in ["a", "b"] { change(screen, "..", "x.") }
+  wait(2s)
+  Damage.bad = ("approved/a.ppm", each(Flaw.all))
+  accept(summary_with("a"))
+  wait(2s)
+}
+
+test "an acceptance that's held up is reported, and hides no new change" with scenarios {
+  with_watcher(process => {
+    hold_up_acceptance()
+    expect is_approved("b", "x.") and names_in("done").is_empty()
+    expect text_of("status.txt").contains("Acceptances are held up\n  \"w/approved/a.ppm\": ")
+
+    change("c", "..", "y.")
+    wait(1s)
+    expect groups() == "c"
+    expect process.stderr().count("trying again") == 2  // Once to approve it, and once to compare.
+
+    Damage.bad = none
+    wait(6s)
+    expect is_approved("a", "x.") and names_in("done").size == 1
+    expect not text_of("status.txt").contains("held up")
+  })
+}
+
+test "its later tries don't overwrite an image that was changed back meanwhile" with scenarios {
+  with_watcher(_ => {
+    hold_up_acceptance()
+    set_approved("b", "..")
+    Damage.bad = none
+    wait(6s)
+    expect is_approved("a", "x.") and is_approved("b", "..")
+
+    accept(summary_with("b"))
+    wait(2s)
+    expect is_approved("b", "x.")
+  })
+}
+
+test "it doesn't expire, and a later summary of its screen doesn't overtake it" with scenarios {
+  with_watcher(_ => {
+    change("a", "..", "y.")
+    wait(2s)
+    later = text_of("review/{summary_with("a")}")
+    hold_up_acceptance()
+    write_file("w/accepted/a-later-one", later)
+    remove_file("w/incoming/a.ppm")
+    for _ in 0..2 {
+      scenarios.move_clock(200h)
+      wait(10s)
+    }
+
+    Damage.bad = none
+    wait(6s)
+    expect is_approved("a", "x.") and names_in("done").size == 2
+  })
+}

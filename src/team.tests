@@ -20,7 +20,8 @@ pub fn run_once() { expect run_command("w --once").exit_code == 0 }
 pub fn text_of(path: Str) -> Text { read_file("w/{path}") else "" }
 
 pub fn names_in(folder: Str) -> List<Text> {
-  names = main_host().run_function(() => io.list_names("w/{folder}") catch e { panic("{e}") })
+  names = main_host()
+    .run_function(() => io.Folder.open_to_read("w").list_names(folder) catch e { panic("{e}") })
   names.filter(name => not name.starts_with("."))
 }
 

@@ -26,6 +26,9 @@ const recheck_interval = 1s
 const retry_interval = 5s
 const survey_interval = 1m
 
+// Why the acceptances are waiting.
+data Holdup { failure: io.Error, retry_at: MonotonicTime }
+
 pub type Watcher {
   files: Workspace,
   all: Screens,
@@ -36,6 +39,8 @@ pub type Watcher {
   next_report: MonotonicTime?,
   paused_until: MonotonicTime,
   unfinished_summaries: Int = 0,
+  progress: acceptance.Progress = Map(),
+  holdup: Holdup? = none,
 }
 
 pub fn Watcher.open(top: Path, keep_for: Duration) -> Watcher {
@@ -92,14 +97,39 @@ fn Watcher.report(edit self) {
   // A file that's back in use loses its old clock before any summary relies on it.
   used = expiry.files_used_by(summaries)
   @unused_since.retain((path, _) => not used.has(path))
-  @remember()
+  var setbacks = Setbacks()
+  @remember() catch e { setbacks.add(e) }
 
-  written = reports.publish(@files, standing, summaries)
-  @unused_since = expiry.sweep(@files, used, @unused_since, @keep_for)
-  @remember()
+  written = reports.publish(@files, standing, summaries, @holdup?.failure)
+  @paused_until = Clock.monotonic() + pause_per_screen * written
+  setbacks.fail_if_any()
+
+  // An acceptance that's held up still needs its record and its images.
+  if @holdup is none {
+    @unused_since = expiry.sweep(@files, used, @unused_since, @keep_for)
+    @remember()
+  }
 
   @next_report = none
-  @paused_until = Clock.monotonic() + pause_per_screen * written
+}
+
+fn Watcher.accept(edit self) {
+  if @holdup is some(holdup) {
+    // A try causes events of its own, which mustn't set off the next one.
+    if Clock.monotonic() < holdup.retry_at { return }
+    @holdup = none
+    @plan_report()
+  }
+
+  @unfinished_summaries = acceptance.accept_all(
+    @files,
+    edit @progress,
+    edit @all,
+  ) catch io.Error(failure) {
+    @holdup = Holdup { failure, retry_at: Clock.monotonic() + retry_interval }
+    @plan_report()
+    fail failure
+  }
 }
 
 // Compares the screens that need it. Those that fail are left for the next survey.
@@ -125,15 +155,22 @@ fn Watcher.compare(edit self) {
 // Does all the work that's due. What fails is due again after `retry_interval`.
 fn Watcher.catch_up(edit self) -> Setbacks {
   var setbacks = Setbacks()
-  @unfinished_summaries = acceptance.accept_all(@files, edit @all)
+  @accept() catch io.Error(e) { setbacks.add(e) }
   @compare() catch e { setbacks.add(e) }
-  if @next_report is some(due) and Clock.monotonic() >= due { @report() }
+  if @next_report is some(due) and Clock.monotonic() >= due {
+    @report() catch e {
+      setbacks.add(e)
+      @next_report = max(Clock.monotonic() + retry_interval, @paused_until)
+    }
+  }
+
   setbacks
 }
 
 // When to catch up again, if no event comes first.
 fn Watcher.next_wake(self) -> MonotonicTime {
-  wake = min(@next_survey, @next_report else @next_survey)
+  var wake = min(@next_survey, @next_report else @next_survey)
+  if @holdup is some(holdup) { wake = min(wake, holdup.retry_at) }
   is_waiting = @unfinished_summaries > 0 or @all.has_unfinished()
   if is_waiting { min(wake, Clock.monotonic() + recheck_interval) } else { wake }
 }
@@ -147,11 +184,7 @@ pub fn Watcher.watch(edit self, top: Path) {
     "/.shotwatch", "/images", "/previews", "/outdated", "/done", "/refused", ".git",
   ])
   while not tasks.is_canceled() {
-    failures = @catch_up().failures catch io.Error(e) {
-      _ = tasks.sleep(retry_interval)
-      [e]
-    }
-
+    failures = @catch_up().failures catch io.Error(canceled) { [canceled] }
     if tasks.is_canceled() { return }
     for failure in failures { Log.line("{failure}, so trying again in {retry_interval}") }
 

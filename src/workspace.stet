@@ -162,6 +162,7 @@ pub fn Workspace.move(self, name: Str, from: Place, to: Place) {
 
 // Leaves the file alone if it wouldn't change, so that its time says when it last did.
 pub fn Workspace.update(self, path: Str, contents: [u8]) {
-  if @read_finished(path) is :whole(current) and current == contents { return }
+  found = @read_finished(path) catch e { Contents.unreadable(e.reason) }  // Saving may mend it.
+  if found is :whole(current) and current == contents { return }
   @root.save(path, contents)
 }
