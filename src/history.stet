@@ -38,6 +38,9 @@ pub fn History.after(self, appearance: Str, stamp: Str) -> History {
     result.is_unstable()
   }
 
+  // Reading the same file again isn't an arrival.
+  claim if appearance == @latest and stamp == @stamp { result == self }
+
   if appearance == @latest {
     return if stamp == @stamp { self } else { History { ..self, repeats: @repeats + 1, stamp } }
   }
@@ -48,4 +51,46 @@ pub fn History.after(self, appearance: Str, stamp: Str) -> History {
 
 pub fn History.is_unstable(self) -> Bool {
   @flips >= unstable_flips and @repeats < settling_arrivals
+}
+
+// Its counts are far from overflowing, as they are until a screen has had 2^55 screenshots.
+pub spec fn History.has_room(self) -> Bool { @flips < 1 << 55 and @repeats < 1 << 55 }
+
+// Whatever came before, A B A B is unstable.
+pub proof fn alternating_is_unstable(past: History, a: Str, b: Str, stamps: [Text; 4]) {
+  require past.has_room(), a != b
+
+  spec halfway = past.after(a, stamps[0]).after(b, stamps[1])
+  claim halfway.after(a, stamps[2]).after(b, stamps[3]).is_unstable()
+}
+
+// A switch leaves no trace of the repeats before it, so A A B B B A B is unstable too.
+pub proof fn a_switch_forgets_repeats(past: History, next: Str, stamps: [Text; 2]) {
+  require past.has_room(), next != past.latest
+  claim past.after(past.latest, stamps[0]).after(next, stamps[1]) == past.after(next, stamps[1])
+}
+
+// A screen's first appearance goes to review.
+pub proof fn a_new_screen_is_stable(appearance: Str, stamp: Str) {
+  claim not History.new(appearance, stamp).is_unstable()
+  claim History.new(appearance, stamp).latest == appearance
+    and History.new(appearance, stamp).other is none
+}
+
+// A change to a third appearance that's undone once, as in A B A, isn't unstable.
+pub proof fn changing_back_is_stable(past: History, third: Str, stamps: [Text; 2]) {
+  require third != past.latest and past.other != third
+  claim not past.after(third, stamps[0]).after(past.latest, stamps[1]).is_unstable()
+}
+
+// After a switch, an unstable screen stays so through four screenshots alike, and the fifth ends
+// it.
+pub proof fn five_alike_settle_it(past: History, next: Str, stamps: [Text; 5]) {
+  require past.has_room(), next != past.latest
+  require every at in 1..5 { stamps[at] != stamps[at - 1] }
+
+  spec first = past.after(next, stamps[0])
+  spec fourth = first.after(next, stamps[1]).after(next, stamps[2]).after(next, stamps[3])
+  claim fourth.is_unstable() == first.is_unstable()
+  claim not fourth.after(next, stamps[4]).is_unstable()
 }

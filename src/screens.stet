@@ -175,23 +175,32 @@ fn Screens.is_unstable(self, screen: Str) -> Bool {
   @histories.get(screen) is some(past) and past.is_unstable()
 }
 
-// A changed screen goes to review, unless it's unstable, and then it's listed as that.
+// An unstable screen is listed as that, and any other that has changed goes to review. One that
+// can't be compared is listed with the reason.
 spec fn Screens.is_placed(self, screen: Text, standing: Standing) -> Bool {
-  if @findings.get(screen) is some(:differs(comparison)) {
-    if @is_unstable(screen) {
-      any listed in standing.unstable { listed.0 == screen }
-    } else {
-      any member in standing.changed { member.screen == screen and member.comparison == comparison }
-    }
+  is_sorted_out = if @histories.get(screen) is some(past) and past.is_unstable() {
+    any listed in standing.unstable { listed.0 == screen }
+  } else if @findings.get(screen) is some(:differs(comparison)) {
+    any member in standing.changed { member.screen == screen and member.comparison == comparison }
   } else {
     true
   }
+
+  is_sorted_out
+    and if @findings.get(screen) is some(:problem(reason)) {
+      any listed in standing.problems { listed.0 == screen and listed.1 == reason }
+    }
 }
 
 pub fn Screens.standing(self) -> Standing {
   claim every screen, _ in @findings { @is_placed(screen, result) }
   claim every member in result.changed {
-    not @is_unstable(member.screen) and @findings.get(member.screen) == :differs(member.comparison)
+    not (@histories.get(member.screen) is some(past) and past.is_unstable())
+      and @findings.get(member.screen) == :differs(member.comparison)
+  }
+
+  claim every listed in result.unstable {
+    @histories.get(listed.0) is some(past) and past.is_unstable()
   }
 
   var standing = Standing { problems: @unlisted.filter(((path, _)) => not @findings.has(path)) }
