@@ -1,4 +1,6 @@
 // The pixels that differ between two images of one size.
+part patch_laws
+
 import bytes { Bytes }
 import ./image { Color, Image }
 
@@ -36,9 +38,31 @@ spec fn is_covered(
     or any spot in spots { left + spot.x == x and top + spot.y == y }
 }
 
+pub spec fn comes_before(one: Spot, other: Spot) -> Bool {
+  one.y < other.y or (one.y == other.y and one.x < other.x)
+}
+
+pub spec fn in_reading_order(spots: [Spot]) -> Bool {
+  every later in 0..spots.size {
+    every earlier in 0..later { comes_before(spots[earlier], spots[later]) }
+  }
+}
+
+// The spots are inside a rectangle with this corner and size, and touch each of its edges.
+pub spec fn fit_exactly(spots: [Spot], left: Int, top: Int, width: Int, height: Int) -> Bool {
+  (every spot in spots {
+    left <= spot.x < left + width and top <= spot.y < top + height
+  })
+    and (any spot in spots { spot.x == left })
+    and (any spot in spots { spot.y == top })
+    and (any spot in spots { spot.x == left + width - 1 })
+    and (any spot in spots { spot.y == top + height - 1 })
+}
+
 // Returns the changed pixels in reading order, measured from the corner of the image.
 fn changed_pixels(before: Image, after: Image) -> List<Spot> {
   require before.has_size_of(after)
+  claim in_reading_order(result)
   claim every spot in result { changed_like(before, after, spot.x, spot.y, spot) }
   claim every y in 0..before.height() {
     every x in 0..before.width { is_covered(before, after, x, y, result, 0, 0) }
@@ -56,6 +80,13 @@ fn changed_pixels(before: Image, after: Image) -> List<Spot> {
 }
 
 fn area_around(spots: [Spot]) -> Area? {
+  proved require in_reading_order(spots)
+  claim if result is some(area) {
+    fit_exactly(spots, area.left, area.top, area.width, area.height)
+  } else {
+    spots.is_empty()
+  }
+
   left = (try spots.min_by(spot => spot.x)).x
   right = (try spots.max_by(spot => spot.x)).x
   top = (try spots.first()).y
@@ -83,6 +114,12 @@ pub fn between(before: Image, after: Image) -> Patch? {
         is_covered(before, after, x, y, found.spots, found.area.left, found.area.top)
       }
     }
+  }
+
+  // There's only one way to list them: in this order, and from the corner of the smallest area.
+  claim if result is some(found) {
+    in_reading_order(found.spots)
+      and fit_exactly(found.spots, 0, 0, found.area.width, found.area.height)
   }
 
   spots = changed_pixels(before, after)
