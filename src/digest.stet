@@ -5,7 +5,11 @@ import sha256
 // In hexadecimal, as sha256sum prints it.
 pub type Digest = Text
 
-pub fn of(contents: [u8]) -> Digest { codec.hex(sha256.sha256(contents)) }
+pub fn of(contents: [u8]) -> Digest {
+  claim result == codec.hex_of(sha256.sha256_of(contents))
+
+  codec.hex(sha256.sha256(contents))
+}
 
 // Enough of a digest for a name that people type.
 pub fn short(digest: Str) -> Str { digest.first_bytes(16) }

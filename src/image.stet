@@ -16,5 +16,7 @@ pub fn Image.drawn(width: Size, height: Size, color_at: fn(Int, Int) -> Color) -
 pub fn Image.height(self) -> Size { @rows.size }
 
 pub fn Image.has_size_of(self, other: Image) -> Bool {
+  claim result == (@width == other.width and @rows.size == other.rows.size)
+
   @width == other.width and @height() == other.height()
 }

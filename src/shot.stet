@@ -1,29 +1,75 @@
 // A finished screenshot file, and how it differs from another.
+part shot_laws
+
 import bytes { Bytes }
 import codec
 import sha256
 import ./digest { Digest }
-import ./image { Image }
+import ./image { Color, Image }
 import ./patch { Area, Spot }
 import ./ppm
 
 // `id` stands for the exact bytes of `file`.
 pub type Shot { pub readonly file: List<u8>, pub readonly id: Digest, pub readonly image: Image }
+  claim @id == digest.of(@file)
 
 pub fn Shot.decode(take file: List<u8>) -> Shot {
+  claim if succeeds { result.file == file }
+
   image = ppm.decode(file)
   id = digest.of(file)
   Shot { file, id, image }
 }
 
+spec fn header(picture: Image) -> [u8] {
+  signed_decimal(picture.width) + [' '] + signed_decimal(picture.rows.size) + ['\n']
+}
+
+spec fn spelled_color(color: Color) -> [u8] {
+  [u8.wrap(color), u8.wrap(color >> 8), u8.wrap(color >> 16), u8.wrap(color >> 24)]
+}
+
+spec fn spelled_row(row: [Color]) -> [u8] { row.flat_map(color => spelled_color(color)) }
+
+spec fn spelled_rows(rows: [List<Color>]) -> [u8] { rows.flat_map(row => spelled_row(row)) }
+
+// The bytes that an appearance is the digest of.
+pub spec fn spelled(picture: Image) -> [u8] { header(picture) + spelled_rows(picture.rows) }
+
 // Stands for the pixels alone, however the file spells them.
 pub fn Shot.appearance(self) -> Digest {
+  claim if spelled(@image).size < 1 << 60 {
+    result == codec.hex_of(sha256.sha256_of(spelled(@image)))
+  }
+
   var hash = sha256.Sha256.new(), line = List<u8>()
+  spec empty = hash
   hash.add("{@image.width} {@image.height()}\n")
-  for row in @image.rows {
+  proof hash.add_appends_input(empty, [], header(@image))
+  for y, row in @image.rows {
+    spec done = header(@image) + spelled_rows(@image.rows[..y])
+
+    invariant if done.size < 1 << 60 { hash.has_input(done) }
+
     line.clear()
-    for color in row { line.put_le32(color) }
+    for x, color in row {
+      invariant line == spelled_row(row[..x])
+
+      line.put_le32(color)
+    }
+
+    spec was = hash
     hash.add(line)
+    prove spelled_rows(@image.rows[..y + 1]) == spelled_rows(@image.rows[..y]) + line
+    prove if done.size + line.size < 1 << 60 { hash.has_input(done + line) } by {
+      hash.add_appends_input(was, done, line)
+    }
+  }
+
+  prove if spelled(@image).size < 1 << 60 {
+    hash.digest_spec() == sha256.sha256_of(spelled(@image))
+  } by {
+    hash.digest_matches_spec(spelled(@image))
   }
 
   codec.hex(hash.digest())
@@ -42,7 +88,11 @@ claim every one: Change, other: Change {
   }
 }
 
-fn Change.key(self) -> Digest { digest.of(bytes.encode(self)) }
+fn Change.key(self) -> Digest {
+  claim result == digest.of(bytes.encode(self))
+
+  digest.of(bytes.encode(self))
+}
 
 pub type Kind = pixels(count: Size) | resized(old_width: Size, old_height: Size) | added
 
@@ -63,6 +113,14 @@ pub fn compare(approved: read Shot?, incoming: Shot) -> Difference? {
       and base.image.has_size_of(incoming.image)
       and patch.between(base.image, incoming.image) is some(found) {
     result?.change == Change.pixels(found.spots).key()
+  }
+
+  // A new screen's is named after its appearance, and a resized one's after both of its own.
+  claim if approved is none { result?.change == Change.added(incoming.appearance()).key() }
+  claim if approved is some(base)
+      and (base.image.width != incoming.image.width
+        or base.image.rows.size != incoming.image.rows.size) {
+    result?.change == Change.resized(base.appearance(), incoming.appearance()).key()
   }
 
   whole = Area { left: 0, top: 0, width: incoming.image.width, height: incoming.image.height() }

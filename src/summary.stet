@@ -8,15 +8,19 @@ pub fn Member.change(self) -> Str { @comparison.difference.change }
 
 pub type Group = List<Member> where it.size > 0
 
+spec fn have_one_change(one: Member, other: Member) -> Bool {
+  one.comparison.difference.change == other.comparison.difference.change
+}
+
 pub fn group(members: [Member]) -> List<Group> {
   // A group never mixes changes, and has every screen with its change.
   claim every same in result {
-    every one in same { members.has(one) and one.change() == same[0].change() }
+    every one in same { members.has(one) and have_one_change(one, same[0]) }
   }
 
   claim every same in result {
     every one in members {
-      if one.change() == same[0].change() { same.has(one) }
+      if have_one_change(one, same[0]) { same.has(one) }
     }
   }
 
