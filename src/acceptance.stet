@@ -36,6 +36,26 @@ fn refuse(files: Workspace, name: Str, reason: Str) {
 }
 
 fn carry_out(files: Workspace, name: Str, edit progress: Progress, edit all: Screens) {
+  // It makes no approval but those in the record of this summary's text.
+  claim before records.find(_, text) {
+    last Workspace.read_finished(_, path) returned :whole(contents)
+      and path == ".shotwatch/accepting/{name}"
+      and contents == text
+  }
+
+  claim before approving.approve(_, approval) {
+    last records.find returned some(approvals) and approvals.has(approval)
+  }
+
+  // The summary only goes to done/ once each of those is over, in this try or an earlier one.
+  claim before Workspace.move(_, _, _, to) {
+    if to == :done {
+      last records.find returned some(approvals) and every approval in approvals {
+        (old progress).has(approval) or approving.approve(_, approval) returned _
+      }
+    }
+  }
+
   text = match take files.read_finished(Place.accepting.path(name)) {
     :whole(contents) => contents
     :unreadable(reason) => return refuse(files, name, "it can't be read: {reason}")
@@ -50,6 +70,10 @@ fn carry_out(files: Workspace, name: Str, edit progress: Progress, edit all: Scr
 
   var setbacks = Setbacks()
   for approval in approvals {
+    invariant every over, _ in progress {
+      (old progress).has(over) or approving.approve(_, over) returned _
+    }
+
     if progress.has(approval) { continue }
     all.mark(approval.screen)
     progress[approval] = approving.approve(files, approval) catch e {

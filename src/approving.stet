@@ -25,6 +25,8 @@ fn folder_of(approval: Approval) -> Text {
   target.cut_last('/').0
 }
 
+fn draft_of(approval: Approval) -> Text { "{folder_of(approval)}/.shotwatch-draft" }
+
 // Each approval has a spare of its own, so that what a crash leaves is never taken for another's.
 fn spare_of(approval: Approval) -> Text {
   id = digest.of("{approval.before else "new"} {approval.after} {approval.screen}")
@@ -112,6 +114,12 @@ fn settle(files: Workspace, approval: Approval) -> Outcome? {
 }
 
 fn put_in_place(files: Workspace, approval: Approval, spare: Str, target: Str) {
+  claim if succeeds {
+    io.Folder.swap(to: target) returned true
+      or io.Folder.rename(to: target) returned _
+      or io.Folder.rename_new(to: target) returned _
+  }
+
   if approval.before is none {
     files.root.rename_new(spare, target)
   } else if not files.root.swap(spare, target) {
@@ -120,13 +128,19 @@ fn put_in_place(files: Workspace, approval: Approval, spare: Str, target: Str) {
 }
 
 fn install(files: Workspace, approval: Approval, image: [u8]) -> Outcome {
+  claim before obstacle(checked, current) {
+    checked == approval
+      and last Workspace.read_finished(_, path) returned found
+      and path == "approved/{approval.screen}"
+      and found == current
+  }
+
   claim before put_in_place(_, _, _, _) { last obstacle returned none }
 
-  (folder, spare, target) = (folder_of(approval), spare_of(approval), target_of(approval))
+  (draft, spare, target) = (draft_of(approval), spare_of(approval), target_of(approval))
 
   // The spare only appears once it's whole, since half an image would pass for a replacement.
-  draft = "{folder}/.shotwatch-draft"
-  files.root.make_folders(folder)
+  files.root.make_folders(folder_of(approval))
   files.root.remove(draft, durable: false)  // A crash may have left one.
   files.root.stage(target, image, at: draft)
 
@@ -148,6 +162,40 @@ fn install(files: Workspace, approval: Approval, image: [u8]) -> Outcome {
 pub fn approve(files: Workspace, approval: Approval) -> Outcome {
   // The only bytes that it writes are those that the summary named.
   claim before io.Folder.stage(data: written) { digest.of(written) == approval.after }
+
+  // They go from the draft to this approval's spare, and from there only to its screen's path.
+  claim before io.Folder.stage(at: draft) { draft == draft_of(approval) }
+  claim before io.Folder.swap(_, from, to, _) {
+    from == spare_of(approval) and to == "approved/{approval.screen}"
+  }
+
+  claim before io.Folder.rename(_, from, to, _, _) {
+    (from == spare_of(approval) and to == "approved/{approval.screen}")
+      or (to == spare_of(approval) and io.Folder.stage(at: from) returned _)
+  }
+
+  claim before io.Folder.rename_new(_, from, to, _, _) {
+    from == spare_of(approval)
+      and (to == "approved/{approval.screen}" or to.starts_with("{folder_of(approval)}/displaced-"))
+  }
+
+  // Apart from the draft and a damaged copy, it only removes a file that it has just read, and
+  // found to hold one of the approval's two images. So it doesn't remove a replacement.
+  claim before io.Folder.remove(_, gone, _) {
+    gone == draft_of(approval)
+      or gone == "images/{approval.after}.ppm"
+      or (last Workspace.read_finished(_, path) returned :whole(held)
+        and path == gone
+        and (digest.of(held) == approval.before or digest.of(held) == approval.after))
+  }
+
+  claim before io.Folder.remove(_, gone, _) {
+    after io.Folder.swap returned _ { Workspace.read_finished(_, gone) returned _ }
+  }
+
+  // An approval that's reported was made.
+  claim if succeeds and result is :approved { put_in_place returned _ }
+
   claim never uses files except [
     files.read,
     io.Folder.stage,

@@ -6,9 +6,14 @@
 import cli
 import io
 import sockets
+import ./acceptance
+import ./approving
 import ./records
 import ./watcher { Watcher }
 import ./workspace
+
+// Nothing is approved except by a summary that was accepted.
+claim never uses approving.approve except [acceptance.carry_out]
 
 // Compares arriving screenshots with approved ones, and groups identical changes for review.
 data Options {

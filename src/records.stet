@@ -22,7 +22,23 @@ Damaged is Shown {
 
 pub fn name_for(summary_id: Str) -> Text { "{summary_id}.json" }
 
+// It has each member's screen and two images, in order, and nothing else.
+spec fn Record.matches(self, described: Summary) -> Bool {
+  @approvals.size == described.members.size and every at, member in described.members {
+    @approvals[at].screen == member.screen
+      and @approvals[at].before == member.comparison.before
+      and @approvals[at].after == member.comparison.after
+  }
+}
+
+spec fn path_for(text: [u8]) -> [u8] { ".shotwatch/records/" + digest.of(text) + ".json" }
+
 pub fn save(files: Workspace, described: Summary) {
+  claim before io.Folder.save(path: path, data: saved) {
+    path == path_for(described.text)
+      and any record: Record { json.spells(saved, record) and record.matches(described) }
+  }
+
   approvals = described.members.map(member => Approval {
     screen: member.screen,
     before: member.comparison.before,
@@ -34,6 +50,15 @@ pub fn save(files: Workspace, described: Summary) {
 
 // Returns none if no summary had this text.
 pub fn find(files: Workspace, text: [u8]) -> List<Approval>? {
+  // It returns what the record under this text's digest holds.
+  claim if succeeds and result is some(approvals) {
+    any io.Folder.read(path: path) returned saved {
+      path == path_for(text) and every record: Record {
+        if json.spells(saved, record) { record.approvals == approvals }
+      }
+    }
+  }
+
   path = Place.records.path(name_for(digest.of(text)))
   saved = files.root.read(path) catch io.Error { reason: :missing, .. } { return none }
   record = json.decode_saved<Record>(saved) catch cause { fail Damaged { path, cause } }

@@ -40,6 +40,10 @@ fn unstable_line(screen: Str, past: History) -> Text {
 // Returns false if the summary was already there.
 fn offer(files: Workspace, one: Summary) -> Bool {
   // The record comes first, since the summary may be accepted as soon as it appears.
+  claim before Workspace.keep(_, place, _, text) {
+    if place == :review { text == one.text and records.save(_, one) returned _ }
+  }
+
   records.save(files, one)
   if files.has(:review, one.name) { return false }
   files.keep(:review, one.name, one.text)

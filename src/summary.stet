@@ -33,7 +33,30 @@ pub fn group(members: [Member]) -> List<Group> {
 
 // A summary is named after its text, so the text under a name never changes. Otherwise a reviewer
 // could read one version and move another.
-pub data Summary { id: Digest, name: Text, text: Text, members: Group }
+pub type Summary {
+  pub readonly id: Digest,
+  pub readonly name: Text,
+  pub readonly text: Text,
+  pub readonly members: Group,
+}
+  claim @id == digest.of(@text)
+
+// The lines that name a screen and its two images.
+spec fn entry_for(member: Member) -> [u8] {
+  Comparison { before, after, difference } = member.comparison
+  position = "  at       x="
+    + signed_decimal(difference.area.left)
+    + " y="
+    + signed_decimal(difference.area.top)
+    + "\n"
+  printable(member.screen).bytes
+    + "\n"
+    + (if difference.kind is :pixels(_) { position } else { "" })
+    + (if before is some(id) { "  replaces " + id + "\n" } else { "" })
+    + "  with     images/"
+    + after
+    + ".ppm\n"
+}
 
 pub fn image_name(id: Str) -> Text { "{id}.ppm" }
 
@@ -66,6 +89,8 @@ pub fn headline(members: Group) -> Text {
 }
 
 fn describe(member: Member) -> Text {
+  claim result.bytes == entry_for(member)
+
   Comparison { before, after, difference } = member.comparison
   var text = "{printable(member.screen)}\n"
   if difference.kind is :pixels(_) {
@@ -76,14 +101,29 @@ fn describe(member: Member) -> Text {
   text + "  with     images/{image_name(after)}\n"
 }
 
-pub fn Summary.of(take members: Group) -> Summary {
-  text = """
+fn opening(members: Group) -> Text {
+  """
     {headline(members)}
     See previews/{preview_name(members[0].change())}
     To approve exactly these images, move this file, unedited, into accepted/.
 
-    {members.map(describe).join("")}
+
     """
+}
+
+pub fn Summary.of(take members: Group) -> Summary {
+  claim result.members == members
+
+  // After its opening lines, the text has each member's entry, and nothing else.
+  claim result.text.bytes == opening(members).bytes + members.flat_map(member => entry_for(member))
+
+  var text = opening(members)
+  for at, member in members {
+    invariant text.bytes == opening(members).bytes + members[..at].flat_map(done => entry_for(done))
+
+    text.add(describe(member))
+  }
+
   id = digest.of(text)
   name = "group-of-{members.size}-{digest.short(id)}.txt"
   Summary { id, name, text, members }
