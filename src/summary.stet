@@ -66,7 +66,7 @@ pub fn preview_name(change: Str) -> Text { "{digest.short(change)}.png" }
 pub fn printable(name: Str) -> Text {
   var text = ""
   for char in name.chars {
-    if char.is_unsafe_to_print() or char == '\\' {
+    if char.is_unsafe_to_print() or char == '\\' or (char == ' ' and text.is_empty()) {
       text.add("\\u\{{Int(char).hex(4)}}")
     } else {
       text.push_char(char)

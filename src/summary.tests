@@ -35,3 +35,10 @@ test "a summary of other images has another name, even if the change is the same
 }
 
 expect printable("a\nb\\") == `a\u{000a}b\u{005c}`
+
+test "a screen's name can't pass for another line of its summary" {
+  name = each("  with     images/other.ppm", "a.ppm\n  with     images/other.ppm")
+  lines = Summary.of([member("a.ppm", ".", "x"), member(name, ".", "x")]).text.lines()
+  expect lines.count(line => line.starts_with("  with ")) == 2
+  expect lines.count(line => line.ends_with(".ppm") and not line.starts_with(" ")) == 2
+}
