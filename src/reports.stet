@@ -68,6 +68,10 @@ pub fn publish(
   summaries: [Summary],
   holdup: io.Error?,
 ) -> Int {
+  claim if succeeds {
+    every one in summaries { offer(_, one) returned _ }
+  }
+
   var setbacks = Setbacks(), written = 0
   files.root.make_folders(Place.accepted.folder) catch e { setbacks.add(e) }
 
@@ -75,7 +79,11 @@ pub fn publish(
   // before it synced. A power cut mustn't take a summary away, or leave one without its images.
   for place in [Place.images, Place.previews, Place.records, Place.review] { files.sync(place) }
 
-  for one in summaries {
+  for at, one in summaries {
+    invariant if setbacks.failures.is_empty() {
+      every done in 0..at { offer(_, summaries[done]) returned _ }
+    }
+
     is_new = offer(files, one) catch e {
       setbacks.add(e)
       continue

@@ -86,6 +86,10 @@ pub fn Screens.survey(edit self, files: Workspace) {
 }
 
 fn look(files: Workspace, path: Str) -> Sight {
+  claim if succeeds and result is :finished(found) {
+    last Workspace.read_finished(_, path) returned :whole(contents) and contents == found.file
+  }
+
   match take files.read_finished(path) {
     :missing => :missing
     :unfinished => :unfinished
@@ -95,6 +99,12 @@ fn look(files: Workspace, path: Str) -> Sight {
 }
 
 fn keep_for_review(files: Workspace, approved: Sight, arrived: Shot, difference: Difference) {
+  claim if succeeds {
+    any Workspace.keep(_, place, name, contents) returned _ {
+      place == :images and name == "{arrived.id}.ppm" and contents == arrived.file
+    }
+  }
+
   // The screenshot may be overwritten at any time, so what a summary describes is a copy.
   files.keep(:images, summary.image_name(arrived.id), arrived.file)
 
@@ -116,11 +126,35 @@ fn Screens.forget(edit self, screen: Str) {
 }
 
 fn Screens.note_arrival(edit self, screen: Str, appearance: Str, stamp: Str) {
+  claim if (old @histories).get(screen) is some(past) {
+    @histories.get(screen) == past.after(appearance, stamp)
+  }
+
+  claim @histories.get(screen)?.latest == appearance
+
   @histories[screen] =
     @histories.get(screen)?.after(appearance, stamp) else History.new(appearance, stamp)
 }
 
 fn Screens.examine(edit self, files: Workspace, screen: Str) {
+  // The finding comes from this screen's own two files, the right way round, and replaces the last.
+  claim before finding.assess(_, approved, incoming) {
+    (any look(_, path) returned seen { path == "approved/{screen}" and seen == approved })
+      and any look(_, path) returned seen { path == "incoming/{screen}" and seen == incoming }
+  }
+
+  claim if succeeds {
+    if @findings.get(screen) is some(found) {
+      last finding.assess returned assessed and assessed == found
+    } else {
+      last Workspace.stat(_, path) returned none and path == "incoming/{screen}"
+    }
+  }
+
+  claim every other: Text {
+    other == screen or @findings.get(other) == (old @findings).get(other)
+  }
+
   (incoming_path, approved_path) = (Place.incoming.path(screen), Place.approved.path(screen))
   stat = files.stat(incoming_path) else return @forget(screen)
   incoming = look(files, incoming_path)
@@ -144,11 +178,21 @@ fn Screens.examine(edit self, files: Workspace, screen: Str) {
   }
 }
 
+spec fn Screens.is_dealt_with(self, screen: Text) -> Bool {
+  Screens.examine(screen: screen) returned _ or @findings.get(screen) is some(:problem(_))
+}
+
 // A screen whose look fails has that as its finding, until the next survey marks it again. This
 // then fails too, but only after it has looked at the others.
 pub fn Screens.examine_pending(edit self, files: Workspace) {
+  // Only a cancel leaves a screen waiting for its look.
+  claim @pending.is_empty() or fails io.Error { reason: :canceled, .. }
+  claim every screen in old @pending { @pending.has(screen) or @is_dealt_with(screen) }
+
   var setbacks = Setbacks()
   for screen in @pending.keys().sorted() {
+    invariant every other in old @pending { @pending.has(other) or @is_dealt_with(other) }
+
     if not tasks.yield_now() { fail files.root.error("", :canceled) }
     @examine(files, screen) catch e {
       setbacks.add(e)

@@ -91,6 +91,12 @@ fn Watcher.notice(edit self, change: unix.Change) {
 }
 
 fn Watcher.report(edit self) {
+  claim before reports.publish(_, standing, summaries, _) {
+    every member in standing.changed {
+      any one in summaries { one.members.has(member) }
+    }
+  }
+
   standing = @all.standing()
   summaries = summary.group(standing.changed).map(members => Summary.of(members))
 

@@ -93,6 +93,24 @@ fn Workspace.read_between_writes(self, path: Str) -> Contents {
 
 // Reads a file, unless somebody is still writing it.
 pub fn Workspace.read_finished(self, path: Str) -> Contents {
+  // A whole file is what was read from this path, which had no writer before the read or after it,
+  // and the same Stat at both times.
+  claim before io.Folder.read(_, from, _) {
+    from == path and Workspace.is_being_written(_, path) returned false
+  }
+
+  claim if succeeds and result is :whole(contents) {
+    io.Folder.read returned contents and after io.Folder.read returned _ {
+      Workspace.is_being_written(_, path) returned false and io.Folder.stat(_, path) returned _
+    }
+  }
+
+  claim if succeeds and result is :whole(_) {
+    io.Folder.stat.calls.size == 2 and every io.Folder.stat returned first {
+      every io.Folder.stat returned second { first == second }
+    }
+  }
+
   @read_between_writes(path) catch e {
     match e.reason {
       :missing => :missing
