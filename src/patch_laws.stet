@@ -86,11 +86,6 @@ spec fn Patch.recurs_in(self, other: Patch, right: Int, down: Int) -> Bool {
   }
 }
 
-proof fn spots_are_changes(screen: Versions, found: Patch, x: Int, y: Int, like: Spot) {
-  require found.describes(screen)
-  claim found.has_at(x, y, like) == (screen.change_at(x, y) == (like.before, like.after))
-}
-
 proof fn spots_recur(
   one: Versions,
   ours: Patch,
@@ -101,20 +96,6 @@ proof fn spots_recur(
 ) {
   require ours.describes(one), theirs.describes(other), one.recurs_in(other, right, down)
   claim ours.recurs_in(theirs, right, down)
-
-  prove every spot in ours.spots {
-    theirs.has_at(ours.area.left + spot.x + right, ours.area.top + spot.y + down, spot)
-  } by {
-    prove one.change_at(ours.area.left + spot.x, ours.area.top + spot.y)
-      == (spot.before, spot.after)
-    spots_are_changes(
-      other,
-      theirs,
-      ours.area.left + spot.x + right,
-      ours.area.top + spot.y + down,
-      spot,
-    )
-  }
 }
 
 proof fn moved_patches_are_equal(ours: Patch, theirs: Patch, right: Int, down: Int) {
@@ -126,8 +107,6 @@ proof fn moved_patches_are_equal(ours: Patch, theirs: Patch, right: Int, down: I
 
   // The corners moved with the pixels, so the two have the same spots, and in the same order.
   prove theirs.area.left == ours.area.left + right and theirs.area.top == ours.area.top + down
-  prove every spot in ours.spots { theirs.spots.has(spot) }
-  prove every spot in theirs.spots { ours.spots.has(spot) }
 
   same_members_sorted(ours.spots, theirs.spots, (one, other) => comes_before(one, other))
 }

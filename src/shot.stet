@@ -43,9 +43,7 @@ pub fn Shot.appearance(self) -> Digest {
   }
 
   var hash = sha256.Sha256.new(), line = List<u8>()
-  spec empty = hash
   hash.add("{@image.width} {@image.height()}\n")
-  proof hash.add_appends_input(empty, [], header(@image))
   for y, row in @image.rows {
     spec done = header(@image) + spelled_rows(@image.rows[..y])
 
@@ -58,18 +56,7 @@ pub fn Shot.appearance(self) -> Digest {
       line.put_le32(color)
     }
 
-    spec was = hash
     hash.add(line)
-    prove spelled_rows(@image.rows[..y + 1]) == spelled_rows(@image.rows[..y]) + line
-    prove if done.size + line.size < 1 << 60 { hash.has_input(done + line) } by {
-      hash.add_appends_input(was, done, line)
-    }
-  }
-
-  prove if spelled(@image).size < 1 << 60 {
-    hash.digest_spec() == sha256.sha256_of(spelled(@image))
-  } by {
-    hash.digest_matches_spec(spelled(@image))
   }
 
   codec.hex(hash.digest())

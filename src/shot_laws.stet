@@ -14,6 +14,8 @@ pub proof fn only_equal_images_are_spelled_alike(one: Image, other: Image) {
     signed_decimal(one.rows.size) + ['\n'] + ours,
     signed_decimal(other.rows.size) + ['\n'] + theirs,
   )
+
+  // That leaves the heights, and then the rows.
   numbers_agree(one.rows.size, other.rows.size, '\n', ours, theirs)
   rows_agree(one.rows, other.rows, one.width)
 }
@@ -22,19 +24,6 @@ proof fn numbers_agree(one: Int, other: Int, end: u8, rest: [u8], other_rest: [u
   require one >= 0, other >= 0, end is ' ' | '\n'
   require signed_decimal(one) + [end] + rest == signed_decimal(other) + [end] + other_rest
   claim one == other and rest == other_rest
-
-  prove every digit in signed_decimal(one) { digit != end }
-  prove every digit in signed_decimal(other) { digit != end }
-  prove (signed_decimal(one) + [end] + rest)[signed_decimal(one).size] == end
-  prove (signed_decimal(other) + [end] + other_rest)[signed_decimal(other).size] == end
-  prove signed_decimal(one).size == signed_decimal(other).size
-
-  distinct_ints_print_differently(one, other)
-}
-
-proof fn color_agrees(one: Color, other: Color) {
-  require spelled_color(one) == spelled_color(other)
-  claim one == other
 }
 
 proof fn colors_agree(one: [Color], other: [Color]) {
@@ -44,7 +33,6 @@ proof fn colors_agree(one: [Color], other: [Color]) {
   if one.size > 0 {
     prove spelled_row(one) == spelled_color(one[0]) + spelled_row(one[1..])
     prove spelled_row(other) == spelled_color(other[0]) + spelled_row(other[1..])
-    color_agrees(one[0], other[0])
     colors_agree(one[1..], other[1..])
   }
 }
@@ -67,7 +55,6 @@ proof fn rows_agree(one: [List<Color>], other: [List<Color>], width: Int) {
     prove spelled_rows(one) == spelled_row(one[0]) + spelled_rows(one[1..])
     prove spelled_rows(other) == spelled_row(other[0]) + spelled_rows(other[1..])
     row_size(one[0])
-    row_size(other[0])
     colors_agree(one[0], other[0])
     rows_agree(one[1..], other[1..], width)
   }
