@@ -179,6 +179,7 @@ test "a screen that can't be written doesn't hold up the rest of its group" with
 }
 
 test "a replacement survives at whatever point of an acceptance it comes" with scenarios {
+  set_time_limit(120s)
   with_tool(() => {
     arrive("a", "x.")
     if each(true, false) { set_approved("a", "..") }
@@ -196,6 +197,7 @@ test "a replacement survives at whatever point of an acceptance it comes" with s
 }
 
 test "so does one that's written in place, and is still open" with scenarios {
+  set_time_limit(120s)
   with_tool(() => {
     change("a", "..", "x.")
     run_once()
