@@ -39,6 +39,8 @@ pub fn save(files: Workspace, described: Summary) {
       and any record: Record { json.spells(saved, record) and record.matches(described) }
   }
 
+  claim if succeeds { Workspace.keep returned _ }
+
   approvals = described.members.map(member => Approval {
     screen: member.screen,
     before: member.comparison.before,

@@ -91,6 +91,10 @@ fn Watcher.notice(edit self, change: unix.Change) {
 }
 
 fn Watcher.report(edit self) {
+  claim before reports.publish(_, standing, _, _) {
+    last Screens.standing returned found and found == standing
+  }
+
   claim before reports.publish(_, standing, summaries, _) {
     every member in standing.changed {
       any one in summaries { one.members.has(member) }

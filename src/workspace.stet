@@ -96,7 +96,9 @@ pub fn Workspace.read_finished(self, path: Str) -> Contents {
   // A whole file is what was read from this path, which had no writer before the read or after it,
   // and the same Stat at both times.
   claim before io.Folder.read(_, from, _) {
-    from == path and Workspace.is_being_written(_, path) returned false
+    from == path
+      and Workspace.is_being_written(_, path) returned false
+      and io.Folder.stat(_, path) returned _
   }
 
   claim if succeeds and result is :whole(contents) {
@@ -161,6 +163,10 @@ pub fn Workspace.has(self, place: Place, name: Str) -> Bool { @root.exists(place
 
 // Saves a file whose name stands for its contents, unless it's already there.
 pub fn Workspace.keep(self, place: Place, name: Str, contents: [u8]) {
+  claim if succeeds {
+    Workspace.has(_, place, name) returned true or io.Folder.save(data: contents) returned _
+  }
+
   if @has(place, name) { return }
   @root.make_folders(place.folder)
   @root.save(place.path(name), contents)
