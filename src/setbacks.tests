@@ -203,3 +203,22 @@ test "it doesn't expire, and a later summary of its screen doesn't overtake it" 
     expect is_approved("a", "x.") and names_in("done").size == 2
   })
 }
+
+test "a later run doesn't overwrite an image that was changed back during a holdup" with scenarios {
+  scenarios.run(main_on_damaged_disk, autostart: false, () => {
+    for screen in ["a", "b"] { change(screen, "..", "x.") }
+    team.run_once()
+    Damage.bad = ("approved/a.ppm", :bad_contents)
+    accept(summary_with("a"))
+    expect run_command("w --once").exit_code == 1 and is_approved("b", "x.")
+
+    set_approved("b", "..")
+    Damage.bad = none
+    team.run_once()
+    expect is_approved("a", "x.") and is_approved("b", "..")
+
+    accept(summary_with("b"))
+    team.run_once()
+    expect is_approved("b", "x.")
+  })
+}
