@@ -41,10 +41,8 @@ fn set_up(replacement_count: Int) {
 
 fn has_replaced(n: Int) -> Bool { io.read_text("rival/{n}") != "theirs {n}" }
 
-fn approve_against_rival(files: Workspace) -> Outcome {
-  with FileControl = Rival { folder: io.Folder.open_to_edit("rival") } {
-    approve(files, approval_of("a.ppm"))
-  }
+fn approve_against_rival(files: Workspace, approval: Approval) -> Outcome {
+  with FileControl = Rival { folder: io.Folder.open_to_edit("rival") } { approve(files, approval) }
 }
 
 // Another screen of the same folder goes first, which mustn't disturb what the last try left.
@@ -64,7 +62,7 @@ type Mishap = failure | kill | power_cut(seed: Int)
 const most_calls = 300
 
 // Returns false if the approval was over before the mishap came.
-fn approve_until(mishap: Mishap, calls: Int) -> Bool {
+fn approve_until(approval: Approval, mishap: Mishap, calls: Int) -> Bool {
   has_come = {
     files = Workspace.open("w")
     match mishap {
@@ -73,7 +71,7 @@ fn approve_until(mishap: Mishap, calls: Int) -> Bool {
     }
 
     planned = Fs.failing_calls.size
-    _ = approve_against_rival(files) catch _ { Outcome.replaced }
+    _ = approve_against_rival(files, approval) catch _ { Outcome.replaced }
     Fs.failing_calls.size < planned
   }
 
@@ -82,17 +80,17 @@ fn approve_until(mishap: Mishap, calls: Int) -> Bool {
   has_come
 }
 
-fn approve_until_any_mishap() {
+fn approve_until_any_mishap(approval: Approval) {
   mishap = each(Mishap.failure, :kill, :power_cut(0), :power_cut(1), :power_cut(2), :power_cut(3))
   calls = each(0..=most_calls)
-  has_come = approve_until(mishap, calls)
+  has_come = approve_until(approval, mishap, calls)
   if calls == most_calls { expect not has_come }  // So no call was left out.
 }
 
 test "a replacement that comes just before the swap survives a mishap at any call" {
   set_time_limit(120s)
   set_up(replacement_count: 1)
-  approve_until_any_mishap()
+  approve_until_any_mishap(approval_of("a.ppm"))
   try_again()
   expect approved_files() == [if has_replaced(1) { "theirs 1" } else { "new" }, "new"]
 }
@@ -100,7 +98,7 @@ test "a replacement that comes just before the swap survives a mishap at any cal
 test "one that comes while another is being put back is never lost either" {
   set_time_limit(120s)
   set_up(replacement_count: 2)
-  approve_until_any_mishap()
+  approve_until_any_mishap(approval_of("a.ppm"))
   try_again()
   expect not has_replaced(2) or approved_files().has("theirs 2")
 }
@@ -108,7 +106,7 @@ test "one that comes while another is being put back is never lost either" {
 test "the last replacement wins, however many come between the swaps" {
   count = each(1..=3)
   set_up(count)
-  outcome = approve_against_rival(Workspace.open("w"))
+  outcome = approve_against_rival(Workspace.open("w"), approval_of("a.ppm"))
   if count == 1 {
     expect outcome is :replaced
   } else {
@@ -131,4 +129,29 @@ test "an approved image that can't be read is left alone, with nothing beside it
   file_details.chmod("w/approved/a.ppm", 0)
   expect approve(Workspace.open("w"), approval_of("a.ppm")) == :blocked(:denied)
   expect io.list_names("w/approved") == ["a.ppm", "b.ppm"]
+}
+
+fn approved_image(screen: Str) -> Text? {
+  io.Folder.open_to_read("w/approved").read_text(screen) catch io.Error { reason: :missing, .. } {
+    none
+  }
+}
+
+test "an approval is made just once, with a mishap at any call" {
+  set_time_limit(120s)
+  set_up(replacement_count: 0)
+  (screen, original) = each(("a.ppm", some("old")), ("ur/new.ppm", none))
+  approval = Approval { ..approval_of(screen), before: original.map(text => digest.of(text)) }
+  approve_until_any_mishap(approval)
+
+  // Someone who sees the approval may undo it.
+  is_undone = approved_image(screen) == "new" and each(true, false)
+  if is_undone {
+    approved = io.Folder.open_to_edit("w/approved")
+    if original is some(text) { approved.save(screen, text) } else { approved.remove(screen) }
+  }
+
+  _ = approve(Workspace.open("w"), approval)
+  Disk.restart(0)
+  expect approved_image(screen) == if is_undone { original } else { "new" }
 }
