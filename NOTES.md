@@ -24,6 +24,7 @@
 - A summary's text never changes, and its name comes from that text. It can be renamed or copied. One that's taken out of review/ without being accepted comes back, since there's no way to reject a change but to fix the app.
 - "Exact" means the file's bytes. So an approved image that's saved again with the same pixels and another header counts as replaced.
 - If two summaries of one screen are accepted, the first wins. Those that wait together go in order of name.
+- An acceptance approves each screen once. If someone undoes that before the acceptance is over, it stays undone, even after a restart.
 - If an approved image is replaced twice while an approval of it is under way or interrupted, the other replacement is kept beside it as displaced-NUMBER, and approvals.log names it. The later one stays in place, unless a crash or a failure has hidden which that was.
 - A group's preview is drawn from the first screen that had its change, so the pixels around the patch may be another screen's.
 - An unstable screen is listed even while it looks as approved or can't be compared, but not while it has no screenshot. It goes back into review when a third appearance arrives, or five screenshots in a row look the same, and is unstable again if it then switches back. A summary from before it became unstable can still be accepted.

@@ -1,6 +1,6 @@
 // Carries out the summaries that reviewers have moved into accepted/. Each is first moved out of
 // their reach, so that another of the same name can't be mistaken for it, and it only moves on to
-// done/ when all its images are in place. So whatever a crash interrupts is simply done again.
+// done/ when all its images are in place. So the next run finishes whatever a crash interrupts.
 import ./approving { Outcome }
 import ./records { Approval }
 import ./screens { Screens }
@@ -9,7 +9,7 @@ import ./summary { printable }
 import ./workspace { Place, Workspace }
 
 // The approvals that are over, of the summary that's being carried out. Another may fail for hours,
-// and doing these again at each try would overwrite an image that someone had changed back.
+// and these keep their outcomes for the log meanwhile.
 pub type Progress = Map<Approval, Outcome>
 
 fn log_entry(screen: Str, outcome: Outcome) -> Text {
@@ -102,6 +102,7 @@ pub fn accept_all(files: Workspace, edit progress: Progress, edit all: Screens) 
       unfinished += 1
     } else {
       progress.clear()
+      approving.clear_marks(files)
       files.move(name, :accepted, :accepting)
       carry_out(files, name, edit progress, edit all)
     }

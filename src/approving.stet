@@ -3,6 +3,9 @@
 // Linux can't rename on a condition, and someone may replace the image at the last moment. So the
 // new image goes into a hidden spare file, the two are swapped, and the spare then shows what was
 // really there. If that's somebody's replacement, it's put back, by the next try if need be.
+//
+// Someone may also undo an approval before that try. So a mark records that the spare was filled,
+// and it's never filled twice for one acceptance.
 import io
 import system
 import ./digest
@@ -27,11 +30,13 @@ fn folder_of(approval: Approval) -> Text {
 
 fn draft_of(approval: Approval) -> Text { "{folder_of(approval)}/.shotwatch-draft" }
 
-// Each approval has a spare of its own, so that what a crash leaves is never taken for another's.
-fn spare_of(approval: Approval) -> Text {
+fn id_of(approval: Approval) -> Text {
   id = digest.of("{approval.before else "new"} {approval.after} {approval.screen}")
-  "{folder_of(approval)}/.shotwatch-{digest.short(id)}"
+  digest.short(id)
 }
+
+// Each approval has a spare of its own, so that what a crash leaves is never taken for another's.
+fn spare_of(approval: Approval) -> Text { "{folder_of(approval)}/.shotwatch-{id_of(approval)}" }
 
 // Says why an approval mustn't go ahead, given what the screen's approved file holds now.
 fn obstacle(approval: Approval, current: Contents) -> Outcome? {
@@ -127,30 +132,55 @@ fn put_in_place(files: Workspace, approval: Approval, spare: Str, target: Str) {
   }
 }
 
-fn install(files: Workspace, approval: Approval, image: [u8]) -> Outcome {
-  claim before obstacle(checked, current) {
-    checked == approval
-      and last Workspace.read_finished(_, path) returned found
-      and path == "approved/{approval.screen}"
-      and found == current
-  }
+// A failure that's about this one screen ends its approval. Any other is passed on, for a retry.
+fn blocked_by(take failure: io.Error) -> Outcome {
+  if not workspace.is_lasting(failure.reason) and failure.reason is not :exists { fail failure }
+  :blocked(failure.reason)
+}
 
-  claim before put_in_place(_, _, _, _) { last obstacle returned none }
-
-  (draft, spare, target) = (draft_of(approval), spare_of(approval), target_of(approval))
+fn fill_spare(files: Workspace, approval: Approval, image: [u8]) -> Outcome? {
+  (draft, target) = (draft_of(approval), target_of(approval))
 
   // The spare only appears once it's whole, since half an image would pass for a replacement.
   files.root.make_folders(folder_of(approval))
   files.root.remove(draft, durable: false)  // A crash may have left one.
   files.root.stage(target, image, at: draft)
 
-  // Staging is slow, so the target is checked after it.
+  // So would one that can't be read, and the draft has the target's permissions.
   if obstacle(approval, files.read_finished(target)) is some(outcome) {
     files.root.remove(draft)
     return outcome
   }
 
-  files.root.rename(draft, spare, durable: false)
+  files.root.rename(draft, spare_of(approval))
+  none
+}
+
+// Returns an outcome if the approval can't go ahead.
+fn begin(files: Workspace, approval: Approval) -> Outcome? {
+  if settle(files, approval) is some(outcome) { return outcome }
+
+  kept = Place.images.path(summary.image_name(approval.after))
+  image = files.root.read(kept) catch io.Error { reason: :missing, .. } { return :image_lost }
+  if digest.of(image) != approval.after {
+    files.root.remove(kept)  // That lets the next comparison keep a good copy.
+    return :image_lost
+  }
+
+  outcome = fill_spare(files, approval, image) catch e { blocked_by(e) }
+  if outcome is none { files.keep(:begun, id_of(approval), "") }
+  outcome
+}
+
+fn install(files: Workspace, approval: Approval) -> Outcome {
+  (spare, target) = (spare_of(approval), target_of(approval))
+  is_unused = files.read_finished(spare) is :whole(file) and digest.of(file) == approval.after
+
+  // The try that used it may have been killed before it synced.
+  if not is_unused { files.root.sync(folder_of(approval)) }
+  if obstacle(approval, files.read_finished(target)) is some(outcome) { return outcome }
+  if not is_unused { return :replaced }
+
   put_in_place(files, approval, spare, target) catch io.Error { reason: :exists | :missing, .. } {
     return :replaced
   }
@@ -158,10 +188,33 @@ fn install(files: Workspace, approval: Approval, image: [u8]) -> Outcome {
   :approved
 }
 
+// Lets the next acceptance make the same approvals as an earlier one.
+pub fn clear_marks(files: Workspace) {
+  for name in files.files_in(:begun) { files.root.remove(Place.begun.path(name), durable: false) }
+  files.sync(:begun)
+}
+
 // It's safe to repeat this after a crash or a failure.
 pub fn approve(files: Workspace, approval: Approval) -> Outcome {
-  // The only bytes that it writes are those that the summary named.
+  // Apart from its mark, the only bytes that it writes are those that the summary named.
   claim before io.Folder.stage(data: written) { digest.of(written) == approval.after }
+  claim before io.Folder.save(path: mark) { mark == ".shotwatch/begun/{id_of(approval)}" }
+
+  // It only puts a file in place that it has found to hold them, and only after the screen's
+  // approved file has shown no obstacle.
+  claim before put_in_place(_, _, spare, _) {
+    last obstacle returned none
+      and any Workspace.read_finished(_, path) returned :whole(held) {
+        path == spare and digest.of(held) == approval.after
+      }
+  }
+
+  claim before obstacle(checked, current) {
+    checked == approval
+      and last Workspace.read_finished(_, path) returned found
+      and path == "approved/{approval.screen}"
+      and found == current
+  }
 
   // They go from the draft to this approval's spare, and from there only to its screen's path.
   claim before io.Folder.stage(at: draft) { draft == draft_of(approval) }
@@ -204,20 +257,13 @@ pub fn approve(files: Workspace, approval: Approval) -> Outcome {
     io.Folder.rename,
     io.Folder.rename_new,
     io.Folder.swap,
+    io.Folder.save,
+    io.Folder.sync,
   ]
 
-  if settle(files, approval) is some(outcome) { return outcome }
+  has_begun = files.has(:begun, id_of(approval))
+  if not has_begun and begin(files, approval) is some(outcome) { return outcome }
 
-  kept = Place.images.path(summary.image_name(approval.after))
-  image = files.root.read(kept) catch io.Error { reason: :missing, .. } { return :image_lost }
-  if digest.of(image) != approval.after {
-    files.root.remove(kept)  // That lets the next comparison keep a good copy.
-    return :image_lost
-  }
-
-  outcome = install(files, approval, image) catch e {
-    if workspace.is_lasting(e.reason) or e.reason is :exists { :blocked(e.reason) } else { fail e }
-  }
-
+  outcome = install(files, approval) catch e { blocked_by(e) }
   settle(files, approval) else outcome
 }

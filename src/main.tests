@@ -178,6 +178,8 @@ test "a screen that can't be written doesn't hold up the rest of its group" with
   })
 }
 
+const most_operations = 420
+
 test "a replacement survives at whatever point of an acceptance it comes" with scenarios {
   set_time_limit(120s)
   with_tool(() => {
@@ -185,13 +187,13 @@ test "a replacement survives at whatever point of an acceptance it comes" with s
     if each(true, false) { set_approved("a", "..") }
     run_once()
     accept(summary_with("a"))
-    operation = each(1..=320)
+    operation = each(1..=most_operations)
     (_, replaced) = sim.pause_at_file_operation(operation, 1m, run_once, _ => {
       write_file("w/new", ppm_of("oo"))
       rename("new", "approved/a.ppm")
     })
 
-    if operation == 320 { expect replaced is none }  // So no operation was left out.
+    if operation == most_operations { expect replaced is none }  // So no operation was left out.
     expect is_approved("a", if replaced is none { "x." } else { "oo" })
   })
 }
@@ -202,7 +204,7 @@ test "so does one that's written in place, and is still open" with scenarios {
     change("a", "..", "x.")
     run_once()
     accept(summary_with("a"))
-    operation = each(1..=320)
+    operation = each(1..=most_operations)
     (_, writer) = sim.pause_at_file_operation(
       operation,
       1m,
@@ -210,7 +212,7 @@ test "so does one that's written in place, and is still open" with scenarios {
       _ => team.start_writing("approved/a.ppm", ""),
     )
 
-    if operation == 320 { expect writer is none }  // So no operation was left out.
+    if operation == most_operations { expect writer is none }  // So no operation was left out.
     team.end_writing(writer else return, ppm_of("oo"))
     run_once()
     expect is_approved("a", "oo") and names_in("approved") == ["a.ppm"]
@@ -241,7 +243,7 @@ test "a busy disk puts an acceptance off, and isn't taken for a replaced image" 
     change("ur/b", "..", ".x")
     run_once()
     accept(summary_with("a"))
-    faults = "error(Disk.open, 11, failed(other)), error(FileInfo.stat_of, 1, failed(other))"
+    faults = "error(Disk.open, 12, failed(other)), error(FileInfo.stat_of, 1, failed(other))"
     result = simulate(replay: faults, () => run_command("w --once"))
     expect result.exit_code == 1 and result.stderr.contains(`"w/approved/a.ppm": it's busy`)
     run_once()

@@ -17,6 +17,7 @@ pub table Place | folder: Str {
   previews      | "previews"
   records       | ".shotwatch/records"
   accepting     | ".shotwatch/accepting"
+  begun         | ".shotwatch/begun"
 }
 
 pub fn Place.path(self, name: Str) -> Text { "{@folder}/{name}" }
