@@ -189,3 +189,25 @@ test "a write through a hard link outside the folder is found within a minute" w
     expect groups() == ""
   })
 }
+
+fn make_link(path: Path) {
+  main_host()
+    .run_function(() => file_details.make_symlink("nowhere", path) catch e { panic("{e}") })
+}
+
+fn remove_link(path: Path) {
+  main_host().run_function(() => io.remove(path) catch e { panic("{e}") })
+}
+
+test "a screen goes to review once a link in the way of its approved image is removed"
+    with scenarios {
+  with_watcher(() => {
+    make_link("w/approved/ur")
+    arrive("ur/a", "x.")
+    settle()
+    expect text_of("status.txt").contains("ur/a.ppm: the approved image can't be used")
+    remove_link("w/approved/ur")
+    wait(62s)
+    expect groups() == "ur/a"
+  })
+}
