@@ -211,3 +211,35 @@ test "a screen goes to review once a link in the way of its approved image is re
     expect groups() == "ur/a"
   })
 }
+
+test "whatever kept a screen's file from being read, it leaves no trace once it's gone"
+    with scenarios {
+  with_watcher(() => {
+    change("ur/a", "..", "x.")
+    arrive("ur/new", "x.")
+    settle()
+    undisturbed = text_of("status.txt")
+
+    (folder, file): (Path, Path) = if each(true, false) {
+      ("w/approved/ur", "w/approved/ur/a.ppm")
+    } else {
+      ("w/incoming/ur", "w/incoming/ur/a.ppm")
+    }
+
+    // Linux doesn't announce a change of mode through this other name.
+    main_host().run_function(() => {
+      file_details.make_hard_link(file, "outside") catch e { panic("{e}") }
+    })
+
+    paths: [Path; 3] = [folder, file, "outside"]
+    path = paths[each(0..3)]
+    set_mode(path, 0)
+    for screen in ["ur/a", "ur/new"] { arrive(screen, "x.") }
+    settle()
+    expect text_of("status.txt").contains("Can't be compared")
+
+    set_mode(path, 0o755)
+    wait(62s)
+    expect text_of("status.txt") == undisturbed
+  })
+}
