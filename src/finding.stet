@@ -2,8 +2,14 @@
 import ./digest { Digest }
 import ./shot { Difference, Shot }
 
-// What a look at a file found. An unfinished file is still being written.
-pub type Sight = missing | unfinished | unreadable(reason: Text) | finished(Shot)
+// What a look at a file found. An unfinished file is still being written. A malformed one was
+// read, but isn't an image.
+pub type Sight =
+  | missing
+  | unfinished
+  | unreadable(reason: Text)
+  | malformed(reason: Text)
+  | finished(Shot)
 
 pub fn Sight.id(self) -> Digest? {
   if self is :finished(found) { found.id } else { none }
@@ -43,8 +49,10 @@ pub fn assess(previous: Finding, approved: Sight, incoming: Sight) -> Finding {
 
   match (approved, incoming) {
     (_, :missing) => :absent
-    (_, :unreadable(reason)) => :problem("the screenshot can't be used: {reason}")
-    (:unreadable(reason), _) => :problem("the approved image can't be used: {reason}")
+    (_, :unreadable(reason) | :malformed(reason)) =>
+      :problem("the screenshot can't be used: {reason}")
+    (:unreadable(reason) | :malformed(reason), _) =>
+      :problem("the approved image can't be used: {reason}")
     (:unfinished, _) => :waiting
     // A test run that writes the same image again shouldn't take its summary from the reviewers,
     // so the last comparison stands meanwhile, unless its approved image has been replaced.

@@ -54,8 +54,6 @@ pub fn Screens.mark_newly_finished(edit self, files: Workspace) {
   for screen in @unfinished {
     paths = [Place.incoming.path(screen), Place.approved.path(screen)]
 
-    // The look reports it.
-
     // If this fails, so will the look, which reports it.
     is_open = paths.any(path => files.is_being_written(path)) catch _ { false }
     if not is_open { @pending.add(screen) }
@@ -94,7 +92,7 @@ fn look(files: Workspace, path: Str) -> Sight {
     :missing => :missing
     :unfinished => :unfinished
     :unreadable(reason) => :unreadable("{reason}")
-    :whole(file) => :finished(Shot.decode(file) catch flaw { return :unreadable(flaw.message) })
+    :whole(file) => :finished(Shot.decode(file) catch flaw { return :malformed(flaw.message) })
   }
 }
 
@@ -170,7 +168,14 @@ fn Screens.examine(edit self, files: Workspace, screen: Str) {
   }
 
   @findings[screen] = found
-  @stamps[screen] = stamps
+
+  // What kept a file from being read can go away without changing its Stat.
+  if incoming is :unreadable(_) or approved is :unreadable(_) {
+    @stamps.swap_remove(screen)
+  } else {
+    @stamps[screen] = stamps
+  }
+
   if incoming is :unfinished or approved is :unfinished {
     @unfinished.add(screen)
   } else {
