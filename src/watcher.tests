@@ -243,3 +243,15 @@ test "whatever kept a screen's file from being read, it leaves no trace once it'
     expect text_of("status.txt") == undisturbed
   })
 }
+
+test "a summary in review/ still approves its screen after images/ was cleared out" with scenarios {
+  with_watcher(() => {
+    change("a", "..", "x.")
+    settle()
+    for name in names_in("images") { remove_file("w/images/{name}") }
+    wait(62s)
+    accept(summary_with("a"))
+    settle()
+    expect is_approved("a", "x.")
+  })
+}
