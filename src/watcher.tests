@@ -255,3 +255,23 @@ test "a summary in review/ still approves its screen after images/ was cleared o
     expect is_approved("a", "x.")
   })
 }
+
+test "whichever files of a current summary are removed, they're back within a minute"
+    with scenarios {
+  with_watcher(() => {
+    change("a", "..", "x.")
+    change("resized", "..", "x")
+    arrive("new", "y")
+    settle()
+    folder = each("review", "images", "previews", ".shotwatch/records")
+    names = names_in(folder)
+    if each(true, false) {
+      rename(folder, "gone")
+    } else {
+      remove_file("w/{folder}/{names[each(0..3)]}")
+    }
+
+    wait(62s)
+    expect names_in(folder) == names
+  })
+}
