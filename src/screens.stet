@@ -60,17 +60,22 @@ pub fn Screens.mark_newly_finished(edit self, files: Workspace) {
   }
 }
 
-// Lists incoming/, and marks the screens that are new, gone or different, or whose last look
-// failed. This finds what no event names, such as the files of a folder that was moved, or a write
-// through another hard link. It does all that it can before it fails.
+// Lists incoming/, and marks the screens that are new, gone or different, whose last look
+// failed, or whose files for review have been removed. This finds what no event names, such as the
+// files of a folder that was moved, or a write through another hard link. It does all that it can
+// before it fails.
 pub fn Screens.survey(edit self, files: Workspace) {
   listing = files.files_below(:incoming)
   for path in listing.files {
     if not @findings.has(path) { @mark(path) }
   }
 
-  for screen, _ in @findings {
-    is_unchanged = (@stamps.get(screen) == stamps_of(files, screen)) catch _ { false }
+  for screen, found in @findings {
+    is_unchanged = (@stamps.get(screen) == stamps_of(files, screen)
+        and is_still_kept(files, found)) catch _ {
+      false
+    }
+
     if not is_unchanged { @pending.add(screen) }
   }
 
@@ -115,6 +120,12 @@ fn keep_for_review(files: Workspace, approved: Sight, arrived: Shot, difference:
   }
 
   files.keep(:previews, name, png.encode(picture))
+}
+
+fn is_still_kept(files: Workspace, found: Finding) -> Bool {
+  :differs(comparison) = found else return true
+  files.has(:images, summary.image_name(comparison.after))
+    and files.has(:previews, summary.preview_name(comparison.difference.change))
 }
 
 fn Screens.forget(edit self, screen: Str) {
