@@ -360,3 +360,14 @@ test "after that its files are removed, and a copy of it approves nothing" with 
     expect names_in("refused") == ["late"] and is_approved("a", "..")
   })
 }
+
+test "a photo and a reviewer's notes don't expire, though their names are like ours"
+    with scenarios {
+  with_tool(() => {
+    paths = ["images/2027010712000000.jpg", "review/group-of-buttons-notes.txt"]
+    for path in paths { write_file("w/{path}", "theirs") }
+    run_once()
+    run_after(169h)
+    for path in paths { expect text_of(path) == "theirs" }
+  })
+}
