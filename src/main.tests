@@ -371,3 +371,30 @@ test "a photo and a reviewer's notes don't expire, though their names are like o
     for path in paths { expect text_of(path) == "theirs" }
   })
 }
+
+test "no file is moved or removed for being named nearly like one of ours" with scenarios {
+  with_tool(() => {
+    change("a", "..", "x.")
+    run_once()
+    folders = ["review", "outdated", "images", "previews", ".shotwatch/records"]
+    ours = folders.map(folder => names_in(if folder == "outdated" { "review" } else { folder })[0])
+
+    // Each folder gets the other folders' names, and its own with one character out of place.
+    var theirs = List<Text>()
+    for index, folder in folders {
+      own = ours[index]
+      var names = ours.filter(name => name != own)
+      for at in 0..own.size {
+        (head, tail) = (own[..at], own[at + 1..])
+        names.extend(["{head}{tail}", "{head}Z{tail}", "{own[..at + 1]}Z{tail}"])
+      }
+
+      theirs.append(names.map(name => "{folder}/{name}"))
+    }
+
+    for path in theirs { write_file("w/{path}", "theirs") }
+    run_once()
+    run_after(169h)
+    expect theirs.filter(path => text_of(path) != "theirs") == []
+  })
+}
