@@ -1,6 +1,7 @@
 // Removes outdated summaries, and the files behind them, once they've been out of use for long
 // enough. Each file has its own clock. An image is in use whenever a summary of it is, so it lasts
 // at least as long as any summary that could approve it.
+import ./digest
 import ./records
 import ./summary { Summary }
 import ./workspace { Place, Workspace }
@@ -21,10 +22,14 @@ pub fn files_used_by(summaries: [Summary]) -> Set<Text> {
 }
 
 // The folder may have had an images/ of its own, whose files aren't ours to remove.
-fn is_ours(name: Str) -> Bool {
-  (stem, _) = name.cut('.')
-  is_digest = stem.size is 16 | 64 and stem.bytes.all(byte => byte is '0'..='9' | 'a'..='f')
-  is_digest or summary.is_summary_name(name)
+fn is_ours(place: Place, name: Str) -> Bool {
+  match place {
+    :outdated => summary.is_summary_name(name)
+    :records => digest.is_name(name, digest.size, ".json")
+    :images => digest.is_name(name, digest.size, ".ppm")
+    :previews => digest.is_name(name, digest.short_size, ".png")
+    else => false
+  }
 }
 
 // Returns since when each of the remaining unused files has been unused.
@@ -39,7 +44,7 @@ pub fn sweep(
   for place in [Place.outdated, Place.records, Place.images, Place.previews] {
     for name in files.files_in(place) {
       path = place.path(name)
-      if used.has(path) or not is_ours(name) { continue }
+      if used.has(path) or not is_ours(place, name) { continue }
       since = unused_since.get(path) else now
       if now - since > keep_for {
         files.root.remove(path, durable: false)

@@ -130,5 +130,7 @@ pub fn Summary.of(take members: Group) -> Summary {
 }
 
 pub fn is_summary_name(name: Str) -> Bool {
-  name.starts_with("group-of-") and name.ends_with(".txt")
+  rest = name.strip_prefix("group-of-") else return false
+  (count, some(ending)) = rest.cut('-') else return false
+  count.parse_digits(10) is not none and digest.is_name(ending, digest.short_size, ".txt")
 }
