@@ -222,3 +222,17 @@ test "a later run doesn't overwrite an image that was changed back during a hold
     expect is_approved("b", "x.")
   })
 }
+
+fn put_file_in_place_of(folder: Str) {
+  team.rename(folder, "gone")
+  write_file("w/{folder}", "")
+}
+
+test "status.txt goes on being written while previews/ can't be used" with scenarios {
+  with_watcher(_ => {
+    put_file_in_place_of("previews")
+    change("a", "..", "x.")
+    wait(7s)
+    expect text_of("status.txt").contains("Can't be compared\n  a.ppm: ")
+  })
+}
