@@ -7,6 +7,8 @@ import ./team {
   accept, arrive, change, groups, is_approved, names_in, set_approved, summary_with, text_of,
 }
 
+import ./workspace { Place }
+
 // A file with a bad inode can't even be looked up, which also fails a listing that has its Stat.
 type Flaw = bad_contents | bad_inode
 
@@ -234,5 +236,26 @@ test "status.txt goes on being written while previews/ can't be used" with scena
     change("a", "..", "x.")
     wait(7s)
     expect text_of("status.txt").contains("Can't be compared\n  a.ppm: ")
+  })
+}
+
+test "whichever of its own folders can't be used, the lists stay up to date" with scenarios {
+  with_watcher(_ => {
+    folder = each(Place.all.filter(place => place != :incoming)).folder
+    put_file_in_place_of(folder)
+    arrive("a", "x")
+    for picture in ["a", "b", "a", "b"] {
+      arrive("flaky", picture)
+      wait(100ms)
+    }
+
+    wait(7s)
+    status = text_of("status.txt")
+    expect status.starts_with("1 changed") or status.contains("Can't be compared\n  a.ppm: ")
+    expect text_of("unstable.txt").starts_with("flaky.ppm")
+
+    remove_file("w/{folder}")
+    wait(7s)
+    expect groups() == "a"
   })
 }
