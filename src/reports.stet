@@ -60,6 +60,34 @@ fn withdraw_all_but(files: Workspace, summaries: [Summary]) {
   }
 }
 
+// Returns how many screens are in the summaries that it had to write.
+fn offer_all(files: Workspace, summaries: [Summary]) -> Int {
+  claim if succeeds {
+    every one in summaries { offer(_, one) returned _ }
+  }
+
+  // A file that's already there isn't saved again, but the run that saved it may have been killed
+  // before it synced. A power cut mustn't take a summary away, or leave one without its images.
+  for place in [Place.images, Place.previews, Place.records, Place.review] { files.sync(place) }
+
+  var setbacks = Setbacks(), written = 0
+  for at, one in summaries {
+    invariant if setbacks.failures.is_empty() {
+      every done in 0..at { offer(_, summaries[done]) returned _ }
+    }
+
+    is_new = offer(files, one) catch e {
+      setbacks.add(e)
+      continue
+    }
+
+    if is_new { written += one.members.size }
+  }
+
+  setbacks.fail_if_any()
+  written
+}
+
 // Returns how many screens are in the summaries that it had to write. If one file fails, it writes
 // the others first. `holdup` is what the acceptances are waiting on.
 pub fn publish(
@@ -72,24 +100,11 @@ pub fn publish(
     every one in summaries { offer(_, one) returned _ }
   }
 
-  var setbacks = Setbacks(), written = 0
+  var setbacks = Setbacks()
   files.root.make_folders(Place.accepted.folder) catch e { setbacks.add(e) }
-
-  // A file that's already there isn't saved again, but the run that saved it may have been killed
-  // before it synced. A power cut mustn't take a summary away, or leave one without its images.
-  for place in [Place.images, Place.previews, Place.records, Place.review] { files.sync(place) }
-
-  for at, one in summaries {
-    invariant if setbacks.failures.is_empty() {
-      every done in 0..at { offer(_, summaries[done]) returned _ }
-    }
-
-    is_new = offer(files, one) catch e {
-      setbacks.add(e)
-      continue
-    }
-
-    if is_new { written += one.members.size }
+  written = offer_all(files, summaries) catch e {
+    setbacks.add(e)
+    0
   }
 
   withdraw_all_but(files, summaries) catch e { setbacks.add(e) }
