@@ -275,3 +275,21 @@ test "whichever files of a current summary are removed, they're back within a mi
     expect names_in(folder) == names
   })
 }
+
+test "it carries on when the system has no watch left for a new folder" with scenarios {
+  with_watcher(() => {
+    main_host().edit_disk(disk => disk.max_watches = 1)
+    change("ur/a", "..", "x.")
+    wait(7s)
+    expect groups() == "ur/a"
+    change("ur/b", "..", "x.")
+    wait(7s)
+    expect groups() == "ur/a ur/b"
+
+    main_host().edit_disk(disk => disk.max_watches = none)
+    wait(7s)
+    change("ur/c", "..", "x.")
+    wait(1s)
+    expect groups() == "ur/a ur/b ur/c"
+  })
+}
