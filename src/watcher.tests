@@ -293,3 +293,23 @@ test "it carries on when the system has no watch left for a new folder" with sce
     expect groups() == "ur/a ur/b ur/c"
   })
 }
+
+test "whichever call fails, the running watcher catches up" with scenarios {
+  set_time_limit(120s)
+  scenarios.run(program.main, autostart: false, () => {
+    change("a", "..", "x.")
+    process = start_command("w")
+    settle()
+    process.signal(:stop)
+    accept(summary_with("a"))
+    change("ur/b", "..", "y.")
+    simulate(only: [:error], () => {
+      process.signal(:cont)
+      settle()
+    })
+
+    wait(20s)
+    expect process.exit_code() is none
+    expect is_approved("a", "x.") and groups() == "ur/b"
+  })
+}
