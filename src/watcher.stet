@@ -187,6 +187,20 @@ fn Watcher.next_wake(self) -> MonotonicTime {
 
 pub fn Watcher.run_once(edit self) { @catch_up().fail_if_any() }
 
+// While the watch fails, as it does when the system has none left for a new folder, frequent
+// surveys stand in for it.
+fn Watcher.wait_for_changes(edit self, edit tree: file_watch.TreeWatch) -> List<unix.Change> {
+  time_left = max(@next_wake() - Clock.monotonic(), 1ms)
+  changes = tasks.limit_waits(time_left, () => tree.next()) catch failure {
+    Log.line("can't watch {failure}, so looking for changes every {retry_interval}")
+    @next_survey = min(@next_survey, Clock.monotonic() + retry_interval)
+    _ = tasks.sleep(@next_wake() - Clock.monotonic())
+    none
+  }
+
+  changes else []
+}
+
 // Runs until the task is canceled. A full or failing disk is waited out.
 pub fn Watcher.watch(edit self, top: Path) {
   // The watch begins before the first survey, so that nothing can arrive unseen between the two.
@@ -198,8 +212,7 @@ pub fn Watcher.watch(edit self, top: Path) {
     if tasks.is_canceled() { return }
     for failure in failures { Log.line("{failure}, so trying again in {retry_interval}") }
 
-    wake = @next_wake()
-    changes = tasks.limit_waits(max(wake - Clock.monotonic(), 1ms), () => tree.next()) else []
+    changes = @wait_for_changes(edit tree)
     for change in changes {
       if change.kind is :watch_ended { fail io.error(top, :missing) }
       @notice(change)
