@@ -19,3 +19,17 @@ test "a resized screen is shown whole, beside what it was" {
   expect picture.rows.map(row => (row[0], row[1 + gap]))
     == [(0x616161, 0x626262), (background, 0x636363)]
 }
+
+fn plain(width: Size, height: Size, gray: u8) -> shot.Shot {
+  shot.Shot.decode(concat(["P6 {width} {height} 255\n", List.filled(3 * width * height, gray)]))
+}
+
+fn preview_pixels(before: shot.Shot, after: shot.Shot) -> Int {
+  drawn = draw(before.image, after.image, shot.compare(before, after) else panic("they differ"))
+  drawn.width * drawn.height()
+}
+
+test "a tall screen that became a wide one doesn't get a preview of their product" {
+  (before, after) = (plain(1, 3000, 'a'), plain(3000, 1, 'b'))
+  expect preview_pixels(before, after) < 100_000
+}
