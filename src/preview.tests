@@ -33,3 +33,10 @@ test "a tall screen that became a wide one doesn't get a preview of their produc
   (before, after) = (plain(1, 3000, 'a'), plain(3000, 1, 'b'))
   expect preview_pixels(before, after) < 100_000
 }
+
+test "beyond a close-up, a preview's size goes with its images', whatever their shapes" {
+  before = plain(each(1, 30, 1000), each(1, 30, 1000), 'a')
+  after = plain(each(1, 30, 1000), each(1, 30, 1000), 'b')
+  pixels = before.image.width * before.image.height() + after.image.width * after.image.height()
+  expect preview_pixels(before, after) <= max(500_000, 10 * pixels)
+}
