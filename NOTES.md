@@ -26,7 +26,7 @@
 - If two summaries of one screen are accepted, the first wins. Those that wait together go in order of name.
 - An acceptance approves each screen once. If someone undoes that before the acceptance is over, it stays undone, even after a restart.
 - If an approved image is replaced twice while an approval of it is under way or interrupted, the other replacement is kept beside it as displaced-NUMBER, and approvals.log names it. The later one stays in place, unless a crash or a failure has hidden which that was.
-- A group's preview is drawn from the first screen that had its change, so the pixels around the patch may be another screen's.
+- A group's preview is drawn from the first screen that had its change, so the pixels around the patch may be another screen's. That of a resized screen has only the new image if the two side by side would be over nine tenths background.
 - An unstable screen is listed even while it looks as approved or can't be compared, but not while it has no screenshot. It goes back into review when a third appearance arrives, or five screenshots in a row look the same, and is unstable again if it then switches back. A summary from before it became unstable can still be accepted.
 - A screenshot that's overwritten before the watcher reads it doesn't count toward alternation. A kill or a power cut forgets the arrivals since the last report.
 - Reports follow a change by half a second. After summaries are written, the next report also waits 10 ms for each screen in them. Acceptances don't wait.

@@ -43,8 +43,15 @@ fn beside(left: Image, right: Image) -> Image {
   })
 }
 
+// A very tall image beside a very wide one would be nearly all background, and could fill memory.
+fn resized(before: Image, after: Image) -> Image {
+  used = before.width * before.height() + after.width * after.height()
+  needed = (before.width + gap + after.width) * max(before.height(), after.height())
+  if needed > 10 * used { after } else { beside(before, after) }
+}
+
 pub fn draw(before: Image, after: Image, difference: Difference) -> Image {
-  if difference.kind is not :pixels(_) { return beside(before, after) }
+  if difference.kind is not :pixels(_) { return resized(before, after) }
 
   area = with_margin(difference.area, after)
   was = close_up(area, (x, y) => before.rows[y][x])
