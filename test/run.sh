@@ -71,3 +71,17 @@ mv w gone
 status=0
 wait $watcher || status=$?
 test $status = 1
+
+# A file that's far too large to read holds up nothing else. It takes no room on the disk.
+mkdir -p w/incoming
+truncate -s 1T w/incoming/huge.ppm
+picture 1 1 > w/incoming/small.ppm
+"$PROGRAM" w --once
+status_has '1 changed'
+status_has "huge.ppm: the screenshot can't be used: it's too large"
+mv w/incoming/huge.ppm w/approved/small.ppm
+"$PROGRAM" w --once
+status_has "small.ppm: the approved image can't be used: it's too large"
+mv w/approved/small.ppm w/accepted/huge
+"$PROGRAM" w --once
+test -e w/refused/huge
