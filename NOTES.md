@@ -5,7 +5,7 @@
 - **What is a screen's "changed patch" if it changed in two places?** All of its changed pixels together, since accepting approves the whole image. So a screen is in one group at most.
 - **Do "changed pixels match" if only their new colors do?** No. The old colors have to match too. Unchanged pixels between them don't matter.
 - **How often is "keep alternating"?** Four appearances in turn, A B A B. A change that's undone once isn't unstable.
-- **Which "simple pixel grids"?** PPM files, binary (P6) or plain (P3), with 255 levels a color.
+- **Which "simple pixel grids"?** PPM files, binary (P6) or plain (P3), with 255 levels a color, of up to 256 MiB. That's 89 million pixels as P6, and 22 million or more as P3. A larger file is listed in status.txt.
 
 ## Rules that must always hold
 1. Accepting a summary approves the exact images that it described, and nothing else, whatever has arrived since.

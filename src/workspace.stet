@@ -30,6 +30,10 @@ pub fn is_lasting(reason: system.FsError) -> Bool {
   reason is :denied | :link | :not_file | :is_folder | :not_folder | :invalid | :too_large
 }
 
+// Files are read whole, so one without a limit could end the watcher at every start. This is
+// nineteen times the size of a 1440x3200 screenshot.
+const max_file_bytes = 256 * 1024 * 1024
+
 pub type Contents = missing | unfinished | unreadable(system.FsError) | whole(List<u8>)
 
 pub data InUse {}
@@ -85,7 +89,7 @@ pub fn Workspace.is_being_written(self, path: Str) -> Bool {
 fn Workspace.read_between_writes(self, path: Str) -> Contents {
   before = @root.stat(path) else return :missing
   if @is_being_written(path) { return :unfinished }
-  contents = @root.read(path)
+  contents = @root.read(path, max_file_bytes)
 
   // A writer that came during the read either still has the file open, or has changed its Stat.
   if @is_being_written(path) or @root.stat(path) != before { return :unfinished }
