@@ -1,5 +1,6 @@
 import file_details
 import system { FakeDisk }
+import tasks
 
 with Fs, Disk, FileInfo, FileControl = FakeDisk.new()
 
@@ -13,5 +14,16 @@ test "another user's file, which Linux can't be asked about, waits for its close
   files.note_change("incoming/a.ppm", :written)
   expect files.read_finished("incoming/a.ppm") is :unfinished
   files.note_change("incoming/a.ppm", :closed_after_write)
+  expect files.read_finished("incoming/a.ppm") is :whole(_)
+}
+
+// Linux reports `touch -c -m` as a write, and no close follows.
+test "another user's file doesn't wait for ever after its time is set" {
+  var files = Workspace.open("w")
+  io.save("w/incoming/a.ppm", "all of it")
+  file_details.chown("w/incoming/a.ppm", 1001, none)
+  Fs.user = 1000
+  files.note_change("incoming/a.ppm", :written)
+  _ = tasks.sleep(10m)
   expect files.read_finished("incoming/a.ppm") is :whole(_)
 }
