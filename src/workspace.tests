@@ -27,3 +27,23 @@ test "another user's file doesn't wait for ever after its time is set" {
   _ = tasks.sleep(10m)
   expect files.read_finished("incoming/a.ppm") is :whole(_)
 }
+
+test "whatever came before, another user's file waits five minutes after a write, and no longer" (
+  events: List<(unix.ChangeKind, u8)>,
+) {
+  var files = Workspace.open("w")
+  io.save("w/incoming/a.ppm", "all of it")
+  file_details.chown("w/incoming/a.ppm", 1001, none)
+  Fs.user = 1000
+  for (kind, seconds) in events {
+    files.note_change("incoming/a.ppm", kind)
+    _ = tasks.sleep(1s * Int(seconds))
+  }
+
+  is_written = each(true, false)
+  if is_written { files.note_change("incoming/a.ppm", :written) }
+  _ = tasks.sleep(299s)
+  if is_written { expect files.read_finished("incoming/a.ppm") is :unfinished }
+  _ = tasks.sleep(2s)
+  expect files.read_finished("incoming/a.ppm") is :whole(_)
+}
