@@ -6,6 +6,7 @@
 - **Do "changed pixels match" if only their new colors do?** No. The old colors have to match too. Unchanged pixels between them don't matter.
 - **How often is "keep alternating"?** Four appearances in turn, A B A B. A change that's undone once isn't unstable.
 - **Which "simple pixel grids"?** PPM files, binary (P6) or plain (P3), with 255 levels a color, of up to 256 MiB. That's 89 million pixels as P6, and 22 million or more as P3. A larger file is listed in status.txt.
+- **When is another user's file "finished"?** Linux won't say whether it's open, unless the watcher runs as root. So it counts as open from a write that the watcher has been told of until its close or a rename, and for five minutes at most, since setting its time looks like a write with no close. A file that's cut short is always refused. But one that's filled in at its full size can be compared half done, against rule 5, and is then compared again at its close. Writing under a hidden name and renaming avoids that.
 
 ## Rules that must always hold
 1. Accepting a summary approves the exact images that it described, and nothing else, whatever has arrived since.
@@ -20,7 +21,7 @@
 - A screen with no approved image is new. New screens share a group only if they look the same, and resized ones only if both their old and their new images do.
 - An approved image with no screenshot is left alone, and isn't reported.
 - Files that don't end in .ppm, and paths with a name that begins with a dot, are ignored. No link is followed: one in place of an image is listed in status.txt.
-- A file is finished when it has all its pixels and nobody has it open for writing. For another user's file, only writes since the watcher started are known. While a screenshot is being rewritten, its last summary stays in review/. If the watcher restarts meanwhile, that summary moves to outdated/.
+- A file is finished when it has all its pixels and nobody has it open for writing. While a screenshot is being rewritten, its last summary stays in review/. If the watcher restarts meanwhile, that summary moves to outdated/.
 - A summary's text never changes, and its name comes from that text. It can be renamed or copied. One that's taken out of review/ without being accepted comes back, since there's no way to reject a change but to fix the app.
 - "Exact" means the file's bytes. So an approved image that's saved again with the same pixels and another header counts as replaced.
 - If two summaries of one screen are accepted, the first wins. Those that wait together go in order of name.

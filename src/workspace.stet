@@ -34,6 +34,10 @@ pub fn is_lasting(reason: system.FsError) -> Bool {
 // nineteen times the size of a 1440x3200 screenshot.
 const max_file_bytes = 256 * 1024 * 1024
 
+// Linux reports setting a file's time as a write, and no close follows. So where only the watch
+// can tell, a file counts as closed this long after its last write.
+const longest_pause = 5m
+
 pub type Contents = missing | unfinished | unreadable(system.FsError) | whole(List<u8>)
 
 pub data InUse {}
@@ -41,8 +45,8 @@ pub data InUse {}
 pub type Workspace {
   pub readonly root: io.Folder,
   lock: io.Lock,
-  // The files that the watch has seen written to, and hasn't seen closed.
-  unclosed: Set<Text> = Set(),
+  // The files that the watch has seen written to, and hasn't seen closed, with when it last did.
+  unclosed: Map<Text, MonotonicTime> = Map(),
 }
 
 pub fn Workspace.open(top: Path) -> Workspace {
@@ -69,7 +73,7 @@ pub fn Workspace.stat(self, path: Str) -> io.Stat? {
 
 pub fn Workspace.note_change(edit self, path: Str, kind: unix.ChangeKind) {
   match kind {
-    :written => @unclosed.add(path)
+    :written => @unclosed[path] = Clock.monotonic()
     :closed_after_write | :created | :removed | :moved_away | :moved_here =>
       @unclosed.swap_remove(path)
     :events_lost => @unclosed.clear()
@@ -83,7 +87,8 @@ pub fn Workspace.is_being_written(self, path: Str) -> Bool {
     if is_lasting(e.reason) or e.reason is :missing { none } else { fail e }
   }
 
-  is_open else @unclosed.has(path)
+  is_open
+    else (@unclosed.get(path) is some(written) and Clock.monotonic() - written < longest_pause)
 }
 
 fn Workspace.read_between_writes(self, path: Str) -> Contents {
