@@ -398,3 +398,16 @@ test "no file is moved or removed for being named nearly like one of ours" with 
     expect theirs.filter(path => text_of(path) != "theirs") == []
   })
 }
+
+fn texts_in(folder: Str) -> List<Text> { names_in(folder).map(name => text_of("{folder}/{name}")) }
+
+test "a refused file doesn't overwrite an earlier one of the same name" with scenarios {
+  with_tool(() => {
+    for text in ["first notes", "second notes"] {
+      write_file("w/accepted/mine", text)
+      run_once()
+    }
+
+    expect texts_in("refused") == ["first notes", "second notes"]
+  })
+}
