@@ -411,3 +411,20 @@ test "a refused file doesn't overwrite an earlier one of the same name" with sce
     expect texts_in("refused") == ["first notes", "second notes"]
   })
 }
+
+test "every file that's put in accepted/ is kept, whatever its name" with scenarios {
+  with_tool(() => {
+    var sent = List<Text>()
+    are_edited = each(true, false)
+    for picture in ["a", "b", "c"] {
+      test_runs("a", [picture])
+      text = text_of("review/{summary_with("a")}") + if are_edited { "a note" } else { "" }
+      names: List<Text> = ["ok", "2-ok", "ہ".repeat(127)]
+      write_file("w/accepted/{each(names)}", text)
+      sent.push(text)
+      run_once()
+    }
+
+    expect texts_in(if are_edited { "refused" } else { "done" }).sorted() == sent.sorted()
+  })
+}
