@@ -35,4 +35,4 @@
 - On a full or failing disk the watcher logs the failure, does the rest of its work and tries again every 5 seconds. A screen whose files fail leaves its group meanwhile, and is listed in status.txt. `--once` does the rest too, and exits with 1.
 - If an acceptance fails in that way, its other screens are approved, and status.txt names the file. Until that's mended, replaced or removed, later acceptances wait and nothing expires.
 - The watcher and `--once` both exit with 1 if another watcher has the folder, or a file in .shotwatch/ is damaged. The watcher also does if its folder is moved or removed.
-- done/, refused/ and approvals.log are never cleared out.
+- done/, refused/ and approvals.log are never cleared out. A summary whose name is taken there gets a number in front, as in 2-ok.txt.

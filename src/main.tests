@@ -408,7 +408,7 @@ test "a refused file doesn't overwrite an earlier one of the same name" with sce
       run_once()
     }
 
-    expect texts_in("refused") == ["first notes", "second notes"]
+    expect texts_in("refused").sorted() == ["first notes", "second notes"]
   })
 }
 

@@ -38,6 +38,8 @@ const max_file_bytes = 256 * 1024 * 1024
 // can tell, a file counts as closed this long after its last write.
 const longest_pause = 5m
 
+const max_name_bytes = 255
+
 pub type Contents = missing | unfinished | unreadable(system.FsError) | whole(List<u8>)
 
 pub data InUse {}
@@ -188,10 +190,25 @@ pub fn Workspace.sync(self, place: Place) {
   @root.sync(place.folder)
 }
 
+// The name itself if it's free in that place, and otherwise 2-NAME, 3-NAME and so on.
+fn Workspace.free_name(self, place: Place, name: Str) -> Text {
+  var free: Text = name, number = 1
+  while @stat(place.path(free)) is not none {
+    number += 1
+    numbered = "{number}-{name}"
+    free = numbered.first_bytes(max_name_bytes)
+  }
+
+  free
+}
+
 // Does nothing if the file is gone, since a reviewer may have moved it first.
 pub fn Workspace.move(self, name: Str, from: Place, to: Place) {
   @root.make_folders(to.folder)
-  @root.rename(from.path(name), to.path(name)) catch io.Error { reason: :missing, .. } {}
+
+  // In outdated/ a name stands for its text, and only one summary is ever being accepted.
+  new_name: Text = if to is :outdated | :accepting { name } else { @free_name(to, name) }
+  @root.rename(from.path(name), to.path(new_name)) catch io.Error { reason: :missing, .. } {}
 }
 
 // Leaves the file alone if it wouldn't change, so that its time says when it last did.
