@@ -428,3 +428,16 @@ test "every file that's put in accepted/ is kept, whatever its name" with scenar
     expect texts_in(if are_edited { "refused" } else { "done" }).sorted() == sent.sorted()
   })
 }
+
+test "an approved image that's only open isn't logged as replaced" with scenarios {
+  with_tool(() => {
+    change("a", "..", "x.")
+    run_once()
+    accept(summary_with("a"))
+    writer = team.start_writing("approved/a.ppm", ppm_of(".."))
+    run_once()
+    team.end_writing(writer, "")
+    expect is_approved("a", "..")
+    expect text_of("approvals.log").ends_with("its approved image can't be replaced: it's busy\n")
+  })
+}
