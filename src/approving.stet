@@ -59,6 +59,12 @@ fn obstacle(approval: Approval, current: Contents) -> Outcome? {
 
   claim if current is :missing and approval.before is none { result is none }
 
+  // It only says that the image was replaced if it has seen that.
+  claim if result is some(:replaced) {
+    (current is :whole(held) and digest.of(held) != approval.before)
+      or (current is :missing and approval.before is not none)
+  }
+
   match current {
     :missing => if approval.before is none { none } else { :replaced }
     :unfinished => :replaced
