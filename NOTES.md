@@ -25,6 +25,7 @@
 - A summary's text never changes, and its name comes from that text. It can be renamed or copied. One that's taken out of review/ without being accepted comes back, since there's no way to reject a change but to fix the app.
 - "Exact" means the file's bytes. So an approved image that's saved again with the same pixels and another header counts as replaced.
 - If two summaries of one screen are accepted, the first wins. Those that wait together go in order of name.
+- A screen whose approved image is open for writing, or can't be read, is skipped by an acceptance, and approvals.log says why.
 - An acceptance approves each screen once. If someone undoes that before the acceptance is over, it stays undone, even after a restart.
 - If an approved image is replaced twice while an approval of it is under way or interrupted, the other replacement is kept beside it as displaced-NUMBER, and approvals.log names it. The later one stays in place, unless a crash or a failure has hidden which that was.
 - A group's preview is drawn from the first screen that had its change, so the pixels around the patch may be another screen's. That of a resized screen has only the new image if the two side by side would be over nine tenths background.

@@ -67,7 +67,7 @@ fn obstacle(approval: Approval, current: Contents) -> Outcome? {
 
   match current {
     :missing => if approval.before is none { none } else { :replaced }
-    :unfinished => :replaced
+    :unfinished => :blocked(:busy)
     :unreadable(reason) => :blocked(reason)
     :whole(file) => {
       id = digest.of(file)
