@@ -30,3 +30,7 @@ test "a damaged file is read or refused, without a panic" (position: u8, byte: u
   file[Int(position) % file.size] = byte
   _ = decode(file) catch _ { return }
 }
+
+test "a comment may touch the number before it" {
+  expect decode("P6 1 1# the size\n255\nabc").rows == [[0x616263]]
+}
