@@ -34,3 +34,19 @@ test "a damaged file is read or refused, without a panic" (position: u8, byte: u
 test "a comment may touch the number before it" {
   expect decode("P6 1 1# the size\n255\nabc").rows == [[0x616263]]
 }
+
+test "any spaces and comments may part the fields of a header" {
+  (magic, pixels) = each(("P6", "abc"), ("P3", "97 98 99\n"))
+  var file: Text = magic
+  for field in ["1", "1", "255"] {
+    file.add(each(" ", "\t", "\r\n", "#\n", "# 2 # 3\r", " # 2\n#\n "))
+    file.add(field)
+  }
+
+  file.add("\n{pixels}")
+  expect decode(file).rows == [[0x616263]]
+  for size in 0..file.size { expect decode(file[..size]) fails :cut_short }
+}
+
+// Readers disagree on where the pixels would begin.
+expect decode("P6 1 1 255#\nab") fails :bad_number
