@@ -19,14 +19,19 @@ fn Reader.skip_spaces_and_comments(edit self) {
   }
 }
 
-// Reads a number and the one space after it. Without that space, the file could be a longer one
-// that was cut off in the middle of the number.
+// A space or a comment has to follow the number. Otherwise the file could be a longer one that was
+// cut off in the middle of it.
 fn Reader.number(edit self) -> Int {
   @skip_spaces_and_comments()
-  end = @rest.find_where(byte => byte.is_space()) else fail Flaw.cut_short
+  end = @rest.find_where(byte => byte.is_space() or byte == '#') else fail Flaw.cut_short
   number = @rest[..end].parse_digits(10) else fail Flaw.bad_number
-  @rest = @rest[end + 1..]
+  @rest = @rest[end..]
   number
+}
+
+fn Reader.binary_samples(self) -> [u8] {
+  if not @rest[0].is_space() { fail Flaw.bad_number }
+  @rest[1..]
 }
 
 fn Reader.dimension(edit self) -> Size {
@@ -66,6 +71,6 @@ pub fn decode(file: [u8]) -> Image {
   width = reader.dimension()
   height = reader.dimension()
   if reader.number() != 255 { fail Flaw.other_depth }
-  if is_binary { return from_samples(width, height, reader.rest) }
+  if is_binary { return from_samples(width, height, reader.binary_samples()) }
   from_samples(width, height, reader.plain_samples())
 }
