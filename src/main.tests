@@ -441,3 +441,20 @@ test "an approved image that's only open isn't logged as replaced" with scenario
     expect text_of("approvals.log").ends_with("its approved image can't be replaced: it's busy\n")
   })
 }
+
+test "a screenshot counts once, at whatever point of a look it arrives" with scenarios {
+  set_time_limit(120s)
+  with_tool(() => {
+    test_runs("flaky", ["a", "b", "a"])
+    operation = each(1..=most_operations)
+    (_, arrived) = sim.pause_at_file_operation(operation, 1m, run_once, _ => arrive("flaky", "b"))
+    if operation == most_operations { expect arrived is none }  // So no operation was left out.
+    if arrived is none { return }
+
+    run_once()
+    test_runs("flaky", ["b", "b", "b"])
+    expect text_of("unstable.txt").starts_with("flaky.ppm")
+    test_runs("flaky", ["b"])
+    expect groups() == "flaky"
+  })
+}
