@@ -30,7 +30,7 @@
 - If an approved image is replaced twice while an approval of it is under way or interrupted, the other replacement is kept beside it as displaced-NUMBER, and approvals.log names it. The later one stays in place, unless a crash or a failure has hidden which that was.
 - A group's preview is drawn from the first screen that had its change, so the pixels around the patch may be another screen's. That of a resized screen has only the new image if the two side by side would be over nine tenths background.
 - An unstable screen is listed even while it looks as approved or can't be compared, but not while it has no screenshot. It goes back into review when a third appearance arrives, or five screenshots in a row look the same, and is unstable again if it then switches back. A summary from before it became unstable can still be accepted.
-- A screenshot that's overwritten before the watcher reads it doesn't count toward alternation. A kill or a power cut forgets the arrivals since the last report.
+- A screenshot that looks like the last counts as another if it's a new file or has a new time, so `touch` counts. One that's overwritten before the watcher reads it doesn't count toward alternation. A kill or a power cut forgets the arrivals since the last report.
 - Reports follow a change by half a second. After summaries are written, the next report also waits 10 ms for each screen in them. Acceptances don't wait.
 - Changes that Linux doesn't announce, such as a write through a hard link elsewhere, are found within a minute.
 - On a full or failing disk the watcher logs the failure, does the rest of its work and tries again every 5 seconds. A screen whose files fail leaves its group meanwhile, and is listed in status.txt. `--once` does the rest too, and exits with 1.

@@ -167,7 +167,9 @@ fn Screens.examine(edit self, files: Workspace, screen: Str) {
   (incoming_path, approved_path) = (Place.incoming.path(screen), Place.approved.path(screen))
   stat = files.stat(incoming_path) else return @forget(screen)
   incoming = look(files, incoming_path)
-  if incoming is :finished(arrived) {
+
+  // A file that came since the Stat would count twice, so it's left for the next look.
+  if incoming is :finished(arrived) and files.stat(incoming_path) == stat {
     @note_arrival(screen, arrived.appearance(), "{stat.inode} {stat.modified}")
   }
 
