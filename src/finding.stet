@@ -45,7 +45,13 @@ pub fn assess(previous: Finding, approved: Sight, incoming: Sight) -> Finding {
     }
   }
 
-  claim if approved is :missing and incoming is :finished(_) { result is :differs(_) }
+  claim if approved is :missing and incoming is :finished(arrived) {
+    result is :differs(found) and found.difference == shot.compare(none, arrived)
+  }
+
+  // A screen that wasn't compared never passes for unchanged, or for gone while it has a file.
+  claim if result is :same { approved is :finished(_) and incoming is :finished(_) }
+  claim if result is :absent { incoming is :missing }
 
   match (approved, incoming) {
     (_, :missing) => :absent

@@ -93,6 +93,12 @@ fn look(files: Workspace, path: Str) -> Sight {
     last Workspace.read_finished(_, path) returned :whole(contents) and contents == found.file
   }
 
+  // It only says that a file is missing or unfinished if the read did.
+  claim if succeeds and result is :missing { Workspace.read_finished(_, path) returned :missing }
+  claim if succeeds and result is :unfinished {
+    Workspace.read_finished(_, path) returned :unfinished
+  }
+
   match take files.read_finished(path) {
     :missing => :missing
     :unfinished => :unfinished
@@ -160,6 +166,15 @@ fn Screens.examine(edit self, files: Workspace, screen: Str) {
     }
   }
 
+  // A new comparison has its screenshot kept.
+  claim if succeeds {
+    after finding.assess(_, _, incoming) returned assessed {
+      if incoming is :finished(arrived) and assessed is :differs(_) {
+        keep_for_review(arrived: arrived) returned _
+      }
+    }
+  }
+
   claim every other: Text {
     other == screen or @findings.get(other) == (old @findings).get(other)
   }
@@ -197,7 +212,8 @@ fn Screens.examine(edit self, files: Workspace, screen: Str) {
 }
 
 spec fn Screens.is_dealt_with(self, screen: Text) -> Bool {
-  Screens.examine(screen: screen) returned _ or @findings.get(screen) is some(:problem(_))
+  Screens.examine(screen: screen) returned _
+    or (Screens.examine(screen: screen) failed _ and @findings.get(screen) is some(:problem(_)))
 }
 
 // A screen whose look fails has that as its finding, until the next survey marks it again. This

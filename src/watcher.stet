@@ -101,6 +101,14 @@ fn Watcher.report(edit self) {
     }
   }
 
+  // The summaries are of those screens' groups, one each.
+  claim before reports.publish(_, standing, summaries, _) {
+    last summary.group(changed) returned groups
+      and changed == standing.changed
+      and summaries.size == groups.size
+      and every at, one in summaries { one.members == groups[at] }
+  }
+
   standing = @all.standing()
   summaries = summary.group(standing.changed).map(members => Summary.of(members))
 
