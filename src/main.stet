@@ -10,10 +10,34 @@ import ./acceptance
 import ./approving
 import ./records
 import ./watcher { Watcher }
-import ./workspace
+import ./workspace { Workspace }
 
 // Nothing is approved except by a summary that was accepted.
 claim never uses approving.approve except [acceptance.carry_out]
+
+claim before Workspace.move(_, _, from, to) {
+  (from, to) is (:review, :outdated)
+    | (:accepted, :accepting)
+    | (:accepting, :accepted | :done | :refused)
+}
+
+// Nor is there another way to save a file in approved/.
+claim before Workspace.keep(_, place, _, _) { place != :approved }
+claim before Workspace.update(_, path, _) { not path.starts_with("approved/") }
+claim before io.Folder.append_lines(_, path, _, _) { path == "approvals.log" }
+
+claim never uses files except [
+  files.read,
+  approving.approve,
+  Workspace.open,
+  Workspace.keep,
+  Workspace.move,
+  Workspace.update,
+  io.Folder.append_lines,
+  io.Folder.make_folders,
+  io.Folder.remove,
+  io.Folder.sync,
+]
 
 // Compares arriving screenshots with approved ones, and groups identical changes for review.
 data Options {
