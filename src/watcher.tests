@@ -313,3 +313,14 @@ test "whichever call fails, the running watcher catches up" with scenarios {
     expect is_approved("a", "x.") and groups() == "ur/b"
   })
 }
+
+test "it exits if its folder goes, even in a way that Linux doesn't announce" with scenarios {
+  scenarios.run(program.main, autostart: false, () => {
+    process = start_command("w/team/shots")
+    settle()
+    rename(each("team", "team/shots"), "elsewhere")
+    if each(true, false) { write_file("w/team/shots/incoming/a.ppm", ppm_of("x")) }
+    wait(62s)
+    expect process.exit_code() == 1
+  })
+}
