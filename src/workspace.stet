@@ -66,6 +66,12 @@ pub fn Workspace.open(top: Path) -> Workspace {
   Workspace { root, lock }
 }
 
+// Whether the path has stopped leading to this folder, as it does when one above it is moved.
+pub fn Workspace.has_left(self, top: Path) -> Bool {
+  (some(there), some(ours)) = (io.stat(top), @root.stat()) else return true
+  not there.is_same_file(ours)
+}
+
 // Returns none if there's no such file, or no way to it.
 pub fn Workspace.stat(self, path: Str) -> io.Stat? {
   @root.stat(path) catch e {
