@@ -7,6 +7,9 @@
 - **How often is "keep alternating"?** Four appearances in turn, A B A B. A change that's undone once isn't unstable.
 - **Which "simple pixel grids"?** PPM files, binary (P6) or plain (P3), with 255 levels a color, of up to 256 MiB. That's 89 million pixels as P6, and 22 million or more as P3. A larger file is listed in status.txt.
 - **When is another user's file "finished"?** Linux won't say whether it's open, unless the watcher runs as root. So it counts as open from a write that the watcher has been told of until its close or a rename, and for five minutes at most, since setting its time looks like a write with no close. A file that's cut short is always refused. But one that's filled in at its full size can be compared half done, against rule 5, and is then compared again at its close. Writing under a hidden name and renaming avoids that.
+- **Does it have to work on a disk that can't swap two files, such as NFS?** It's taken to be a local disk. On NFS, rule 4 has two gaps. A replacement that comes in the instant between an approval's check and its rename is lost. And if the watcher is killed just as it approves a new screen, and someone removes that image before it restarts, the image comes back. Moving the old image aside first would close the first gap, but other programs would find it missing for a moment.
+- **Should a link to a folder in incoming/ be reported?** It's ignored, like any other name that doesn't end in .ppm, so the screenshots behind it go unseen. The alternative is to list every link in status.txt.
+- **Should a folder, a link or an empty file in accepted/ be refused?** Each stays there unmentioned, and approves nothing. An empty file may be a copy that has just begun.
 
 ## Rules that must always hold
 1. Accepting a summary approves the exact images that it described, and nothing else, whatever has arrived since.
@@ -21,6 +24,7 @@
 - A screen with no approved image is new. New screens share a group only if they look the same, and resized ones only if both their old and their new images do.
 - An approved image with no screenshot is left alone, and isn't reported.
 - Files that don't end in .ppm, and paths with a name that begins with a dot, are ignored. No link is followed: one in place of an image is listed in status.txt.
+- A P3 file has to have a space or a newline after its last number, or it counts as cut short.
 - A file is finished when it has all its pixels and nobody has it open for writing. While a screenshot is being rewritten, its last summary stays in review/. If the watcher restarts meanwhile, that summary moves to outdated/.
 - A summary's text never changes, and its name comes from that text. It can be renamed or copied. One that's taken out of review/ without being accepted comes back, since there's no way to reject a change but to fix the app.
 - "Exact" means the file's bytes. So an approved image that's saved again with the same pixels and another header counts as replaced.
@@ -32,8 +36,9 @@
 - An unstable screen is listed even while it looks as approved or can't be compared, but not while it has no screenshot. It goes back into review when a third appearance arrives, or five screenshots in a row look the same, and is unstable again if it then switches back. A summary from before it became unstable can still be accepted.
 - A screenshot that looks like the last counts as another if it's a new file or has a new time, so `touch` counts. One that's overwritten before the watcher reads it doesn't count toward alternation. A kill or a power cut forgets the arrivals since the last report.
 - Reports follow a change by half a second. After summaries are written, the next report also waits 10 ms for each screen in them. Acceptances don't wait.
-- Changes that Linux doesn't announce, such as a write through a hard link elsewhere, are found within a minute.
+- Changes that Linux doesn't announce, such as a write through a hard link elsewhere, are found within a minute. So is the removal of a current summary's image or preview, which is then made again. If the system runs out of watches while the watcher runs, it looks for changes every 5 seconds.
 - On a full or failing disk the watcher logs the failure, does the rest of its work and tries again every 5 seconds. A screen whose files fail leaves its group meanwhile, and is listed in status.txt. `--once` does the rest too, and exits with 1.
 - If an acceptance fails in that way, its other screens are approved, and status.txt names the file. Until that's mended, replaced or removed, later acceptances wait and nothing expires.
-- The watcher and `--once` both exit with 1 if another watcher has the folder, or a file in .shotwatch/ is damaged. The watcher also does if its folder is moved or removed.
+- The watcher and `--once` both exit with 1 if another watcher has the folder, or a file in .shotwatch/ is damaged. The watcher also does if it can't start watching, or if its folder, or one above it, is moved or removed.
+- Only files that are named just as the watcher names its own are moved to outdated/ or expire.
 - done/, refused/ and approvals.log are never cleared out. A summary whose name is taken there gets a number in front, as in 2-ok.txt.
