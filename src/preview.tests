@@ -20,11 +20,11 @@ test "a resized screen is shown whole, beside what it was" {
     == [(0x616161, 0x626262), (background, 0x636363)]
 }
 
-fn plain(width: Size, height: Size, gray: u8) -> shot.Shot {
-  shot.Shot.decode(concat(["P6 {width} {height} 255\n", List.filled(3 * width * height, gray)]))
+fn plain(width: Size, height: Size, gray: u8) -> Shot {
+  Shot.decode(concat(["P6 {width} {height} 255\n", List.filled(3 * width * height, gray)]))
 }
 
-fn preview_pixels(before: shot.Shot, after: shot.Shot) -> Int {
+fn preview_pixels(before: Shot, after: Shot) -> Int {
   drawn = draw(before.image, after.image, shot.compare(before, after) else panic("they differ"))
   drawn.width * drawn.height()
 }
