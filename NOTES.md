@@ -1,13 +1,6 @@
 # Notes
 
 ## Open questions about the spec
-- **What if an approved image is replaced after a summary was written, and the summary is then accepted?** The reviewer never saw that comparison, so that screen is skipped, and the group's other screens are approved.
-- **What is a screen's "changed patch" if it changed in two places?** All of its changed pixels together, since accepting approves the whole image. So a screen is in one group at most.
-- **Do "changed pixels match" if only their new colors do?** No. The old colors have to match too. Unchanged pixels between them don't matter.
-- **How often is "keep alternating"?** Four appearances in turn, A B A B. A change that's undone once isn't unstable.
-- **Which "simple pixel grids"?** PPM files, binary (P6) or plain (P3), with 255 levels a color, of up to 256 MiB. That's 89 million pixels as P6, and 22 million or more as P3. A larger file is listed in status.txt.
-- **When is another user's file "finished"?** Linux won't say whether it's open, unless the watcher runs as root. So it counts as open from a write that the watcher has been told of until its close or a rename, and for five minutes at most, since setting its time looks like a write with no close. A file that's cut short is always refused. But one that's filled in at its full size can be compared half done, against rule 5, and is then compared again at its close. Writing under a hidden name and renaming avoids that.
-- **Does it have to work on a disk that can't swap two files, such as NFS?** It's taken to be a local disk. On NFS, rule 4 has two gaps. A replacement that comes in the instant between an approval's check and its rename is lost. And if the watcher is killed just as it approves a new screen, and someone removes that image before it restarts, the image comes back. Moving the old image aside first would close the first gap, but other programs would find it missing for a moment.
 - **Should a link to a folder in incoming/ be reported?** It's ignored, like any other name that doesn't end in .ppm, so the screenshots behind it go unseen. The alternative is to list every link in status.txt.
 - **Should a folder, a link or an empty file in accepted/ be refused?** Each stays there unmentioned, and approves nothing. An empty file may be a copy that has just begun.
 
@@ -21,6 +14,13 @@
 7. A crash or a power cut never loses an acceptance, and never leaves half an approved image.
 
 ## Other rules
+- If an approved image is replaced after a summary was written, accepting the summary skips that screen, since the reviewer never saw that comparison. The group's other screens are approved.
+- A screen's changed patch is all of its changed pixels together, even if it changed in two places. So a screen is in one group at most.
+- Changed pixels match only if both their old and their new colors do. Unchanged pixels between them don't matter.
+- A screen keeps alternating once it has had four appearances in turn, A B A B. A change that's undone once isn't unstable.
+- Images are PPM files, binary (P6) or plain (P3), with 255 levels a color, of up to 256 MiB. A larger file is listed in status.txt.
+- Linux won't say whether another user's file is open, unless the watcher runs as root. So it counts as open from a write that the watcher has been told of until its close or a rename, and for five minutes at most, since setting its time looks like a write with no close. A file that's cut short is always refused. But one that's filled in at its full size can be compared half done, against rule 5, and is then compared again at its close.
+- The folder has to be on a local disk. On one that can't swap two files, such as NFS, rule 4 has two gaps. A replacement that comes in the instant between an approval's check and its rename is lost. And if the watcher is killed just as it approves a new screen, and someone removes that image before it restarts, the image comes back.
 - A screen with no approved image is new. New screens share a group only if they look the same, and resized ones only if both their old and their new images do.
 - An approved image with no screenshot is left alone, and isn't reported.
 - Files that don't end in .ppm, and paths with a name that begins with a dot, are ignored. No link is followed: one in place of an image is listed in status.txt.
