@@ -5,7 +5,7 @@ import server/scenarios { CommandResult, main_host, remove_file, run_command, wr
 import ./digest
 import ./sketches { ppm_of }
 import ./team {
-  accept, arrive, change, groups, is_approved, names_in, rename, run_once, set_approved,
+  accept, arrive, change, groups, is_approved, make_link, names_in, rename, run_once, set_approved,
   summary_with, text_of,
 }
 
@@ -76,6 +76,23 @@ test "files that can't be compared are listed, and hold up no others" with scena
         no-base.ppm: the approved image can't be used: it isn't a PPM image
 
       """)
+  })
+}
+
+test "screenshots behind a link don't pass for a clean run" with scenarios {
+  with_tool(() => {
+    set_approved("ur/home", "..")
+    write_file("w/elsewhere/home.ppm", ppm_of("x."))
+    make_link("incoming/ur", "../elsewhere")
+    run_once()
+    expect names_in("review").is_empty()
+    expect text_of("status.txt") == """
+      0 changed in 0 groups, 0 as approved, 0 unstable
+
+      Can't be compared
+        ur: it's a symbolic link, which isn't followed
+
+      """
   })
 }
 

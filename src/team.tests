@@ -1,4 +1,5 @@
 // What test runs and reviewers do in the folder w, on a simulated machine.
+import file_details
 import io
 import server/scenarios { main_host, read_file, run_command, write_file }
 import ./sketches { ppm_of }
@@ -46,6 +47,27 @@ pub fn summary_with(screen: Str) -> Text {
 pub fn rename(from: Str, to: Str) {
   main_host().run_function(() => {
     io.Folder.open_to_edit("w").rename(from, to) catch e { panic("{e}") }
+  })
+}
+
+pub fn make_link(path: Str, target: Str = "nowhere") {
+  make_folder(path.cut_last('/').0)
+  main_host().run_function(() => {
+    file_details.make_symlink_below(io.Folder.open_to_edit("w"), path, target) catch e {
+      panic("{e}")
+    }
+  })
+}
+
+pub fn make_folder(path: Str) {
+  main_host().run_function(() => {
+    io.Folder.open_or_create("w").make_folders(path) catch e { panic("{e}") }
+  })
+}
+
+pub fn remove(path: Str) {
+  main_host().run_function(() => {
+    io.Folder.open_to_edit("w").remove_tree(path) catch e { panic("{e}") }
   })
 }
 

@@ -4,8 +4,8 @@ import server/scenarios { main_host, remove_file, set_disk_fault, start_command,
 import ./main as program
 import ./sketches { ppm_of }
 import ./team {
-  accept, arrive, change, groups, is_approved, names_in, rename, set_approved, summary_with,
-  text_of,
+  accept, arrive, change, groups, is_approved, make_link, names_in, rename, set_approved,
+  summary_with, text_of,
 }
 
 fn with_watcher(scene: fn()) {
@@ -190,23 +190,37 @@ test "a write through a hard link outside the folder is found within a minute" w
   })
 }
 
-fn make_link(path: Path) {
-  main_host()
-    .run_function(() => file_details.make_symlink("nowhere", path) catch e { panic("{e}") })
-}
+test "links are listed as they come and go, apart from hidden ones" with scenarios {
+  with_watcher(() => {
+    set_approved("ur/home", "..")
+    write_file("w/elsewhere/home.ppm", ppm_of("x."))
+    make_link("incoming/ur", "../elsewhere")
+    settle()
+    for path in ["incoming/en/latest", "incoming/.cache"] { make_link(path) }
+    settle()
+    expect text_of("status.txt").ends_with("""
+      Can't be compared
+        en/latest: it's a symbolic link, which isn't followed
+        ur: it's a symbolic link, which isn't followed
 
-fn remove_link(path: Path) {
-  main_host().run_function(() => io.remove(path) catch e { panic("{e}") })
+      """)
+
+    for path in ["en/latest", ".cache", "ur"] { team.remove("incoming/{path}") }
+    arrive("ur/home", "x.")
+    settle()
+    expect text_of("status.txt").starts_with("1 changed in 1 group, 0 as approved, 0 unstable\n")
+    expect not text_of("status.txt").contains("Can't be compared")
+  })
 }
 
 test "a screen goes to review once a link in the way of its approved image is removed"
     with scenarios {
   with_watcher(() => {
-    make_link("w/approved/ur")
+    make_link("approved/ur")
     arrive("ur/a", "x.")
     settle()
     expect text_of("status.txt").contains("ur/a.ppm: the approved image can't be used")
-    remove_link("w/approved/ur")
+    team.remove("approved/ur")
     wait(62s)
     expect groups() == "ur/a"
   })
