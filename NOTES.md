@@ -1,7 +1,6 @@
 # Notes
 
 ## Open questions about the spec
-- **Should a link to a folder in incoming/ be reported?** It's ignored, like any other name that doesn't end in .ppm, so the screenshots behind it go unseen. The alternative is to list every link in status.txt.
 - **Should a folder, a link or an empty file in accepted/ be refused?** Each stays there unmentioned, and approves nothing. An empty file may be a copy that has just begun.
 
 ## Rules that must always hold
@@ -12,6 +11,7 @@
 5. A half-written image is never compared or approved.
 6. A screen that keeps alternating between two appearances is listed as unstable, and is in no group.
 7. A crash or a power cut never loses an acceptance, and never leaves half an approved image.
+8. No link in incoming/ goes unmentioned, unless it's hidden.
 
 ## Other rules
 - If an approved image is replaced after a summary was written, accepting the summary skips that screen, since the reviewer never saw that comparison. The group's other screens are approved.
@@ -23,7 +23,7 @@
 - The folder has to be on a local disk. On one that can't swap two files, such as NFS, rule 4 has two gaps. A replacement that comes in the instant between an approval's check and its rename is lost. And if the watcher is killed just as it approves a new screen, and someone removes that image before it restarts, the image comes back.
 - A screen with no approved image is new. New screens share a group only if they look the same, and resized ones only if both their old and their new images do.
 - An approved image with no screenshot is left alone, and isn't reported.
-- Files that don't end in .ppm, and paths with a name that begins with a dot, are ignored. No link is followed: one in place of an image is listed in status.txt.
+- Files that don't end in .ppm, and paths with a name that begins with a dot, are ignored. But each link below incoming/ that isn't hidden has one line under "Can't be compared", whatever it's named and wherever it leads. No link is followed, and one in place of an approved image is listed there too. These lines change neither the counts nor the exit code.
 - A P3 file has to have a space or a newline after its last number, or it counts as cut short.
 - A file is finished when it has all its pixels and nobody has it open for writing. While a screenshot is being rewritten, its last summary stays in review/. If the watcher restarts meanwhile, that summary moves to outdated/.
 - A summary's text never changes, and its name comes from that text. It can be renamed or copied. One that's taken out of review/ without being accepted comes back, since there's no way to reject a change but to fix the app.

@@ -34,6 +34,8 @@ pub type Screens {
   pending: Set<Text> = Set(),
   // What the last survey couldn't see into, with the reasons.
   unlisted: List<(Text, Text)> = [],
+  // The links that aren't named like screens. There may be screenshots behind them.
+  links: Set<Text> = Set(),
 }
 
 pub fn Screens.new(take histories: Map<Text, History>) -> Screens { Screens { histories } }
@@ -41,6 +43,15 @@ pub fn Screens.new(take histories: Map<Text, History>) -> Screens { Screens { hi
 // Has a screen compared again. Any other path is ignored.
 pub fn Screens.mark(edit self, path: Str) {
   if is_screen(path) { @pending.add(path) }
+}
+
+// Notes whether there's now a link at a path that isn't hidden. Returns true if that's news.
+pub fn Screens.check_for_link(edit self, files: Workspace, path: Str) -> Bool {
+  if is_screen(path) { return false }
+  was_link = @links.has(path)
+  is_link = files.stat(Place.incoming.path(path))?.kind == :link
+  if is_link { @links.add(path) } else { @links.swap_remove(path) }
+  is_link != was_link
 }
 
 pub fn Screens.mark_all(edit self) { @pending.extend(@findings.keys()) }
@@ -79,6 +90,7 @@ pub fn Screens.survey(edit self, files: Workspace) {
     if not is_unchanged { @pending.add(screen) }
   }
 
+  @links = Set.of(listing.links.filter(path => not is_screen(path)))
   @unlisted = listing.failures.map(((path, e)) => {
     (path, "{if path.ends_with("/") { "the folder" } else { "it" }} can't be listed: {e.reason}")
   })
@@ -281,7 +293,14 @@ pub fn Screens.standing(self) -> Standing {
     @histories.get(listed.0) is some(past) and past.is_unstable()
   }
 
-  var standing = Standing { problems: @unlisted.filter(((path, _)) => not @findings.has(path)) }
+  claim every link in @links {
+    any listed in result.problems { listed.0 == link }
+  }
+
+  var standing = Standing {
+    problems: @links.keys().map(link => (link, "it's a symbolic link, which isn't followed")),
+  }
+
   names = @findings.keys().sorted()
   for at, screen in names {
     invariant every done in 0..at { @is_placed(names[done], standing) }
@@ -299,5 +318,7 @@ pub fn Screens.standing(self) -> Standing {
     }
   }
 
+  standing.problems.sort_by(problem => problem.0[..])
+  standing.problems = @unlisted.filter(((path, _)) => not @findings.has(path)) + standing.problems
   standing
 }

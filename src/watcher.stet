@@ -68,6 +68,16 @@ fn Watcher.plan_report(edit self) {
   }
 }
 
+// A test run may write any number of other files, so one doesn't cause a survey or a report.
+fn Watcher.check_for_link(edit self, path: Str) {
+  is_news = @all.check_for_link(@files, path) catch _ {
+    @next_survey = Clock.monotonic()  // The survey reports the failure, if it lasts.
+    return
+  }
+
+  if is_news { @plan_report() }
+}
+
 fn Watcher.notice(edit self, change: unix.Change) {
   path = system.decode_file_name(change.name)
   @files.note_change(path, change.kind)
@@ -82,8 +92,9 @@ fn Watcher.notice(edit self, change: unix.Change) {
   (folder, below) = path.cut('/')
   if folder == Place.review.folder or folder == Place.accepted.folder { @plan_report() }
   if folder == Place.incoming.folder or folder == Place.approved.folder {
-    if below is some(screen) and not change.is_folder {
-      @all.mark(screen)
+    if below is some(name) and not change.is_folder {
+      @all.mark(name)
+      if folder == Place.incoming.folder { @check_for_link(name) }
     } else {
       @next_survey = Clock.monotonic()
     }

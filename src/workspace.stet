@@ -149,7 +149,11 @@ pub fn Workspace.files_in(self, place: Place) -> List<Text> {
 }
 
 // Paths are below the place that was listed. That of a folder ends in a slash.
-pub data Listing { files: List<Text> = [], failures: List<(Text, io.Error)> = [] }
+pub data Listing {
+  files: List<Text> = [],
+  links: List<Text> = [],  // These are among the files too.
+  failures: List<(Text, io.Error)> = [],
+}
 
 // Finds all that isn't a folder or hidden. Each name is looked up by itself, since in a walk, one
 // that can't be would hide its whole folder.
@@ -170,6 +174,7 @@ pub fn Workspace.files_below(self, place: Place) -> Listing {
         continue
       }
 
+      if stat?.kind == :link { listing.links.push(path) }
       if stat?.kind == :folder { folders.push("{path}/") } else { listing.files.push(path) }
     }
   }

@@ -53,6 +53,8 @@ wait_for status_has 'a new 2x1 image'
 
 mkfifo w/incoming/pipe.ppm
 ln -s a.ppm w/incoming/link.ppm
+ln -s ur w/incoming/latest
+wait_for status_has "latest: it's a symbolic link, which isn't followed"
 wait_for status_has "pipe.ppm: the screenshot can't be used"
 wait_for status_has "link.ppm: the screenshot can't be used"
 
