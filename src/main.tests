@@ -170,6 +170,41 @@ test "a summary may be renamed, but one that was edited approves nothing" with s
   })
 }
 
+test "what's passed over in accepted/ stays there, and status.txt says why" with scenarios {
+  with_tool(() => {
+    change("h", "..", "x.")
+    run_once()
+    name = summary_with("h")
+    rename("review", "accepted/review")
+    for empty in ["e.txt", ".keep"] { write_file("w/accepted/{empty}", "") }
+    make_link("accepted/ok.txt", "review/{name}")
+    run_once()
+    expect names_in("accepted") == ["e.txt", "ok.txt", "review"]
+    expect scenarios.read_file("w/accepted/.keep") == ""
+    expect is_approved("h", "..") and names_in("review") == [name]
+    expect text_of("status.txt").ends_with("""
+
+      Not accepted
+        e.txt: it's empty
+        ok.txt: it's a symbolic link
+        review: it's a folder
+
+      """)
+
+    write_file("w/accepted/e.txt", text_of("review/{name}"))
+    run_once()
+    expect is_approved("h", "x.") and names_in("done") == ["e.txt"]
+    expect text_of("status.txt") == """
+      0 changed in 0 groups, 1 as approved, 0 unstable
+
+      Not accepted
+        ok.txt: it's a symbolic link
+        review: it's a folder
+
+      """
+  })
+}
+
 test "a kept image that was damaged isn't approved, and is offered again" with scenarios {
   with_tool(() => {
     change("a", "..", "x.")

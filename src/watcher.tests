@@ -173,6 +173,22 @@ test "a file in accepted/ that can't be read holds up nothing else" with scenari
   })
 }
 
+test "an empty file in accepted/ is listed, but not while it's being written" with scenarios {
+  with_watcher(() => {
+    writer = team.start_writing("accepted/mine", "")
+    settle()
+    expect not text_of("status.txt").contains("Not accepted")
+    team.end_writing(writer, "")
+    settle()
+    expect text_of("status.txt").ends_with("\nNot accepted\n  mine: it's empty\n")
+
+    again = team.start_writing("accepted/mine", "so far")
+    settle()
+    expect not text_of("status.txt").contains("Not accepted") and names_in("accepted") == ["mine"]
+    team.end_writing(again, "")
+  })
+}
+
 test "a write through a hard link outside the folder is found within a minute" with scenarios {
   with_watcher(() => {
     change("a", "..", "x.")
