@@ -18,7 +18,7 @@ table Spot | path: Str {
   unseen   | ".cache/latest"
 }
 
-type Thing = file | folder | link_to_file | link_to_folder | dead_link | nothing
+type Thing = file | empty_file | folder | pipe | link_to_file | link_to_folder | dead_link | nothing
 
 type Step = put(Spot, Thing) | move(Spot, Spot) | miss_next_step
 
@@ -28,7 +28,12 @@ fn put(top: io.Folder, path: Str, thing: Thing) {
   up = "../".repeat(path.count("/"))
   match thing {
     :file => top.save(path, ppm_of("x"))
+    :empty_file => top.save(path, "")
     :folder => top.make_folders(path)
+    :pipe => {
+      file_details.make_pipe("w/pipe", 0o644)
+      top.rename("pipe", path)
+    }
     :link_to_file => file_details.make_symlink_below(top, path, "{up}elsewhere/a.ppm")
     :link_to_folder => file_details.make_symlink_below(top, path, "{up}elsewhere")
     :dead_link => file_details.make_symlink_below(top, path, "nowhere")
@@ -82,20 +87,50 @@ fn play(folder: Str, steps: [Step], check: fn()) {
   })
 }
 
-fn link_line(path: Str) -> Text {
-  if path.ends_with(".ppm") {
-    "  {path}: the screenshot can't be used: it's a symbolic link, which isn't followed\n"
-  } else {
-    "  {path}: it's a symbolic link, which isn't followed\n"
+// The lines of status.txt from this title on.
+fn lines_under(title: Str) -> Text? {
+  status = team.text_of("status.txt")
+  status.cut_text("\n{title}\n").1.map(lines => "{lines}")
+}
+
+fn incoming_line(entry: io.Entry) -> Text? {
+  is_screenshot = entry.name.ends_with(".ppm")
+  why = match entry.stat.kind {
+    :link => "it's a symbolic link, which isn't followed"
+    :pipe if is_screenshot => "it's a pipe, a socket or a device that can't be used here"
+    :file if is_screenshot and entry.stat.size == 0 => "it isn't a PPM image"
+    else => return none
   }
+
+  "  {entry.name}: {if is_screenshot { "the screenshot can't be used: " } else { "" }}{why}\n"
 }
 
 test "each link in incoming/ has one line, unless it's hidden" (steps: [Step; 24]) with scenarios {
   set_time_limit(120s)
   play("incoming", steps, () => {
-    links = entries_below("incoming").filter(entry => entry.stat.kind == :link)
-    lines = links.map(link => link_line(link.name)).join("")
-    expect team.text_of("status.txt").cut_text("\nCan't be compared\n").1
-      == if links.is_empty() { none } else { some(lines) }
+    lines = entries_below("incoming").filter_map(entry => incoming_line(entry)).join("")
+    expect lines_under("Can't be compared") == if lines == "" { none } else { some(lines) }
+  })
+}
+
+fn accepted_line(entry: io.Entry) -> Text {
+  why = match entry.stat.kind {
+    :folder => "it's a folder"
+    :link => "it's a symbolic link"
+    :file => if entry.stat.size == 0 { "it's empty" } else { panic("{entry.name} was left") }
+    else => "it isn't a regular file"
+  }
+
+  "  {entry.name}: {why}\n"
+}
+
+test "all that stays in accepted/ has a line, unless it's hidden" (steps: [Step; 24])
+    with scenarios {
+  set_time_limit(120s)
+  play("accepted", steps, () => {
+    left = entries_below("accepted").filter(entry => not entry.name.contains("/"))
+    lines = left.map(entry => accepted_line(entry)).join("")
+    expect lines_under("Not accepted") == if lines == "" { none } else { some(lines) }
+    expect team.text_of("status.txt").starts_with("0 changed in 0 groups, 0 as approved, 0 unst")
   })
 }
