@@ -1,7 +1,7 @@
 # Notes
 
 ## Open questions about the spec
-- **Should a folder, a link or an empty file in accepted/ be refused?** Each stays there unmentioned, and approves nothing. An empty file may be a copy that has just begun.
+None.
 
 ## Rules that must always hold
 1. Accepting a summary approves the exact images that it described, and nothing else, whatever has arrived since.
@@ -11,7 +11,7 @@
 5. A half-written image is never compared or approved.
 6. A screen that keeps alternating between two appearances is listed as unstable, and is in no group.
 7. A crash or a power cut never loses an acceptance, and never leaves half an approved image.
-8. No link in incoming/ goes unmentioned, unless it's hidden.
+8. No link in incoming/, and nothing that's passed over in accepted/, goes unmentioned unless it's hidden or still being written.
 
 ## Other rules
 - If an approved image is replaced after a summary was written, accepting the summary skips that screen, since the reviewer never saw that comparison. The group's other screens are approved.
@@ -28,6 +28,7 @@
 - A file is finished when it has all its pixels and nobody has it open for writing. While a screenshot is being rewritten, its last summary stays in review/. If the watcher restarts meanwhile, that summary moves to outdated/.
 - A summary's text never changes, and its name comes from that text. It can be renamed or copied. One that's taken out of review/ without being accepted comes back, since there's no way to reject a change but to fix the app.
 - "Exact" means the file's bytes. So an approved image that's saved again with the same pixels and another header counts as replaced.
+- A folder, a link, an empty file or anything else in accepted/ that isn't a regular file stays there, approves nothing and holds up nothing. status.txt ends with those under "Not accepted", in order of name, apart from hidden ones and an empty file that's open for writing. They change neither the counts nor the exit code.
 - If two summaries of one screen are accepted, the first wins. Those that wait together go in order of name.
 - A screen whose approved image is open for writing, or can't be read, is skipped by an acceptance, and approvals.log says why.
 - An acceptance approves each screen once. If someone undoes that before the acceptance is over, it stays undone, even after a restart.

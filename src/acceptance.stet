@@ -97,16 +97,33 @@ pub fn accept_all(files: Workspace, edit progress: Progress, edit all: Screens) 
 
   var unfinished = 0
   for name in files.files_in(:accepted) {
-    // A summary that's being copied in is empty at first.
-    if files.read_finished(Place.accepted.path(name)) is :unfinished | :whole([]) {
-      unfinished += 1
-    } else {
-      progress.clear()
-      approving.clear_marks(files)
-      files.move(name, :accepted, :accepting)
-      carry_out(files, name, edit progress, edit all)
+    match files.read_finished(Place.accepted.path(name)) {
+      :unfinished => unfinished += 1
+      :whole([]) => {}  // A summary that's being copied in is empty at first.
+      else => {
+        progress.clear()
+        approving.clear_marks(files)
+        files.move(name, :accepted, :accepting)
+        carry_out(files, name, edit progress, edit all)
+      }
     }
   }
 
   unfinished
+}
+
+// What `accept_all` leaves in accepted/, with the reasons, unless it's still being written.
+pub fn passed_over(files: Workspace) -> List<(Text, Text)> {
+  files.entries_in(:accepted).filter_map(entry => {
+    why = match entry.stat.kind {
+      :file if entry.stat.size > 0 => return none
+      :file if files.is_being_written(Place.accepted.path(entry.name)) => return none
+      :file => "it's empty"
+      :folder => "it's a folder"
+      :link => "it's a symbolic link"
+      else => "it isn't a regular file"
+    }
+
+    (entry.name, why)
+  })
 }

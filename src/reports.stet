@@ -1,6 +1,7 @@
 // Brings review/, status.txt and unstable.txt up to date with the screens.
 import io
 import system
+import ./acceptance
 import ./history { History }
 import ./records
 import ./screens { Standing }
@@ -13,7 +14,16 @@ fn section(title: Str, lines: [Text]) -> Text {
   "\n{title}\n" + lines.map(line => "  {line}\n").join("")
 }
 
-fn status(standing: Standing, summaries: [Summary], holdup: io.Error?) -> Text {
+fn with_reasons(listed: [(Text, Text)]) -> List<Text> {
+  listed.map(((name, why)) => "{printable(name)}: {why}")
+}
+
+fn status(
+  standing: Standing,
+  summaries: [Summary],
+  holdup: io.Error?,
+  passed_over: [(Text, Text)],
+) -> Text {
   largest_first = summaries.sorted_by(one => -one.members.size)
   "{standing.changed.size} changed in {summaries.size.with_noun("group", "groups")}, "
     + "{standing.same_count} as approved, {standing.unstable.size} unstable\n"
@@ -22,15 +32,12 @@ fn status(standing: Standing, summaries: [Summary], holdup: io.Error?) -> Text {
       largest_first.map(one => "review/{one.name}  {summary.headline(one.members)}"),
     )
     + section("Still being written", standing.waiting.map(screen => printable(screen)))
+    + section("Can't be compared", with_reasons(standing.problems))
     + section(
-      "Can't be compared",
-      standing.problems.map(((name, why)) => "{printable(name)}: {why}"),
+      "Acceptances are held up",
+      if holdup is some(failure) { [printable("{failure}")] } else { [] },
     )
-    + if holdup is some(failure) {
-      section("Acceptances are held up", [printable("{failure}")])
-    } else {
-      ""
-    }
+    + section("Not accepted", with_reasons(passed_over))
 }
 
 fn unstable_line(screen: Str, past: History) -> Text {
@@ -111,7 +118,16 @@ pub fn publish(
 
   unstable = standing.unstable.map(((screen, past)) => unstable_line(screen, past)).join("")
   files.update("unstable.txt", unstable) catch e { setbacks.add(e) }
-  files.update("status.txt", status(standing, summaries, holdup)) catch e { setbacks.add(e) }
+
+  passed_over = acceptance.passed_over(files) catch e {
+    setbacks.add(e)
+    []
+  }
+
+  files.update("status.txt", status(standing, summaries, holdup, passed_over)) catch e {
+    setbacks.add(e)
+  }
+
   setbacks.fail_if_any()
   written
 }

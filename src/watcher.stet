@@ -150,15 +150,15 @@ fn Watcher.accept(edit self) {
     @plan_report()
   }
 
-  @unfinished_summaries = acceptance.accept_all(
-    @files,
-    edit @progress,
-    edit @all,
-  ) catch io.Error(failure) {
+  unfinished = acceptance.accept_all(@files, edit @progress, edit @all) catch io.Error(failure) {
     @holdup = Holdup { failure, retry_at: Clock.monotonic() + retry_interval }
     @plan_report()
     fail failure
   }
+
+  // An empty file is only listed while it's closed, and `notice` doesn't see every change in that.
+  if unfinished != @unfinished_summaries { @plan_report() }
+  @unfinished_summaries = unfinished
 }
 
 // Compares the screens that need it. Those that fail are left for the next survey.

@@ -140,12 +140,15 @@ pub fn Workspace.read_finished(self, path: Str) -> Contents {
   }
 }
 
-// The names of the regular files that are directly in a place.
-pub fn Workspace.files_in(self, place: Place) -> List<Text> {
+// All that's directly in a place and isn't hidden, in order of name.
+pub fn Workspace.entries_in(self, place: Place) -> List<io.Entry> {
   entries = @root.list(place.folder) catch io.Error { reason: :missing, .. } { [] }
-  entries
-    .filter(entry => entry.stat.kind == :file and not is_hidden(entry.name))
-    .map(entry => entry.name)
+  entries.filter(entry => not is_hidden(entry.name))
+}
+
+// The names of the regular files among those.
+pub fn Workspace.files_in(self, place: Place) -> List<Text> {
+  @entries_in(place).filter(entry => entry.stat.kind == :file).map(entry => entry.name)
 }
 
 // Paths are below the place that was listed. That of a folder ends in a slash.

@@ -58,6 +58,9 @@ wait_for status_has "latest: it's a symbolic link, which isn't followed"
 wait_for status_has "pipe.ppm: the screenshot can't be used"
 wait_for status_has "link.ppm: the screenshot can't be used"
 
+mkfifo w/accepted/pipe
+wait_for status_has "pipe: it isn't a regular file"
+
 # The system's queue of events overflows while the watcher is stopped. The new screenshot has the
 # old one's size, time and inode, so only reading it again shows the change.
 kill -STOP $watcher
