@@ -145,7 +145,6 @@ fn Model.start(edit self) {
 
 fn Model.stop(edit self, how: Stop) {
   process = @process.take() else return
-  @compared.clear()  // The next run compares the files afresh.
   match how {
     :terminate => process.signal(:term)
     :kill => process.signal(:kill)
@@ -270,11 +269,18 @@ fn play(steps: [Step]) {
     wait(1s)
     for screen in Screen.all { model.take_step(:replace_approved(screen, :blank)) }
     for step in steps {
+      // A power cut is more than a restart, since it ends the writers too.
+      is_only_a_restart = step is :restart(how)
+        and model.process is not none
+        and (how != :power_cut or model.writers.is_empty())
+      in_review = team.names_in("review")
+
       model.take_step(step)
       if step is :miss_next_step(_) { continue }
       model.start()
       model.pass(2s)
       model.check()
+      if is_only_a_restart { expect team.names_in("review") == in_review }
     }
 
     model.take_step(:abandon_writing)
@@ -283,6 +289,21 @@ fn play(steps: [Step]) {
 
 test "the watcher agrees with a plain model" (steps: [Step; 32]) with scenarios {
   set_time_limit(120s)
+  play(steps)
+}
+
+test "it does if it's stopped with every screenshot open, whatever comes before or after" (
+  mark: Mark,
+  before: [Step; 4],
+  how: Stop,
+  after: [Step; 4],
+) with scenarios {
+  set_time_limit(120s)
+  var steps: List<Step> = [:arrive_everywhere(mark)]
+  steps.extend(before)
+  steps.append(Screen.all.map(screen => Step.write_half(screen, mark)))
+  steps.extend([:restart(how), :miss_next_step(how)])
+  steps.extend(after)
   play(steps)
 }
 
