@@ -1,7 +1,8 @@
 # Notes
 
 ## Open questions about the spec
-None.
+- **Is it enough that a restart goes by another user's file alone?** Linux won't say whether it's open, and no watch has seen its writes. So it keeps its group only while it isn't a whole image, for five minutes after its time. One that's still open but looks whole is compared, which can change review/, against rule 9. The alternative is for `--once` to put off all of another user's screenshots for five minutes.
+- **Should a screen keep its group while its approved image is open for writing?** It leaves at its next look, since the image is taken to be on its way out (rule 4). A restart brings that look forward by up to a minute.
 
 ## Rules that must always hold
 1. Accepting a summary approves the exact images that it described, and nothing else, whatever has arrived since.
@@ -12,6 +13,7 @@ None.
 6. A screen that keeps alternating between two appearances is listed as unstable, and is in no group.
 7. A crash or a power cut never loses an acceptance, and never leaves half an approved image.
 8. No link in incoming/, and nothing that's passed over in accepted/, goes unmentioned unless it's hidden or still being written.
+9. A restart alone never changes which summaries are in review/.
 
 ## Other rules
 - If an approved image is replaced after a summary was written, accepting the summary skips that screen, since the reviewer never saw that comparison. The group's other screens are approved.
@@ -25,7 +27,7 @@ None.
 - An approved image with no screenshot is left alone, and isn't reported.
 - Files that don't end in .ppm, and paths with a name that begins with a dot, are ignored. But each link below incoming/ that isn't hidden has one line under "Can't be compared", whatever it's named and wherever it leads. No link is followed, and one in place of an approved image is listed there too. These lines change neither the counts nor the exit code.
 - A P3 file has to have a space or a newline after its last number, or it counts as cut short.
-- A file is finished when it has all its pixels and nobody has it open for writing. While a screenshot is being rewritten, its last summary stays in review/. If the watcher restarts meanwhile, that summary moves to outdated/.
+- A file is finished when it has all its pixels and nobody has it open for writing. While a screenshot is open for writing, its screen stays in its group and is counted as before, across a stop, a kill or `--once` too. It leaves if its approved image is replaced or removed, even while nothing is running. A release before this rule saved no comparisons, so the first run after an upgrade can't keep a screen that's open then.
 - A summary's text never changes, and its name comes from that text. It can be renamed or copied. One that's taken out of review/ without being accepted comes back, since there's no way to reject a change but to fix the app.
 - "Exact" means the file's bytes. So an approved image that's saved again with the same pixels and another header counts as replaced.
 - A folder, a link, an empty file or anything else in accepted/ that isn't a regular file stays there, approves nothing and holds up nothing. status.txt ends with those under "Not accepted", in order of name, apart from hidden ones and an empty file that's open for writing. They change neither the counts nor the exit code.

@@ -1,6 +1,7 @@
 // What the watcher remembers from one run to the next. All else is worked out again from the files.
 import io
 import json { Json }
+import ./finding { Comparison }
 import ./history { History }
 import ./records { Damaged }
 import ./workspace { Workspace }
@@ -11,6 +12,8 @@ pub data Memory {
   histories: Map<Text, History> = Map(),
   // For each file that no current summary needs, when that was first so.
   unused_since: Map<Text, Moment> = Map(),
+  // Each changed screen's, which can't be worked out again while its screenshot is being rewritten.
+  comparisons: Map<Text, Comparison> = Map(),
 }
 
 Memory is Json { is_saved = true }

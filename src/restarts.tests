@@ -1,6 +1,6 @@
 // These tests start the real main again while a screenshot that's in review is being rewritten.
 import io
-import server/scenarios { main_host, remove_file, start_command, wait }
+import server/scenarios { main_host, remove_file, run_command, start_command, wait, write_file }
 import ./main as program
 import ./sketches { ppm_of }
 import ./team { accept, change, groups, is_approved, names_in, run_once, summary_with, text_of }
@@ -58,6 +58,24 @@ test "it leaves if its approved image is replaced or removed while nothing runs"
   })
 }
 
+test "wherever a run is killed, a screen that has reached review/ stays in its group"
+    with scenarios {
+  set_time_limit(120s)
+  with_two_in_review(() => {
+    team.arrive("h", "y.")
+    _ = simulate(only: [:crash], () => run_command("w --once"))
+    if each(true, false) { scenarios.power_loss() }  // A later one would end the writer too.
+    offered = names_in("review").first_where(
+      name => text_of("review/{name}").contains("\nh.ppm\n") and name.starts_with("group-of-1-")
+    )
+    writer = write_half_of_h()
+    run_once()
+    if offered is some(name) { expect summary_with("h") == name }
+    expect groups() == "g, h" or (offered is none and groups() == "g h")
+    team.end_writing(writer, "")
+  })
+}
+
 fn set_user(user: Int) { main_host().edit_disk(disk => disk.user = user) }
 
 // Linux won't say whether this file is open, and no watch has seen it written.
@@ -107,5 +125,20 @@ test "another user's whole screenshot is compared at once" with scenarios {
     team.end_writing(write_half_as_another_user(), ppm_of("y.")[8..])
     run_once()
     expect groups() == "g, h"
+  })
+}
+
+test "a folder from before comparisons were remembered still opens" with scenarios {
+  with_two_in_review(() => {
+    name = summary_with("h")
+    write_file(
+      "w/.shotwatch/memory.json",
+      `{"histories":{"h.ppm":{"latest":"cb1f","other":"6704","flips":1,"repeats":1,`
+        + `"stamp":"9978014 1799363748252049438"}},`
+        + `"unused_since":{"previews/2aa5474cd996ec19.png":"2027-01-07T23:15:48.264361Z"}}`,
+    )
+    run_once()
+    expect names_in("review") == [name]
+    expect text_of(".shotwatch/memory.json").contains(`"other":"cb1f"`)
   })
 }

@@ -2,7 +2,7 @@
 // has the same path below approved/.
 import io
 import tasks
-import ./finding { Finding, Sight }
+import ./finding { Comparison, Finding, Sight }
 import ./history { History }
 import ./png
 import ./preview
@@ -38,7 +38,37 @@ pub type Screens {
   links: Set<Text> = Set(),
 }
 
-pub fn Screens.new(take histories: Map<Text, History>) -> Screens { Screens { histories } }
+// Carries on from an earlier run's comparisons.
+pub fn Screens.new(
+  take histories: Map<Text, History>,
+  comparisons: Map<Text, Comparison>,
+) -> Screens {
+  // The files may have changed since, so each one only stands until the screen's first look.
+  claim every screen, comparison in comparisons {
+    result.findings.get(screen) == :differs(comparison) and result.pending.has(screen)
+  }
+
+  var all = Screens { histories }
+  for screen, comparison in comparisons {
+    all.findings[screen] = :differs(comparison)
+    all.pending.add(screen)
+  }
+
+  all
+}
+
+pub fn Screens.comparisons(self) -> Map<Text, Comparison> {
+  claim every screen, found in @findings {
+    if found is :differs(comparison) { result.get(screen) == comparison }
+  }
+
+  var comparisons = Map<Text, Comparison>()
+  for screen, found in @findings {
+    if found is :differs(comparison) { comparisons[screen] = comparison }
+  }
+
+  comparisons
+}
 
 // Has a screen compared again. Any other path is ignored.
 pub fn Screens.mark(edit self, path: Str) {
@@ -146,6 +176,11 @@ fn is_still_kept(files: Workspace, found: Finding) -> Bool {
     and files.has(:previews, summary.preview_name(comparison.difference.change))
 }
 
+// A comparison that this run has made comes with stamps.
+fn Screens.is_from_last_run(self, screen: Str) -> Bool {
+  @findings.get(screen) is some(:differs(_)) and not @stamps.has(screen)
+}
+
 fn Screens.forget(edit self, screen: Str) {
   @findings.swap_remove(screen)
   @stamps.swap_remove(screen)
@@ -163,7 +198,7 @@ fn Screens.note_arrival(edit self, screen: Str, appearance: Str, stamp: Str) {
     @histories.get(screen)?.after(appearance, stamp) else History.new(appearance, stamp)
 }
 
-fn Screens.examine(edit self, files: Workspace, screen: Str) {
+fn Screens.examine(edit self, edit files: Workspace, screen: Str) {
   // The finding comes from this screen's own two files, the right way round, and replaces the last.
   claim before finding.assess(_, approved, incoming) {
     (any look(_, path) returned seen { path == "approved/{screen}" and seen == approved })
@@ -193,7 +228,13 @@ fn Screens.examine(edit self, files: Workspace, screen: Str) {
 
   (incoming_path, approved_path) = (Place.incoming.path(screen), Place.approved.path(screen))
   stat = files.stat(incoming_path) else return @forget(screen)
-  incoming = look(files, incoming_path)
+  var incoming = look(files, incoming_path)
+
+  // No watch has seen what happened to this file since the last run, so it may be half written.
+  if incoming is :malformed(_) and @is_from_last_run(screen) {
+    files.note_unseen_write(incoming_path, stat.modified.moment())
+    incoming = look(files, incoming_path)
+  }
 
   // A file that came since the Stat would count twice, so it's left for the next look.
   if incoming is :finished(arrived) and files.stat(incoming_path) == stat {
@@ -230,7 +271,7 @@ spec fn Screens.is_dealt_with(self, screen: Text) -> Bool {
 
 // A screen whose look fails has that as its finding, until the next survey marks it again. This
 // then fails too, but only after it has looked at the others.
-pub fn Screens.examine_pending(edit self, files: Workspace) {
+pub fn Screens.examine_pending(edit self, edit files: Workspace) {
   // Only a cancel leaves a screen waiting for its look.
   claim @pending.is_empty() or fails io.Error { reason: :canceled, .. }
   claim every screen in old @pending { @pending.has(screen) or @is_dealt_with(screen) }
@@ -240,7 +281,7 @@ pub fn Screens.examine_pending(edit self, files: Workspace) {
     invariant every other in old @pending { @pending.has(other) or @is_dealt_with(other) }
 
     if not tasks.yield_now() { fail files.root.error("", :canceled) }
-    @examine(files, screen) catch e {
+    @examine(edit files, screen) catch e {
       setbacks.add(e)
       @forget(screen)
       @findings[screen] = :problem(summary.printable("{e}"))

@@ -49,7 +49,7 @@ pub fn Watcher.open(top: Path, keep_for: Duration) -> Watcher {
   now = Clock.monotonic()
   Watcher {
     files,
-    all: Screens.new(remembered.histories),
+    all: Screens.new(remembered.histories, remembered.comparisons),
     keep_for,
     unused_since: remembered.unused_since,
     next_survey: now,
@@ -59,7 +59,11 @@ pub fn Watcher.open(top: Path, keep_for: Duration) -> Watcher {
 }
 
 pub fn Watcher.remember(self) {
-  Memory { histories: @all.histories, unused_since: @unused_since }.save(@files)
+  Memory {
+    histories: @all.histories,
+    unused_since: @unused_since,
+    comparisons: @all.comparisons(),
+  }.save(@files)
 }
 
 fn Watcher.plan_report(edit self) {
@@ -172,7 +176,7 @@ fn Watcher.compare(edit self) {
 
   @all.mark_newly_finished(@files)
   if @all.has_pending() { @plan_report() }
-  @all.examine_pending(@files) catch e { setbacks.add(e) }
+  @all.examine_pending(edit @files) catch e { setbacks.add(e) }
 
   if not setbacks.failures.is_empty() {
     @next_survey = min(@next_survey, Clock.monotonic() + retry_interval)

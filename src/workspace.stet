@@ -89,6 +89,12 @@ pub fn Workspace.note_change(edit self, path: Str, kind: unix.ChangeKind) {
   }
 }
 
+// Stands in for the watch, for a write that came before it began.
+pub fn Workspace.note_unseen_write(edit self, path: Str, written: Moment) {
+  age = Clock.now() - written
+  if 0s <= age < longest_pause { @unclosed[path] = Clock.monotonic() - age }
+}
+
 // Linux only says whether a file is open to its owner, so for the rest this goes by the watch.
 pub fn Workspace.is_being_written(self, path: Str) -> Bool {
   is_open = @root.is_open_for_writing(path) catch e {

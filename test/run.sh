@@ -77,8 +77,17 @@ status=0
 wait $watcher || status=$?
 test $status = 1
 
-# A file that's far too large to read holds up nothing else. It takes no room on the disk.
+# A screenshot that's open keeps its summary from one run to the next.
 mkdir -p w/incoming
+picture 1 1 > w/incoming/small.ppm
+"$PROGRAM" w --once
+cp w/status.txt status
+exec 3> w/incoming/small.ppm
+"$PROGRAM" w --once
+cmp status w/status.txt
+exec 3>&-
+
+# A file that's far too large to read holds up nothing else. It takes no room on the disk.
 truncate -s 1T w/incoming/huge.ppm
 picture 1 1 > w/incoming/small.ppm
 "$PROGRAM" w --once
