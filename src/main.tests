@@ -451,6 +451,39 @@ test "no file is moved or removed for being named nearly like one of ours" with 
   })
 }
 
+test "a replacement that was set aside in approved/ doesn't expire" with scenarios {
+  with_tool(() => {
+    write_file("w/approved/displaced-1799000000000", ppm_of("o."))
+    for pause in [2s, 0s] {
+      expect run_command("w --once --keep-for 1s").exit_code == 0
+      scenarios.wait(pause)
+    }
+
+    expect text_of("approved/displaced-1799000000000") == ppm_of("o.")
+  })
+}
+
+test "nor does anything else there, whatever its name and whatever is accepted" with scenarios {
+  with_tool(() => {
+    change("a", "..", "x.")
+    run_once()
+    var names: List<Text> = [
+      "no-screenshot.ppm", "notes.txt", "displaced-1", ".shotwatch-0123456789abcdef", ".keep",
+    ]
+    for folder in ["review", "images", "previews", ".shotwatch/records"] {
+      names.append(names_in(folder))
+    }
+
+    paths = names.flat_map(name => ["approved/{name}", "approved/ur/{name}"])
+    for path in paths { write_file("w/{path}", "theirs") }
+    accept(summary_with("a"))
+    run_once()
+    remove_file("w/incoming/a.ppm")
+    for _ in 0..2 { run_after(169h) }
+    expect is_approved("a", "x.") and paths.filter(path => text_of(path) != "theirs") == []
+  })
+}
+
 fn texts_in(folder: Str) -> List<Text> { names_in(folder).map(name => text_of("{folder}/{name}")) }
 
 test "a refused file doesn't overwrite an earlier one of the same name" with scenarios {
