@@ -14,6 +14,7 @@
 7. A crash or a power cut never loses an acceptance, and never leaves half an approved image.
 8. No link in incoming/, and nothing that's passed over in accepted/, goes unmentioned unless it's hidden or still being written.
 9. A restart alone never changes which summaries are in review/.
+10. The program never changes or removes a file in approved/, except as part of an approval.
 
 ## Other rules
 - If an approved image is replaced after a summary was written, accepting the summary skips that screen, since the reviewer never saw that comparison. The group's other screens are approved.

@@ -196,7 +196,7 @@ fn install(files: Workspace, approval: Approval) -> Outcome {
 
 // Lets the next acceptance make the same approvals as an earlier one.
 pub fn clear_marks(files: Workspace) {
-  for name in files.files_in(:begun) { files.root.remove(Place.begun.path(name), durable: false) }
+  for name in files.files_in(:begun) { files.remove(:begun, name) }
   files.sync(:begun)
 }
 

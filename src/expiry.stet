@@ -46,11 +46,7 @@ pub fn sweep(
       path = place.path(name)
       if used.has(path) or not is_ours(place, name) { continue }
       since = unused_since.get(path) else now
-      if now - since > keep_for {
-        files.root.remove(path, durable: false)
-      } else {
-        remaining[path] = since
-      }
+      if now - since > keep_for { files.remove(place, name) } else { remaining[path] = since }
     }
   }
 

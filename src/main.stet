@@ -21,9 +21,12 @@ claim before Workspace.move(_, _, from, to) {
     | (:accepting, :accepted | :done | :refused)
 }
 
-// Nor is there another way to save a file in approved/.
+// Nor is there another way to save or remove a file in approved/. Workspace's own claims say that
+// these calls only reach it if they're told to.
 claim before Workspace.keep(_, place, _, _) { place != :approved }
-claim before Workspace.update(_, path, _) { not path.starts_with("approved/") }
+claim before Workspace.update(_, path, _) { not workspace.is_in_approved(path) }
+claim before Workspace.remove(_, place, _) { place != :approved }
+claim before workspace.remove_temps(_, place) { place != :approved }
 claim before io.Folder.append_lines(_, path, _, _) { path == "approvals.log" }
 
 claim never uses files except [
@@ -33,11 +36,16 @@ claim never uses files except [
   Workspace.keep,
   Workspace.move,
   Workspace.update,
+  Workspace.remove,
   io.Folder.append_lines,
   io.Folder.make_folders,
-  io.Folder.remove,
   io.Folder.sync,
 ]
+
+// Every path begins at the watched folder, so approved/ has no other name.
+claim never uses Workspace.open except [Watcher.open]
+claim never uses io.Folder.subfolder
+claim never uses io.Folder.open_to_read
 
 // Compares arriving screenshots with approved ones, and groups identical changes for review.
 data Options {

@@ -22,6 +22,11 @@ pub table Place | folder: Str {
 
 pub fn Place.path(self, name: Str) -> Text { "{@folder}/{name}" }
 
+// A Folder follows no link and takes no `..`, so there's no other way to spell such a path.
+pub spec fn is_in_approved(path: Str) -> Bool {
+  path == "approved" or path.starts_with("approved/")
+}
+
 // Programs often give a file a hidden name until it's complete.
 pub fn is_hidden(path: Str) -> Bool { path.split('/').any(name => name.starts_with(".")) }
 
@@ -51,17 +56,27 @@ pub type Workspace {
   unclosed: Map<Text, MonotonicTime> = Map(),
 }
 
+// A save that was killed leaves a hidden file behind.
+fn remove_temps(top: Path, place: Place) {
+  claim never uses files except [file_changes.remove_temps]
+
+  _ = file_changes.remove_temps("{top}/{place.folder}")
+}
+
 pub fn Workspace.open(top: Path) -> Workspace {
+  claim never uses files except [
+    io.Folder.open_or_create,
+    io.Folder.lock,
+    io.Folder.make_folders,
+    remove_temps,
+  ]
+
   root = io.Folder.open_or_create(top)
 
   // The system releases the lock however this process ends, so it's never left stale.
   lock = root.lock(0s) catch io.Error { reason: :busy, .. } { fail InUse {} }
   for place in Place.all { root.make_folders(place.folder) }
-
-  // A save that was killed leaves a hidden file behind.
-  for place in [Place.review, Place.images, Place.previews] {
-    _ = file_changes.remove_temps("{top}/{place.folder}")
-  }
+  for place in [Place.review, Place.images, Place.previews] { remove_temps(top, place) }
 
   Workspace { root, lock }
 }
@@ -199,6 +214,9 @@ pub fn Workspace.keep(self, place: Place, name: Str, contents: [u8]) {
     Workspace.has(_, place, name) returned true or io.Folder.save(data: contents) returned _
   }
 
+  claim before io.Folder.save(path: saved) { place == :approved or not is_in_approved(saved) }
+  claim never uses files except [files.read, io.Folder.make_folders, io.Folder.save]
+
   if @has(place, name) { return }
   @root.make_folders(place.folder)
   @root.save(place.path(name), contents)
@@ -224,6 +242,13 @@ fn Workspace.free_name(self, place: Place, name: Str) -> Text {
 
 // Does nothing if the file is gone, since a reviewer may have moved it first.
 pub fn Workspace.move(self, name: Str, from: Place, to: Place) {
+  claim before io.Folder.rename(_, source, target, _, _) {
+    (from == :approved or not is_in_approved(source))
+      and (to == :approved or not is_in_approved(target))
+  }
+
+  claim never uses files except [files.read, io.Folder.make_folders, io.Folder.rename]
+
   @root.make_folders(to.folder)
 
   // In outdated/ a name stands for its text, and only one summary is ever being accepted.
@@ -233,7 +258,18 @@ pub fn Workspace.move(self, name: Str, from: Place, to: Place) {
 
 // Leaves the file alone if it wouldn't change, so that its time says when it last did.
 pub fn Workspace.update(self, path: Str, contents: [u8]) {
+  claim before io.Folder.save(path: saved) { saved == path }
+  claim never uses files except [files.read, io.Folder.save]
+
   found = @read_finished(path) catch e { Contents.unreadable(e.reason) }  // Saving may mend it.
   if found is :whole(current) and current == contents { return }
   @root.save(path, contents)
+}
+
+// A power cut may bring the file back.
+pub fn Workspace.remove(self, place: Place, name: Str) {
+  claim before io.Folder.remove(_, gone, _) { place == :approved or not is_in_approved(gone) }
+  claim never uses files except [io.Folder.remove]
+
+  @root.remove(place.path(name), durable: false)
 }
