@@ -61,6 +61,20 @@ test "screens that are removed or moved away leave their group" with scenarios {
   })
 }
 
+test "a folder that takes a screenshot's name isn't listed as a screenshot" with scenarios {
+  with_watcher(() => {
+    if each(true, false) { arrive("a", "x") } else { make_link("incoming/a.ppm") }
+    team.make_folder("folder")
+    settle()
+    main_host().run_function(() => {
+      _ = io.Folder.open_to_edit("w").swap("folder", "incoming/a.ppm") catch e { panic("{e}") }
+    })
+
+    settle()
+    expect text_of("status.txt") == "0 changed in 0 groups, 0 as approved, 0 unstable\n"
+  })
+}
+
 test "a file isn't compared while it's open for writing, even if it looks whole" with scenarios {
   with_watcher(() => {
     change("a", "..", "x.")
