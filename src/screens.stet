@@ -209,7 +209,9 @@ fn Screens.examine(edit self, edit files: Workspace, screen: Str) {
     if @findings.get(screen) is some(found) {
       last finding.assess returned assessed and assessed == found
     } else {
-      last Workspace.stat(_, path) returned none and path == "incoming/{screen}"
+      last Workspace.stat(_, path) returned there
+        and path == "incoming/{screen}"
+        and (there is none or there?.kind == :folder)
     }
   }
 
@@ -228,6 +230,7 @@ fn Screens.examine(edit self, edit files: Workspace, screen: Str) {
 
   (incoming_path, approved_path) = (Place.incoming.path(screen), Place.approved.path(screen))
   stat = files.stat(incoming_path) else return @forget(screen)
+  if stat.kind == :folder { return @forget(screen) }
   var incoming = look(files, incoming_path)
 
   // No watch has seen what happened to this file since the last run, so it may be half written.
