@@ -98,19 +98,16 @@ fn incoming_line(entry: io.Entry) -> Text? {
   why = match entry.stat.kind {
     :link => "it's a symbolic link, which isn't followed"
     :pipe if is_screenshot => "it's a pipe, a socket or a device that can't be used here"
-    :file if is_screenshot and entry.stat.size == 0 => "it isn't a PPM image"
+    :file if is_screenshot and entry.stat.size == 0 => "it ends before its last pixel"
     else => return none
   }
 
   "  {entry.name}: {if is_screenshot { "the screenshot can't be used: " } else { "" }}{why}\n"
 }
 
-test "each link in incoming/ has one line, unless it's hidden" (steps: [Step; 24]) with scenarios {
-  set_time_limit(120s)
-  play("incoming", steps, () => {
-    lines = entries_below("incoming").filter_map(entry => incoming_line(entry)).join("")
-    expect lines_under("Can't be compared") == if lines == "" { none } else { some(lines) }
-  })
+fn check_incoming() {
+  lines = entries_below("incoming").filter_map(entry => incoming_line(entry)).join("")
+  expect lines_under("Can't be compared") == if lines == "" { none } else { some(lines) }
 }
 
 fn accepted_line(entry: io.Entry) -> Text {
@@ -124,13 +121,32 @@ fn accepted_line(entry: io.Entry) -> Text {
   "  {entry.name}: {why}\n"
 }
 
+fn check_accepted() {
+  left = entries_below("accepted").filter(entry => not entry.name.contains("/"))
+  lines = left.map(entry => accepted_line(entry)).join("")
+  expect lines_under("Not accepted") == if lines == "" { none } else { some(lines) }
+  expect team.text_of("status.txt").starts_with("0 changed in 0 groups, 0 as approved, 0 unstable")
+}
+
+test "each link in incoming/ has one line, unless it's hidden" (steps: [Step; 24]) with scenarios {
+  set_time_limit(120s)
+  play("incoming", steps, check_incoming)
+}
+
 test "all that stays in accepted/ has a line, unless it's hidden" (steps: [Step; 24])
     with scenarios {
   set_time_limit(120s)
-  play("accepted", steps, () => {
-    left = entries_below("accepted").filter(entry => not entry.name.contains("/"))
-    lines = left.map(entry => accepted_line(entry)).join("")
-    expect lines_under("Not accepted") == if lines == "" { none } else { some(lines) }
-    expect team.text_of("status.txt").starts_with("0 changed in 0 groups, 0 as approved, 0 unst")
-  })
+  play("accepted", steps, check_accepted)
+}
+
+// Drawn steps miss some of these.
+test "so it is when any thing takes any other's place" with scenarios {
+  set_time_limit(120s)
+  spot = each(Spot.plain, Spot.image)
+  steps = [Step.put(spot, each(Thing.all)), Step.put(spot, each(Thing.all))]
+  if each(true, false) {
+    play("incoming", steps, check_incoming)
+  } else {
+    play("accepted", steps, check_accepted)
+  }
 }
