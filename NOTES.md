@@ -1,34 +1,38 @@
 # Notes
 
 ## Open questions about the spec
-- **Is it enough that a restart goes by another user's file alone?** Linux won't say whether it's open, and no watch has seen its writes. So it keeps its group only while it isn't a whole image, for five minutes after its time. One that's still open but looks whole is compared, which can change review/, against rule 9. The alternative is for `--once` to put off all of another user's screenshots for five minutes.
-- **Should a screen keep its group while its approved image is open for writing?** It leaves at its next look, since the image is taken to be on its way out (rule 4). A restart brings that look forward by up to a minute.
+None.
 
 ## Rules that must always hold
 1. Accepting a summary approves the exact images that it described, and nothing else, whatever has arrived since.
 2. Screens share a group only if their changed pixels match exactly, and screens with the same patch do share one, wherever it is.
-3. No change goes unseen: a finished screenshot that differs from its approved image is in a group, or is listed as unstable.
+3. No change goes unseen: a finished screenshot that differs from its approved image outside its regions is in a group, or is listed as unstable.
 4. A comparison with an approved image that has been replaced is redone, and accepting it never overwrites the replacement.
 5. A half-written image is never compared or approved.
 6. A screen that keeps alternating between two appearances is listed as unstable, and is in no group.
 7. A crash or a power cut never loses an acceptance, and never leaves half an approved image.
 8. No link in incoming/, and nothing that's passed over in accepted/, goes unmentioned unless it's hidden or still being written.
-9. A restart alone never changes which summaries are in review/.
+9. A restart alone never changes which summaries are in review/, with two exceptions.
+   - A restart goes by another user's file alone, since Linux won't say whether it's open, and no watch has seen its writes. Such a screenshot keeps its group only while it isn't a whole image, for five minutes after its time. A file that's still open but looks whole is used, and any ignore.txt looks whole.
+   - A screen whose approved image is open for writing leaves its group at its next look, since the image is taken to be on its way out (rule 4). A restart brings that look forward by up to a minute.
 10. The program never changes or removes a file in approved/, except as part of an approval.
+11. No region ever hides a change to a pixel outside it, or on a screen that it doesn't match.
+12. Ignored pixels never decide a screen's patch, or whether it's unstable.
+13. No comparison outlasts the regions that it used.
 
 ## Other rules
 - If an approved image is replaced after a summary was written, accepting the summary skips that screen, since the reviewer never saw that comparison. The group's other screens are approved.
-- A screen's changed patch is all of its changed pixels together, even if it changed in two places. So a screen is in one group at most.
+- A screen's changed patch is all of its changed pixels outside its regions together, even if it changed in two places. So a screen is in one group at most.
 - Changed pixels match only if both their old and their new colors do. Unchanged pixels between them don't matter.
 - A screen keeps alternating once it has had four appearances in turn, A B A B. A change that's undone once isn't unstable.
 - Images are PPM files, binary (P6) or plain (P3), with 255 levels a color, of up to 256 MiB. A larger file is listed in status.txt.
 - Linux won't say whether another user's file is open, unless the watcher runs as root. So it counts as open from a write that the watcher has been told of until its close or a rename, and for five minutes at most, since setting its time looks like a write with no close. A file that's cut short is always refused. But one that's filled in at its full size can be compared half done, against rule 5, and is then compared again at its close.
 - The folder has to be on a local disk. On one that can't swap two files, such as NFS, rule 4 has two gaps. A replacement that comes in the instant between an approval's check and its rename is lost. And if the watcher is killed just as it approves a new screen, and someone removes that image before it restarts, the image comes back.
-- A screen with no approved image is new. New screens share a group only if they look the same, and resized ones only if both their old and their new images do.
+- A screen with no approved image is new. New screens share a group only if they look the same, and resized ones only if both their old and their new images do. That goes by all the pixels of the images in the summary, ignored or not.
 - An approved image with no screenshot is left alone, and isn't reported.
 - Files that don't end in .ppm, and paths with a name that begins with a dot, are ignored. But each link below incoming/ that isn't hidden has one line under "Can't be compared", whatever it's named and wherever it leads. No link is followed, and one in place of an approved image is listed there too. These lines change neither the counts nor the exit code.
 - A P3 file has to have a space or a newline after its last number, or it counts as cut short.
-- A file is finished when it has all its pixels and nobody has it open for writing. While a screenshot is open for writing, its screen stays in its group and is counted as before, across a stop, a kill or `--once` too. It leaves if its approved image is replaced or removed, even while nothing is running. A release before this rule saved no comparisons, so the first run after an upgrade can't keep a screen that's open then.
+- A file is finished when it has all its pixels and nobody has it open for writing. While a screenshot is open for writing, its screen stays in its group and is counted as before, across a stop, a kill or `--once` too. It leaves if its approved image is replaced or removed, or its regions change, even while nothing is running. A release before this rule saved no comparisons, so the first run after an upgrade can't keep a screen that's open then.
 - A summary's text never changes, and its name comes from that text. It can be renamed or copied. One that's taken out of review/ without being accepted comes back, since there's no way to reject a change but to fix the app.
 - "Exact" means the file's bytes. So an approved image that's saved again with the same pixels and another header counts as replaced.
 - A folder, a link, an empty file or anything else in accepted/ that isn't a regular file stays there, approves nothing and holds up nothing. status.txt ends with those under "Not accepted", in order of name, apart from hidden ones and an empty file that's open for writing. They change neither the counts nor the exit code.
@@ -46,3 +50,9 @@
 - The watcher and `--once` both exit with 1 if another watcher has the folder, or a file in .shotwatch/ is damaged. The watcher also does if it can't start watching, or if its folder, or one above it, is moved or removed.
 - Only files that are named just as the watcher names its own are moved to outdated/ or expire.
 - done/, refused/ and approvals.log are never cleared out. A summary whose name is taken there gets a number in front, as in 2-ok.txt.
+- In ignore.txt, one or more spaces separate the fields, and a tab doesn't. A number has no plus sign, its leading zeros count among its nine digits, and -0 is 0. A pattern's case matters. A byte order mark is skipped, and bytes that aren't UTF-8 match the same bytes in a name.
+- A screen's regions change only if its set of rectangles, as written, does. Their order, repeats and patterns don't matter, but a rectangle that's off the image or inside another does. Its alternation is then forgotten even if it has no screenshot.
+- A line of ignore.txt matches a screenshot even if that's unstable, is being written or can't be compared. An approved image alone isn't one.
+- An ignore.txt that goes missing, or is left with only comments or nothing, counts once it has been so for half a second. A run that starts then waits for that. One of over 256 MiB can't be read. If the disk fails on it, that's a failure like any other, so `--once` exits with 1.
+- A screen that's wholly ignored is listed as that even if its two images are the same.
+- A newer screenshot only leaves a summary as it is if the last report had its screen in review. So a screen that was reported as gone, unstable or unusable comes back with its current screenshot. A copy in images/ that's damaged counts as lost. A lost preview is drawn again from the copy.
