@@ -20,3 +20,10 @@ pub fn Image.has_size_of(self, other: Image) -> Bool {
 
   @width == other.width and @height() == other.height()
 }
+
+// Fills a rectangle, which stops short of `right` and `bottom`.
+pub fn Image.paint(edit self, left: Int, top: Int, right: Int, bottom: Int, color: Color) {
+  require 0 <= left <= right <= @width, 0 <= top <= bottom <= @rows.size
+
+  for y in top..bottom { @rows[y][left..right].fill(color) }
+}
