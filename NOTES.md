@@ -54,5 +54,6 @@ None.
 - A screen's regions change only if its set of rectangles, as written, does. Their order, repeats and patterns don't matter, but a rectangle that's off the image or inside another does. Its alternation is then forgotten even if it has no screenshot.
 - A line of ignore.txt matches a screenshot even if that's unstable, is being written or can't be compared. An approved image alone isn't one.
 - An ignore.txt that goes missing, or is left with only comments or nothing, counts once it has been so for half a second. A run that starts then waits for that. One of over 256 MiB can't be read. If the disk fails on it, that's a failure like any other, so `--once` exits with 1.
+- The count in an `ignored` line has commas from 1,000 on, as that in a summary's first line does.
 - A screen that's wholly ignored is listed as that even if its two images are the same.
 - A newer screenshot only leaves a summary as it is if the last report had its screen in review. So a screen that was reported as gone, unstable or unusable comes back with its current screenshot. A copy in images/ that's damaged counts as lost. A lost preview is drawn again from the copy.

@@ -21,7 +21,10 @@ pub data Comparison { before: Digest?, after: Digest, difference: Difference }
 pub type Finding = absent | waiting | problem(Text) | same | differs(Comparison)
 
 fn compared(approved: read Shot?, incoming: Shot) -> Finding {
-  difference = shot.compare(approved, incoming) else return :same
+  difference = shot.compare(approved, incoming) else {
+    return if incoming.is_wholly_ignored() { :problem("all of it is ignored") } else { :same }
+  }
+
   :differs(Comparison { before: approved?.id, after: incoming.id, difference })
 }
 
@@ -40,6 +43,8 @@ pub fn assess(previous: Finding, approved: Sight, incoming: Sight) -> Finding {
   claim if approved is :finished(base) and incoming is :finished(arrived) {
     if shot.compare(base, arrived) is some(difference) {
       result is :differs(found) and found.difference == difference
+    } else if arrived.is_wholly_ignored() {
+      result is :problem(_)
     } else {
       result is :same
     }

@@ -1,4 +1,4 @@
-import ./sketches { ppm_of }
+import ./sketches { first_pixel, ppm_of }
 
 fn seen(picture: Str) -> Sight { :finished(Shot.decode(ppm_of(picture).into_bytes())) }
 
@@ -19,4 +19,14 @@ test "a comparison outlasts the writing of a newer screenshot, but not its appro
   previous = assess(:absent, seen("a"), seen("b"))
   expect assess(previous, seen("a"), :unfinished) == previous
   expect assess(previous, each(seen("c"), :missing, :unfinished), :unfinished) == :waiting
+}
+
+fn with_clock(picture: Str) -> Sight {
+  :finished(Shot.decode(ppm_of(picture).into_bytes(), first_pixel()))
+}
+
+test "a screen that's wholly ignored can't be compared, unless it's new or resized" {
+  expect assess(:absent, with_clock("1"), with_clock(each("1", "2")))
+    == :problem("all of it is ignored")
+  expect assess(:absent, each(with_clock("1."), :missing), with_clock("2")) is :differs(_)
 }

@@ -1,7 +1,7 @@
 // Draws a change for a reviewer: before, after, and the changed pixels picked out, side by side.
 import ./image { Color, Image }
 import ./patch { Area }
-import ./shot { Difference }
+import ./shot { Difference, Shot }
 
 const margin = 16
 const gap = 8
@@ -50,16 +50,17 @@ fn resized(before: Image, after: Image) -> Image {
   if needed > 10 * used { after } else { beside(before, after) }
 }
 
-pub fn draw(before: Image, after: Image, difference: Difference) -> Image {
+pub fn draw(approved: Shot, incoming: Shot, difference: Difference) -> Image {
+  before = approved.image
+  after = incoming.image
   if difference.kind is not :pixels(_) { return resized(before, after) }
 
   area = with_margin(difference.area, after)
   was = close_up(area, (x, y) => before.rows[y][x])
   now = close_up(area, (x, y) => after.rows[y][x])
-  changes = close_up(area, (x, y) => if before.rows[y][x] == after.rows[y][x] {
-    faded(after.rows[y][x])
-  } else {
-    highlight
+  changes = close_up(area, (x, y) => {
+    has_changed = approved.visible().rows[y][x] != incoming.visible().rows[y][x]
+    if has_changed { highlight } else { faded(after.rows[y][x]) }
   })
 
   beside(beside(was, now), changes)

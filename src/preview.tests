@@ -1,10 +1,10 @@
-import ./shot { Shot }
-import ./sketches { ppm_of }
+import ./region { Regions }
+import ./sketches { first_pixel, ppm_of }
 
-fn drawn(before: Str, after: Str) -> Image {
-  approved = Shot.decode(ppm_of(before).into_bytes())
-  incoming = Shot.decode(ppm_of(after).into_bytes())
-  draw(approved.image, incoming.image, shot.compare(approved, incoming) else panic("they differ"))
+fn drawn(before: Str, after: Str, regions: Regions = Set()) -> Image {
+  approved = Shot.decode(ppm_of(before).into_bytes(), regions)
+  incoming = Shot.decode(ppm_of(after).into_bytes(), regions)
+  draw(approved, incoming, shot.compare(approved, incoming) else panic("they differ"))
 }
 
 test "a patch is shown before, after and picked out, enlarged" {
@@ -12,6 +12,12 @@ test "a patch is shown before, after and picked out, enlarged" {
   expect picture.width == 3 * 400 + 2 * gap and picture.height() == 200
   expect [0, 399, 400, 408, 807, 816, 1215].map(x => picture.rows[199][x])
     == [0x616161, 0x626262, background, 0x616161, 0x636363, faded(0x616161), highlight]
+}
+
+test "an ignored pixel is shown as it is, and isn't picked out" {
+  picture = drawn("ab", "xc", first_pixel())
+  expect [0, 408, 816, 1215].map(x => picture.rows[0][x])
+    == [0x616161, 0x787878, faded(0x787878), highlight]
 }
 
 test "a resized screen is shown whole, beside what it was" {
@@ -25,7 +31,7 @@ fn plain(width: Size, height: Size, gray: u8) -> Shot {
 }
 
 fn preview_pixels(before: Shot, after: Shot) -> Int {
-  drawn = draw(before.image, after.image, shot.compare(before, after) else panic("they differ"))
+  drawn = draw(before, after, shot.compare(before, after) else panic("they differ"))
   drawn.width * drawn.height()
 }
 

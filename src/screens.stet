@@ -162,7 +162,7 @@ fn keep_for_review(files: Workspace, approved: Sight, arrived: Shot, difference:
   name = summary.preview_name(difference.change)
   if files.has(:previews, name) { return }
   picture = if approved is :finished(before) {
-    preview.draw(before.image, arrived.image, difference)
+    preview.draw(before, arrived, difference)
   } else {
     arrived.image
   }

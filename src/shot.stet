@@ -8,17 +8,32 @@ import ./digest { Digest }
 import ./image { Color, Image }
 import ./patch { Area, Spot }
 import ./ppm
+import ./region { Regions }
 
 // `id` stands for the exact bytes of `file`.
-pub type Shot { pub readonly file: List<u8>, pub readonly id: Digest, pub readonly image: Image }
+pub type Shot {
+  pub readonly file: List<u8>,
+  pub readonly id: Digest,
+  pub readonly image: Image,
+  // It's none if the screen has no regions, which saves a copy of the image.
+  masked: Image?,
+}
   claim @id == digest.of(@file)
 
-pub fn Shot.decode(take file: List<u8>) -> Shot {
+pub fn Shot.decode(take file: List<u8>, regions: Regions = Set()) -> Shot {
   claim if succeeds { result.file == file }
 
   image = ppm.decode(file)
   id = digest.of(file)
-  Shot { file, id, image }
+  masked: Image? = if regions.is_empty() { none } else { region.masked(image, regions) }
+  Shot { file, id, image, masked }
+}
+
+// The image, with its ignored pixels made blank.
+pub fn Shot.visible(self) -> read Image { @masked else @image }
+
+pub fn Shot.is_wholly_ignored(self) -> Bool {
+  @visible().rows.all(row => row.all(color => color == region.blank))
 }
 
 spec fn header(picture: Image) -> [u8] {
@@ -37,15 +52,15 @@ spec fn spelled_rows(rows: [List<Color>]) -> [u8] { rows.flat_map(row => spelled
 pub spec fn spelled(picture: Image) -> [u8] { header(picture) + spelled_rows(picture.rows) }
 
 // Stands for the pixels alone, however the file spells them.
-pub fn Shot.appearance(self) -> Digest {
-  claim if spelled(@image).size < 1 << 60 {
-    result == codec.hex_of(sha256.sha256_of(spelled(@image)))
+fn appearance_of(picture: Image) -> Digest {
+  claim if spelled(picture).size < 1 << 60 {
+    result == codec.hex_of(sha256.sha256_of(spelled(picture)))
   }
 
   var hash = sha256.Sha256.new(), line = List<u8>()
-  hash.add("{@image.width} {@image.height()}\n")
-  for y, row in @image.rows {
-    spec done = header(@image) + spelled_rows(@image.rows[..y])
+  hash.add("{picture.width} {picture.height()}\n")
+  for y, row in picture.rows {
+    spec done = header(picture) + spelled_rows(picture.rows[..y])
 
     invariant if done.size < 1 << 60 { hash.has_input(done) }
 
@@ -62,8 +77,11 @@ pub fn Shot.appearance(self) -> Digest {
   codec.hex(hash.digest())
 }
 
+// Stands for the size, and the pixels that aren't ignored.
+pub fn Shot.appearance(self) -> Digest { appearance_of(@visible()) }
+
 // All that screens have to share to be in one group. Without an approved image of the same size,
-// every pixel counts as changed.
+// every pixel counts as changed, even one that's ignored.
 type Change = pixels(List<Spot>) | resized(before: Digest, after: Digest) | added(Digest)
 
 Change is Bytes
@@ -84,7 +102,20 @@ fn Change.key(self) -> Digest {
 pub type Kind = pixels(count: Size) | resized(old_width: Size, old_height: Size) | added
 
 // `change` is the same for two screens just if their changed pixels are.
-pub data Difference { change: Digest, kind: Kind, area: Area }
+// Those that differ but are ignored only count toward `ignored`.
+pub data Difference { change: Digest, kind: Kind, area: Area, ignored: Size = 0 }
+
+fn ignored_changes(before: Shot, after: Shot) -> Size {
+  masked = after.masked else return 0
+  var count = 0
+  for y, row in masked.rows {
+    for x, color in row {
+      if color == region.blank and before.image.rows[y][x] != after.image.rows[y][x] { count += 1 }
+    }
+  }
+
+  count
+}
 
 // Returns none if the two look the same.
 pub fn compare(approved: read Shot?, incoming: Shot) -> Difference? {
@@ -92,40 +123,50 @@ pub fn compare(approved: read Shot?, incoming: Shot) -> Difference? {
     == (approved is some(base)
       and base.image.has_size_of(incoming.image)
       and every y in 0..base.image.height() {
-        every x in 0..base.image.width { base.image.rows[y][x] == incoming.image.rows[y][x] }
+        every x in 0..base.image.width {
+          base.visible().rows[y][x] == incoming.visible().rows[y][x]
+        }
       })
 
   // Between images of one size, the change is named after the patch's spots and nothing else.
   claim if approved is some(base)
       and base.image.has_size_of(incoming.image)
-      and patch.between(base.image, incoming.image) is some(found) {
+      and patch.between(base.visible(), incoming.visible()) is some(found) {
     result?.change == Change.pixels(found.spots).key()
   }
 
-  // A new screen's is named after its appearance, and a resized one's after both of its own.
-  claim if approved is none { result?.change == Change.added(incoming.appearance()).key() }
+  // A new screen's is named after its whole image, and a resized one's after both of its own.
+  claim if approved is none {
+    result?.change == Change.added(appearance_of(incoming.image)).key()
+  }
+
   claim if approved is some(base)
       and (base.image.width != incoming.image.width
         or base.image.rows.size != incoming.image.rows.size) {
-    result?.change == Change.resized(base.appearance(), incoming.appearance()).key()
+    result?.change == Change.resized(appearance_of(base.image), appearance_of(incoming.image)).key()
   }
 
   whole = Area { left: 0, top: 0, width: incoming.image.width, height: incoming.image.height() }
   before = approved else return Difference {
-    change: Change.added(incoming.appearance()).key(),
+    change: Change.added(appearance_of(incoming.image)).key(),
     kind: :added,
     area: whole,
   }
 
   if not before.image.has_size_of(incoming.image) {
     return Difference {
-      change: Change.resized(before.appearance(), incoming.appearance()).key(),
+      change: Change.resized(appearance_of(before.image), appearance_of(incoming.image)).key(),
       kind: :resized(before.image.width, before.image.height()),
       area: whole,
     }
   }
 
-  patch.Patch { area, spots } = try patch.between(before.image, incoming.image)
+  patch.Patch { area, spots } = try patch.between(before.visible(), incoming.visible())
   kind: Kind = :pixels(spots.size)
-  Difference { change: Change.pixels(spots).key(), kind, area }
+  Difference {
+    change: Change.pixels(spots).key(),
+    kind,
+    area,
+    ignored: ignored_changes(before, incoming),
+  }
 }

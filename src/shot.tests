@@ -1,4 +1,4 @@
-import ./sketches { ppm_of }
+import ./sketches { first_pixel, ppm_of }
 
 fn shot_of(picture: Str) -> Shot { Shot.decode(ppm_of(picture).into_bytes()) }
 
@@ -48,6 +48,26 @@ test "resized screens match only if both of their images do" {
 test "new screens match only if they look the same" {
   expect compare(none, shot_of("ab"))?.kind == :added
   expect compare(none, shot_of("ab"))?.change != compare(none, shot_of("a/b"))?.change
+}
+
+// Its first pixel is a clock, which is ignored.
+fn with_clock(picture: Str) -> Shot { Shot.decode(ppm_of(picture).into_bytes(), first_pixel()) }
+
+test "an ignored pixel is no difference, and no part of an appearance" {
+  expect compare(with_clock("1."), with_clock("2.")) is none
+  expect with_clock("1.").appearance() == with_clock("2.").appearance()
+  expect with_clock("1.").appearance() != with_clock(each("1x", "1/.")).appearance()
+}
+
+test "a patch and its position come from the other pixels" {
+  expect compare(with_clock("1.."), with_clock("1.x")) == difference("...", "..x")
+  expect compare(with_clock("1.."), with_clock("2.x"))
+    == Difference { ..difference("...", "..x"), ignored: 1 }
+}
+
+test "regions make no difference to a new or resized screen's change" {
+  expect compare(none, with_clock("1.")) == compare(none, shot_of("1."))
+  expect compare(with_clock("1"), with_clock("2.")) == difference("1", "2.")
 }
 
 // A small grid has 3 by 2 pixels. Each is a digit of the grid's number in base 3, which picks one

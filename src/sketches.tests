@@ -1,5 +1,6 @@
 // Small pictures for tests, written as text: a character for each pixel, and / between rows.
 import ./image { Image }
+import ./region { Region, Regions }
 
 pub fn sketch(picture: Str) -> Image {
   rows = picture.split('/').list()
@@ -16,3 +17,5 @@ pub fn ppm_of(picture: Str) -> Text {
 
   file
 }
+
+pub fn first_pixel() -> Regions { Set.of([Region { x: 0, y: 0, width: 1, height: 1 }]) }

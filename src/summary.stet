@@ -49,9 +49,13 @@ spec fn entry_for(member: Member) -> [u8] {
     + " y="
     + signed_decimal(difference.area.top)
     + "\n"
+  ignored = "  ignored  "
+    + decimal_with_commas(difference.ignored)
+    + if difference.ignored == 1 { " changed pixel\n" } else { " changed pixels\n" }
   printable(member.screen).bytes
     + "\n"
     + (if difference.kind is :pixels(_) { position } else { "" })
+    + (if difference.ignored > 0 { ignored } else { "" })
     + (if before is some(id) { "  replaces " + id + "\n" } else { "" })
     + "  with     images/"
     + after
@@ -95,6 +99,10 @@ fn describe(member: Member) -> Text {
   var text = "{printable(member.screen)}\n"
   if difference.kind is :pixels(_) {
     text.add("  at       x={difference.area.left} y={difference.area.top}\n")
+  }
+
+  if difference.ignored > 0 {
+    text.add("  ignored  {difference.ignored.with_noun("changed pixel", "changed pixels")}\n")
   }
 
   if before is some(id) { text.add("  replaces {id}\n") }

@@ -30,6 +30,14 @@ test "a summary names each screen, its position and both of its images" {
   expect is_summary_name(summary.name)
 }
 
+test "ignored pixels that differ are counted after the position" {
+  var one = member("a", "..", ".x")
+  (count, words) =
+    each((1, "1 changed pixel"), (2, "2 changed pixels"), (1200, "1,200 changed pixels"))
+  one.comparison.difference.ignored = count
+  expect Summary.of([one]).text.contains("  at       x=1 y=0\n  ignored  {words}\n  replaces ")
+}
+
 test "a summary of other images has another name, even if the change is the same" {
   expect Summary.of([member("a", "..", "x.")]).name != Summary.of([member("a", ".o", "xo")]).name
 }
