@@ -3,6 +3,7 @@ import io
 import json { Json }
 import ./finding { Comparison }
 import ./history { History }
+import ./ignore_list { IgnoreList }
 import ./records { Damaged }
 import ./workspace { Workspace }
 
@@ -14,6 +15,8 @@ pub data Memory {
   unused_since: Map<Text, Moment> = Map(),
   // Each changed screen's, which can't be worked out again while its screenshot is being rewritten.
   comparisons: Map<Text, Comparison> = Map(),
+  // The last reading of ignore.txt, which the histories and the comparisons went by.
+  ignoring: IgnoreList = IgnoreList {},
 }
 
 Memory is Json { is_saved = true }

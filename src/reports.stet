@@ -33,6 +33,7 @@ fn status(
     )
     + section("Still being written", standing.waiting.map(screen => printable(screen)))
     + section("Can't be compared", with_reasons(standing.problems))
+    + section("Check ignore.txt", standing.ignore_warnings)
     + section(
       "Acceptances are held up",
       if holdup is some(failure) { [printable("{failure}")] } else { [] },

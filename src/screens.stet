@@ -4,8 +4,10 @@ import io
 import tasks
 import ./finding { Comparison, Finding, Sight }
 import ./history { History }
+import ./ignore_list { IgnoreList }
 import ./png
 import ./preview
+import ./region { Regions }
 import ./setbacks { Setbacks }
 import ./shot { Difference, Shot }
 import ./summary { Member }
@@ -23,6 +25,7 @@ fn stamps_of(files: Workspace, screen: Str) -> Stamps {
 }
 
 pub type Screens {
+  pub readonly ignoring: IgnoreList,
   // These outlast their files, since a test run may begin by emptying incoming/.
   pub readonly histories: Map<Text, History>,
   findings: Map<Text, Finding> = Map(),
@@ -40,6 +43,7 @@ pub type Screens {
 
 // Carries on from an earlier run's comparisons.
 pub fn Screens.new(
+  take ignoring: IgnoreList,
   take histories: Map<Text, History>,
   comparisons: Map<Text, Comparison>,
 ) -> Screens {
@@ -48,7 +52,7 @@ pub fn Screens.new(
     result.findings.get(screen) == :differs(comparison) and result.pending.has(screen)
   }
 
-  var all = Screens { histories }
+  var all = Screens { ignoring, histories }
   for screen, comparison in comparisons {
     all.findings[screen] = :differs(comparison)
     all.pending.add(screen)
@@ -130,7 +134,7 @@ pub fn Screens.survey(edit self, files: Workspace) {
   }
 }
 
-fn look(files: Workspace, path: Str) -> Sight {
+fn look(files: Workspace, path: Str, regions: Regions) -> Sight {
   claim if succeeds and result is :finished(found) {
     last Workspace.read_finished(_, path) returned :whole(contents) and contents == found.file
   }
@@ -145,7 +149,8 @@ fn look(files: Workspace, path: Str) -> Sight {
     :missing => :missing
     :unfinished => :unfinished
     :unreadable(reason) => :unreadable("{reason}")
-    :whole(file) => :finished(Shot.decode(file) catch flaw { return :malformed(flaw.message) })
+    :whole(file) =>
+      :finished(Shot.decode(file, regions) catch flaw { return :malformed(flaw.message) })
   }
 }
 
@@ -187,6 +192,18 @@ fn Screens.forget(edit self, screen: Str) {
   @unfinished.swap_remove(screen)
 }
 
+// Goes by a new reading of ignore.txt. Each screen whose regions change starts over.
+pub fn Screens.follow(edit self, take ignoring: IgnoreList) {
+  for screen in Set.of(@findings.keys() + @histories.keys()) {
+    if ignoring.regions_of(screen) == @ignoring.regions_of(screen) { continue }
+    @forget(screen)
+    @histories.swap_remove(screen)
+    @pending.add(screen)
+  }
+
+  @ignoring = ignoring
+}
+
 fn Screens.note_arrival(edit self, screen: Str, appearance: Str, stamp: Str) {
   claim if (old @histories).get(screen) is some(past) {
     @histories.get(screen) == past.after(appearance, stamp)
@@ -201,8 +218,8 @@ fn Screens.note_arrival(edit self, screen: Str, appearance: Str, stamp: Str) {
 fn Screens.examine(edit self, edit files: Workspace, screen: Str) {
   // The finding comes from this screen's own two files, the right way round, and replaces the last.
   claim before finding.assess(_, approved, incoming) {
-    (any look(_, path) returned seen { path == "approved/{screen}" and seen == approved })
-      and any look(_, path) returned seen { path == "incoming/{screen}" and seen == incoming }
+    (any look(_, path, _) returned seen { path == "approved/{screen}" and seen == approved })
+      and any look(_, path, _) returned seen { path == "incoming/{screen}" and seen == incoming }
   }
 
   claim if succeeds {
@@ -231,12 +248,13 @@ fn Screens.examine(edit self, edit files: Workspace, screen: Str) {
   (incoming_path, approved_path) = (Place.incoming.path(screen), Place.approved.path(screen))
   stat = files.stat(incoming_path) else return @forget(screen)
   if stat.kind == :folder { return @forget(screen) }
-  var incoming = look(files, incoming_path)
+  regions = @ignoring.regions_of(screen)
+  var incoming = look(files, incoming_path, regions)
 
   // No watch has seen what happened to this file since the last run, so it may be half written.
   if incoming is :malformed(_) and @is_from_last_run(screen) {
     files.note_unseen_write(incoming_path, stat.modified.moment())
-    incoming = look(files, incoming_path)
+    incoming = look(files, incoming_path, regions)
   }
 
   // A file that came since the Stat would count twice, so it's left for the next look.
@@ -245,7 +263,7 @@ fn Screens.examine(edit self, edit files: Workspace, screen: Str) {
   }
 
   stamps: Stamps = (stat, files.stat(approved_path))
-  approved = look(files, approved_path)
+  approved = look(files, approved_path, regions)
   found = finding.assess(@findings.get(screen) else :absent, approved, incoming)
   if incoming is :finished(arrived) and found is :differs(comparison) {
     keep_for_review(files, approved, arrived, comparison.difference)
@@ -302,6 +320,7 @@ pub data Standing {
   unstable: List<(Text, History)> = [],
   waiting: List<Text> = [],
   problems: List<(Text, Text)> = [],
+  ignore_warnings: List<Text> = [],  // These are in the order of their lines.
   same_count: Int = 0,
 }
 
@@ -364,5 +383,7 @@ pub fn Screens.standing(self) -> Standing {
 
   standing.problems.sort_by(problem => problem.0[..])
   standing.problems = @unlisted.filter(((path, _)) => not @findings.has(path)) + standing.problems
+  standing.ignore_warnings =
+    @ignoring.warnings(names.filter(name => @findings[name] is not :absent))
   standing
 }

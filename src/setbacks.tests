@@ -259,3 +259,20 @@ test "whichever of its own folders can't be used, the lists stay up to date" wit
     expect groups() == "a"
   })
 }
+
+test "while ignore.txt is bad its last reading stands, and --once exits with 1" with scenarios {
+  scenarios.run(main_on_damaged_disk, autostart: false, () => {
+    team.ignore("0 0 1 1 *")
+    team.run_once()
+    Damage.bad = ("ignore.txt", each(Flaw.all))
+    team.ignore("1 0 1 1 *")
+    change("a", "..", "x.")
+    change("b", "..", ".x")
+    expect run_command("w --once").exit_code == 1 and groups() == "b"
+    expect not text_of("status.txt").contains("Check ignore.txt")
+
+    Damage.bad = none
+    team.run_once()
+    expect groups() == "a"
+  })
+}

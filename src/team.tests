@@ -16,6 +16,8 @@ pub fn change(screen: Str, before: Str, after: Str) {
   arrive(screen, after)
 }
 
+pub fn ignore(lines: Str) { write_file("w/ignore.txt", lines) }
+
 pub fn run_once() { expect run_command("w --once").exit_code == 0 }
 
 pub fn text_of(path: Str) -> Text { read_file("w/{path}") else "" }

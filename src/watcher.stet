@@ -7,6 +7,7 @@ import tasks
 import unix
 import ./acceptance
 import ./expiry
+import ./ignore_file
 import ./memory { Memory }
 import ./reports
 import ./screens { Screens }
@@ -49,7 +50,7 @@ pub fn Watcher.open(top: Path, keep_for: Duration) -> Watcher {
   now = Clock.monotonic()
   Watcher {
     files,
-    all: Screens.new(remembered.histories, remembered.comparisons),
+    all: Screens.new(remembered.ignoring, remembered.histories, remembered.comparisons),
     keep_for,
     unused_since: remembered.unused_since,
     next_survey: now,
@@ -63,6 +64,7 @@ pub fn Watcher.remember(self) {
     histories: @all.histories,
     unused_since: @unused_since,
     comparisons: @all.comparisons(),
+    ignoring: @all.ignoring,
   }.save(@files)
 }
 
@@ -165,10 +167,15 @@ fn Watcher.accept(edit self) {
   @unfinished_summaries = unfinished
 }
 
+fn Watcher.read_ignore_file(edit self) {
+  if ignore_file.read(@files) is some(found) and found != @all.ignoring { @all.follow(found) }
+}
+
 // Compares the screens that need it. Those that fail are left for the next survey.
 fn Watcher.compare(edit self) {
   var setbacks = Setbacks()
   if Clock.monotonic() >= @next_survey {
+    @read_ignore_file() catch e { setbacks.add(e) }
     @all.survey(@files) catch e { setbacks.add(e) }
     @next_survey = Clock.monotonic() + survey_interval
     @plan_report()

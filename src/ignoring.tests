@@ -1,0 +1,185 @@
+// These tests run the real main with an ignore.txt, one pass at a time.
+import file_details
+import server/scenarios { main_host, remove_file, write_file }
+import ./main as program
+import ./team {
+  accept, arrive, change, groups, ignore, is_approved, names_in, run_once, set_approved,
+  summary_with, text_of,
+}
+
+fn with_ignored(lines: Str, scene: fn()) {
+  scenarios.run(program.main, autostart: false, () => {
+    ignore(lines)
+    scene()
+  })
+}
+
+fn counts() -> Text { text_of("status.txt").lines()[0] }
+
+// The scene is given the name of the one summary.
+fn with_two_clocks(scene: fn(Str)) {
+  with_ignored("0 0 1 1 en/*\n-1 0 5 5 ur/*\n", () => {
+    change("en/b", "0000", "3000")
+    change("en/s/a", "0000", "1900")
+    change("top", "0000", "9000")
+    change("ur/a", "0000", "0092")
+    run_once()
+    scene(summary_with("top"))
+  })
+}
+
+test "screens are grouped by what changed outside their own regions" with scenarios {
+  with_two_clocks(name => {
+    expect counts() == "3 changed in 1 group, 1 as approved, 0 unstable"
+    text = text_of("review/{name}")
+    expect text.starts_with("3 screens: 1 pixel changed in a 1x1 patch\n")
+    expect text.contains("en/s/a.ppm\n  at       x=1 y=0\n  ignored  1 changed pixel\n  replaces")
+    expect text.contains("top.ppm\n  at       x=0 y=0\n  replaces")
+    expect text.contains("ur/a.ppm\n  at       x=2 y=0\n  ignored  1 changed pixel\n  replaces")
+    expect not text_of("status.txt").contains("Check ignore.txt")
+  })
+}
+
+test "while ignore.txt is open, its last reading stands" with scenarios {
+  with_two_clocks(name => {
+    if each(true, false) {
+      ignore(text_of("ignore.txt") + "a mistake\n")
+      run_once()
+    }
+
+    status = text_of("status.txt")
+    writer = team.start_writing("ignore.txt", "")
+    for _ in 0..2 {
+      run_once()
+      expect names_in("review") == [name] and text_of("status.txt") == status
+    }
+
+    team.end_writing(writer, "")
+    run_once()
+    expect counts() == "4 changed in 4 groups, 0 as approved, 0 unstable"
+  })
+}
+
+test "an open screenshot keeps its comparison only while its regions stay" with scenarios {
+  with_two_clocks(_ => {
+    english = team.start_writing("incoming/en/s/a.ppm", "")
+    urdu = team.start_writing("incoming/ur/a.ppm", "")
+    ignore("0 0 1 1 en/*\n-1 0 1 1 ur/*\n")
+    run_once()
+    expect groups() == "en/s/a top"
+    expect text_of("status.txt").ends_with("\nStill being written\n  ur/a.ppm\n")
+    team.end_writing(english, "")
+    team.end_writing(urdu, "")
+  })
+}
+
+fn test_runs(screen: Str, pictures: [Str]) {
+  for picture in pictures {
+    arrive(screen, picture)
+    run_once()
+  }
+}
+
+const h_is_unstable = "h.ppm: has switched between two appearances 3 times\n"
+
+fn with_h_unstable(scene: fn()) {
+  with_ignored("0 0 1 1 *\n", () => {
+    set_approved("h", "0000")
+    test_runs("h", ["1000", "2900", "3000", "4900"])
+    expect text_of("unstable.txt") == h_is_unstable
+    scene()
+  })
+}
+
+test "alternation is counted anew just if the screen's regions change" with scenarios {
+  with_h_unstable(() => {
+    ignore("# clock\n0 0 2 1 g.ppm\n0 0 1 1 h*\n" + text_of("ignore.txt"))
+    run_once()
+    expect text_of("unstable.txt") == h_is_unstable
+    ignore(text_of("ignore.txt") + "3 0 1 1 h.ppm\n")
+    run_once()
+    expect counts() == "1 changed in 1 group, 0 as approved, 0 unstable"
+
+    test_runs("h", ["5000", "6900", "7000"])
+    expect text_of("unstable.txt") == h_is_unstable
+  })
+}
+
+test "so it is if they change and change back while it has no screenshot" with scenarios {
+  with_h_unstable(() => {
+    remove_file("w/incoming/h.ppm")
+    for lines in ["0 0 1 1 *", "0 0 1 2 *", "0 0 1 1 *"] {
+      ignore(lines)
+      run_once()
+    }
+
+    test_runs("h", ["5000"])
+    expect counts() == "0 changed in 0 groups, 1 as approved, 0 unstable"
+  })
+}
+
+test "a screen that only alternates in a region isn't unstable" with scenarios {
+  with_ignored("0 0 1 1 *", () => {
+    test_runs("h", ["1000", "2000", "1000", "2000"])
+    expect groups() == "h"
+  })
+}
+
+test "new and resized screens are grouped by all their pixels" with scenarios {
+  with_ignored("0 -1 9 1 *", () => {
+    change("a", "00/00", "00/55")
+    change("b", "00/00", "00/00/55")
+    arrive("c", "00/11")
+    arrive("d", "00/22")
+    run_once()
+    expect counts() == "3 changed in 3 groups, 1 as approved, 0 unstable"
+    expect names_in("review").all(name => not text_of("review/{name}").contains("ignored"))
+  })
+}
+
+test "status.txt lists a screen that's wholly ignored, and the lines to check" with scenarios {
+  with_ignored(
+    "# clock\n0 0 0 1 *\n0 0 1 1 fr/*\n0 0 2 1 my trip.ppm\n1 0 9 9 my*\n0 0 1 1\n",
+    () => {
+      change("h", "0000", "0000")
+      change("my trip", "0000", "1009")
+      run_once()
+      expect text_of("status.txt") == """
+        0 changed in 0 groups, 1 as approved, 0 unstable
+
+        Can't be compared
+          my trip.ppm: all of it is ignored
+
+        Check ignore.txt
+          line 2: it isn't a region
+          line 3: it matches no screenshot
+          line 6: it isn't a region
+
+        """
+    },
+  )
+}
+
+test "nothing is ignored if ignore.txt is a link or a folder, or is private" with scenarios {
+  with_two_clocks(_ => {
+    team.rename("ignore.txt", "clocks.txt")
+    match each(0..3) {
+      0 => {
+        team.make_link("other/link", "clocks.txt")
+        team.rename("other/link", "ignore.txt")
+      }
+      1 => team.make_folder("ignore.txt")
+      else => {
+        ignore(text_of("clocks.txt"))
+        main_host()
+          .run_function(() => file_details.chmod("w/ignore.txt", 0) catch e { panic("{e}") })
+      }
+    }
+
+    write_file("w/accepted/e.txt", "")
+    run_once()
+    expect counts() == "4 changed in 4 groups, 0 as approved, 0 unstable"
+    expect text_of("status.txt")
+      .contains("\n\nCheck ignore.txt\n  it can't be read, so nothing is ignored\n\nNot accepted\n")
+  })
+}
