@@ -276,3 +276,17 @@ test "while ignore.txt is bad its last reading stands, and --once exits with 1" 
     expect groups() == "a"
   })
 }
+
+test "the watcher takes up an edit once ignore.txt mends" with scenarios {
+  with_watcher(process => {
+    change("a", "..", "x.")
+    Damage.bad = ("ignore.txt", each(Flaw.all))
+    team.ignore("0 0 1 1 *")
+    wait(2s)
+    expect groups() == "a" and process.stderr().contains("so trying again in 5s")
+
+    Damage.bad = none
+    wait(6s)
+    expect groups() == ""
+  })
+}

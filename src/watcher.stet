@@ -7,7 +7,8 @@ import tasks
 import unix
 import ./acceptance
 import ./expiry
-import ./ignore_file
+import ./ignore_file { IgnoreFile }
+import ./ignore_list { IgnoreList }
 import ./memory { Memory }
 import ./reports
 import ./screens { Screens }
@@ -39,6 +40,7 @@ pub type Watcher {
   // When to bring the reports up to date. It's none if they are.
   next_report: MonotonicTime?,
   paused_until: MonotonicTime,
+  ignore_file: IgnoreFile = IgnoreFile(),
   unfinished_summaries: Int = 0,
   progress: acceptance.Progress = Map(),
   holdup: Holdup? = none,
@@ -95,6 +97,7 @@ fn Watcher.notice(edit self, change: unix.Change) {
   // A write is followed by a close, and there's nothing to compare until then.
   if change.kind is :written or workspace.is_hidden(path) { return }
 
+  if path == ignore_file.path { @ignore_file.note_change() }
   (folder, below) = path.cut('/')
   if folder == Place.review.folder or folder == Place.accepted.folder { @plan_report() }
   if folder == Place.incoming.folder or folder == Place.approved.folder {
@@ -168,14 +171,22 @@ fn Watcher.accept(edit self) {
 }
 
 fn Watcher.read_ignore_file(edit self) {
-  if ignore_file.read(@files) is some(found) and found != @all.ignoring { @all.follow(found) }
+  edited = @ignore_file.read(@files, @all.ignoring) else return
+
+  // Lines that are gone have been waited for already, so their report needn't wait too.
+  if edited == IgnoreList {} { @next_report = @paused_until } else { @plan_report() }
+  @all.follow(edited)
 }
 
 // Compares the screens that need it. Those that fail are left for the next survey.
 fn Watcher.compare(edit self) {
   var setbacks = Setbacks()
-  if Clock.monotonic() >= @next_survey {
+  is_survey_due = Clock.monotonic() >= @next_survey
+  if is_survey_due or @ignore_file.is_due() {
     @read_ignore_file() catch e { setbacks.add(e) }
+  }
+
+  if is_survey_due {
     @all.survey(@files) catch e { setbacks.add(e) }
     @next_survey = Clock.monotonic() + survey_interval
     @plan_report()
@@ -211,6 +222,7 @@ fn Watcher.catch_up(edit self) -> Setbacks {
 fn Watcher.next_wake(self) -> MonotonicTime {
   var wake = min(@next_survey, @next_report else @next_survey)
   if @holdup is some(holdup) { wake = min(wake, holdup.retry_at) }
+  if @ignore_file.next_read is some(due) { wake = min(wake, due) }
   is_waiting = @unfinished_summaries > 0 or @all.has_unfinished()
   if is_waiting { min(wake, Clock.monotonic() + recheck_interval) } else { wake }
 }
