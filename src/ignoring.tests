@@ -1,7 +1,9 @@
-// These tests run the real main with an ignore.txt, one pass at a time.
+// These tests run the real main with an ignore.txt.
 import file_details
-import server/scenarios { main_host, remove_file, write_file }
+import server/scenarios { main_host, remove_file, start_command, wait, write_file }
+import ./digest
 import ./main as program
+import ./sketches { ppm_of }
 import ./team {
   accept, arrive, change, groups, ignore, is_approved, names_in, run_once, set_approved,
   summary_with, text_of,
@@ -181,5 +183,106 @@ test "nothing is ignored if ignore.txt is a link or a folder, or is private" wit
     expect counts() == "4 changed in 4 groups, 0 as approved, 0 unstable"
     expect text_of("status.txt")
       .contains("\n\nCheck ignore.txt\n  it can't be read, so nothing is ignored\n\nNot accepted\n")
+  })
+}
+
+fn copy_of(picture: Str) -> Text { "images/{digest.of(ppm_of(picture))}.ppm" }
+
+fn is_described(screen: Str, picture: Str) -> Bool {
+  text_of("review/{summary_with(screen)}").contains(copy_of(picture))
+    and text_of(copy_of(picture)) == ppm_of(picture)
+}
+
+test "a screenshot of the same appearance leaves the summary, which approves the earlier one"
+    with scenarios {
+  with_two_clocks(name => {
+    images = names_in("images")
+    test_runs("en/s/a", ["4900"])
+    run_once()
+    expect names_in("review") == [name] and names_in("images") == images
+    expect names_in("outdated").is_empty()
+
+    accept(name)
+    run_once()
+    expect is_approved("en/s/a", "1900") and is_approved("en/b", "0000")
+    expect text_of("status.txt") == "0 changed in 0 groups, 4 as approved, 0 unstable\n"
+  })
+}
+
+test "the newer one is described once the approved image is replaced" with scenarios {
+  with_two_clocks(name => {
+    test_runs("en/s/a", ["4900"])
+    set_approved("en/s/a", "7000")
+    run_once()
+    expect groups() == "en/s/a top ur/a" and is_described("en/s/a", "4900")
+
+    accept(name, from: "outdated")
+    run_once()
+    expect is_approved("top", "9000") and is_approved("ur/a", "0092")
+    expect is_approved("en/s/a", "7000") and text_of("approvals.log").contains("skipped en/s/a.ppm")
+  })
+}
+
+test "so it is once the copy is lost or damaged, or the regions change" with scenarios {
+  with_two_clocks(_ => {
+    test_runs("en/s/a", ["4900"])
+    match each(0..3) {
+      0 => team.remove(copy_of("1900"))
+      1 => write_file("w/{copy_of("1900")}", each(ppm_of("5900"), "junk"))
+      else => ignore(text_of("ignore.txt") + "9 9 1 1 en/*")
+    }
+
+    run_once()
+    expect groups() == "en/s/a top ur/a" and is_described("en/s/a", "4900")
+  })
+}
+
+test "a screen with no regions always has its newest file described" with scenarios {
+  with_two_clocks(name => {
+    write_file("w/incoming/top.ppm", ppm_of("9000").replace("\n", " "))
+    run_once()
+    expect groups() == "en/s/a top ur/a" and names_in("outdated") == [name]
+  })
+}
+
+test "a new or resized screen keeps its summary too, and a lost preview is drawn from the copy"
+    with scenarios {
+  with_ignored("0 0 1 1 *", () => {
+    before = each("", "0", "00")
+    if before != "" { set_approved("h", before) }
+    test_runs("h", ["19"])
+    (name, preview) = (summary_with("h"), "w/previews/{names_in("previews")[0]}")
+    drawn = scenarios.read_file_bytes(preview)
+    remove_file(preview)
+    test_runs("h", ["29"])
+    expect names_in("review") == [name] and names_in("images").size == 1
+    expect scenarios.read_file_bytes(preview) == drawn
+  })
+}
+
+test "a screen that settles goes back to review with its latest screenshot" with scenarios {
+  with_h_unstable(() => {
+    test_runs("h", ["5900", "6900", "7900", "8900"])
+    expect is_described("h", "8900")
+  })
+}
+
+test "under the watcher a summary stays, however the newer screenshot is written" with scenarios {
+  with_ignored("0 0 1 1 *", () => {
+    change("h", "00", "19")
+    _process = start_command("w")
+    wait(2s)
+    if each(true, false) { remove_file("w/incoming/h.ppm") }
+    wait(100ms)
+    writer = team.start_writing("incoming/h.ppm", "")
+    wait(100ms)
+    team.end_writing(writer, ppm_of("29"))
+    wait(2m)
+    expect is_described("h", "19") and names_in("images").size == 1
+    expect names_in("outdated").is_empty()
+
+    team.remove(copy_of("19"))
+    wait(62s)
+    expect is_described("h", "29")
   })
 }

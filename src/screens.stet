@@ -29,6 +29,9 @@ pub type Screens {
   // These outlast their files, since a test run may begin by emptying incoming/.
   pub readonly histories: Map<Text, History>,
   findings: Map<Text, Finding> = Map(),
+  // The comparisons in the last report. A screenshot that's removed and written again loses its
+  // finding at once, but may be back before it leaves review.
+  in_review: Map<Text, Comparison> = Map(),
   // What each screen's files were like just before they were last read, unless that failed.
   stamps: Map<Text, Stamps> = Map(),
   // The screens that had a file open for writing then.
@@ -56,6 +59,7 @@ pub fn Screens.new(
   for screen, comparison in comparisons {
     all.findings[screen] = :differs(comparison)
     all.pending.add(screen)
+    if not all.is_unstable(screen) { all.in_review[screen] = comparison }
   }
 
   all
@@ -72,6 +76,10 @@ pub fn Screens.comparisons(self) -> Map<Text, Comparison> {
   }
 
   comparisons
+}
+
+pub fn Screens.note_report(edit self, changed: [Member]) {
+  @in_review = Map.of(changed, member => (copy member.screen, copy member.comparison))
 }
 
 // Has a screen compared again. Any other path is ignored.
@@ -194,10 +202,11 @@ fn Screens.forget(edit self, screen: Str) {
 
 // Goes by a new reading of ignore.txt. Each screen whose regions change starts over.
 pub fn Screens.follow(edit self, take ignoring: IgnoreList) {
-  for screen in Set.of(@findings.keys() + @histories.keys()) {
+  for screen in Set.of(@findings.keys() + @histories.keys() + @in_review.keys()) {
     if ignoring.regions_of(screen) == @ignoring.regions_of(screen) { continue }
     @forget(screen)
     @histories.swap_remove(screen)
+    @in_review.swap_remove(screen)
     @pending.add(screen)
   }
 
@@ -213,6 +222,27 @@ fn Screens.note_arrival(edit self, screen: Str, appearance: Str, stamp: Str) {
 
   @histories[screen] =
     @histories.get(screen)?.after(appearance, stamp) else History.new(appearance, stamp)
+}
+
+// Returns the copy that the screen's summary describes, if it can stand in for the screenshot.
+// Comparing that again gives the same summary, so that a clock doesn't outdate it.
+fn Screens.stand_in(
+  self,
+  files: Workspace,
+  screen: Str,
+  regions: Regions,
+  approved: Sight,
+  incoming: Sight,
+) -> Sight? {
+  :finished(arrived) = incoming else return none
+  reported = try @in_review.get(screen)
+  if regions.is_empty() or reported.before != approved.id() or reported.after == arrived.id {
+    return none
+  }
+
+  kept = look(files, Place.images.path(summary.image_name(reported.after)), regions)
+  :finished(earlier) = kept else return none
+  if earlier.id == reported.after and earlier.visible() == arrived.visible() { kept } else { none }
 }
 
 fn Screens.examine(edit self, edit files: Workspace, screen: Str) {
@@ -264,6 +294,7 @@ fn Screens.examine(edit self, edit files: Workspace, screen: Str) {
 
   stamps: Stamps = (stat, files.stat(approved_path))
   approved = look(files, approved_path, regions)
+  if take @stand_in(files, screen, regions, approved, incoming) is some(kept) { incoming = kept }
   found = finding.assess(@findings.get(screen) else :absent, approved, incoming)
   if incoming is :finished(arrived) and found is :differs(comparison) {
     keep_for_review(files, approved, arrived, comparison.difference)

@@ -131,6 +131,7 @@ fn Watcher.report(edit self) {
 
   standing = @all.standing()
   summaries = summary.group(standing.changed).map(members => Summary.of(members))
+  @all.note_report(standing.changed)
 
   // A file that's back in use loses its old clock before any summary relies on it.
   used = expiry.files_used_by(summaries)
