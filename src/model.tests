@@ -1,6 +1,7 @@
 // Compares the running watcher with a plain model of the spec, after each of a series of steps.
 import io
 import server/scenarios { HostProcess, remove_file, start_command, wait, write_file }
+import ./digest
 import ./main as program
 import ./sketches { ppm_of }
 import ./team
@@ -35,14 +36,48 @@ fn Picture.pixel(self, x: Int, y: Int) -> Char {
   if not is_marked { '.' } else if @mark == :other_color { 'o' } else { 'x' }
 }
 
-fn Picture.file(self) -> Text {
-  rows =
-    List.filled_by(@shape.height, y => List.filled_by(@shape.width, x => "{@pixel(x, y)}").join(""))
-  ppm_of(rows.join("/"))
+// A screen's regions. The top row is all of a line, but stops short on a large screen.
+table Ignored  | rectangles: Str {
+  nothing      | ""
+  first_corner | "0 0 1 1"
+  both_corners | "-1 -1 5 5,0 0 1 1"
+  top_row      | "0 0 3 1"
 }
 
+fn Ignored.covers(self, shape: Shape, x: Int, y: Int) -> Bool {
+  match self {
+    :nothing => false
+    :first_corner => x + y == 0
+    :both_corners => x + y == 0 or x + y == shape.width + shape.height - 2
+    :top_row => x < 3 and y == 0
+  }
+}
+
+fn Picture.appearance(self, ignored: Ignored) -> Text {
+  rows = List.filled_by(@shape.height, y => {
+    List
+      .filled_by(
+        @shape.width,
+        x => "{if ignored.covers(@shape, x, y) { '#' } else { @pixel(x, y) }}",
+      )
+      .join("")
+  })
+
+  rows.join("/")
+}
+
+fn Picture.file(self) -> Text { ppm_of(@appearance(:nothing)) }
+
 // A new screen has no `before`.
-data Pair { before: Picture?, after: Picture }
+data Pair { before: Picture?, after: Picture, ignored: Ignored }
+
+fn Pair.is_wholly_ignored(self) -> Bool {
+  @ignored == :top_row and @before?.shape == :line and @after.shape == :line
+}
+
+fn Pair.goes_by(self, before: Picture?, ignored: Ignored) -> Bool {
+  @before?.file() == before?.file() and @ignored == ignored
+}
 
 // The changed pixels in words, measured from the first. It's empty if there are none.
 fn Pair.change(self) -> Text {
@@ -52,6 +87,7 @@ fn Pair.change(self) -> Text {
   var changed = List<(Int, Int)>()
   for y in 0..before.shape.height {
     for x in 0..before.shape.width {
+      if @ignored.covers(before.shape, x, y) { continue }
       if before.pixel(x, y) != @after.pixel(x, y) { changed.push((x, y)) }
     }
   }
@@ -78,6 +114,8 @@ type Step =
   | remove_approved(Screen)
   | read_summary(Screen)  // A reviewer reads it now, and accepts it some steps later.
   | accept_oldest
+  | ignore(Screen, Ignored)
+  | empty_ignore_file  // It stays open until the next edit, or a power cut.
   | restart(Stop)
   | miss_next_step(Stop)
 
@@ -97,6 +135,32 @@ type Model {
   unseen: Set<Screen> = Set(),
   compared: Map<Screen, Pair> = Map(),
   reviews: List<Review> = [],
+  // What ignore.txt says, and what it said when the watcher last had a chance to read it.
+  written: Map<Screen, Ignored> = Map(),
+  ignored: Map<Screen, Ignored> = Map.of(Screen.all, screen => (screen, Ignored.nothing)),
+  editor: io.File? = none,
+}
+
+fn Model.close_editor(edit self) { team.end_writing(@editor.take() else return, "") }
+
+fn Model.ignore(edit self, screen: Screen, ignored: Ignored) {
+  @written[screen] = ignored
+  var lines = ""
+  for one, regions in @written {
+    if regions == :nothing { continue }
+    for rectangle in regions.rectangles.split(',') { lines.add("{rectangle} {one.name}*\n") }
+  }
+
+  if take @editor.take() is some(file) { return team.end_writing(file, lines) }
+  if lines == "" { team.remove("ignore.txt") } else { team.ignore(lines) }
+}
+
+fn Model.read_regions(edit self, screen: Screen) {
+  written = @written.get(screen) else :nothing
+  if @editor is not none or written == @ignored[screen] { return }
+  @ignored[screen] = written
+  @arrivals.swap_remove(screen)
+  @unseen.add(screen)
 }
 
 fn Model.is_unstable(self, screen: Screen) -> Bool {
@@ -124,14 +188,21 @@ fn Model.pass(edit self, time: Duration) {
   wait(time)
   if @process is none { return }
   for screen in Screen.all {
+    @read_regions(screen)
+    ignored = @ignored[screen]
     before = copy @approved.get(screen)
     match copy @incoming.get(screen) {
       some(:finished(after)) => {
-        @compared[screen] = Pair { before, after }
-        if @unseen.has(screen) { @arrivals.get_or_insert(screen, []).push(after.file()) }
+        keeps_summary = ignored != :nothing
+          and @change(screen) != ""
+          and @compared[screen].goes_by(before, ignored)
+          and @compared[screen].after.appearance(ignored) == after.appearance(ignored)
+        if not keeps_summary { @compared[screen] = Pair { before, after, ignored } }
+        if @unseen.has(screen) {
+          @arrivals.get_or_insert(screen, []).push(after.appearance(ignored))
+        }
       }
-      some(:open(_))
-        if @compared.get(screen) is some(pair) and pair.before?.file() == before?.file() => {}
+      some(:open(_)) if @compared.get(screen) is some(pair) and pair.goes_by(before, ignored) => {}
       else => @compared.swap_remove(screen)
     }
   }
@@ -150,6 +221,7 @@ fn Model.stop(edit self, how: Stop) {
     :kill => process.signal(:kill)
     :power_cut => {
       for screen in Screen.all { @abandon(screen) }
+      @close_editor()
       scenarios.power_loss()
     }
   }
@@ -193,7 +265,9 @@ fn Model.arrive(edit self, screen: Screen, mark: Mark) {
   write_file("w/incoming/{screen.name}.ppm", picture.file())
   @incoming[screen] = :finished(picture)
   @unseen.add(screen)
-  @pass(100ms)
+
+  // With regions, which screenshot is described goes by the last report, so this waits for one.
+  @pass(if @ignored[screen] == :nothing { 100ms } else { 1s })
 }
 
 fn Model.take_step(edit self, step: Step) {
@@ -235,6 +309,11 @@ fn Model.take_step(edit self, step: Step) {
         if @approved.get(screen)?.file() == pair.before?.file() { @approved[screen] = pair.after }
       }
     }
+    :ignore(screen, ignored) => @ignore(screen, ignored)
+    :empty_ignore_file => if @editor is none {
+      @editor = team.start_writing("ignore.txt", "")
+      @written.clear()
+    }
     :restart(how) | :miss_next_step(how) => @stop(how)
   }
 }
@@ -246,6 +325,11 @@ fn Model.check(self) {
   for screen in Screen.all {
     expect team.text_of("unstable.txt").contains("{screen.name}.ppm") == @is_unstable(screen)
     expect team.text_of("approved/{screen.name}.ppm") == (@approved.get(screen)?.file() else "")
+    if @change(screen) != "" {
+      entry = team.text_of("review/{team.summary_with(screen.name)}")
+        .split_text("\n{screen.name}.ppm\n")[1]
+      expect entry.split_text("images/")[1].starts_with(digest.of(@compared[screen].after.file()))
+    }
   }
 
   // A file that's open keeps its old status until the watcher's next look, which may be at its
@@ -254,11 +338,17 @@ fn Model.check(self) {
 }
 
 fn Model.check_status(self, status: Str) {
-  same_count = @compared.count((screen, pair) => pair.change() == "" and not @is_unstable(screen))
+  same_count = @compared.count(
+    (screen, pair) => pair.change() == ""
+      and not pair.is_wholly_ignored()
+      and not @is_unstable(screen)
+  )
   expect status.contains(", {same_count} as approved") and not status.contains("being written")
   for screen in Screen.all {
     expect status.contains("{screen.name}.ppm: the screenshot can't be used")
       == (@incoming.get(screen) is some(:cut_short))
+    expect status.contains("{screen.name}.ppm: all of it is ignored")
+      == (@compared.get(screen) is some(pair) and pair.is_wholly_ignored())
   }
 }
 
@@ -272,7 +362,7 @@ fn play(steps: [Step]) {
       // A power cut is more than a restart, since it ends the writers too.
       is_only_a_restart = step is :restart(how)
         and model.process is not none
-        and (how != :power_cut or model.writers.is_empty())
+        and (how != :power_cut or (model.writers.is_empty() and model.editor is none))
       in_review = team.names_in("review")
 
       model.take_step(step)
@@ -284,12 +374,19 @@ fn play(steps: [Step]) {
     }
 
     model.take_step(:abandon_writing)
+    model.close_editor()
   })
 }
 
 test "the watcher agrees with a plain model" (steps: [Step; 32]) with scenarios {
   set_time_limit(120s)
   play(steps)
+}
+
+test "it does if every screen has regions from the start" (ignored: Ignored, steps: [Step; 24])
+    with scenarios {
+  set_time_limit(120s)
+  play(Screen.all.map(screen => Step.ignore(screen, ignored)) + steps)
 }
 
 test "it does if it's stopped with every screenshot open, whatever comes before or after" (
