@@ -51,6 +51,12 @@ pub fn parse(file: [u8]) -> IgnoreList {
 fn Rule.matches(self, screen: Str) -> Bool { glob.matches_wildcard(@wildcard, screen) }
 
 pub fn IgnoreList.regions_of(self, screen: Str) -> Regions {
+  claim every one: Region {
+    result.has(one) == any line in @lines {
+      line.rule is some(rule) and rule.region == one and rule.matches(screen)
+    }
+  }
+
   var regions = Set<Region>()
   for line in @lines {
     if line.rule is some(rule) and rule.matches(screen) { regions.add(rule.region) }

@@ -24,6 +24,12 @@ pub fn Image.has_size_of(self, other: Image) -> Bool {
 // Fills a rectangle, which stops short of `right` and `bottom`.
 pub fn Image.paint(edit self, left: Int, top: Int, right: Int, bottom: Int, color: Color) {
   require 0 <= left <= right <= @width, 0 <= top <= bottom <= @rows.size
+  claim @width == old @width and @rows.size == old @rows.size
+  claim every y in 0..@rows.size {
+    every x in 0..@width {
+      @rows[y][x] == if left <= x < right and top <= y < bottom { color } else { (old @rows)[y][x] }
+    }
+  }
 
   for y in top..bottom { @rows[y][left..right].fill(color) }
 }

@@ -43,6 +43,18 @@ pub type Screens {
   // The links that aren't named like screens. There may be screenshots behind them.
   links: Set<Text> = Set(),
 }
+  // No comparison, and no count of alternation, outlasts the regions that it used.
+  claim every method {
+    every screen: Text {
+      if @ignoring.regions_of(screen) != (old @ignoring).regions_of(screen) {
+        @knows_nothing_of(screen)
+      }
+    }
+  }
+
+spec fn Screens.knows_nothing_of(self, screen: Text) -> Bool {
+  not (@findings.has(screen) or @in_review.has(screen) or @histories.has(screen))
+}
 
 // Carries on from an earlier run's comparisons.
 pub fn Screens.new(
@@ -147,6 +159,8 @@ fn look(files: Workspace, path: Str, regions: Regions) -> Sight {
     last Workspace.read_finished(_, path) returned :whole(contents) and contents == found.file
   }
 
+  claim if succeeds and result is :finished(found) { found.ignores(regions) }
+
   // It only says that a file is missing or unfinished if the read did.
   claim if succeeds and result is :missing { Workspace.read_finished(_, path) returned :missing }
   claim if succeeds and result is :unfinished {
@@ -202,6 +216,17 @@ fn Screens.forget(edit self, screen: Str) {
 
 // Goes by a new reading of ignore.txt. Each screen whose regions change starts over.
 pub fn Screens.follow(edit self, take ignoring: IgnoreList) {
+  claim @ignoring == ignoring
+  claim every screen: Text {
+    if ignoring.regions_of(screen) == (old @ignoring).regions_of(screen) {
+      @findings.get(screen) == (old @findings).get(screen)
+        and @in_review.get(screen) == (old @in_review).get(screen)
+        and @histories.get(screen) == (old @histories).get(screen)
+    } else if (old @findings).has(screen) {
+      @pending.has(screen)
+    }
+  }
+
   for screen in Set.of(@findings.keys() + @histories.keys() + @in_review.keys()) {
     if ignoring.regions_of(screen) == @ignoring.regions_of(screen) { continue }
     @forget(screen)
@@ -224,6 +249,10 @@ fn Screens.note_arrival(edit self, screen: Str, appearance: Str, stamp: Str) {
     @histories.get(screen)?.after(appearance, stamp) else History.new(appearance, stamp)
 }
 
+spec fn look_alike(one: Sight, other: Sight) -> Bool {
+  one is :finished(ours) and other is :finished(theirs) and ours.visible() == theirs.visible()
+}
+
 // Returns the copy that the screen's summary describes, if it can stand in for the screenshot.
 // Comparing that again gives the same summary, so that a clock doesn't outdate it.
 fn Screens.stand_in(
@@ -234,6 +263,10 @@ fn Screens.stand_in(
   approved: Sight,
   incoming: Sight,
 ) -> Sight? {
+  claim if succeeds and result is some(kept) {
+    look_alike(kept, incoming) and not regions.is_empty()
+  }
+
   :finished(arrived) = incoming else return none
   reported = try @in_review.get(screen)
   if regions.is_empty() or reported.before != approved.id() or reported.after == arrived.id {
@@ -247,9 +280,23 @@ fn Screens.stand_in(
 
 fn Screens.examine(edit self, edit files: Workspace, screen: Str) {
   // The finding comes from this screen's own two files, the right way round, and replaces the last.
+  // Only if it has regions can a copy of the same appearance stand in for its screenshot.
   claim before finding.assess(_, approved, incoming) {
     (any look(_, path, _) returned seen { path == "approved/{screen}" and seen == approved })
-      and any look(_, path, _) returned seen { path == "incoming/{screen}" and seen == incoming }
+      and any look(_, path, regions) returned seen {
+        path == "incoming/{screen}"
+          and (seen == incoming
+            or (not regions.is_empty() and look_alike(incoming, seen) and look returned incoming))
+      }
+  }
+
+  // Its own regions apply to every file, and so to the appearance that's counted.
+  claim before look(_, _, regions) { regions == (old @ignoring).regions_of(screen) }
+  claim before Screens.note_arrival(_, noted, appearance, _) {
+    noted == screen
+      and last look(_, path, _) returned :finished(arrived)
+      and path == "incoming/{screen}"
+      and appearance == arrived.appearance()
   }
 
   claim if succeeds {

@@ -19,9 +19,10 @@ pub type Shot {
   masked: Image?,
 }
   claim @id == digest.of(@file)
+  claim if @masked is some(visible) { visible.has_size_of(@image) }
 
 pub fn Shot.decode(take file: List<u8>, regions: Regions = Set()) -> Shot {
-  claim if succeeds { result.file == file }
+  claim if succeeds { result.file == file and result.ignores(regions) }
 
   image = ppm.decode(file)
   id = digest.of(file)
@@ -31,6 +32,10 @@ pub fn Shot.decode(take file: List<u8>, regions: Regions = Set()) -> Shot {
 
 // The image, with its ignored pixels made blank.
 pub fn Shot.visible(self) -> read Image { @masked else @image }
+
+pub spec fn Shot.ignores(self, regions: Regions) -> Bool {
+  region.is_masking(@visible(), @image, regions)
+}
 
 pub fn Shot.is_wholly_ignored(self) -> Bool {
   @visible().rows.all(row => row.all(color => color == region.blank))
@@ -78,7 +83,13 @@ fn appearance_of(picture: Image) -> Digest {
 }
 
 // Stands for the size, and the pixels that aren't ignored.
-pub fn Shot.appearance(self) -> Digest { appearance_of(@visible()) }
+pub fn Shot.appearance(self) -> Digest {
+  claim if spelled(@visible()).size < 1 << 60 {
+    result == codec.hex_of(sha256.sha256_of(spelled(@visible())))
+  }
+
+  appearance_of(@visible())
+}
 
 // All that screens have to share to be in one group. Without an approved image of the same size,
 // every pixel counts as changed, even one that's ignored.

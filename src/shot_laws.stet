@@ -1,5 +1,46 @@
-// An appearance stands for the whole of an image.
+// An appearance and a patch stand for all the pixels outside a screen's regions, and no others.
 part of shot
+
+// The changes that a patch is made from are just those outside the regions.
+pub proof fn only_ignored_changes_are_dropped(
+  base: Shot,
+  arrived: Shot,
+  regions: Regions,
+  x: Int,
+  y: Int,
+) {
+  require base.ignores(regions), arrived.ignores(regions), base.image.has_size_of(arrived.image)
+  require 0 <= x < base.image.width, 0 <= y < base.image.rows.size
+
+  spec whole = patch.Versions { before: base.image, after: arrived.image }
+  spec visible = patch.Versions { before: base.visible(), after: arrived.visible() }
+  claim if region.is_ignored(base.image, regions, x, y) {
+    visible.change_at(x, y) is none
+  } else {
+    visible.change_at(x, y) == whole.change_at(x, y)
+  }
+
+  // Whatever is in the regions, a screen that changed outside them never passes for approved.
+  claim if compare(base, arrived) returns found {
+    found is not none
+      or region.is_ignored(base.image, regions, x, y)
+      or base.image.rows[y][x] == arrived.image.rows[y][x]
+  }
+}
+
+spec fn match_outside(one: Image, other: Image, regions: Regions) -> Bool {
+  one.has_size_of(other) and every y in 0..one.rows.size {
+    every x in 0..one.width {
+      region.is_ignored(one, regions, x, y) or one.rows[y][x] == other.rows[y][x]
+    }
+  }
+}
+
+// Two appearances are hashed from the same image just if the screenshots match outside the regions.
+pub proof fn ignored_pixels_never_decide_an_appearance(one: Shot, other: Shot, regions: Regions) {
+  require one.ignores(regions), other.ignores(regions)
+  claim (one.visible() == other.visible()) == match_outside(one.image, other.image, regions)
+}
 
 // Different images are never hashed from the same bytes.
 pub proof fn only_equal_images_are_spelled_alike(one: Image, other: Image) {
