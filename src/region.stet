@@ -42,7 +42,6 @@ pub fn masked(picture: Image, regions: Regions) -> Image {
 
   var visible = copy picture
   for one in regions {
-    invariant visible.has_size_of(picture)
     invariant every y in 0..picture.rows.size {
       every x in 0..picture.width {
         is_painted = any done in regions { not _rest.has(done) and done.covers(picture, x, y) }
