@@ -1,6 +1,7 @@
 // These tests run the real main with an ignore.txt.
 import file_details
-import server/scenarios { main_host, remove_file, start_command, wait, write_file }
+import tasks
+import server/scenarios { main_host, remove_file, run_command, start_command, wait, write_file }
 import ./digest
 import ./main as program
 import ./sketches { ppm_of }
@@ -284,5 +285,44 @@ test "under the watcher a summary stays, however the newer screenshot is written
     team.remove(copy_of("19"))
     wait(62s)
     expect is_described("h", "29")
+  })
+}
+
+test "wherever a run is killed after an edit, a reading that has reached review/ stands"
+    with scenarios {
+  set_time_limit(120s)
+  with_ignored("0 0 1 1 *", () => {
+    change("h", "000", "199")
+    run_once()
+    first = summary_with("h")
+    ignore("0 0 2 1 *")
+    _ = simulate(only: [:crash], () => run_command("w --once"))
+    if each(true, false) { scenarios.power_loss() }
+    offered = names_in("review").filter(name => name != first)
+    writer = team.start_writing("ignore.txt", "")
+    test_runs("h", ["299"])
+    expect groups() == "h" and is_described("h", "199")
+    expect offered.is_empty() or names_in("review") == offered
+    team.end_writing(writer, "")
+  })
+}
+
+test "an editor, a reviewer and a test run act at the same time" with scenarios {
+  with_two_clocks(name => {
+    text = text_of("review/{name}")
+    _process = start_command("w")
+    wait(2s)
+    simulate(only: [], () => {
+      _ = tasks.all(
+        () => ignore("0 0 1 1 *"),
+        () => write_file("w/accepted/mine", text),
+        () => arrive("top", "5000"),
+      )
+      wait(2s)
+    })
+
+    wait(2s)
+    expect is_approved("top", "9000") and is_approved("ur/a", "0092")
+    expect counts() == "0 changed in 0 groups, 4 as approved, 0 unstable"
   })
 }

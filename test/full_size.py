@@ -43,6 +43,21 @@ run("large", "13 changed in 2 groups, 6 as approved")
 accept_all("large")
 run("large", "0 changed in 0 groups, 19 as approved")
 
+# Every screenshot has another time on its clock, which is on the right in Urdu.
+put("clocks/ignore.txt", b"40 0 160 60 en/*\n-200 0 160 60 ur/*\n")
+for test_run in range(2):
+    for n, (width, height) in enumerate([(720, 1280), (1080, 2400), (1440, 3200)]):
+        for language, left in [("en", 40), ("ur", width - 200)]:
+            shot = bytearray(screen(width, height, 40, orange))
+            at = len(shot) - 3 * width * height + 3 * left
+            shot[at : at + 480] = bytes([3 * test_run + n]) * 480
+            put(f"clocks/approved/{language}/{n}.ppm", screen(width, height, 40, blue))
+            put(f"clocks/incoming/{language}/{n}.ppm", shot)
+    run("clocks", "6 changed in 1 group, 0 as approved")
+[summary] = glob.glob("clocks/review/*")
+assert open(summary).read().count("  ignored  160 changed pixels\n") == 6
+assert not os.listdir("clocks/outdated") and len(os.listdir("clocks/images")) == 6
+
 for n in range(2000):
     put(f"many/approved/{n}.ppm", b"P3 1 1 255 0 0 0\n")
     put(f"many/incoming/{n}.ppm", b"P3 1 1 255 1 1 %d\n" % (n % 20))
