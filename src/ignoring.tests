@@ -1,5 +1,6 @@
 // These tests run the real main with an ignore.txt.
 import file_details
+import sim
 import tasks
 import server/scenarios { main_host, remove_file, run_command, start_command, wait, write_file }
 import ./digest
@@ -313,6 +314,7 @@ test "an editor, a reviewer and a test run act at the same time" with scenarios 
     _process = start_command("w")
     wait(2s)
     simulate(only: [], () => {
+      sim.set_max_delay(3ms)  // Otherwise one call can be held up for longer than this waits.
       _ = tasks.all(
         () => ignore("0 0 1 1 *"),
         () => write_file("w/accepted/mine", text),
