@@ -1,7 +1,7 @@
 # Notes
 
 ## Open questions about the spec
-None.
+- **Should a run put off another user's ignore.txt that was written just before it started?** Linux won't say whether it's still open, and a half-written list looks whole. So it's read, under rule 9's first exception, and a half-written one can reset screens' alternation. The alternative keeps the last reading for five minutes, so that `--once` would go on hiding a region that has been taken out.
 
 ## Rules that must always hold
 1. Accepting a summary approves the exact images that it described, and nothing else, whatever has arrived since.
