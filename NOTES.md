@@ -1,7 +1,7 @@
 # Notes
 
 ## Open questions about the spec
-- **Should a run put off another user's ignore.txt that was written just before it started?** Linux won't say whether it's still open, and a half-written list looks whole. So it's read, under rule 9's first exception, and a half-written one can reset screens' alternation. The alternative keeps the last reading for five minutes, so that `--once` would go on hiding a region that has been taken out.
+- **Should `--clear` remove a newer screenshot that differs from the accepted one only in its regions?** It stays, and counts as approved. It isn't the file that was accepted, and there's no copy of it, so a change in it would be lost if the region were then taken out. The cost is that screens with a clock aren't cleared if a test run comes between their summary and its acceptance.
 
 ## Rules that must always hold
 1. Accepting a summary approves the exact images that it described, and nothing else, whatever has arrived since.
@@ -13,12 +13,14 @@
 7. A crash or a power cut never loses an acceptance, and never leaves half an approved image.
 8. No link in incoming/, and nothing that's passed over in accepted/, goes unmentioned unless it's hidden or still being written.
 9. A restart alone never changes which summaries are in review/, with two exceptions.
-   - A restart goes by another user's file alone, since Linux won't say whether it's open, and no watch has seen its writes. Such a screenshot keeps its group only while it isn't a whole image, for five minutes after its time. A file that's still open but looks whole is used, and any ignore.txt looks whole.
+   - A restart goes by another user's file alone, since Linux won't say whether it's open, and no watch has seen its writes. Such a screenshot keeps its group only while it isn't a whole image, for five minutes after its time. A file that's still open but looks whole is used, and ignore.txt is read as it is.
    - A screen whose approved image is open for writing leaves its group at its next look, since the image is taken to be on its way out (rule 4). A restart brings that look forward by up to a minute.
 10. The program never changes or removes a file in approved/, except as part of an approval.
 11. No region ever hides a change to a pixel outside it, or on a screen that it doesn't match.
 12. Ignored pixels never decide a screen's patch, or whether it's unstable.
 13. No comparison outlasts the regions that it used.
+14. Without `--clear`, the program never changes or removes a file in incoming/.
+15. `--clear` never changes what an acceptance approves.
 
 ## Other rules
 - If an approved image is replaced after a summary was written, accepting the summary skips that screen, since the reviewer never saw that comparison. The group's other screens are approved.
@@ -57,3 +59,7 @@
 - The count in an `ignored` line has commas from 1,000 on, as that in a summary's first line does.
 - A screen that's wholly ignored is listed as that even if its two images are the same.
 - A newer screenshot only leaves a summary as it is if the last report had its screen in review. So a screen that was reported as gone, unstable or unusable comes back with its current screenshot. A copy in images/ that's damaged counts as lost. A lost preview is drawn again from the copy.
+- `--clear` only removes a screenshot while both it and its approved image are the exact file that was accepted, and neither is open for writing (rules 3 and 4). Otherwise there's nothing to clear. If the program may not read one of them, it "couldn't be cleared".
+- Screenshots are cleared once all of a summary's approvals are over, so an acceptance that's held up clears nothing yet, and the run that finishes it has to have `--clear`. It clears each screen once, and the log says so even after a restart. A screenshot that couldn't be cleared isn't tried again once the summary is in done/.
+- A screenshot that's cleared before it was compared still counts toward alternation (rule 6).
+- A screenshot is moved to .shotwatch/clearing/ for a last check, and a newer one that was caught is put back, unless yet another has taken its name. After a crash the next run does that, even without `--clear`, which only adds a file to incoming/. If it can't be put back, that's a failure like any other, so `--once` exits with 1 (rule 3).
