@@ -2,6 +2,7 @@
 // their reach, so that another of the same name can't be mistaken for it, and it only moves on to
 // done/ when all its images are in place. So the next run finishes whatever a crash interrupts.
 import ./approving { Outcome }
+import ./clearing { Clearing }
 import ./records { Approval }
 import ./screens { Screens }
 import ./setbacks { Setbacks }
@@ -35,7 +36,15 @@ fn refuse(files: Workspace, name: Str, reason: Str) {
   Log.line("{name}: refused, see approvals.log")
 }
 
-fn carry_out(files: Workspace, name: Str, edit progress: Progress, edit all: Screens) {
+fn is_approved(outcome: Outcome) -> Bool { outcome is :approved | :already_approved }
+
+fn carry_out(
+  files: Workspace,
+  name: Str,
+  clears: Bool,
+  edit progress: Progress,
+  edit all: Screens,
+) {
   // It makes no approval but those in the record of this summary's text.
   claim before records.find(_, text) {
     last Workspace.read_finished(_, path) returned :whole(contents)
@@ -84,16 +93,32 @@ fn carry_out(files: Workspace, name: Str, edit progress: Progress, edit all: Scr
 
   setbacks.fail_if_any()
 
-  entries = approvals.map(approval => log_entry(approval.screen, progress[approval]))
-  approved_count = approvals.count(approval => progress[approval] is :approved | :already_approved)
+  var entries = List<Text>()
+  for approval in approvals {
+    outcome = progress[approval]
+    cleared: Clearing = if clears and is_approved(outcome) {
+      clearing.clear(files, approval)
+    } else {
+      :nothing_to_clear
+    }
+
+    entries.push(log_entry(approval.screen, outcome) + cleared.log_ending)
+  }
+
+  approved_count = approvals.count(approval => is_approved(progress[approval]))
   finish(files, name, entries, :done)
   Log.line("{name}: approved {approved_count} of {approvals.size}")
 }
 
 // The first summary of a screen wins, so those after one that fails have to wait for it.
 // Returns how many summaries are still being written, and so have to wait.
-pub fn accept_all(files: Workspace, edit progress: Progress, edit all: Screens) -> Int {
-  for name in files.files_in(:accepting) { carry_out(files, name, edit progress, edit all) }
+pub fn accept_all(
+  files: Workspace,
+  clears: Bool,
+  edit progress: Progress,
+  edit all: Screens,
+) -> Int {
+  for name in files.files_in(:accepting) { carry_out(files, name, clears, edit progress, edit all) }
 
   var unfinished = 0
   for name in files.files_in(:accepted) {
@@ -104,7 +129,7 @@ pub fn accept_all(files: Workspace, edit progress: Progress, edit all: Screens) 
         progress.clear()
         approving.clear_marks(files)
         files.move(name, :accepted, :accepting)
-        carry_out(files, name, edit progress, edit all)
+        carry_out(files, name, clears, edit progress, edit all)
       }
     }
   }

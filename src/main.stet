@@ -1,4 +1,4 @@
-// shotwatch FOLDER [--once] [--keep-for DURATION]
+// shotwatch FOLDER [--once] [--clear] [--keep-for DURATION]
 //
 // Compares the screenshots in FOLDER/incoming with those in FOLDER/approved, and writes a summary
 // of each group of identical changes to FOLDER/review. Moving one to FOLDER/accepted approves its
@@ -8,6 +8,7 @@ import io
 import sockets
 import ./acceptance
 import ./approving
+import ./clearing
 import ./records
 import ./watcher { Watcher }
 import ./workspace { Workspace }
@@ -32,6 +33,7 @@ claim before io.Folder.append_lines(_, path, _, _) { path == "approvals.log" }
 claim never uses files except [
   files.read,
   approving.approve,
+  clearing.clear,
   Workspace.open,
   Workspace.keep,
   Workspace.move,
@@ -51,6 +53,7 @@ claim never uses io.Folder.open_to_read
 data Options {
   folder: cli.File,          // where to keep incoming/, approved/ and the other folders
   once: Bool,                // deal with what's there now, and exit
+  clear: Bool,               // remove screenshots from incoming/ as they're accepted
   keep_for: KeepFor = 168h,  // how long an outdated summary can still be accepted
 }
 
@@ -60,7 +63,7 @@ type KeepFor = Duration where it > 0s
 
 fn run(options: Options) {
   top = options.folder.path()
-  var watching = Watcher.open(top, options.keep_for)
+  var watching = Watcher.open(top, options.keep_for, options.clear)
   if options.once { return watching.run_once() }
   watching.watch(top)
   as_cleanup(() => watching.remember())

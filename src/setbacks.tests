@@ -225,6 +225,19 @@ test "a later run doesn't overwrite an image that was changed back during a hold
   })
 }
 
+test "nor does --clear remove that screen's screenshot, which is a change again" with scenarios {
+  scenarios.run(main_on_damaged_disk, autostart: false, () => {
+    _process = start_command("w --clear")
+    hold_up_acceptance()
+    expect names_in("incoming") == ["a.ppm", "b.ppm"]
+    set_approved("b", "..")
+    Damage.bad = none
+    wait(6s)
+    expect team.log_entries() == ["approved a.ppm: cleared from incoming/", "approved b.ppm"]
+    expect names_in("incoming") == ["b.ppm"] and groups() == "b"
+  })
+}
+
 fn put_file_in_place_of(folder: Str) {
   team.rename(folder, "gone")
   write_file("w/{folder}", "")

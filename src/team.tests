@@ -20,7 +20,14 @@ pub fn ignore(lines: Str) { write_file("w/ignore.txt", lines) }
 
 pub fn run_once() { expect run_command("w --once").exit_code == 0 }
 
+pub fn run_clearing() { expect run_command("w --once --clear").exit_code == 0 }
+
 pub fn text_of(path: Str) -> Text { read_file("w/{path}") else "" }
+
+// The lines of approvals.log, without their times and their summaries' names.
+pub fn log_entries() -> List<Text> {
+  text_of("approvals.log").lines().map(line => "{line.cut_text(": ").1 else panic("{line}")}")
+}
 
 pub fn names_in(folder: Str) -> List<Text> {
   names = main_host()

@@ -35,6 +35,8 @@ pub type Watcher {
   files: Workspace,
   all: Screens,
   keep_for: Duration,
+  // Whether accepted screenshots are cleared out of incoming/.
+  clears: Bool,
   unused_since: Map<Text, Moment>,
   next_survey: MonotonicTime,
   // When to bring the reports up to date. It's none if they are.
@@ -46,7 +48,7 @@ pub type Watcher {
   holdup: Holdup? = none,
 }
 
-pub fn Watcher.open(top: Path, keep_for: Duration) -> Watcher {
+pub fn Watcher.open(top: Path, keep_for: Duration, clears: Bool) -> Watcher {
   files = Workspace.open(top)
   remembered = Memory.load(files)
   now = Clock.monotonic()
@@ -54,6 +56,7 @@ pub fn Watcher.open(top: Path, keep_for: Duration) -> Watcher {
     files,
     all: Screens.new(remembered.ignoring, remembered.histories, remembered.comparisons),
     keep_for,
+    clears,
     unused_since: remembered.unused_since,
     next_survey: now,
     next_report: now,
@@ -160,7 +163,12 @@ fn Watcher.accept(edit self) {
     @plan_report()
   }
 
-  unfinished = acceptance.accept_all(@files, edit @progress, edit @all) catch io.Error(failure) {
+  unfinished = acceptance.accept_all(
+    @files,
+    @clears,
+    edit @progress,
+    edit @all,
+  ) catch io.Error(failure) {
     @holdup = Holdup { failure, retry_at: Clock.monotonic() + retry_interval }
     @plan_report()
     fail failure
