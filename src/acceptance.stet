@@ -2,7 +2,7 @@
 // their reach, so that another of the same name can't be mistaken for it, and it only moves on to
 // done/ when all its images are in place. So the next run finishes whatever a crash interrupts.
 import ./approving { Outcome }
-import ./clearing { Clearing }
+import ./clearing
 import ./records { Approval }
 import ./screens { Screens }
 import ./setbacks { Setbacks }
@@ -96,10 +96,10 @@ fn carry_out(
   var entries = List<Text>()
   for approval in approvals {
     outcome = progress[approval]
-    cleared: Clearing = if clears and is_approved(outcome) {
+    cleared = if clears and is_approved(outcome) {
       clearing.clear(files, approval)
     } else {
-      :nothing_to_clear
+      clearing.so_far(files, approval)
     }
 
     entries.push(log_entry(approval.screen, outcome) + cleared.log_ending)

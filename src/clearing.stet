@@ -1,14 +1,28 @@
 // Clears an accepted screenshot out of incoming/. Nothing else changes a file there.
+//
+// Linux can't remove on a condition, and a newer screenshot may come at the last moment. So the
+// file is first moved aside, and checked again there. A note beside it says which screen it has to
+// go back to, even after a crash. If the check passes, that note becomes the acceptance's mark that
+// the screen was cleared, and a file with no note is removed.
+import file_changes
 import io
 import ./digest
 import ./records { Approval }
 import ./workspace { Place, Workspace }
+import ./setbacks { Setbacks }
 
 pub table Clearing | log_ending: Str {
   nothing_to_clear | ""
   cleared          | ": cleared from incoming/"
   failed           | ": couldn't be cleared from incoming/"
 }
+
+// The name of a screen's note.
+fn id_of(approval: Approval) -> Text { digest.of(approval.screen) }
+
+fn aside_name(id: Str) -> Text { "{id}.ppm" }
+
+fn mark_name(id: Str) -> Text { "cleared-{id}" }
 
 fn holds_accepted_image(files: Workspace, approval: Approval, path: Str) -> Bool {
   match files.read_finished(path) {
@@ -24,21 +38,92 @@ fn is_clutter(files: Workspace, approval: Approval, screenshot: Str) -> Bool {
     and holds_accepted_image(files, approval, screenshot)
 }
 
-fn try_to_clear(files: Workspace, approval: Approval) -> Clearing {
-  screenshot = Place.incoming.path(approval.screen)
+fn put_back(files: Workspace, id: Str) {
+  note = files.root.read(Place.clearing.path(id)) catch io.Error { reason: :missing, .. } { return }
+  screenshot = Place.incoming.path(note.utf8_lossy())
+  (folder, aside) = (screenshot.cut_last('/').0, Place.clearing.path(aside_name(id)))
+
+  // The run that put it back may have been killed before it synced.
+  if not files.root.exists(aside) { return file_changes.sync_reachable(files.root, [folder]) }
+
+  // If the name is taken, that's by a newer screenshot, which would have replaced this one.
+  files.root.make_folders(folder)
+  files.root.rename_new(aside, screenshot) catch io.Error { reason: :exists, .. } {}
+}
+
+// Leaves nothing of this screen's aside.
+fn settle(files: Workspace, id: Str) {
+  claim before io.Folder.rename_new(_, from, to, _, _) {
+    from.starts_with(".shotwatch/clearing/") and to.starts_with("incoming/")
+  }
+
+  claim before Workspace.remove(_, place, _) { place == :clearing }
+  claim never uses files except [
+    files.read,
+    io.Folder.make_folders,
+    io.Folder.rename_new,
+    io.Folder.sync,
+    file_changes.sync_reachable,
+    Workspace.remove,
+  ]
+
+  // A power cut can leave a note under both of its names.
+  if not files.has(:begun, mark_name(id)) { put_back(files, id) }
+  files.remove(:clearing, aside_name(id))
+  files.sync(:clearing)
+  files.remove(:clearing, id)
+}
+
+// Deals with what a crash or a failure left aside. It does all that it can before it fails.
+pub fn recover(files: Workspace) {
+  var setbacks = Setbacks()
+  for name in files.files_in(:clearing) {
+    settle(files, name.trim_suffix(".ppm")) catch e { setbacks.add(e) }
+  }
+
+  setbacks.fail_if_any()
+}
+
+// Whether the acceptance that's under way has cleared this screen, in this run or an earlier one.
+pub fn so_far(files: Workspace, approval: Approval) -> Clearing {
+  if files.has(:begun, mark_name(id_of(approval))) { :cleared } else { :nothing_to_clear }
+}
+
+fn take_out(files: Workspace, approval: Approval) -> Clearing {
+  id = id_of(approval)
+  (screenshot, aside) = (Place.incoming.path(approval.screen), Place.clearing.path(aside_name(id)))
+  if so_far(files, approval) == :cleared { return :cleared }
+  settle(files, id)
   if not is_clutter(files, approval, screenshot) { return :nothing_to_clear }
-  files.root.remove(screenshot)
+
+  files.keep(:clearing, id, approval.screen)
+  files.root.rename(screenshot, aside) catch io.Error { reason: :missing, .. } {}
+  if not is_clutter(files, approval, aside) { return :nothing_to_clear }
+  files.root.rename(Place.clearing.path(id), Place.begun.path(mark_name(id)))
   :cleared
 }
 
-// It only fails if it's canceled.
-pub fn clear(files: Workspace, approval: Approval) -> Clearing {
-  claim before io.Folder.remove(_, gone, _) { gone == "incoming/{approval.screen}" }
-  claim never uses files except [files.read, io.Folder.remove]
+fn log_failure(approval: Approval, take failure: io.Error) {
+  if failure.reason is :canceled { fail failure }
+  Log.line("while clearing {approval.screen}: {failure}")
+}
 
-  try_to_clear(files, approval) catch e {
-    if e.reason is :canceled { fail e }
-    Log.line("can't clear {approval.screen}: {e}")
-    :failed
+// It only fails if it's canceled. It's safe to repeat after that, or a crash.
+pub fn clear(files: Workspace, approval: Approval) -> Clearing {
+  claim before io.Folder.rename(_, from, to, _, _) {
+    not workspace.is_in_approved(from) and not workspace.is_in_approved(to)
   }
+
+  claim never uses files except [files.read, settle, Workspace.keep, io.Folder.rename]
+
+  outcome = take_out(files, approval) catch e {
+    log_failure(approval, e)
+
+    // A rename can fail after it has been made.
+    is_cleared = (so_far(files, approval) == :cleared) catch _ { false }
+    if is_cleared { Clearing.cleared } else { Clearing.failed }
+  }
+
+  settle(files, id_of(approval)) catch e { log_failure(approval, e) }
+  outcome
 }

@@ -1,5 +1,8 @@
 // These tests run the real main with --clear, on a simulated machine.
 import file_details
+import sim
+import system { At }
+import tasks
 import server/scenarios { main_host, remove_file, run_command, start_command, wait, write_file }
 import ./main as program
 import ./sketches { ppm_of }
@@ -188,5 +191,200 @@ test "so does a link or a folder in its place, and what a link leads to" with sc
     names = main_host().run_function(() => io.list_names("w/incoming/ur") catch e { panic("{e}") })
     expect names == ["a.ppm"] and text_of("elsewhere/a.ppm") == ppm_of("90")
     expect log_entries() == ["approved ur/a.ppm"]
+  })
+}
+
+const most_operations = 600
+
+// Carries out the acceptance, with `interfere` before each file operation in turn. Returns none if
+// the run was over first.
+fn clear_against<T>(interfere: concurrent fn() -> T) -> T? {
+  operation = each(1..=most_operations)
+  (_, came) = sim.pause_at_file_operation(operation, 1m, run_clearing, _ => interfere())
+  if operation == most_operations { expect came is none }  // So no operation was left out.
+  came
+}
+
+test "a newer screenshot reaches review, at whatever point of an acceptance it comes"
+    with scenarios {
+  set_time_limit(120s)
+  with_tool(() => {
+    accept_one_screen()
+    write_file("w/new", ppm_of("97"))
+    if clear_against(() => team.rename("new", "incoming/ur/a.ppm")) is none { return }
+    expect is_approved("ur/a", "90") and has_screenshot("ur/a", "97")
+    run_clearing()
+    expect groups() == "ur/a"
+  })
+}
+
+test "so does one that's written in place, and is still open" with scenarios {
+  set_time_limit(120s)
+  with_tool(() => {
+    accept_one_screen()
+    writer = clear_against(() => team.start_writing("incoming/ur/a.ppm", ppm_of("90"))) else return
+    main_host().run_function(() => writer.resize(0) catch e { panic("{e}") })
+    team.end_writing(writer, ppm_of("97"))
+    run_clearing()
+    expect is_approved("ur/a", "90") and has_screenshot("ur/a", "97") and groups() == "ur/a"
+  })
+}
+
+// A test run that delivers the file w/new at the worst moment: after the first check,
+// just before the screenshot is moved aside.
+type Rival {}
+
+Rival is Fs {
+  fn rename(self, from: At, to: At) -> Fs.rename {
+    if from is :below(_, path) and path.ends_with("a.ppm") {
+      // It tries twice, since a failure that's meant for the program may hit it.
+      for _ in 0..2 { _ = Fs.rename(:path("w/new"), :path("w/incoming/ur/a.ppm")) }
+    }
+
+    Fs.rename(from, to)
+  }
+
+  forward begin, read, write, list, list_with_stat, stat_path, prefetch, mkdir, mkdir_above, remove
+}
+
+fn main_against_rival() -> u8 {
+  with Fs = Rival {} { program.main() }
+}
+
+type Mishap = failure | stop | kill | power_cut
+
+// Carries out the acceptance with each mishap at each file operation in turn.
+fn clear_until_any_mishap() -> Mishap {
+  (mishap, operation) = (each(Mishap.all), each(1..=most_operations))
+  if mishap == :failure {
+    main_host().edit_disk(disk => disk.failing_calls = [operation])
+  }
+
+  process = start_command("w --once --clear")
+  (_, came) = sim.pause_at_file_operation(
+    operation,
+    1m,
+    () => process.wait_for_exit(2m),
+    _ => {
+      match mishap {
+        :failure => {}
+        :stop => process.signal(:term)
+        :kill => process.signal(:kill)
+        :power_cut => scenarios.power_loss()
+      }
+    },
+  )
+
+  if operation == most_operations { expect came is none }  // So no operation was left out.
+  main_host().edit_disk(disk => disk.failing_calls = [])
+  mishap
+}
+
+test "a screenshot that's caught aside comes back after any mishap, even without --clear"
+    with scenarios {
+  set_time_limit(240s)
+  scenarios.run(main_against_rival, autostart: false, () => {
+    accept_one_screen()
+    write_file("w/new", ppm_of("97"))
+    _ = clear_until_any_mishap()
+    team.run_once()
+
+    // A power cut can leave the rival's file with both of its names.
+    has_come = text_of("new") == "" or has_screenshot("ur/a", "97")
+    expect is_approved("ur/a", "90") and has_screenshot("ur/a", if has_come { "97" } else { "90" })
+    expect groups() == if has_come { "ur/a" } else { "" }
+    expect not text_of("approvals.log").contains(": cleared")
+    expect names_in(".shotwatch/clearing").is_empty()
+  })
+}
+
+test "it comes back to a folder that's gone, but never over a newer screenshot" with scenarios {
+  with_tool(() => {
+    note = "w/.shotwatch/clearing/{digest.of("ur/a.ppm")}"
+    write_file(note, "ur/a.ppm")
+    (is_aside, is_superseded) = (each(true, false), each(true, false))
+    if is_aside { write_file("{note}.ppm", ppm_of("97")) }
+    if is_superseded { arrive("ur/a", "98") }
+    team.run_once()
+    expect has_screenshot("ur/a", "98") == is_superseded
+    expect has_screenshot("ur/a", "97") == (is_aside and not is_superseded)
+    expect names_in(".shotwatch/clearing").is_empty()
+  })
+}
+
+test "with no mishap, the rival's screenshot does come, and is put back" with scenarios {
+  scenarios.run(main_against_rival, autostart: false, () => {
+    accept_one_screen()
+    write_file("w/new", ppm_of("97"))
+    run_clearing()
+    expect has_screenshot("ur/a", "97") and log_entries() == ["approved ur/a.ppm"]
+  })
+}
+
+test "after any mishap the next run finishes the clearing, and the log is true" with scenarios {
+  set_time_limit(240s)
+  with_tool(() => {
+    accept_one_screen()
+    mishap = clear_until_any_mishap()
+    run_clearing()
+    scenarios.power_loss()
+    team.run_once()
+    expect names_in(".shotwatch/clearing").is_empty()
+    expect is_approved("ur/a", "90") and names_in("done").size >= 1
+    if mishap == :failure and has_screenshot("ur/a", "90") {
+      expect log_entries() == ["approved ur/a.ppm: couldn't be cleared from incoming/"]
+    } else {
+      expect names_in("incoming/ur").is_empty()
+
+      // The power cut may bring the summary back to accepted/, and then it has a second line.
+      log = text_of("approvals.log")
+      expect log.contains("approved ur/a.ppm: cleared from incoming/\n")
+      expect not log.contains("couldn't")
+    }
+  })
+}
+
+test "a screen is cleared just once, however long its acceptance takes to end" with scenarios {
+  with_tool(() => {
+    accept_one_screen()
+    team.make_folder("approvals.log")
+    expect run_command("w --once --clear").exit_code == 1 and names_in("incoming/ur").is_empty()
+    arrive("ur/a", "90")
+    team.remove("approvals.log")
+    if each(true, false) { run_clearing() } else { team.run_once() }
+    expect log_entries() == ["already approved ur/a.ppm: cleared from incoming/"]
+    expect has_screenshot("ur/a", "90") and names_in(".shotwatch/clearing").is_empty()
+  })
+}
+
+test "a screenshot on another mount can't be moved aside, so it stays" with scenarios {
+  with_tool(() => {
+    accept_one_screen()
+    main_host().edit_disk(disk => disk.mount("w/incoming"))
+    run_clearing()
+    expect log_entries() == ["approved ur/a.ppm: couldn't be cleared from incoming/"]
+    expect has_screenshot("ur/a", "90")
+  })
+}
+
+test "two reviewers and a test run act while the watcher clears" with scenarios {
+  with_tool(() => {
+    _process = start_command("w --clear")
+    for screen in ["a", "c"] { change(screen, "00", "90") }
+    change("b", "00", "50")
+    wait(2s)
+    texts = ["a", "b"].map(screen => text_of("review/{summary_with(screen)}"))
+    simulate(only: [], () => {
+      _ = tasks.all(
+        () => write_file("w/accepted/first", texts[0]),
+        () => write_file("w/accepted/second", texts[1]),
+        () => for screen in ["a", "b"] { arrive(screen, "77") },
+      )
+      wait(2s)
+    })
+
+    wait(1m)
+    expect is_approved("a", "90") and is_approved("b", "50") and is_approved("c", "90")
+    expect names_in("incoming") == ["a.ppm", "b.ppm"] and groups() == "a, b"
   })
 }

@@ -34,6 +34,7 @@ claim never uses files except [
   files.read,
   approving.approve,
   clearing.clear,
+  clearing.settle,
   Workspace.open,
   Workspace.keep,
   Workspace.move,

@@ -6,6 +6,7 @@ import system
 import tasks
 import unix
 import ./acceptance
+import ./clearing
 import ./expiry
 import ./ignore_file { IgnoreFile }
 import ./ignore_list { IgnoreList }
@@ -196,6 +197,7 @@ fn Watcher.compare(edit self) {
   }
 
   if is_survey_due {
+    clearing.recover(@files) catch e { setbacks.add(e) }
     @all.survey(@files) catch e { setbacks.add(e) }
     @next_survey = Clock.monotonic() + survey_interval
     @plan_report()

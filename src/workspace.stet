@@ -18,6 +18,7 @@ pub table Place | folder: Str {
   records       | ".shotwatch/records"
   accepting     | ".shotwatch/accepting"
   begun         | ".shotwatch/begun"
+  clearing      | ".shotwatch/clearing"
 }
 
 pub fn Place.path(self, name: Str) -> Text { "{@folder}/{name}" }
