@@ -97,7 +97,7 @@ fn carry_out(
   for approval in approvals {
     outcome = progress[approval]
     cleared = if clears and is_approved(outcome) {
-      clearing.clear(files, approval)
+      clearing.clear(files, approval, edit all)
     } else {
       clearing.so_far(files, approval)
     }

@@ -9,6 +9,7 @@ import io
 import ./digest
 import ./records { Approval }
 import ./workspace { Place, Workspace }
+import ./screens { Screens }
 import ./setbacks { Setbacks }
 
 pub table Clearing | log_ending: Str {
@@ -89,13 +90,14 @@ pub fn so_far(files: Workspace, approval: Approval) -> Clearing {
   if files.has(:begun, mark_name(id_of(approval))) { :cleared } else { :nothing_to_clear }
 }
 
-fn take_out(files: Workspace, approval: Approval) -> Clearing {
+fn take_out(files: Workspace, approval: Approval, edit all: Screens) -> Clearing {
   id = id_of(approval)
   (screenshot, aside) = (Place.incoming.path(approval.screen), Place.clearing.path(aside_name(id)))
   if so_far(files, approval) == :cleared { return :cleared }
   settle(files, id)
   if not is_clutter(files, approval, screenshot) { return :nothing_to_clear }
 
+  all.count_arrival(files, approval.screen)
   files.keep(:clearing, id, approval.screen)
   files.root.rename(screenshot, aside) catch io.Error { reason: :missing, .. } {}
   if not is_clutter(files, approval, aside) { return :nothing_to_clear }
@@ -109,14 +111,15 @@ fn log_failure(approval: Approval, take failure: io.Error) {
 }
 
 // It only fails if it's canceled. It's safe to repeat after that, or a crash.
-pub fn clear(files: Workspace, approval: Approval) -> Clearing {
+pub fn clear(files: Workspace, approval: Approval, edit all: Screens) -> Clearing {
   claim before io.Folder.rename(_, from, to, _, _) {
     not workspace.is_in_approved(from) and not workspace.is_in_approved(to)
   }
 
   claim never uses files except [files.read, settle, Workspace.keep, io.Folder.rename]
 
-  outcome = take_out(files, approval) catch e {
+  all.mark(approval.screen)
+  outcome = take_out(files, approval, edit all) catch e {
     log_failure(approval, e)
 
     // A rename can fail after it has been made.

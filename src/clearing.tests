@@ -194,6 +194,30 @@ test "so does a link or a folder in its place, and what a link leads to" with sc
   })
 }
 
+test "a screenshot that's cleared counts once toward alternation, whether or not it was compared"
+    with scenarios {
+  with_tool(() => {
+    change("a", "00", "00")
+    run_clearing()
+    arrive("a", "90")
+    run_clearing()
+    name = summary_with("a")
+    arrive("a", "00")
+    run_clearing()
+    arrive("a", "90")
+    if each(true, false) { run_clearing() }
+    accept(name, from: "outdated")
+    run_clearing()
+    expect counts() == "0 changed in 0 groups, 0 as approved, 0 unstable"
+
+    for alike in 2..=5 {
+      arrive("a", "90")
+      run_clearing()
+      expect text_of("unstable.txt").starts_with("a.ppm") == (alike < 5)
+    }
+  })
+}
+
 const most_operations = 600
 
 // Carries out the acceptance, with `interfere` before each file operation in turn. Returns none if

@@ -49,6 +49,8 @@ pub fn History.after(self, appearance: Str, stamp: Str) -> History {
   History { latest: appearance, other: @latest, flips, stamp }
 }
 
+pub fn History.has_counted(self, stamp: Str) -> Bool { stamp == @stamp }
+
 pub fn History.is_unstable(self) -> Bool {
   @flips >= unstable_flips and @repeats < settling_arrivals
 }

@@ -238,6 +238,8 @@ pub fn Screens.follow(edit self, take ignoring: IgnoreList) {
   @ignoring = ignoring
 }
 
+fn arrival_stamp(stat: io.Stat) -> Text { "{stat.inode} {stat.modified}" }
+
 fn Screens.note_arrival(edit self, screen: Str, appearance: Str, stamp: Str) {
   claim if (old @histories).get(screen) is some(past) {
     @histories.get(screen) == past.after(appearance, stamp)
@@ -247,6 +249,25 @@ fn Screens.note_arrival(edit self, screen: Str, appearance: Str, stamp: Str) {
 
   @histories[screen] =
     @histories.get(screen)?.after(appearance, stamp) else History.new(appearance, stamp)
+}
+
+// Counts a screenshot toward alternation, for when it may be cleared before its first look.
+pub fn Screens.count_arrival(edit self, files: Workspace, screen: Str) {
+  claim before Screens.note_arrival(_, noted, appearance, _) {
+    noted == screen
+      and last look(_, from, regions) returned :finished(arrived)
+      and from == "incoming/{screen}"
+      and regions == (old @ignoring).regions_of(screen)
+      and appearance == arrived.appearance()
+  }
+
+  path = Place.incoming.path(screen)
+  stat = files.stat(path) else return
+  if @histories.get(screen) is some(past) and past.has_counted(arrival_stamp(stat)) { return }
+  :finished(arrived) = look(files, path, @ignoring.regions_of(screen)) else return
+  if files.stat(path) == stat {
+    @note_arrival(screen, arrived.appearance(), arrival_stamp(stat))
+  }
 }
 
 spec fn look_alike(one: Sight, other: Sight) -> Bool {
@@ -336,7 +357,7 @@ fn Screens.examine(edit self, edit files: Workspace, screen: Str) {
 
   // A file that came since the Stat would count twice, so it's left for the next look.
   if incoming is :finished(arrived) and files.stat(incoming_path) == stat {
-    @note_arrival(screen, arrived.appearance(), "{stat.inode} {stat.modified}")
+    @note_arrival(screen, arrived.appearance(), arrival_stamp(stat))
   }
 
   stamps: Stamps = (stat, files.stat(approved_path))
