@@ -124,6 +124,7 @@ type Screenshot = finished(Picture) | open(Picture) | cut_short
 data Review { text: Text, screens: List<(Screen, Pair)> }
 
 type Model {
+  clears: Bool,
   process: HostProcess? = none,
   writers: Map<Screen, io.File> = Map(),
   shapes: Map<Screen, Shape> = Map.of_pairs([(:a, :wide), (:b, :wide), (:c, :large)]),
@@ -135,6 +136,8 @@ type Model {
   unseen: Set<Screen> = Set(),
   compared: Map<Screen, Pair> = Map(),
   reviews: List<Review> = [],
+  // What has been approved since the watcher last had a chance to clear it.
+  accepted: List<(Screen, Picture)> = [],
   // What ignore.txt says, and what it said when the watcher last had a chance to read it.
   written: Map<Screen, Ignored> = Map(),
   ignored: Map<Screen, Ignored> = Map.of(Screen.all, screen => (screen, Ignored.nothing)),
@@ -208,10 +211,23 @@ fn Model.pass(edit self, time: Duration) {
   }
 
   @unseen.clear()
+  for (screen, picture) in replace(edit @accepted, []) { @clear(screen, picture.file()) }
+}
+
+fn Model.clear(edit self, screen: Screen, accepted: Str) {
+  if @clears
+      and @incoming.get(screen) is some(:finished(picture))
+      and picture.file() == accepted
+      and @approved.get(screen)?.file() == accepted {
+    @incoming.swap_remove(screen)
+    @compared.swap_remove(screen)
+  }
 }
 
 fn Model.start(edit self) {
-  if @process is none { @process = start_command("w") }
+  if @process is none {
+    @process = start_command(if @clears { "w --clear" } else { "w" })
+  }
 }
 
 fn Model.stop(edit self, how: Stop) {
@@ -307,6 +323,9 @@ fn Model.take_step(edit self, step: Step) {
       write_file("w/accepted/mine", review.text)
       for (screen, pair) in review.screens {
         if @approved.get(screen)?.file() == pair.before?.file() { @approved[screen] = pair.after }
+        if @approved.get(screen)?.file() == pair.after.file() {
+          @accepted.push((screen, pair.after))
+        }
       }
     }
     :ignore(screen, ignored) => @ignore(screen, ignored)
@@ -325,6 +344,9 @@ fn Model.check(self) {
   for screen in Screen.all {
     expect team.text_of("unstable.txt").contains("{screen.name}.ppm") == @is_unstable(screen)
     expect team.text_of("approved/{screen.name}.ppm") == (@approved.get(screen)?.file() else "")
+    screenshot = scenarios.read_file("w/incoming/{screen.name}.ppm")
+    expect (screenshot is not none) == @incoming.has(screen)
+    if @incoming.get(screen) is some(:finished(picture)) { expect screenshot == picture.file() }
     if @change(screen) != "" {
       entry = team.text_of("review/{team.summary_with(screen.name)}")
         .split_text("\n{screen.name}.ppm\n")[1]
@@ -352,9 +374,9 @@ fn Model.check_status(self, status: Str) {
   }
 }
 
-fn play(steps: [Step]) {
+fn play(steps: [Step], clears: Bool = false) {
   scenarios.run(program.main, autostart: false, () => {
-    var model = Model {}
+    var model = Model { clears }
     model.start()
     wait(1s)
     for screen in Screen.all { model.take_step(:replace_approved(screen, :blank)) }
@@ -402,6 +424,21 @@ test "it does if it's stopped with every screenshot open, whatever comes before 
   steps.extend([:restart(how), :miss_next_step(how)])
   steps.extend(after)
   play(steps)
+}
+
+// A reviewer reads a screen's summary and accepts it, with other steps between those and after.
+data Round { screen: Screen, mark: Mark, between: [Step; 2], after: Step }
+
+test "it does with --clear" (rounds: [Round; 6]) with scenarios {
+  set_time_limit(120s)
+  var steps = List<Step>()
+  for round in rounds {
+    steps.extend([:arrive_everywhere(round.mark), :read_summary(round.screen)])
+    steps.extend(round.between)
+    steps.extend([:accept_oldest, round.after])
+  }
+
+  play(steps, clears: true)
 }
 
 // Generated steps seldom line up like these.
