@@ -65,6 +65,18 @@ fn carry_out(
     }
   }
 
+  // Clearing only begins once every approval is over, and only reaches this summary's screens.
+  claim before approving.approve(_, _) { clearing.clear never called }
+  claim before clearing.clear(_, cleared, _) {
+    clears and last records.find returned some(approvals) and approvals.has(cleared)
+  }
+
+  // It leaves a screen that was skipped alone.
+  claim before clearing.clear(_, cleared, _) {
+    (old progress).get(cleared) is some(:approved | :already_approved)
+      or approving.approve(_, cleared) returned :approved | :already_approved
+  }
+
   text = match take files.read_finished(Place.accepting.path(name)) {
     :whole(contents) => contents
     :unreadable(reason) => return refuse(files, name, "it can't be read: {reason}")
@@ -79,8 +91,8 @@ fn carry_out(
 
   var setbacks = Setbacks()
   for approval in approvals {
-    invariant every over, _ in progress {
-      (old progress).has(over) or approving.approve(_, over) returned _
+    invariant every over, outcome in progress {
+      (old progress).get(over) == outcome or approving.approve(_, over) returned outcome
     }
 
     if progress.has(approval) { continue }

@@ -11,7 +11,7 @@ import system
 import ./digest
 import ./records { Approval }
 import ./summary
-import ./workspace { Contents, Place, Workspace }
+import ./workspace { Contents, Place, Workspace, is_in_incoming }
 
 pub type Outcome =
   | approved
@@ -250,6 +250,21 @@ pub fn approve(files: Workspace, approval: Approval) -> Outcome {
 
   claim before io.Folder.remove(_, gone, _) {
     after io.Folder.swap returned _ { Workspace.read_finished(_, gone) returned _ }
+  }
+
+  // None of that is in incoming/.
+  claim before io.Folder.stage(at: draft) { not is_in_incoming(draft) }
+  claim before io.Folder.remove(_, gone, _) { not is_in_incoming(gone) }
+  claim before io.Folder.swap(_, from, to, _) {
+    not is_in_incoming(from) and not is_in_incoming(to)
+  }
+
+  claim before io.Folder.rename(_, from, to, _, _) {
+    not is_in_incoming(from) and not is_in_incoming(to)
+  }
+
+  claim before io.Folder.rename_new(_, from, to, _, _) {
+    not is_in_incoming(from) and not is_in_incoming(to)
   }
 
   // An approval that's reported was made.

@@ -110,10 +110,38 @@ fn log_failure(approval: Approval, take failure: io.Error) {
   Log.line("while clearing {approval.screen}: {failure}")
 }
 
-// It only fails if it's canceled. It's safe to repeat after that, or a crash.
+spec fn aside_of(approval: Approval) -> [u8] {
+  ".shotwatch/clearing/" + digest.of(approval.screen) + ".ppm"
+}
+
+spec fn is_found_to_hold(approval: Approval, path: [u8]) -> Bool {
+  any Workspace.read_finished(_, from) returned :whole(held) {
+    from == path and digest.of(held) == approval.after
+  }
+}
+
+// It's safe to repeat this after a crash or a cancel.
 pub fn clear(files: Workspace, approval: Approval, edit all: Screens) -> Clearing {
+  claim succeeds or fails io.Error { reason: :canceled, .. }
+
+  // Outside .shotwatch/, it only moves its own screenshot.
+  claim before Workspace.keep(_, place, _, _) { place == :clearing }
   claim before io.Folder.rename(_, from, to, _, _) {
-    not workspace.is_in_approved(from) and not workspace.is_in_approved(to)
+    (from == "incoming/{approval.screen}" and to == aside_of(approval))
+      or (from == ".shotwatch/clearing/{id_of(approval)}"
+        and to == ".shotwatch/begun/cleared-{id_of(approval)}")
+  }
+
+  // It only gives a screenshot up once it's aside, out of a test run's reach, and both it and the
+  // approved image have then been found to be the accepted file. So no change goes with it.
+  claim before io.Folder.rename(_, _, to, _, _) {
+    to == aside_of(approval)
+      or (is_found_to_hold(approval, aside_of(approval))
+        and is_found_to_hold(approval, "approved/{approval.screen}")
+        and after io.Folder.rename returned _ {
+          is_found_to_hold(approval, aside_of(approval))
+            and is_found_to_hold(approval, "approved/{approval.screen}")
+        })
   }
 
   claim never uses files except [files.read, settle, Workspace.keep, io.Folder.rename]

@@ -13,8 +13,9 @@ import ./records
 import ./watcher { Watcher }
 import ./workspace { Workspace }
 
-// Nothing is approved except by a summary that was accepted.
+// Nothing is approved or cleared except by a summary that was accepted.
 claim never uses approving.approve except [acceptance.carry_out]
+claim never uses clearing.clear except [acceptance.carry_out]
 
 claim before Workspace.move(_, _, from, to) {
   (from, to) is (:review, :outdated)
@@ -22,12 +23,16 @@ claim before Workspace.move(_, _, from, to) {
     | (:accepting, :accepted | :done | :refused)
 }
 
-// Nor is there another way to save or remove a file in approved/. Workspace's own claims say that
-// these calls only reach it if they're told to.
-claim before Workspace.keep(_, place, _, _) { place != :approved }
-claim before Workspace.update(_, path, _) { not workspace.is_in_approved(path) }
-claim before Workspace.remove(_, place, _) { place != :approved }
-claim before workspace.remove_temps(_, place) { place != :approved }
+// Nor is there another way to save or remove a file in approved/, and only clearing does so in
+// incoming/. Workspace's own claims say that these calls only reach those if they're told to.
+claim before Workspace.keep(_, place, _, _) { place is not :approved | :incoming }
+
+claim before Workspace.update(_, path, _) {
+  not workspace.is_in_approved(path) and not workspace.is_in_incoming(path)
+}
+
+claim before Workspace.remove(_, place, _) { place is not :approved | :incoming }
+claim before workspace.remove_temps(_, place) { place is not :approved | :incoming }
 claim before io.Folder.append_lines(_, path, _, _) { path == "approvals.log" }
 
 claim never uses files except [
@@ -63,6 +68,8 @@ Options is cli.Cli { folder as "FOLDER", keep_for as "--keep-for DURATION" }
 type KeepFor = Duration where it > 0s
 
 fn run(options: Options) {
+  claim before clearing.clear(_, _, _) { options.clear }
+
   top = options.folder.path()
   var watching = Watcher.open(top, options.keep_for, options.clear)
   if options.once { return watching.run_once() }

@@ -28,6 +28,10 @@ pub spec fn is_in_approved(path: Str) -> Bool {
   path == "approved" or path.starts_with("approved/")
 }
 
+pub spec fn is_in_incoming(path: Str) -> Bool {
+  path == "incoming" or path.starts_with("incoming/")
+}
+
 // Programs often give a file a hidden name until it's complete.
 pub fn is_hidden(path: Str) -> Bool { path.split('/').any(name => name.starts_with(".")) }
 
@@ -216,6 +220,7 @@ pub fn Workspace.keep(self, place: Place, name: Str, contents: [u8]) {
   }
 
   claim before io.Folder.save(path: saved) { place == :approved or not is_in_approved(saved) }
+  claim before io.Folder.save(path: saved) { place == :incoming or not is_in_incoming(saved) }
   claim never uses files except [files.read, io.Folder.make_folders, io.Folder.save]
 
   if @has(place, name) { return }
@@ -246,6 +251,8 @@ pub fn Workspace.move(self, name: Str, from: Place, to: Place) {
   claim before io.Folder.rename(_, source, target, _, _) {
     (from == :approved or not is_in_approved(source))
       and (to == :approved or not is_in_approved(target))
+      and (from == :incoming or not is_in_incoming(source))
+      and (to == :incoming or not is_in_incoming(target))
   }
 
   claim never uses files except [files.read, io.Folder.make_folders, io.Folder.rename]
@@ -270,6 +277,7 @@ pub fn Workspace.update(self, path: Str, contents: [u8]) {
 // A power cut may bring the file back.
 pub fn Workspace.remove(self, place: Place, name: Str) {
   claim before io.Folder.remove(_, gone, _) { place == :approved or not is_in_approved(gone) }
+  claim before io.Folder.remove(_, gone, _) { place == :incoming or not is_in_incoming(gone) }
   claim never uses files except [io.Folder.remove]
 
   @root.remove(place.path(name), durable: false)
