@@ -8,9 +8,9 @@ import file_changes
 import io
 import ./digest
 import ./records { Approval }
-import ./workspace { Place, Workspace }
 import ./screens { Screens }
 import ./setbacks { Setbacks }
+import ./workspace { Place, Workspace }
 
 pub table Clearing | log_ending: Str {
   nothing_to_clear | ""
@@ -77,8 +77,13 @@ fn settle(files: Workspace, id: Str) {
 
 // Deals with what a crash or a failure left aside. It does all that it can before it fails.
 pub fn recover(files: Workspace) {
+  // A hidden name counts too, since that's a note whose save was killed.
+  names = files.root.list_names(Place.clearing.folder) catch io.Error { reason: :missing, .. } {
+    []
+  }
+
   var setbacks = Setbacks()
-  for name in files.files_in(:clearing) {
+  for name in names {
     settle(files, name.trim_suffix(".ppm")) catch e { setbacks.add(e) }
   }
 

@@ -285,7 +285,7 @@ fn clear_until_any_mishap() -> Mishap {
   }
 
   process = start_command("w --once --clear")
-  (_, came) = sim.pause_at_file_operation(
+  (exit_code, came) = sim.pause_at_file_operation(
     operation,
     1m,
     () => process.wait_for_exit(2m),
@@ -300,6 +300,7 @@ fn clear_until_any_mishap() -> Mishap {
   )
 
   if operation == most_operations { expect came is none }  // So no operation was left out.
+  if text_of("approvals.log").contains("couldn't be cleared") { expect exit_code == 0 }
   main_host().edit_disk(disk => disk.failing_calls = [])
   mishap
 }
@@ -333,6 +334,20 @@ test "it comes back to a folder that's gone, but never over a newer screenshot" 
     expect has_screenshot("ur/a", "98") == is_superseded
     expect has_screenshot("ur/a", "97") == (is_aside and not is_superseded)
     expect names_in(".shotwatch/clearing").is_empty()
+  })
+}
+
+test "one that can't come back yet is kept, and doesn't pass for a clean run" with scenarios {
+  with_tool(() => {
+    note = "w/.shotwatch/clearing/{digest.of("ur/a.ppm")}"
+    write_file(note, "ur/a.ppm")
+    write_file("{note}.ppm", ppm_of("97"))
+    arrive("ur/b", "50")
+    set_mode("w/incoming/ur", 0o555)
+    expect run_command("w --once").exit_code == 1 and groups() == "ur/b"
+    set_mode("w/incoming/ur", 0o755)
+    team.run_once()
+    expect groups() == "ur/a, ur/b"
   })
 }
 

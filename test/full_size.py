@@ -17,9 +17,9 @@ def put(path, contents):
         file.write(contents)
 
 
-def run(folder, expected):
+def run(folder, expected, *options):
     started = time.time()
-    subprocess.run([os.environ["PROGRAM"], folder, "--once"], check=True)
+    subprocess.run([os.environ["PROGRAM"], folder, "--once", *options], check=True)
     first_line = open(f"{folder}/status.txt").readline()
     print(f"{time.time() - started:.1f} s: {first_line}", end="")
     assert first_line.startswith(expected)
@@ -57,6 +57,13 @@ for test_run in range(2):
 [summary] = glob.glob("clocks/review/*")
 assert open(summary).read().count("  ignored  160 changed pixels\n") == 6
 assert not os.listdir("clocks/outdated") and len(os.listdir("clocks/images")) == 6
+
+# Those aren't the files that the summary describes, so only one that's delivered again is cleared.
+described = open(summary).read().split("  with     ")[1].split()[0]
+put("clocks/incoming/en/0.ppm", open(f"clocks/{described}", "rb").read())
+accept_all("clocks")
+run("clocks", "0 changed in 0 groups, 5 as approved", "--clear")
+assert not os.path.exists("clocks/incoming/en/0.ppm")
 
 for n in range(2000):
     put(f"many/approved/{n}.ppm", b"P3 1 1 255 0 0 0\n")
