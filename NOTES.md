@@ -28,7 +28,7 @@
 - Changed pixels match only if both their old and their new colors do. Unchanged pixels between them don't matter.
 - A screen keeps alternating once it has had four appearances in turn, A B A B. A change that's undone once isn't unstable.
 - Images are PPM files, binary (P6) or plain (P3), with 255 levels a color, of up to 256 MiB. A larger file is listed in status.txt.
-- Linux won't say whether another user's file is open, unless the watcher runs as root. So it counts as open from a write that the watcher has been told of until its close or a rename, and for five minutes at most, since setting its time looks like a write with no close. A file that's cut short is always refused. But one that's filled in at its full size can be compared half done, against rule 5, and is then compared again at its close.
+- Linux won't say whether another user's file is open, unless the watcher runs as root. So it counts as open from a write that the watcher has been told of until its close or a rename, and for five minutes at most, since setting its time looks like a write with no close. A file that's cut short is always refused. But one that's filled in at its full size can be compared half done, against rule 5, and is then compared again at its close. And `--clear` can remove one that has just the accepted bytes so far, so that its later writes go unseen, against rule 3.
 - The folder has to be on a local disk. On one that can't swap two files, such as NFS, rule 4 has two gaps. A replacement that comes in the instant between an approval's check and its rename is lost. And if the watcher is killed just as it approves a new screen, and someone removes that image before it restarts, the image comes back.
 - A screen with no approved image is new. New screens share a group only if they look the same, and resized ones only if both their old and their new images do. That goes by all the pixels of the images in the summary, ignored or not.
 - An approved image with no screenshot is left alone, and isn't reported.
