@@ -58,7 +58,7 @@ fn settle(files: Workspace, id: Str) {
     from.starts_with(".shotwatch/clearing/") and to.starts_with("incoming/")
   }
 
-  claim before Workspace.remove(_, place, _) { place == :clearing }
+  claim before io.Folder.remove(_, gone, _) { gone.starts_with(".shotwatch/clearing/") }
   claim never uses files except [
     files.read,
     io.Folder.make_folders,
@@ -130,7 +130,7 @@ pub fn clear(files: Workspace, approval: Approval, edit all: Screens) -> Clearin
   claim succeeds or fails io.Error { reason: :canceled, .. }
 
   // Outside .shotwatch/, it only moves its own screenshot.
-  claim before Workspace.keep(_, place, _, _) { place == :clearing }
+  claim before io.Folder.save(path: saved) { saved.starts_with(".shotwatch/clearing/") }
   claim before io.Folder.rename(_, from, to, _, _) {
     (from == "incoming/{approval.screen}" and to == aside_of(approval))
       or (from == ".shotwatch/clearing/{id_of(approval)}"
