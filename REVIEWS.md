@@ -39,3 +39,47 @@ README.md or NOTES.md names each of these, and each was seen.
 - **Another user's half-filled screenshot can be approved.** One that had its full size, and was still open, got a summary from `--once`, and accepting that approved it.
 - **A slow change looks like alternation.** After six runs each of A, B and A, the next B is unstable, and has no summary until its fifth run. So a feature that ships, is rolled back and ships again can't be accepted at first, however far apart those are.
 - **`--clear` leaves a screen with a clock** if a test run comes between its summary and the acceptance, and the log doesn't say why. This is the open question in NOTES.md.
+
+## 2027-01-08, a second review, at d9c39dd
+Five more bugs. The first slows an ordinary test run's reviews, and the second loses a file, but only in a narrow case. The code hasn't changed, so the four above are still open. Images are written as above.
+
+### What was tried
+All of it was on the release build, with real files on ext4. "Another user's" means a file with another owner, and a watcher that's root with no capabilities. A full disk means that strace made every write fail with ENOSPC.
+- 2,400 random screens with regions, against a model in Python: groups, positions, `ignored` counts, approved bytes and clearing. 64 previews were decoded and checked at each screen pixel. All agreed.
+- Test runs with several workers and logs, a flood of events, and accepting while 600 screens are compared (bugs 1 and 4). Accepting 3,000 summaries at once with `--clear` took 13 s.
+- A disk that stays full (bug 3), and one that can't swap files or say whether they're open.
+- Folders swapped for ones with the same sizes and times, subfolders named like the watcher's own, a folder that's private at first, lost+found, pipes in place of files, `nohup`, and odd FOLDER and `--keep-for` values.
+- Owners and modes of approved images, and file leases. Three things here didn't seem to be bugs. A watcher that isn't root drops group write from an image of a group that it isn't in, and says so. A program that won't give up its lease stalls a run for 45 s. And 0.7% of a tight loop's non-blocking opens for writing were refused, but none of 5,000 by `truncate`.
+- Not tried: real NFS, incoming/ on a mount of its own, and a real power cut.
+
+### Bugs
+**1. While a test run with several workers goes on, the watcher compares every screen again and again.**
+- Input: 600 screens of 1080x2400, each the same as its approved image, and one new screen. Start the watcher while a program appends 1,000 lines a second, in turn to incoming/worker0.log and incoming/worker1.log. Accept the summary, add one screenshot, and then change no image for a minute.
+- Right: each screen is compared once. NOTES.md says that files that don't end in .ppm "are ignored", that "reports follow a change by half a second" and that "acceptances don't wait". With the same lines in one log, the acceptance took 0.1 s, the new screenshot 0.5 s, and the quiet minute 3 s of CPU.
+- Seen: the acceptance took 14 s and the new screenshot 33 s. The quiet minute took 60 s of CPU and read 32 GB, and nothing was logged about it.
+- It needs no logs. Four workers that each saved one such screenshot a second in 4 KB writes kept the watcher busy for all of their 90 s, and an acceptance took 24 s. With one write a file, that was 30 s of CPU and 0.1 s.
+
+**2. An acceptance can lose another user's replacement of an approved image.**
+- Input: a.ppm [9 0 0 0] is in review, under a watcher that isn't root. approved/a.ppm is another user's, who opens it for writing without emptying it. Accept the summary. The writer then saves [5 5 5 5], and closes the file.
+- Right: the replacement stays. Rule 4 says that accepting "never overwrites the replacement". README.md and NOTES.md give gaps for another user's files in rules 3 and 5, but in rule 4 only for NFS.
+- Seen: the log says "approved a.ppm", approved/ holds just [9 0 0 0], and the screen counts "as approved". [5 5 5 5] is nowhere, and nothing warns of it. This is the twin of the first known gap above, but needs no `--clear`, so the owner may prefer to add it to the limits.
+
+**3. On a full disk nothing expires, though that would free it.**
+- Input: run `--once --keep-for 5s` after each of five different screenshots of a.ppm, and wait 6 s. Then the disk fills, and leaves incoming/b.ppm cut short. Run the watcher or `--once`, with the same option. No acceptance is waiting.
+- Right: the four outdated summaries and their images are removed, which takes no space. NOTES.md says that on a full disk the watcher "does the rest of its work", and only stops expiry for an acceptance that's held up.
+- Seen: all of them were still there after two runs of `--once`, and after 65 s of the watcher. They went once there was room, or once b.ppm was removed. So a disk that images/ has filled stays full until someone steps in.
+
+**4. An acceptance waits for a whole batch of comparisons, and its summary comes back to review/.**
+- Input: n.ppm is in review, under the watcher with `--clear`. Move a folder of 600 screens of 1080x2400 into incoming/, and accept n.ppm's summary a second later.
+- Right: it's approved at once, and the summary is only in done/. NOTES.md says that "acceptances don't wait", and that a summary comes back if it's taken out "without being accepted". The ticket's case 4 allows two seconds.
+- Seen: it took 17 s. Just before that, the summary was written to review/ again and logged as new. It ended up in both done/ and outdated/.
+
+**5. A summary stays in review/ after its group is gone, if it's a hard link to its copy in outdated/.**
+- Input: run `--once` after each of [1 0 0 0], [2 0 0 0] and [1 0 0 0], so that review/ and outdated/ have the same summary. Make those two one file with `ln`, as a tool that merges duplicates would. Then a.ppm arrives as [0 0 0 0], and `--once` runs.
+- Right: review/ is empty, since README.md says that it holds "a summary of each current group".
+- Seen: the run exits with 0 and status.txt says "0 changed in 0 groups", but the summary is still in review/.
+
+### Known gaps, for the owner to decide
+NOTES.md names both of these, and both were seen.
+- **A preview can show a screen that isn't in its group.** a.ppm goes from [0 50 50 0] to [9 50 50 9], and is accepted and cleared. Then b.ppm goes from [0 200 200 0] to [9 200 200 9]. Its summary of one screen points to a picture of a.ppm, and doesn't say so. A patch with pixels far apart spans most of a screen, so a reviewer could judge a change on the wrong one.
+- **A screen that yields no screenshot passes for a clean run.** With approved/b.ppm there, and only b.png or nothing in incoming/, status.txt says "0 changed" and doesn't mention it. So a screen that crashes the app, or is saved in the wrong format, goes unseen.
