@@ -1,7 +1,7 @@
 # Notes
 
 ## Open questions about the spec
-- **Should `--clear` remove a newer screenshot that differs from the accepted one only in its regions?** It stays, and counts as approved. It isn't the file that was accepted, and there's no copy of it, so a change in it would be lost if the region were then taken out. The cost is that screens with a clock aren't cleared if a test run comes between their summary and its acceptance.
+None.
 
 ## Rules that must always hold
 1. Accepting a summary approves the exact images that it described, and nothing else, whatever has arrived since.
@@ -29,6 +29,7 @@
 - A screen keeps alternating once it has had four appearances in turn, A B A B. A change that's undone once isn't unstable.
 - Images are PPM files, binary (P6) or plain (P3), with 255 levels a color, of up to 256 MiB. A larger file is listed in status.txt.
 - Linux won't say whether another user's file is open, unless the watcher runs as root. So it counts as open from a write that the watcher has been told of until its close or a rename, and for five minutes at most, since setting its time looks like a write with no close. A file that's cut short is always refused. But one that's filled in at its full size can be compared half done, against rule 5, and is then compared again at its close. And `--clear` can remove one that has just the accepted bytes so far, so that its later writes go unseen, against rule 3.
+- A watcher that isn't root can't tell that another user has opened an approved image without writing to it yet. An acceptance can then replace it, and what's written afterward is lost, against rule 4. Writing under a hidden name and renaming is safe.
 - The folder has to be on a local disk. On one that can't swap two files, such as NFS, rule 4 has two gaps. A replacement that comes in the instant between an approval's check and its rename is lost. And if the watcher is killed just as it approves a new screen, and someone removes that image before it restarts, the image comes back.
 - A screen with no approved image is new. New screens share a group only if they look the same, and resized ones only if both their old and their new images do. That goes by all the pixels of the images in the summary, ignored or not.
 - An approved image with no screenshot is left alone, and isn't reported.
@@ -60,6 +61,7 @@
 - A screen that's wholly ignored is listed as that even if its two images are the same.
 - A newer screenshot only leaves a summary as it is if the last report had its screen in review. So a screen that was reported as gone, unstable or unusable comes back with its current screenshot. A copy in images/ that's damaged counts as lost. A lost preview is drawn again from the copy.
 - `--clear` only removes a screenshot while both it and its approved image are the exact file that was accepted, and neither is open for writing (rules 3 and 4). Otherwise there's nothing to clear. If the program may not read one of them, it "couldn't be cleared".
-- Screenshots are cleared once all of a summary's approvals are over, so an acceptance that's held up clears nothing yet, and the run that finishes it has to have `--clear`. It clears each screen once, and the log says so even after a restart. A screenshot that couldn't be cleared isn't tried again once the summary is in done/.
+- A newer screenshot that differs from the accepted one only in its regions stays under `--clear`, since there's no copy of it. It counts as approved.
+- Screenshots are cleared once all of a summary's approvals are over, so an acceptance that's held up by one of those clears nothing yet, and the run that finishes it has to have `--clear`. One that's held up only by done/ or approvals.log may have cleared its screenshots already. It clears each screen once, and the log says so even after a restart. A screenshot that couldn't be cleared isn't tried again once the summary is in done/.
 - A screenshot that's cleared before it was compared still counts toward alternation (rule 6).
 - A screenshot is moved to .shotwatch/clearing/ for a last check, and a newer one that was caught is put back, unless yet another has taken its name. After a crash the next run does that, even without `--clear`, which only adds a file to incoming/. If it can't be put back, that's a failure like any other, so `--once` exits with 1 (rule 3).
