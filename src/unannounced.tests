@@ -1,24 +1,30 @@
 // These tests change images in ways that the real main isn't told of.
 import file_details
 import io
-import system { FileTime }
+import system { At, FileTime }
+import unix { FileInfo }
 import server/scenarios { main_host, start_command, wait }
+import ./digest
 import ./main as program
 import ./sketches { ppm_of }
 import ./team { text_of }
 
 // Writes in place and puts the date back, as `cp -p` does with a build that has one date.
-fn copy_over(path: Path, picture: Str) {
-  main_host().run_function(() => {
-    {
-      file = io.open_to_write(path)
-      file.write_at(0, ppm_of(picture))
-      file.close()
-      file_details.set_times(path, FileTime.from_seconds(0), FileTime.from_seconds(0))
-    } catch e {
-      panic("{e}")
-    }
-  })
+fn overwrite(path: Path, picture: Str, date: Int = 0) {
+  time = FileTime.from_seconds(date)
+  {
+    file = io.open_to_write(path, durable: false)
+    file.resize(0)
+    file.write_at(0, ppm_of(picture))
+    file.close()
+    file_details.set_times(path, time, time)
+  } catch e {
+    panic("{e}")
+  }
+}
+
+fn copy_over(path: Path, picture: Str, date: Int = 0) {
+  main_host().run_function(() => overwrite(path, picture, date))
 }
 
 fn link(from: Path, at: Path) {
@@ -40,5 +46,154 @@ test "a change through a hard link is found, though it keeps the size and the ti
     copy_over("x.ppm", "9000")
     wait(65s)
     expect text_of("status.txt").starts_with("1 changed in 1 group, 0 as approved, 0 unstable\n")
+  })
+}
+
+// The screen a's two files also have these names, outside the folder.
+type Outside = screenshot | approved
+
+fn Outside.path(self) -> Path {
+  if self == :screenshot { "x.ppm" } else { "y.ppm" }
+}
+
+fn with_linked_files(main: concurrent fn() -> u8, scene: fn()) {
+  scenarios.run(main, autostart: false, () => {
+    for folder in ["incoming", "approved"] { team.make_folder(folder) }
+    for file in Outside.all { copy_over(file.path(), "00") }
+    link("x.ppm", "w/incoming/a.ppm")
+    link("y.ppm", "w/approved/a.ppm")
+    scene()
+  })
+}
+
+fn expect_compared(before: Str, after: Str) {
+  if before == after { return expect_as_approved() }
+  text = text_of("review/{team.summary_with("a")}")
+  expect text.contains("replaces {digest.of(ppm_of(before))}\n")
+  expect text.contains("images/{digest.of(ppm_of(after))}.ppm\n")
+}
+
+fn expect_as_approved() {
+  expect text_of("status.txt") == "0 changed in 0 groups, 1 as approved, 0 unstable\n"
+}
+
+data Rewrite { file: Outside, is_wider: Bool, has_new_date: Bool, is_undone: Bool }
+
+test "a minute after any writes that aren't announced, the comparison is of what's there" (
+  rewrites: [Rewrite; 4],
+) with scenarios {
+  set_time_limit(120s)
+  with_linked_files(program.main, () => {
+    _process = start_command("w")
+    wait(2s)
+    var pictures = Map.of(Outside.all, file => (file, Text("00")))
+    for turn, rewrite in rewrites {
+      date = if rewrite.has_new_date { turn } else { 0 }
+      rest = if rewrite.is_wider { "00" } else { "0" }
+      if rewrite.is_undone {
+        copy_over(rewrite.file.path(), "{turn + 1}{rest}", date)
+      } else {
+        pictures[rewrite.file] = "{turn + 1}{rest}"
+      }
+
+      copy_over(rewrite.file.path(), pictures[rewrite.file], date)
+      wait(62s)
+      expect_compared(pictures[:approved], pictures[:screenshot])
+    }
+  })
+}
+
+// A build that follows the screenshot 11 with 22, just as the watcher reads a file.
+type Rival { watched: Text }
+
+Rival is Fs {
+  fn read(self, at: At, max_bytes: Int) -> Fs.read {
+    if at is :below(_, path)
+        and path == @watched.bytes
+        and Fs.read(:path("x.ppm"), max_bytes) is :ok(held)
+        and held == ppm_of("11").bytes {
+      overwrite("x.ppm", "22")
+      if @watched == "incoming/a.ppm" { return :ok(ppm_of("12").into_bytes()) }
+    }
+
+    Fs.read(at, max_bytes)
+  }
+
+  forward begin, write, list, list_with_stat, stat_path, prefetch, mkdir, mkdir_above, rename
+  forward remove
+}
+
+fn main_against_rival(watched: Str) -> u8 {
+  with Fs = Rival { watched } { program.main() }
+}
+
+test "a screenshot that's written over as it's read isn't compared half done" with scenarios {
+  with_linked_files(
+    () => main_against_rival("incoming/a.ppm"),
+    () => {
+      copy_over("x.ppm", "11")
+      wait(5s)
+      _process = start_command("w")
+      wait(3s)
+      expect_compared("00", "22")
+      expect team.names_in("images").size == 1
+    },
+  )
+}
+
+// Some disks only keep whole seconds.
+type CoarseDisk {}
+
+CoarseDisk is FileInfo {
+  fn stat(self, at: At, follow: Bool) -> FileInfo.stat {
+    found = FileInfo.stat(at, follow)
+    :ok(details) = found else return found
+    :ok(unix.Metadata { ..details, changed: FileTime.from_seconds(details.changed.seconds) })
+  }
+
+  forward stat_of, id_of, open_parent, read_folder, read_names, read_link_in, disk_space
+  forward get_attribute, read_attributes, check_access, has_writer_in, real_path_of, take_cause
+  forward forget_causes, are_new_files_private
+}
+
+// The approved image is read second, so the rival comes just after the screenshot's checks.
+fn main_before_rival(is_coarse: Bool) -> u8 {
+  if not is_coarse { return main_against_rival("approved/a.ppm") }
+  with FileInfo = CoarseDisk {} { main_against_rival("approved/a.ppm") }
+}
+
+test "a second write is found, even in the same tick of the disk's clock as the first"
+    with scenarios {
+  is_coarse = each(false, true)
+  with_linked_files(
+    () => main_before_rival(is_coarse),
+    () => {
+      _process = start_command("w")
+      wait(5s + 1ms * each(0..10))
+      main_host().run_function(() => {
+        overwrite("x.ppm", "11")
+        io.rename("w/incoming/a.ppm", "w/away", durable: false) catch e { panic("{e}") }
+        io.rename("w/away", "w/incoming/a.ppm", durable: false) catch e { panic("{e}") }
+      })
+
+      wait(62s)
+      expect_compared("00", "22")
+    },
+  )
+}
+
+test "one that's cleared before its first look counts toward alternation" with scenarios {
+  with_linked_files(program.main, () => {
+    for picture in ["00", "90", "00"] {
+      copy_over("x.ppm", picture)
+      team.run_clearing()
+    }
+
+    copy_over("x.ppm", "90")
+    team.accept(team.names_in("outdated")[0], from: "outdated")
+    team.run_clearing()
+    team.arrive("a", "90")
+    team.run_clearing()
+    expect text_of(".shotwatch/memory.json").contains(`"flips":3,"repeats":2`)
   })
 }
