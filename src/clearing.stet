@@ -102,7 +102,7 @@ fn take_out(files: Workspace, approval: Approval, edit all: Screens) -> Clearing
   settle(files, id)
   if not is_clutter(files, approval, screenshot) { return :nothing_to_clear }
 
-  all.count_arrival(files, approval.screen)
+  all.count_arrival(files, approval.screen, approval.after)
   files.keep(:clearing, id, approval.screen)
   files.root.rename(screenshot, aside) catch io.Error { reason: :missing, .. } {}
   if not is_clutter(files, approval, aside) { return :nothing_to_clear }

@@ -10,6 +10,7 @@ import ./preview
 import ./region { Regions }
 import ./setbacks { Setbacks }
 import ./shot { Difference, Shot }
+import ./stamp { Stamp }
 import ./summary { Member }
 import ./workspace { Place, Workspace }
 
@@ -17,11 +18,23 @@ fn is_screen(path: Str) -> Bool {
   path.lower_ascii().ends_with(".ppm") and not workspace.is_hidden(path)
 }
 
-// The Stats of a screen's incoming and approved files.
-type Stamps = (io.Stat?, io.Stat?)
+// Those of a screen's two files. Unless they're sure, the same ones don't show that it's unchanged.
+data Stamps { incoming: Stamp?, approved: Stamp?, are_sure: Bool = true }
 
 fn stamps_of(files: Workspace, screen: Str) -> Stamps {
-  (files.stat(Place.incoming.path(screen)), files.stat(Place.approved.path(screen)))
+  Stamps {
+    incoming: files.stamp(Place.incoming.path(screen)),
+    approved: files.stamp(Place.approved.path(screen)),
+  }
+}
+
+// Takes the stamp of a file that's about to be read. Also returns whether any change from now on
+// is sure to give it another.
+fn stamp_before_reading(files: Workspace, path: Str) -> (Stamp?, Bool) {
+  found = files.stamp(path) else return (none, true)
+  pause = found.time_to_settle(Clock.now())
+  if pause > 0s and tasks.sleep(pause) != :woke { fail files.root.error(path, :canceled) }
+  (found, not found.is_too_coarse(Clock.now()))
 }
 
 pub type Screens {
@@ -238,7 +251,7 @@ pub fn Screens.follow(edit self, take ignoring: IgnoreList) {
   @ignoring = ignoring
 }
 
-fn arrival_stamp(stat: io.Stat) -> Text { "{stat.inode} {stat.modified}" }
+fn arrival_stamp(file: Stamp) -> Text { "{file.inode} {file.modified}" }
 
 fn Screens.note_arrival(edit self, screen: Str, appearance: Str, stamp: Str) {
   claim if (old @histories).get(screen) is some(past) {
@@ -251,8 +264,9 @@ fn Screens.note_arrival(edit self, screen: Str, appearance: Str, stamp: Str) {
     @histories.get(screen)?.after(appearance, stamp) else History.new(appearance, stamp)
 }
 
-// Counts a screenshot toward alternation, for when it may be cleared before its first look.
-pub fn Screens.count_arrival(edit self, files: Workspace, screen: Str) {
+// Counts a screenshot toward alternation, for when it may be cleared before its first look. `id` is
+// the digest that it has just been found to have.
+pub fn Screens.count_arrival(edit self, files: Workspace, screen: Str, id: Str) {
   claim before Screens.note_arrival(_, noted, appearance, _) {
     noted == screen
       and last look(_, from, regions) returned :finished(arrived)
@@ -262,11 +276,17 @@ pub fn Screens.count_arrival(edit self, files: Workspace, screen: Str) {
   }
 
   path = Place.incoming.path(screen)
-  stat = files.stat(path) else return
-  if @histories.get(screen) is some(past) and past.has_counted(arrival_stamp(stat)) { return }
+  file = files.stamp(path) else return
+  was_compared = @findings.get(screen) is some(:differs(last)) and last.after == id
+  if was_compared
+      and @histories.get(screen) is some(past)
+      and past.has_counted(arrival_stamp(file)) {
+    return
+  }
+
   :finished(arrived) = look(files, path, @ignoring.regions_of(screen)) else return
-  if files.stat(path) == stat {
-    @note_arrival(screen, arrived.appearance(), arrival_stamp(stat))
+  if files.stamp(path) == file {
+    @note_arrival(screen, arrived.appearance(), arrival_stamp(file))
   }
 }
 
@@ -324,7 +344,7 @@ fn Screens.examine(edit self, edit files: Workspace, screen: Str) {
     if @findings.get(screen) is some(found) {
       last finding.assess returned assessed and assessed == found
     } else {
-      last Workspace.stat(_, path) returned there
+      last Workspace.stamp(_, path) returned there
         and path == "incoming/{screen}"
         and (there is none or there?.kind == :folder)
     }
@@ -344,23 +364,23 @@ fn Screens.examine(edit self, edit files: Workspace, screen: Str) {
   }
 
   (incoming_path, approved_path) = (Place.incoming.path(screen), Place.approved.path(screen))
-  stat = files.stat(incoming_path) else return @forget(screen)
-  if stat.kind == :folder { return @forget(screen) }
+  (some(file), is_sure) = stamp_before_reading(files, incoming_path) else return @forget(screen)
+  if file.kind == :folder { return @forget(screen) }
   regions = @ignoring.regions_of(screen)
   var incoming = look(files, incoming_path, regions)
 
   // No watch has seen what happened to this file since the last run, so it may be half written.
   if incoming is :malformed(_) and @is_from_last_run(screen) {
-    files.note_unseen_write(incoming_path, stat.modified.moment())
+    files.note_unseen_write(incoming_path, file.modified.moment())
     incoming = look(files, incoming_path, regions)
   }
 
-  // A file that came since the Stat would count twice, so it's left for the next look.
-  if incoming is :finished(arrived) and files.stat(incoming_path) == stat {
-    @note_arrival(screen, arrived.appearance(), arrival_stamp(stat))
+  // A file that came since the stamp would count twice, so it's left for the next look.
+  if incoming is :finished(arrived) and files.stamp(incoming_path) == file {
+    @note_arrival(screen, arrived.appearance(), arrival_stamp(file))
   }
 
-  stamps: Stamps = (stat, files.stat(approved_path))
+  (approved_file, is_approved_sure) = stamp_before_reading(files, approved_path)
   approved = look(files, approved_path, regions)
   if take @stand_in(files, screen, regions, approved, incoming) is some(kept) { incoming = kept }
   found = finding.assess(@findings.get(screen) else :absent, approved, incoming)
@@ -370,12 +390,10 @@ fn Screens.examine(edit self, edit files: Workspace, screen: Str) {
 
   @findings[screen] = found
 
-  // What kept a file from being read can go away without changing its Stat.
-  if incoming is :unreadable(_) or approved is :unreadable(_) {
-    @stamps.swap_remove(screen)
-  } else {
-    @stamps[screen] = stamps
-  }
+  // What kept a file from being read can go away without changing its stamp.
+  is_unreadable = incoming is :unreadable(_) or approved is :unreadable(_)
+  are_sure = is_sure and is_approved_sure and not is_unreadable
+  @stamps[screen] = Stamps { incoming: file, approved: approved_file, are_sure }
 
   if incoming is :unfinished or approved is :unfinished {
     @unfinished.add(screen)

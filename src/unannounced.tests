@@ -49,19 +49,19 @@ test "a change through a hard link is found, though it keeps the size and the ti
   })
 }
 
-// The screen a's two files also have these names, outside the folder.
+// The screen a's two files also have these names, outside incoming/ and approved/.
 type Outside = screenshot | approved
 
 fn Outside.path(self) -> Path {
-  if self == :screenshot { "x.ppm" } else { "y.ppm" }
+  if self == :screenshot { "w/x.ppm" } else { "w/y.ppm" }
 }
 
 fn with_linked_files(main: concurrent fn() -> u8, scene: fn()) {
   scenarios.run(main, autostart: false, () => {
     for folder in ["incoming", "approved"] { team.make_folder(folder) }
     for file in Outside.all { copy_over(file.path(), "00") }
-    link("x.ppm", "w/incoming/a.ppm")
-    link("y.ppm", "w/approved/a.ppm")
+    link("w/x.ppm", "w/incoming/a.ppm")
+    link("w/y.ppm", "w/approved/a.ppm")
     scene()
   })
 }
@@ -110,9 +110,9 @@ Rival is Fs {
   fn read(self, at: At, max_bytes: Int) -> Fs.read {
     if at is :below(_, path)
         and path == @watched.bytes
-        and Fs.read(:path("x.ppm"), max_bytes) is :ok(held)
+        and Fs.read(:path("w/x.ppm"), max_bytes) is :ok(held)
         and held == ppm_of("11").bytes {
-      overwrite("x.ppm", "22")
+      overwrite("w/x.ppm", "22")
       if @watched == "incoming/a.ppm" { return :ok(ppm_of("12").into_bytes()) }
     }
 
@@ -131,7 +131,7 @@ test "a screenshot that's written over as it's read isn't compared half done" wi
   with_linked_files(
     () => main_against_rival("incoming/a.ppm"),
     () => {
-      copy_over("x.ppm", "11")
+      copy_over("w/x.ppm", "11")
       wait(5s)
       _process = start_command("w")
       wait(3s)
@@ -141,14 +141,15 @@ test "a screenshot that's written over as it's read isn't compared half done" wi
   )
 }
 
-// Some disks only keep whole seconds.
-type CoarseDisk {}
+// A disk whose clock moves in ticks of this many nanoseconds.
+type CoarseDisk { tick: Int }
 
 CoarseDisk is FileInfo {
   fn stat(self, at: At, follow: Bool) -> FileInfo.stat {
     found = FileInfo.stat(at, follow)
     :ok(details) = found else return found
-    :ok(unix.Metadata { ..details, changed: FileTime.from_seconds(details.changed.seconds) })
+    nanos = details.changed.subsecond_nanos / @tick * @tick
+    :ok(unix.Metadata { ..details, changed: FileTime.from_seconds(details.changed.seconds, nanos) })
   }
 
   forward stat_of, id_of, open_parent, read_folder, read_names, read_link_in, disk_space
@@ -157,21 +158,20 @@ CoarseDisk is FileInfo {
 }
 
 // The approved image is read second, so the rival comes just after the screenshot's checks.
-fn main_before_rival(is_coarse: Bool) -> u8 {
-  if not is_coarse { return main_against_rival("approved/a.ppm") }
-  with FileInfo = CoarseDisk {} { main_against_rival("approved/a.ppm") }
+fn main_before_rival(tick: Int) -> u8 {
+  with FileInfo = CoarseDisk { tick } { main_against_rival("approved/a.ppm") }
 }
 
 test "a second write is found, even in the same tick of the disk's clock as the first"
     with scenarios {
-  is_coarse = each(false, true)
+  tick = each(20_000_000, 1_000_000_000)
   with_linked_files(
-    () => main_before_rival(is_coarse),
+    () => main_before_rival(tick),
     () => {
       _process = start_command("w")
-      wait(5s + 1ms * each(0..10))
+      wait(5s + 1ms * each(0..20))
       main_host().run_function(() => {
-        overwrite("x.ppm", "11")
+        overwrite("w/x.ppm", "11")
         io.rename("w/incoming/a.ppm", "w/away", durable: false) catch e { panic("{e}") }
         io.rename("w/away", "w/incoming/a.ppm", durable: false) catch e { panic("{e}") }
       })
@@ -185,11 +185,11 @@ test "a second write is found, even in the same tick of the disk's clock as the 
 test "one that's cleared before its first look counts toward alternation" with scenarios {
   with_linked_files(program.main, () => {
     for picture in ["00", "90", "00"] {
-      copy_over("x.ppm", picture)
+      copy_over("w/x.ppm", picture)
       team.run_clearing()
     }
 
-    copy_over("x.ppm", "90")
+    copy_over("w/x.ppm", "90")
     team.accept(team.names_in("outdated")[0], from: "outdated")
     team.run_clearing()
     team.arrive("a", "90")

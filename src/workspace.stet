@@ -1,9 +1,11 @@
 // The watched folder and its parts. Other programs fill it, so no link in it is followed, and any
 // name may appear or vanish between two calls.
 import file_changes
+import file_details
 import io
 import system
 import unix
+import ./stamp { Stamp }
 
 pub table Place | folder: Str {
   incoming      | "incoming"
@@ -99,6 +101,17 @@ pub fn Workspace.stat(self, path: Str) -> io.Stat? {
   }
 }
 
+fn Workspace.look_up(self, path: Str) -> Stamp? {
+  file_details.metadata_in(@root, path).map(found => Stamp.of(found))
+}
+
+// Returns none if there's no such file, or no way to it.
+pub fn Workspace.stamp(self, path: Str) -> Stamp? {
+  @look_up(path) catch e {
+    if is_lasting(e.reason) { none } else { fail e }
+  }
+}
+
 pub fn Workspace.note_change(edit self, path: Str, kind: unix.ChangeKind) {
   match kind {
     :written => @unclosed[path] = Clock.monotonic()
@@ -126,34 +139,37 @@ pub fn Workspace.is_being_written(self, path: Str) -> Bool {
 }
 
 fn Workspace.read_between_writes(self, path: Str) -> Contents {
-  before = @root.stat(path) else return :missing
+  before = @look_up(path) else return :missing
   if @is_being_written(path) { return :unfinished }
   contents = @root.read(path, max_file_bytes)
 
-  // A writer that came during the read either still has the file open, or has changed its Stat.
-  if @is_being_written(path) or @root.stat(path) != before { return :unfinished }
+  // A writer that came during the read either still has the file open, or has changed its stamp.
+  if @is_being_written(path) or @look_up(path) != before { return :unfinished }
   :whole(contents)
 }
 
 // Reads a file, unless somebody is still writing it.
 pub fn Workspace.read_finished(self, path: Str) -> Contents {
   // A whole file is what was read from this path, which had no writer before the read or after it,
-  // and the same Stat at both times.
+  // and the same stamp at both times.
   claim before io.Folder.read(_, from, _) {
     from == path
       and Workspace.is_being_written(_, path) returned false
-      and io.Folder.stat(_, path) returned _
+      and file_details.metadata_in(_, path) returned _
   }
 
   claim if succeeds and result is :whole(contents) {
     io.Folder.read returned contents and after io.Folder.read returned _ {
-      Workspace.is_being_written(_, path) returned false and io.Folder.stat(_, path) returned _
+      Workspace.is_being_written(_, path) returned false
+        and file_details.metadata_in(_, path) returned _
     }
   }
 
   claim if succeeds and result is :whole(_) {
-    io.Folder.stat.calls.size == 2 and every io.Folder.stat returned first {
-      every io.Folder.stat returned second { first == second }
+    file_details.metadata_in.calls.size == 2 and every file_details.metadata_in returned first {
+      every file_details.metadata_in returned second {
+        first is some(one) and second is some(other) and stamp.are_alike(one, other)
+      }
     }
   }
 
