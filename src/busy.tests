@@ -1,0 +1,157 @@
+// These tests run the real main where images take time to read, and events may be lost.
+import file_details
+import io
+import system { At, FileTime }
+import tasks
+import unix { Watch }
+import server/scenarios { HostProcess, main_host, start_command, wait }
+import ./digest
+import ./main as program
+import ./sketches { ppm_of }
+import ./team { arrive, change, names_in, set_approved, summary_with, text_of }
+
+port Machine {
+  note_read(path: Str)
+  is_flooded() -> Bool
+}
+
+shared type BusyMachine { reads: List<Text> = [], loses_events: Bool = false }
+
+BusyMachine is Machine {
+  fn note_read(edit self, path: Str) { @reads.push(path) }
+
+  fn is_flooded(self) -> Bool { @loses_events }
+}
+
+with Machine = BusyMachine {}
+
+// With this a screen takes as long to compare as a phone's does.
+const reading_time = 20ms
+
+type SlowDisk {}
+
+SlowDisk is Fs {
+  fn read(self, at: At, max_bytes: Int) -> Fs.read {
+    if at is :below(_, path) and path.ends_with(".ppm") {
+      Machine.note_read(path.utf8_lossy())
+      _ = tasks.sleep(reading_time)
+    }
+
+    Fs.read(at, max_bytes)
+  }
+
+  forward begin, write, list, list_with_stat, stat_path, prefetch, mkdir, mkdir_above, rename
+  forward remove
+}
+
+type FloodedWatch {}
+
+FloodedWatch is Watch {
+  fn read(self, watcher: unix.Watcher) -> Watch.read {
+    changes = Watch.read(watcher)
+    if changes is :ok(_) and Machine.is_flooded() {
+      return :ok([unix.Change { id: -1, kind: :events_lost }])
+    }
+
+    changes
+  }
+
+  forward open, add, add_tree, remove, close
+}
+
+fn main_on_busy_machine() -> u8 {
+  with Fs = SlowDisk {}, Watch = FloodedWatch {} { program.main() }
+}
+
+fn with_machine(scene: fn()) { scenarios.run(main_on_busy_machine, autostart: false, scene) }
+
+type Screen = a | b | c
+type Side = incoming | approved
+
+type Activity =
+  | write_log
+  | make_folder
+  | save(Side, Screen)
+  | copy_with_date(Side, Screen)  // The file keeps its size, its time and its inode.
+  | ignore_a_corner(Screen)
+  | wait_a_minute
+
+fn date_1970(path: Str) {
+  main_host().run_function(() => {
+    file_details.set_metadata(
+      io.Folder.open_to_edit("w"),
+      path,
+      modified: FileTime.from_seconds(0),
+    ) catch e {
+      panic("{e}")
+    }
+  })
+}
+
+fn save_in_place(path: Str, picture: Str) {
+  team.end_writing(team.start_writing(path, ppm_of(picture)), "")
+}
+
+// Returns the screen whose images or regions it has changed.
+fn Activity.carry_out(self, turn: Int) -> Screen? {
+  picture = "{turn % 10}{turn / 10}."
+  match self {
+    :write_log => save_in_place("incoming/worker.log", picture)
+    :make_folder => team.make_folder("incoming/{turn}")
+    :save(side, screen) => {
+      scenarios.write_file("w/{side.name}/{screen.name}.ppm", ppm_of(picture))
+      date_1970("{side.name}/{screen.name}.ppm")
+      return screen
+    }
+    :copy_with_date(side, screen) => {
+      save_in_place("{side.name}/{screen.name}.ppm", picture)
+      date_1970("{side.name}/{screen.name}.ppm")
+      return screen
+    }
+    :ignore_a_corner(screen) => {
+      team.ignore(text_of("ignore.txt") + "2 0 1 {turn + 1} {screen.name}.ppm\n")
+      return screen
+    }
+    :wait_a_minute => wait(1m)
+  }
+
+  none
+}
+
+fn expect_true_summary(screen: Screen) {
+  (before, after) = (text_of("approved/{screen.name}.ppm"), text_of("incoming/{screen.name}.ppm"))
+  text = text_of("review/{summary_with(screen.name)}")
+  expect text.contains("replaces {digest.of(before)}\n  with     images/{digest.of(after)}.ppm\n")
+}
+
+test "just the screens that change are read again, whether or not events are lost" (
+  steps: [(Activity, Bool); 8],
+) with scenarios {
+  set_time_limit(120s)
+  with_machine(() => {
+    for screen in Screen.all {
+      change(screen.name, "...", "{screen.name}..")
+      for side in Side.all { date_1970("{side.name}/{screen.name}.ppm") }
+    }
+
+    // These two can't be compared, and never change.
+    for screen in ["damaged", "ur/linked"] { arrive(screen, "x") }
+    scenarios.write_file("w/approved/damaged.ppm", "junk")
+    team.make_link("approved/ur")
+
+    _process = start_command("w")
+    wait(2s)
+    for turn, (activity, loses_events) in steps {
+      Machine.reads = []
+      Machine.loses_events = loses_events
+      changed = activity.carry_out(turn)
+      wait(2s)
+      expect Machine.reads.filter(path => path.ends_with("ed.ppm")) == []
+      for screen in Screen.all {
+        expect Machine.reads.has("incoming/{screen.name}.ppm") == (screen == changed)
+        expect Machine.reads.has("approved/{screen.name}.ppm") == (screen == changed)
+        expect_true_summary(screen)
+      }
+    }
+  })
+}
