@@ -48,6 +48,7 @@ None.
 - A screenshot that looks like the last counts as another if it's a new file or has a new time, so `touch` counts. One that's overwritten before the watcher reads it doesn't count toward alternation. A kill or a power cut forgets the arrivals since the last report.
 - Reports follow a change by half a second. After summaries are written, the next report also waits 10 ms for each screen in them. Acceptances don't wait.
 - Changes that Linux doesn't announce, such as a write through a hard link elsewhere, are found within a minute, even if the file keeps its size and time. So is the removal of a current summary's image or preview, which is then made again. If the system runs out of watches while the watcher runs, it looks for changes every 5 seconds.
+- A screen is only read again if one of its files has been touched, its regions have changed or its last look failed, however much else is being written. A change of mode, owner or links counts as a touch. On a disk that only keeps whole seconds, a file that was read within two seconds of a change is read once more. FAT doesn't record such touches, so there a change that keeps the size and the time is missed if Linux drops its events.
 - On a full or failing disk the watcher logs the failure, does the rest of its work and tries again every 5 seconds. A screen whose files fail leaves its group meanwhile, and is listed in status.txt. `--once` does the rest too, and exits with 1.
 - If an acceptance fails in that way, its other screens are approved, and status.txt names the file. Until that's mended, replaced or removed, later acceptances wait and nothing expires.
 - The watcher and `--once` both exit with 1 if another watcher has the folder, or a file in .shotwatch/ is damaged. The watcher also does if it can't start watching, or if its folder, or one above it, is moved or removed.

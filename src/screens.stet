@@ -18,14 +18,23 @@ fn is_screen(path: Str) -> Bool {
   path.lower_ascii().ends_with(".ppm") and not workspace.is_hidden(path)
 }
 
-// Those of a screen's two files. Unless they're sure, the same ones don't show that it's unchanged.
-data Stamps { incoming: Stamp?, approved: Stamp?, are_sure: Bool = true }
+// What a screen's two files were like just before they were read.
+data Stamps {
+  incoming: Stamp?,
+  approved: Stamp?,
+  // Whether any later change gives a file another stamp.
+  are_sure: Bool,
+  // The paths that couldn't be read, with the reasons, which can go away without changing a stamp.
+  unreadable: List<(Text, Text)>,
+}
 
-fn stamps_of(files: Workspace, screen: Str) -> Stamps {
-  Stamps {
-    incoming: files.stamp(Place.incoming.path(screen)),
-    approved: files.stamp(Place.approved.path(screen)),
-  }
+fn Stamps.still_hold(self, files: Workspace, screen: Str) -> Bool {
+  @are_sure
+    and files.stamp(Place.incoming.path(screen)) == @incoming
+    and files.stamp(Place.approved.path(screen)) == @approved
+    and @unreadable.all(((path, why)) => {
+      files.read_finished(path) is :unreadable(reason) and "{reason}" == why
+    })
 }
 
 // Takes the stamp of a file that's about to be read. Also returns whether any change from now on
@@ -121,8 +130,6 @@ pub fn Screens.check_for_link(edit self, files: Workspace, path: Str) -> Bool {
   is_link != was_link
 }
 
-pub fn Screens.mark_all(edit self) { @pending.extend(@findings.keys()) }
-
 pub fn Screens.has_pending(self) -> Bool { not @pending.is_empty() }
 
 pub fn Screens.has_unfinished(self) -> Bool { not @unfinished.is_empty() }
@@ -140,8 +147,8 @@ pub fn Screens.mark_newly_finished(edit self, files: Workspace) {
 
 // Lists incoming/, and marks the screens that are new, gone or different, whose last look
 // failed, or whose files for review have been removed. This finds what no event names, such as the
-// files of a folder that was moved, or a write through another hard link. It does all that it can
-// before it fails.
+// files of a folder that was moved, a write through another hard link, or whatever came while
+// events were lost. It does all that it can before it fails.
 pub fn Screens.survey(edit self, files: Workspace) {
   listing = files.files_below(:incoming)
   for path in listing.files {
@@ -149,7 +156,8 @@ pub fn Screens.survey(edit self, files: Workspace) {
   }
 
   for screen, found in @findings {
-    is_unchanged = (@stamps.get(screen) == stamps_of(files, screen)
+    is_unchanged = (@stamps.get(screen) is some(last)
+        and last.still_hold(files, screen)
         and is_still_kept(files, found)) catch _ {
       false
     }
@@ -390,10 +398,11 @@ fn Screens.examine(edit self, edit files: Workspace, screen: Str) {
 
   @findings[screen] = found
 
-  // What kept a file from being read can go away without changing its stamp.
-  is_unreadable = incoming is :unreadable(_) or approved is :unreadable(_)
-  are_sure = is_sure and is_approved_sure and not is_unreadable
-  @stamps[screen] = Stamps { incoming: file, approved: approved_file, are_sure }
+  var unreadable = List<(Text, Text)>()
+  if incoming is :unreadable(reason) { unreadable.push((incoming_path, reason)) }
+  if approved is :unreadable(reason) { unreadable.push((approved_path, reason)) }
+  are_sure = is_sure and is_approved_sure
+  @stamps[screen] = Stamps { incoming: file, approved: approved_file, are_sure, unreadable }
 
   if incoming is :unfinished or approved is :unfinished {
     @unfinished.add(screen)

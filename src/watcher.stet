@@ -93,10 +93,7 @@ fn Watcher.check_for_link(edit self, path: Str) {
 fn Watcher.notice(edit self, change: unix.Change) {
   path = system.decode_file_name(change.name)
   @files.note_change(path, change.kind)
-  if change.kind is :events_lost {
-    @all.mark_all()
-    @next_survey = Clock.monotonic()
-  }
+  if change.kind is :events_lost { @next_survey = Clock.monotonic() }
 
   // A write is followed by a close, and there's nothing to compare until then.
   if change.kind is :written or workspace.is_hidden(path) { return }

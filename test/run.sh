@@ -62,7 +62,7 @@ mkfifo w/accepted/pipe
 wait_for status_has "pipe: it isn't a regular file"
 
 # The system's queue of events overflows while the watcher is stopped. The new screenshot has the
-# old one's size, time and inode, so only reading it again shows the change.
+# old one's size, time and inode, so only the time that Linux gave the change shows it.
 kill -STOP $watcher
 seq "$(cat /proc/sys/fs/inotify/max_queued_events)" | head -n 100000 | (cd w/incoming && xargs touch)
 touch -r w/incoming/a.ppm time
