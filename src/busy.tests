@@ -155,3 +155,36 @@ test "just the screens that change are read again, whether or not events are los
     }
   })
 }
+
+// Moves a folder of screens that are as approved into incoming/, all at once.
+fn deliver_batch(count: Int) {
+  for n in 0..count {
+    for folder in ["approved/en", "en"] { scenarios.write_file("w/{folder}/{n}.ppm", ppm_of("..")) }
+  }
+
+  team.rename("en", "incoming/en")
+}
+
+// How many times the summary has been logged as new.
+fn announcements(process: HostProcess, name: Str) -> Int {
+  process.stderr().lines().count(line => line.contains(name) and line.contains("screen"))
+}
+
+test "an acceptance doesn't wait for a batch, and its summary doesn't come back" with scenarios {
+  with_machine(() => {
+    arrive("n", "9000")
+    process = start_command("w --clear")
+    wait(2s)
+    name = summary_with("n")
+    deliver_batch(100)
+    wait(1s)
+    team.accept(name)
+    wait(2s)
+    expect team.is_approved("n", "9000") and names_in("done") == [name]
+
+    wait(10s)
+    expect text_of("status.txt") == "0 changed in 0 groups, 100 as approved, 0 unstable\n"
+    expect names_in("review") == [] and names_in("outdated") == []
+    expect announcements(process, name) == 1
+  })
+}

@@ -135,3 +135,15 @@ with running("workers", writers=[worker(name) for name in names]) as watcher:
     # A save may be looked at while it's open too, which reads just the approved image.
     print(f"{images_read(watcher):.1f} images read, with {len(saves)} saves")
     assert images_read(watcher) < 2 * count + 3 * len(saves) + 10
+
+set_up("batch", "batch/next")
+with running("batch", "--clear") as watcher:
+    wait_for("in review", 30, lambda: status("batch").startswith("1 changed"))
+    os.rename("batch/next/run", "batch/incoming/run")
+    wait_for("begun", 30, lambda: images_read(watcher) > 2)
+    time.sleep(1 if is_full else 0)
+    accept("batch")
+    last = "0 changed in 0 groups, %d as approved, 0 unstable\n" % count
+    wait_for("compared in one batch", 300, lambda: status("batch") == last)
+    assert not os.listdir("batch/review") and not os.listdir("batch/outdated")
+    assert text_of("batch.log").count("1 screen: a new 4x1 image") == 1
