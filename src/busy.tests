@@ -1,6 +1,7 @@
 // These tests run the real main where images take time to read, and events may be lost.
 import file_details
 import io
+import sim
 import system { At, FileTime }
 import tasks
 import unix { Watch }
@@ -186,5 +187,104 @@ test "an acceptance doesn't wait for a batch, and its summary doesn't come back"
     expect text_of("status.txt") == "0 changed in 0 groups, 100 as approved, 0 unstable\n"
     expect names_in("review") == [] and names_in("outdated") == []
     expect announcements(process, name) == 1
+  })
+}
+
+// Starts with a and z in one group, whose summary it passes on. A batch comes between their names.
+fn with_one_group(scene: fn(Text)) {
+  with_machine(() => {
+    for screen in ["a", "z"] { change(screen, "..", "x.") }
+    team.run_once()
+    scene(summary_with("a"))
+  })
+}
+
+fn find_summary(name: Str) -> Text {
+  if names_in("review").has(name) { "review/{name}" } else { "outdated/{name}" }
+}
+
+test "whenever it comes, it waits for one screen at most, and approves just what it described" (
+  delay: u8,
+  is_renamed: Bool,
+  has_newer: Bool,
+  clears: Bool,
+) with scenarios {
+  set_time_limit(120s)
+  with_one_group(name => {
+    process = start_command(if clears { "w --clear" } else { "w" })
+    wait(2s)
+    process.signal(:stop)
+    deliver_batch(12)
+    if has_newer {
+      for screen in ["a", "z"] { arrive(screen, "xy") }
+    }
+
+    process.signal(:cont)
+    wait(5ms * Int(delay))
+    team.rename(find_summary(name), "accepted/{if is_renamed { "mine" } else { name }}")
+    Machine.reads = []
+
+    wait(3s)
+    began = Machine.reads.find_where(path => path.starts_with("images/")) else panic("it's waiting")
+    expect Machine.reads[..began].count(path => path.starts_with("incoming/")) <= 1
+    expect team.is_approved("a", "x.") and team.is_approved("z", "x.")
+    expect announcements(process, name) == 0 and not names_in("outdated").has(name)
+    expect team.groups() == if has_newer { "a z" } else { "" }
+    expect names_in("incoming")
+      == if clears and not has_newer { ["en"] } else { ["a.ppm", "en", "z.ppm"] }
+  })
+}
+
+const most_operations = 400
+
+test "a summary never comes back, at whatever point of a run it's accepted" with scenarios {
+  set_time_limit(120s)
+  with_one_group(name => {
+    operation = each(1..=most_operations)
+    (result, came) = sim.pause_at_file_operation(
+      operation,
+      1m,
+      () => scenarios.run_command("w --once"),
+      _ => team.rename("review/{name}", "accepted/mine"),
+    )
+
+    if operation == most_operations { expect came is none }  // So no operation was left out.
+    if came is none { return }
+    expect result.exit_code == 0 and names_in("review") == [] and names_in("outdated") == []
+    if names_in("done") == [] { team.run_once() }
+    expect text_of("status.txt") == "0 changed in 0 groups, 2 as approved, 0 unstable\n"
+  })
+}
+
+test "nor does it while it's open, or waits for an acceptance that's held up" with scenarios {
+  with_one_group(name => {
+    process = start_command("w")
+    wait(2s)
+    waiting = "accepted/{each("mine", name[..])}"
+    var writer: io.File? = none
+    if each(true, false) {
+      writer = team.start_writing("review/{name}", text_of("review/{name}"))
+    } else {
+      team.make_folder("approvals.log")
+      scenarios.write_file("w/accepted/first", "junk")
+      wait(1s)
+    }
+
+    team.rename("review/{name}", waiting)
+    wait(70s)
+    expect names_in("review") == [] and announcements(process, name) == 0
+    expect text_of("status.txt").starts_with("""
+      2 changed in 1 group, 0 as approved, 0 unstable
+
+      Waiting to be approved
+        {name}  2 screens: 1 pixel changed in a 1x1 patch
+
+      """)
+
+    // It does come back once it's thrown away.
+    team.remove(waiting)
+    wait(2s)
+    expect names_in("review") == [name] and not text_of("status.txt").contains("Waiting")
+    if take writer is some(file) { team.end_writing(file, "") }
   })
 }
