@@ -36,7 +36,7 @@ None.
 - Files that don't end in .ppm, and paths with a name that begins with a dot, are ignored. But each link below incoming/ that isn't hidden has one line under "Can't be compared", whatever it's named and wherever it leads. No link is followed, and one in place of an approved image is listed there too. These lines change neither the counts nor the exit code.
 - A P3 file has to have a space or a newline after its last number, or it counts as cut short.
 - A file is finished when it has all its pixels and nobody has it open for writing. While a screenshot is open for writing, its screen stays in its group and is counted as before, across a stop, a kill or `--once` too. It leaves if its approved image is replaced or removed, or its regions change, even while nothing is running. A release before this rule saved no comparisons, so the first run after an upgrade can't keep a screen that's open then.
-- A summary's text never changes, and its name comes from that text. It can be renamed or copied. One that's taken out of review/ without being accepted comes back, since there's no way to reject a change but to fix the app.
+- A summary's text never changes, and its name comes from that text. It can be renamed or copied. One that's taken out of review/ without being accepted comes back, since there's no way to reject a change but to fix the app. One that's waiting in accepted/, under any name, doesn't. Its group is still counted, and status.txt lists it under "Waiting to be approved".
 - "Exact" means the file's bytes. So an approved image that's saved again with the same pixels and another header counts as replaced.
 - A folder, a link, an empty file or anything else in accepted/ that isn't a regular file stays there, approves nothing and holds up nothing. status.txt ends with those under "Not accepted", in order of name, apart from hidden ones and an empty file that's open for writing. They change neither the counts nor the exit code.
 - If two summaries of one screen are accepted, the first wins. Those that wait together go in order of name.
@@ -46,7 +46,7 @@ None.
 - A group's preview is drawn from the first screen that had its change, so the pixels around the patch may be another screen's. That of a resized screen has only the new image if the two side by side would be over nine tenths background.
 - An unstable screen is listed even while it looks as approved or can't be compared, but not while it has no screenshot. It goes back into review when a third appearance arrives, or five screenshots in a row look the same, and is unstable again if it then switches back. A summary from before it became unstable can still be accepted.
 - A screenshot that looks like the last counts as another if it's a new file or has a new time, so `touch` counts. One that's overwritten before the watcher reads it doesn't count toward alternation. A kill or a power cut forgets the arrivals since the last report.
-- Reports follow a change by half a second. After summaries are written, the next report also waits 10 ms for each screen in them. Acceptances don't wait.
+- Reports follow a change by half a second. After summaries are written, the next report also waits 10 ms for each screen in them. Acceptances don't wait for that. Nor do they wait for a batch of comparisons, under `--once` too, but just for the screen that's being compared, or 20 ms of small ones. The next report does wait for its batch.
 - Changes that Linux doesn't announce, such as a write through a hard link elsewhere, are found within a minute, even if the file keeps its size and time. So is the removal of a current summary's image or preview, which is then made again. If the system runs out of watches while the watcher runs, it looks for changes every 5 seconds.
 - A screen is only read again if one of its files has been touched, its regions have changed or its last look failed, however much else is being written. A change of mode, owner or links counts as a touch. On a disk that only keeps whole seconds, a file that was read within two seconds of a change is read once more. FAT doesn't record such touches, so there a change that keeps the size and the time is missed if Linux drops its events.
 - On a full or failing disk the watcher logs the failure, does the rest of its work and tries again every 5 seconds. A screen whose files fail leaves its group meanwhile, and is listed in status.txt. `--once` does the rest too, and exits with 1.

@@ -3,6 +3,7 @@
 // done/ when all its images are in place. So the next run finishes whatever a crash interrupts.
 import ./approving { Outcome }
 import ./clearing
+import ./digest { Digest }
 import ./records { Approval }
 import ./screens { Screens }
 import ./setbacks { Setbacks }
@@ -101,6 +102,8 @@ fn carry_out(
       setbacks.add(e)
       continue
     }
+
+    all.add_to_batch(approval.screen)
   }
 
   setbacks.fail_if_any()
@@ -147,6 +150,21 @@ pub fn accept_all(
   }
 
   unfinished
+}
+
+// The digests of the summaries that have been accepted, and aren't in done/ or refused/ yet.
+// What can't be read is left out, for `accept_all` to report.
+pub fn waiting(files: Workspace) -> Set<Digest> {
+  var ids = Set<Digest>()
+  for place in [Place.accepted, Place.accepting] {
+    names = files.names_in(place) catch _ { continue }
+    for name in names {
+      text = files.read_as_is(place.path(name)) catch _ { continue }
+      ids.add(digest.of(text))
+    }
+  }
+
+  ids
 }
 
 // What `accept_all` leaves in accepted/, with the reasons, unless it's still being written.

@@ -285,6 +285,45 @@ test "nor does it while it's open, or waits for an acceptance that's held up" wi
     team.remove(waiting)
     wait(2s)
     expect names_in("review") == [name] and not text_of("status.txt").contains("Waiting")
-    if take writer is some(file) { team.end_writing(file, "") }
+    main_host().run_function(() => { _ = writer.take() })
+  })
+}
+
+test "reports go on while screens arrive faster than they can be compared" with scenarios {
+  with_machine(() => {
+    _process = start_command("w")
+    wait(2s)
+    for turn in 0..30 {
+      if turn == 10 { arrive("z", "x") }
+      for n in 0..10 { change("{n}", ".", ".") }
+      wait(100ms)
+    }
+
+    expect team.groups() == "z"
+  })
+}
+
+test "a batch doesn't hide that the watches have run out, or the folder was moved" with scenarios {
+  with_one_group(name => {
+    process = start_command("w")
+    wait(2s)
+    deliver_batch(25)
+    wait(300ms)
+    if each(true, false) {
+      main_host().edit_disk(disk => disk.max_watches = 1)
+      arrive("ur/b", "y")
+      team.accept(name)
+      wait(500ms)
+      expect names_in("done") == [name]
+      wait(7s)
+      expect team.groups() == "ur/b"
+      expect process.stderr().count("can't watch") == 4  // Once a round, and not once a screen.
+    } else {
+      main_host().run_function(() => {
+        (io.rename("w", "away"), io.rename("away", "w")) catch e { panic("{e}") }
+      })
+
+      expect process.wait_for_exit(5s) == 1
+    }
   })
 }

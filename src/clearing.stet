@@ -107,6 +107,7 @@ fn take_out(files: Workspace, approval: Approval, edit all: Screens) -> Clearing
   files.root.rename(screenshot, aside) catch io.Error { reason: :missing, .. } {}
   if not is_clutter(files, approval, aside) { return :nothing_to_clear }
   files.root.rename(Place.clearing.path(id), Place.begun.path(mark_name(id)))
+  all.add_to_batch(approval.screen)
   :cleared
 }
 

@@ -1,5 +1,6 @@
 // These tests edit ignore.txt under the real main.
 import io
+import sim
 import server/scenarios { main_host, remove_file, start_command, wait }
 import ./main as program
 import ./team {
@@ -109,6 +110,7 @@ test "nor does another user's new file, before its first write" with scenarios {
 }
 
 test "a run that starts after the file was removed compares nothing by its regions" with scenarios {
+  sim.set_max_delay(0ms)  // The 700 ms allow for one wait of half a second, and not for slow calls.
   scenarios.run(program.main, autostart: false, () => {
     ignore(clock)
     run_once()

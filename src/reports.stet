@@ -2,6 +2,7 @@
 import io
 import system
 import ./acceptance
+import ./digest { Digest }
 import ./history { History }
 import ./records
 import ./screens { Standing }
@@ -21,16 +22,20 @@ fn with_reasons(listed: [(Text, Text)]) -> List<Text> {
 fn status(
   standing: Standing,
   summaries: [Summary],
+  waiting: Set<Digest>,
   holdup: io.Error?,
   passed_over: [(Text, Text)],
 ) -> Text {
-  largest_first = summaries.sorted_by(one => -one.members.size)
+  var to_review = List<Text>(), accepted = List<Text>()
+  for one in summaries.sorted_by(one => -one.members.size) {
+    line = "{one.name}  {summary.headline(one.members)}"
+    if waiting.has(one.id) { accepted.push(line) } else { to_review.push("review/{line}") }
+  }
+
   "{standing.changed.size} changed in {summaries.size.with_noun("group", "groups")}, "
     + "{standing.same_count} as approved, {standing.unstable.size} unstable\n"
-    + section(
-      "To review",
-      largest_first.map(one => "review/{one.name}  {summary.headline(one.members)}"),
-    )
+    + section("To review", to_review)
+    + section("Waiting to be approved", accepted)
     + section("Still being written", standing.waiting.map(screen => printable(screen)))
     + section("Can't be compared", with_reasons(standing.problems))
     + section("Check ignore.txt", standing.ignore_warnings)
@@ -45,15 +50,28 @@ fn unstable_line(screen: Str, past: History) -> Text {
   "{printable(screen)}: has switched between two appearances {past.flips} times\n"
 }
 
-// Returns false if the summary was already there.
-fn offer(files: Workspace, one: Summary) -> Bool {
+// The digests of the summaries that aren't in review/. Those that are waiting have been moved to
+// accepted/, and the others are to be written.
+data Absences { waiting: Set<Digest> = Set(), unwritten: Set<Digest> = Set() }
+
+// A summary may be moved at any time, so this looks in the order that it travels.
+fn absences(files: Workspace, summaries: [Summary]) -> Absences {
+  present = Set.of(files.names_in(:review))
+  absent = Set.of(summaries.filter(one => not present.has(one.name)).map(one => one.id))
+  if absent.is_empty() { return Absences {} }
+  waiting = acceptance.waiting(files)
+  Absences { waiting: absent.intersection(waiting), unwritten: absent.difference(waiting) }
+}
+
+// Returns whether it had to write the summary.
+fn offer(files: Workspace, one: Summary, absent: Absences) -> Bool {
   // The record comes first, since the summary may be accepted as soon as it appears.
   claim before Workspace.keep(_, place, _, text) {
     if place == :review { text == one.text and records.save(_, one) returned _ }
   }
 
   records.save(files, one)
-  if files.has(:review, one.name) { return false }
+  if not absent.unwritten.has(one.id) { return false }
   files.keep(:review, one.name, one.text)
   Log.line("{one.name}: {system.unquoted_line(summary.headline(one.members))}")
   true
@@ -69,9 +87,9 @@ fn withdraw_all_but(files: Workspace, summaries: [Summary]) {
 }
 
 // Returns how many screens are in the summaries that it had to write.
-fn offer_all(files: Workspace, summaries: [Summary]) -> Int {
+fn offer_all(files: Workspace, summaries: [Summary], absent: Absences) -> Int {
   claim if succeeds {
-    every one in summaries { offer(_, one) returned _ }
+    every one in summaries { offer(_, one, _) returned _ }
   }
 
   // A file that's already there isn't saved again, but the run that saved it may have been killed
@@ -81,10 +99,10 @@ fn offer_all(files: Workspace, summaries: [Summary]) -> Int {
   var setbacks = Setbacks(), written = 0
   for at, one in summaries {
     invariant if setbacks.failures.is_empty() {
-      every done in 0..at { offer(_, summaries[done]) returned _ }
+      every done in 0..at { offer(_, summaries[done], _) returned _ }
     }
 
-    is_new = offer(files, one) catch e {
+    is_new = offer(files, one, absent) catch e {
       setbacks.add(e)
       continue
     }
@@ -105,12 +123,17 @@ pub fn publish(
   holdup: io.Error?,
 ) -> Int {
   claim if succeeds {
-    every one in summaries { offer(_, one) returned _ }
+    every one in summaries { offer(_, one, _) returned _ }
   }
 
   var setbacks = Setbacks()
   files.root.make_folders(Place.accepted.folder) catch e { setbacks.add(e) }
-  written = offer_all(files, summaries) catch e {
+  absent = absences(files, summaries) catch e {
+    setbacks.add(e)
+    Absences {}
+  }
+
+  written = offer_all(files, summaries, absent) catch e {
     setbacks.add(e)
     0
   }
@@ -125,9 +148,8 @@ pub fn publish(
     []
   }
 
-  files.update("status.txt", status(standing, summaries, holdup, passed_over)) catch e {
-    setbacks.add(e)
-  }
+  text = status(standing, summaries, absent.waiting, holdup, passed_over)
+  files.update("status.txt", text) catch e { setbacks.add(e) }
 
   setbacks.fail_if_any()
   written

@@ -60,6 +60,9 @@ pub type Screens {
   unfinished: Set<Text> = Set(),
   // The screens that have to be compared again.
   pending: Set<Text> = Set(),
+  // Those that the next report waits for, last first. It doesn't wait for any that are marked
+  // meanwhile, or a long test run would put it off for ever.
+  pub readonly batch: List<Text> = [],
   // What the last survey couldn't see into, with the reasons.
   unlisted: List<(Text, Text)> = [],
   // The links that aren't named like screens. There may be screenshots behind them.
@@ -119,6 +122,18 @@ pub fn Screens.note_report(edit self, changed: [Member]) {
 // Has a screen compared again. Any other path is ignored.
 pub fn Screens.mark(edit self, path: Str) {
   if is_screen(path) { @pending.add(path) }
+}
+
+// For a screen that an acceptance has dealt with, or a report would offer its summary again.
+pub fn Screens.add_to_batch(edit self, screen: Str) {
+  @pending.add(screen)
+  @batch.push(screen)
+}
+
+pub fn Screens.begin_batch(edit self) {
+  claim every screen in @pending { @batch.has(screen) }
+
+  @batch = @pending.keys().sorted().reversed()
 }
 
 // Notes whether there's now a link at a path that isn't hidden. Returns true if that's news.
@@ -416,25 +431,34 @@ spec fn Screens.is_dealt_with(self, screen: Text) -> Bool {
     or (Screens.examine(screen: screen) failed _ and @findings.get(screen) is some(:problem(_)))
 }
 
-// A screen whose look fails has that as its finding, until the next survey marks it again. This
-// then fails too, but only after it has looked at the others.
-pub fn Screens.examine_pending(edit self, edit files: Workspace) {
-  // Only a cancel leaves a screen waiting for its look.
-  claim @pending.is_empty() or fails io.Error { reason: :canceled, .. }
+// Goes on with the batch, until it's over or a look ends after `pause_at`. A screen whose look
+// fails has that as its finding, until the next survey marks it again. This then fails too, but
+// only at the end.
+pub fn Screens.examine_batch(edit self, edit files: Workspace, pause_at: MonotonicTime) {
+  // No screen stops waiting, or leaves the batch while it waits, without its look.
   claim every screen in old @pending { @pending.has(screen) or @is_dealt_with(screen) }
+  claim every screen in old @batch { @batch.has(screen) or not @pending.has(screen) }
+  claim @batch.size < old @batch.size
+    or @batch.is_empty()
+    or fails io.Error { reason: :canceled, .. }
 
   var setbacks = Setbacks()
-  for screen in @pending.keys().sorted() {
+  while copy @batch.last() is some(screen) {
     invariant every other in old @pending { @pending.has(other) or @is_dealt_with(other) }
+    invariant every other in old @batch { @batch.has(other) or not @pending.has(other) }
 
     if not tasks.yield_now() { fail files.root.error("", :canceled) }
-    @examine(edit files, screen) catch e {
-      setbacks.add(e)
-      @forget(screen)
-      @findings[screen] = :problem(summary.printable("{e}"))
+    if @pending.has(screen) {
+      @examine(edit files, screen) catch e {
+        setbacks.add(e)
+        @forget(screen)
+        @findings[screen] = :problem(summary.printable("{e}"))
+      }
     }
 
     @pending.swap_remove(screen)
+    _ = @batch.pop()
+    if Clock.monotonic() >= pause_at { break }
   }
 
   setbacks.fail_if_any()

@@ -25,6 +25,10 @@ const gathering_time = 500ms
 // written.
 const pause_per_screen = 10ms
 
+// A batch stops for acceptances this often. That's after each screen of a phone's size, and since a
+// stop takes a millisecond, it's seldom enough not to slow a batch of tiny ones.
+const stretch_time = 20ms
+
 const recheck_interval = 1s
 const retry_interval = 5s
 const survey_interval = 1m
@@ -112,6 +116,9 @@ fn Watcher.notice(edit self, change: unix.Change) {
 }
 
 fn Watcher.report(edit self) {
+  // A batch is always finished first.
+  proved require @all.batch.is_empty()
+
   claim before reports.publish(_, standing, _, _) {
     last Screens.standing returned found and found == standing
   }
@@ -185,9 +192,8 @@ fn Watcher.read_ignore_file(edit self) {
   @all.follow(edited)
 }
 
-// Compares the screens that need it. Those that fail are left for the next survey.
-fn Watcher.compare(edit self) {
-  var setbacks = Setbacks()
+// Finds the screens that have to be compared.
+fn Watcher.begin_batch(edit self, edit setbacks: Setbacks) {
   is_survey_due = Clock.monotonic() >= @next_survey
   if is_survey_due or @ignore_file.is_due() {
     @read_ignore_file() catch e { setbacks.add(e) }
@@ -202,20 +208,27 @@ fn Watcher.compare(edit self) {
 
   @all.mark_newly_finished(@files)
   if @all.has_pending() { @plan_report() }
-  @all.examine_pending(edit @files) catch e { setbacks.add(e) }
-
-  if not setbacks.failures.is_empty() {
-    @next_survey = min(@next_survey, Clock.monotonic() + retry_interval)
-  }
-
-  setbacks.fail_if_any()
+  @all.begin_batch()
 }
 
 // Does all the work that's due. What fails is due again after `retry_interval`.
-fn Watcher.catch_up(edit self) -> Setbacks {
-  var setbacks = Setbacks()
+fn Watcher.catch_up(edit self, changes_so_far: fn() -> List<unix.Change>) -> Setbacks {
+  var setbacks = Setbacks(), looks = Setbacks()
   @accept() catch io.Error(e) { setbacks.add(e) }
-  @compare() catch e { setbacks.add(e) }
+  @begin_batch(edit looks)
+  while not @all.batch.is_empty() {
+    @all.examine_batch(edit @files, Clock.monotonic() + stretch_time) catch e { looks.add(e) }
+
+    // Only the events can say that another user is writing a summary or an approved image.
+    for change in changes_so_far() { @notice(change) }
+    @accept() catch io.Error(e) { setbacks.add(e) }
+  }
+
+  if looks.failures.first() is some(failure) {
+    setbacks.add(failure)
+    @next_survey = min(@next_survey, Clock.monotonic() + retry_interval)
+  }
+
   if @next_report is some(due) and Clock.monotonic() >= due {
     @report() catch e {
       setbacks.add(e)
@@ -228,6 +241,7 @@ fn Watcher.catch_up(edit self) -> Setbacks {
 
 // When to catch up again, if no event comes first.
 fn Watcher.next_wake(self) -> MonotonicTime {
+  if @all.has_pending() { return Clock.monotonic() }
   var wake = min(@next_survey, @next_report else @next_survey)
   if @holdup is some(holdup) { wake = min(wake, holdup.retry_at) }
   if @ignore_file.next_read is some(due) { wake = min(wake, due) }
@@ -235,13 +249,26 @@ fn Watcher.next_wake(self) -> MonotonicTime {
   if is_waiting { min(wake, Clock.monotonic() + recheck_interval) } else { wake }
 }
 
-pub fn Watcher.run_once(edit self) { @catch_up().fail_if_any() }
+pub fn Watcher.run_once(edit self) { @catch_up(() => []).fail_if_any() }
+
+// Doesn't wait. After a failure it leaves the watch to `wait_for_changes`, which reports that.
+fn changes_so_far(edit tree: file_watch.TreeWatch, edit has_failed: Bool) -> List<unix.Change> {
+  if has_failed { return [] }
+  changes = tasks.limit_waits(1ms, () => tree.next()) catch _ {
+    has_failed = true
+    tree.rescan()
+    none
+  }
+
+  changes else []
+}
 
 // While the watch fails, as it does when the system has none left for a new folder, frequent
 // surveys stand in for it.
 fn Watcher.wait_for_changes(edit self, edit tree: file_watch.TreeWatch) -> List<unix.Change> {
   time_left = max(@next_wake() - Clock.monotonic(), 1ms)
   changes = tasks.limit_waits(time_left, () => tree.next()) catch failure {
+    if failure.reason is :closed { return [unix.Change { id: -1, kind: :watch_ended }] }
     Log.line("can't watch {failure}, so looking for changes every {retry_interval}")
     @next_survey = min(@next_survey, Clock.monotonic() + retry_interval)
     _ = tasks.sleep(@next_wake() - Clock.monotonic())
@@ -258,7 +285,13 @@ pub fn Watcher.watch(edit self, top: Path) {
     "/.shotwatch", "/images", "/previews", "/outdated", "/done", "/refused", ".git",
   ])
   while not tasks.is_canceled() {
-    failures = @catch_up().failures catch io.Error(canceled) { [canceled] }
+    var has_failed = false
+    failures = @catch_up(
+      () => changes_so_far(edit tree, edit has_failed)
+    ).failures catch io.Error(canceled) {
+      [canceled]
+    }
+
     if tasks.is_canceled() { return }
     for failure in failures { Log.line("{failure}, so trying again in {retry_interval}") }
 

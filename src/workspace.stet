@@ -138,10 +138,13 @@ pub fn Workspace.is_being_written(self, path: Str) -> Bool {
     else (@unclosed.get(path) is some(written) and Clock.monotonic() - written < longest_pause)
 }
 
+// Reads what a file holds so far, even if somebody has it open for writing.
+pub fn Workspace.read_as_is(self, path: Str) -> List<u8> { @root.read(path, max_file_bytes) }
+
 fn Workspace.read_between_writes(self, path: Str) -> Contents {
   before = @look_up(path) else return :missing
   if @is_being_written(path) { return :unfinished }
-  contents = @root.read(path, max_file_bytes)
+  contents = @read_as_is(path)
 
   // A writer that came during the read either still has the file open, or has changed its stamp.
   if @is_being_written(path) or @look_up(path) != before { return :unfinished }
@@ -186,6 +189,12 @@ pub fn Workspace.read_finished(self, path: Str) -> Contents {
 pub fn Workspace.entries_in(self, place: Place) -> List<io.Entry> {
   entries = @root.list(place.folder) catch io.Error { reason: :missing, .. } { [] }
   entries.filter(entry => not is_hidden(entry.name))
+}
+
+// Their names alone, which can be listed even if one of them can't be looked up.
+pub fn Workspace.names_in(self, place: Place) -> List<Text> {
+  names = @root.list_names(place.folder) catch io.Error { reason: :missing, .. } { [] }
+  names.filter(name => not is_hidden(name))
 }
 
 // The names of the regular files among those.
