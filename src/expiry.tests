@@ -1,5 +1,9 @@
 // These tests run the real main on a disk that fills up, with files that are due to expire.
-import server/scenarios { run_command, set_disk_fault, start_command, wait, write_file }
+import file_details
+import io
+import sim
+import server/scenarios { main_host, run_command, set_disk_fault, start_command, wait, write_file }
+import ./digest
 import ./main as program
 import ./sketches { ppm_of }
 import ./team { accept, arrive, is_approved, names_in, set_approved, summary_with, text_of }
@@ -54,5 +58,158 @@ test "an acceptance that the full disk holds up stops that" with scenarios {
     expect run_command(once).exit_code == 1 and kept_files() == kept
     set_disk_fault(:ok)
     expect run_command(once).exit_code == 0 and is_approved("a", "1000")
+  })
+}
+
+// What can't be written during a run. A folder's subfolders still can.
+table Trouble | folder: Str? {
+  no_trouble  | none
+  full_disk   | none
+  top         | ""
+  memory      | ".shotwatch"
+  review      | "review"
+  outdated    | "outdated"
+}
+
+fn set_trouble(trouble: Trouble, is_on: Bool) {
+  if trouble == :full_disk {
+    set_disk_fault(if is_on { :full } else { :ok }, optional: true)
+  }
+
+  folder = trouble.folder else return
+  main_host().run_function(() => {
+    file_details.set_metadata(
+      io.Folder.open_to_edit("w"),
+      folder,
+      if is_on { 0o555 } else { 0o755 },
+    ) catch e {
+      panic("{e}")
+    }
+  })
+}
+
+type Picture = first | second | third
+
+data Run { picture: Picture, is_late: Bool, trouble: Trouble }
+
+// A summary that has been in review/.
+data Offered {
+  text: Text,
+  picture: Picture,
+  last_offered: Moment,
+  // When a run with no trouble first found it out of use.
+  unused_since: Moment? = none,
+}
+
+fn Picture.sketch(self) -> Text { "{Int(self) + 1}0" }
+
+// The files that accepting or viewing a summary takes.
+fn files_behind(text: Str) -> List<Text> {
+  named = text.words().filter(word => word.starts_with("images/") or word.starts_with("previews/"))
+  named.map(word => "{word}") + [".shotwatch/records/{digest.of(text)}.json"]
+}
+
+fn is_there(path: Str) -> Bool { scenarios.read_file_bytes("w/{path}") is not none }
+
+fn play(runs: [Run]) {
+  scenarios.run(program.main, autostart: false, () => {
+    set_approved("a", "00")
+    expect run_command(once).exit_code == 0
+    var offered = Map<Text, Offered>()
+    for run in runs {
+      arrive("a", run.picture.sketch())
+      wait(if run.is_late { 6s } else { 1s })
+      started = Clock.now()
+      for name in names_in("review") { offered[name].last_offered = started }
+
+      set_trouble(run.trouble, true)
+      _ = run_command(once)
+      set_trouble(run.trouble, false)
+      for name in names_in("review") {
+        picture = offered.get(name)?.picture else run.picture
+        offered[name] = Offered { text: text_of("review/{name}"), picture, last_offered: started }
+      }
+
+      for name in offered.keys() {
+        edit one = offered[name]
+        paths = files_behind(one.text)
+        if Clock.now() - one.last_offered <= 5s {
+          expect paths.all(path => is_there(path))
+          expect is_there("review/{name}") or is_there("outdated/{name}")
+        }
+
+        if one.picture == run.picture {
+          one.unused_since = none
+        } else if one.unused_since is some(since) {
+          if started - since > 5s and run.trouble != :outdated {
+            expect not (paths + ["outdated/{name}"]).any(path => is_there(path))
+          }
+        } else if run.trouble == :no_trouble {
+          one.unused_since = Clock.now()
+        }
+      }
+    }
+  })
+}
+
+test "whatever can't be written, a summary's files last their time, and no longer" (runs: [Run; 10])
+    with scenarios {
+  set_time_limit(120s)
+  play(runs)
+}
+
+// Generated runs seldom line up like these.
+test "they do if a summary returns, or stays in review/, while that can't be saved" with scenarios {
+  (one, other) = (each(Trouble.all), each(Trouble.all))
+  play([
+    Run { picture: :first, is_late: false, trouble: :no_trouble },
+    Run { picture: :second, is_late: false, trouble: :no_trouble },
+    Run { picture: :first, is_late: true, trouble: one },
+    Run { picture: :second, is_late: false, trouble: other },
+    Run { picture: :second, is_late: each(true, false), trouble: other },
+    Run { picture: :second, is_late: false, trouble: :no_trouble },
+    Run { picture: :second, is_late: true, trouble: :full_disk },
+  ])
+}
+
+test "a summary that's still being copied into accepted/, or was renamed in review/, keeps its files"
+    with scenarios {
+  with_five_summaries(names => {
+    text = text_of("outdated/{names[0]}")
+    (folder, written) = each(("review", text.size), ("accepted", 9))
+    writer = team.start_writing("{folder}/mine", text[..written])
+    if each(true, false) { set_disk_fault(:full) }
+    _ = run_command(once)
+    set_disk_fault(:ok)
+
+    team.end_writing(writer, text[written..])
+    if folder == "review" { accept("mine") }
+    expect run_command(once).exit_code == 0 and is_approved("a", "1000")
+  })
+}
+
+const most_operations = 500
+
+test "one that's accepted at any point of a run is either gone already, or is approved"
+    with scenarios {
+  set_time_limit(120s)
+  with_five_summaries(names => {
+    operation = each(1..=most_operations)
+    (_, was_accepted) = sim.pause_at_file_operation(
+      operation,
+      1m,
+      () => run_command(once),
+      _ => {
+        if not is_there("outdated/{names[0]}") { return false }
+        accept(names[0], from: "outdated")
+        true
+      },
+    )
+
+    // So no operation was left out.
+    if operation == most_operations { expect was_accepted is none }
+    if was_accepted == true {
+      expect run_command(once).exit_code == 0 and is_approved("a", "1000")
+    }
   })
 }
