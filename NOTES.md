@@ -52,6 +52,8 @@ None.
 - On a full or failing disk the watcher logs the failure, does the rest of its work and tries again every 5 seconds. A screen whose files fail leaves its group meanwhile, and is listed in status.txt. `--once` does the rest too, and exits with 1.
 - If an acceptance fails in that way, its other screens are approved, and status.txt names the file. Until that's mended, replaced or removed, later acceptances wait and nothing expires.
 - The watcher and `--once` both exit with 1 if another watcher has the folder, or a file in .shotwatch/ is damaged. The watcher also does if it can't start watching, or if its folder, or one above it, is moved or removed.
+- What's past its time is removed even while nothing can be written. A file that goes out of use meanwhile may expire late, since its time begins again at a restart until it can be saved.
+- Nothing expires while any summary waits in accepted/, even one that's still being written. Nor do the files of a summary that's in review/, even if it was renamed there or can't be moved to outdated/.
 - Only files that are named just as the watcher names its own are moved to outdated/ or expire.
 - done/, refused/ and approvals.log are never cleared out. A summary whose name is taken there gets a number in front, as in 2-ok.txt.
 - In ignore.txt, one or more spaces separate the fields, and a tab doesn't. A number has no plus sign, its leading zeros count among its nine digits, and -0 is 0. A pattern's case matters. A byte order mark is skipped, and bytes that aren't UTF-8 match the same bytes in a name.

@@ -160,7 +160,7 @@ pub fn waiting(files: Workspace) -> Set<Digest> {
     names = files.names_in(place) catch _ { continue }
     for name in names {
       text = files.read_as_is(place.path(name)) catch _ { continue }
-      ids.add(digest.of(text))
+      if not text.is_empty() { ids.add(digest.of(text)) }
     }
   }
 

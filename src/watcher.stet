@@ -7,7 +7,7 @@ import tasks
 import unix
 import ./acceptance
 import ./clearing
-import ./expiry
+import ./expiry { Clocks }
 import ./ignore_file { IgnoreFile }
 import ./ignore_list { IgnoreList }
 import ./memory { Memory }
@@ -42,7 +42,7 @@ pub type Watcher {
   keep_for: Duration,
   // Whether accepted screenshots are cleared out of incoming/.
   clears: Bool,
-  unused_since: Map<Text, Moment>,
+  clocks: Clocks,
   next_survey: MonotonicTime,
   // When to bring the reports up to date. It's none if they are.
   next_report: MonotonicTime?,
@@ -56,13 +56,14 @@ pub type Watcher {
 pub fn Watcher.open(top: Path, keep_for: Duration, clears: Bool) -> Watcher {
   files = Workspace.open(top)
   remembered = Memory.load(files)
+  clocks = Clocks.load(files, remembered.unused_since)
   now = Clock.monotonic()
   Watcher {
     files,
     all: Screens.new(remembered.ignoring, remembered.histories, remembered.comparisons),
     keep_for,
     clears,
-    unused_since: remembered.unused_since,
+    clocks,
     next_survey: now,
     next_report: now,
     paused_until: now,
@@ -72,10 +73,26 @@ pub fn Watcher.open(top: Path, keep_for: Duration, clears: Bool) -> Watcher {
 pub fn Watcher.remember(self) {
   Memory {
     histories: @all.histories,
-    unused_since: @unused_since,
+    unused_since: @clocks.unused_since,
     comparisons: @all.comparisons(),
     ignoring: @all.ignoring,
   }.save(@files)
+}
+
+fn Watcher.remember_use(edit self, used: Set<Text>) {
+  @clocks.stop(used)
+  @remember() catch e {
+    @clocks.note_unsaved(@files, used)
+    fail e
+  }
+
+  @clocks.note_saved(@files)
+}
+
+fn Watcher.expire(edit self, summaries: [Summary], current: Set<Text>) {
+  used = current.union(expiry.files_used_by_leftovers(@files, summaries))
+  @clocks.sweep(@files, used, @keep_for)
+  @remember_use(used)
 }
 
 fn Watcher.plan_report(edit self) {
@@ -143,20 +160,22 @@ fn Watcher.report(edit self) {
 
   // A file that's back in use loses its old clock before any summary relies on it.
   used = expiry.files_used_by(summaries)
-  @unused_since.retain((path, _) => not used.has(path))
   var setbacks = Setbacks()
-  @remember() catch e { setbacks.add(e) }
+  @remember_use(used) catch e { setbacks.add(e) }
 
-  written = reports.publish(@files, standing, summaries, @holdup?.failure)
+  written = reports.publish(@files, standing, summaries, @holdup?.failure) catch e {
+    setbacks.add(e)
+    0
+  }
+
   @paused_until = Clock.monotonic() + pause_per_screen * written
-  setbacks.fail_if_any()
 
   // An acceptance that's held up still needs its record and its images.
   if @holdup is none {
-    @unused_since = expiry.sweep(@files, used, @unused_since, @keep_for)
-    @remember()
+    @expire(summaries, used) catch e { setbacks.add(e) }
   }
 
+  setbacks.fail_if_any()
   @next_report = none
 }
 
