@@ -1,6 +1,7 @@
 // These tests run the real main while an acceptance can't be finished.
 import file_details
 import io
+import sim
 import server/scenarios { main_host, run_command, start_command, wait, write_file }
 import ./main as program
 import ./team { accept, change, log_entries, names_in, run_clearing, summary_with, text_of }
@@ -52,5 +53,106 @@ test "while done/ can't be written, status.txt names it, and the log gets no mor
     write_file("w/accepted/{name}", text_of("done/{name}"))
     if is_watching { wait(2s) } else { run_clearing() }
     expect log_entries() == cleared + ["already approved en/a.ppm", "already approved ur/a.ppm"]
+  })
+}
+
+// What can't be changed during a run.
+table Obstacle | path: Str {
+  done         | "done"
+  refused      | "refused"
+  log          | "approvals.log"
+  accepting    | ".shotwatch/accepting"
+  begun        | ".shotwatch/begun"
+}
+
+data Try { obstacles: [Obstacle?; 2], clears: Bool, rotates_log: Bool }
+
+// What each line is about, which is a screen or the refused file.
+fn subjects(entries: [Text]) -> List<Text> {
+  entries
+    .map(entry => "{entry.words().first_where(word => word.contains(".ppm")) else "junk"}")
+    .map(word => "{word.trim_suffix(":")}")
+}
+
+test "however many runs it takes, and whatever stops them, each screen gets one line" (
+  tries: [Try; 5],
+) with scenarios {
+  set_time_limit(120s)
+  with_acceptance(name => {
+    write_file("w/accepted/junk", "junk")
+    write_file("w/approvals.log", "")
+    var entries = List<Text>()
+    for one in tries {
+      obstacles = one.obstacles.filter_map(obstacle => obstacle)
+      for obstacle in obstacles { set_mode(obstacle.path, 0o555) }
+      _ = run_command(if one.clears { "w --once --clear" } else { "w --once" })
+      for obstacle in obstacles { set_mode(obstacle.path, 0o755) }
+
+      // status.txt only blames what's at fault.
+      expect holdup() == "" or obstacles.any(obstacle => holdup().contains("w/{obstacle.path}"))
+      if one.rotates_log {
+        entries.append(log_entries())
+        write_file("w/approvals.log", "")
+      }
+    }
+
+    run_clearing()
+    entries.append(log_entries())
+    expect subjects(entries) == ["en/a.ppm", "ur/a.ppm", "junk"]
+    expect names_in("done") == [name] and names_in("refused") == ["junk"]
+    expect entries[0].ends_with(": cleared from incoming/") == names_in("incoming/en").is_empty()
+  })
+}
+
+type Mishap = failure | stop | kill | power_cut
+
+const most_operations = 900
+
+test "a mishap at any call loses no line, and only a kill or a power cut repeats one"
+    with scenarios {
+  set_time_limit(240s)
+  scenarios.run(program.main, autostart: false, () => {
+    change("a", "0", "9")
+    team.run_once()
+    accept(summary_with("a"))
+    set_mode("done", 0o555)
+    (mishap, operation) = (each(Mishap.all), each(1..=most_operations))
+    if mishap == :failure {
+      main_host().edit_disk(disk => disk.failing_calls = [operation])
+    }
+
+    process = start_command("w --once")
+    (_, came) = sim.pause_at_file_operation(
+      operation,
+      1m,
+      () => process.wait_for_exit(2m),
+      _ => {
+        match mishap {
+          :failure => {}
+          :stop => process.signal(:term)
+          :kill => process.signal(:kill)
+          :power_cut => scenarios.power_loss()
+        }
+      },
+    )
+
+    if operation == most_operations { expect came is none }  // So no operation was left out.
+    main_host().edit_disk(disk => disk.failing_calls = [])
+    set_mode("done", 0o755)
+    team.run_once()
+    scenarios.power_loss()
+    lines = text_of("approvals.log").count("approved a.ppm\n")
+    expect lines == 1 or (lines == 2 and mishap is :kill | :power_cut)
+  })
+}
+
+test "a summary that can't be withdrawn blames the folder that's at fault" with scenarios {
+  scenarios.run(program.main, autostart: false, () => {
+    change("a", "0", "9")
+    team.run_once()
+    team.arrive("a", "0")
+    folder = each("review", "outdated")
+    set_mode(folder, 0o555)
+    expect run_command("w --once").stderr.starts_with("shotwatch: \"w/{folder}/")
   })
 }
