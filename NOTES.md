@@ -50,7 +50,8 @@ None.
 - Changes that Linux doesn't announce, such as a write through a hard link elsewhere, are found within a minute, even if the file keeps its size and time. So is the removal of a current summary's image or preview, which is then made again. If the system runs out of watches while the watcher runs, it looks for changes every 5 seconds.
 - A screen is only read again if one of its files has been touched, its regions have changed or its last look failed, however much else is being written. A change of mode, owner or links counts as a touch. On a disk that only keeps whole seconds, a file that was read within two seconds of a change is read once more. FAT doesn't record such touches, so there a change that keeps the size and the time is missed if Linux drops its events.
 - On a full or failing disk the watcher logs the failure, does the rest of its work and tries again every 5 seconds. A screen whose files fail leaves its group meanwhile, and is listed in status.txt. `--once` does the rest too, and exits with 1.
-- If an acceptance fails in that way, its other screens are approved, and status.txt names the file. Until that's mended, replaced or removed, later acceptances wait and nothing expires.
+- Each screen has one line in approvals.log for each acceptance, however many tries or runs that takes. A kill or a power cut may repeat a line, but never loses one. Once the lines are written nothing more is approved or cleared, and the summary only has to be moved.
+- If an acceptance fails on a full or failing disk, its other screens are approved, and status.txt names the file, or the folder that the summary can't be moved to, such as done/. Until that's mended, replaced or removed, later acceptances wait and nothing expires.
 - The watcher and `--once` both exit with 1 if another watcher has the folder, or a file in .shotwatch/ is damaged. The watcher also does if it can't start watching, or if its folder, or one above it, is moved or removed.
 - What's past its time is removed even while nothing can be written. A file that goes out of use meanwhile may expire late, since its time begins again at a restart until it can be saved.
 - Nothing expires while any summary waits in accepted/, even one that's still being written. Nor do the files of a summary that's in review/, even if it was renamed there or can't be moved to outdated/.
@@ -65,6 +66,6 @@ None.
 - A newer screenshot only leaves a summary as it is if the last report had its screen in review. So a screen that was reported as gone, unstable or unusable comes back with its current screenshot. A copy in images/ that's damaged counts as lost. A lost preview is drawn again from the copy.
 - `--clear` only removes a screenshot while both it and its approved image are the exact file that was accepted, and neither is open for writing (rules 3 and 4). Otherwise there's nothing to clear. If the program may not read one of them, it "couldn't be cleared".
 - A newer screenshot that differs from the accepted one only in its regions stays under `--clear`, since there's no copy of it. It counts as approved.
-- Screenshots are cleared once all of a summary's approvals are over, so an acceptance that's held up by one of those clears nothing yet, and the run that finishes it has to have `--clear`. One that's held up only by done/ or approvals.log may have cleared its screenshots already. It clears each screen once, and the log says so even after a restart. A screenshot that couldn't be cleared isn't tried again once the summary is in done/.
+- Screenshots are cleared once all of a summary's approvals are over, so an acceptance that's held up by one of those clears nothing yet, and the run that logs it has to have `--clear`. One that's held up only by done/ or approvals.log may have cleared its screenshots already. It clears each screen once, and the log says so even after a restart. A screenshot that couldn't be cleared isn't tried again once the log has said so.
 - A screenshot that's cleared before it was compared still counts toward alternation (rule 6).
 - A screenshot is moved to .shotwatch/clearing/ for a last check, and a newer one that was caught is put back, unless yet another has taken its name. After a crash the next run does that, even without `--clear`, which only adds a file to incoming/. If it can't be put back, that's a failure like any other, so `--once` exits with 1 (rule 3).

@@ -1,6 +1,7 @@
 // Carries out the summaries that reviewers have moved into accepted/. Each is first moved out of
 // their reach, so that another of the same name can't be mistaken for it, and it only moves on to
 // done/ when all its images are in place. So the next run finishes whatever a crash interrupts.
+import ./approvals_log
 import ./approving { Outcome }
 import ./clearing
 import ./digest { Digest }
@@ -26,15 +27,18 @@ fn log_entry(screen: Str, outcome: Outcome) -> Text {
   }
 }
 
-fn finish(files: Workspace, name: Str, entries: [Text], place: Place) {
-  prefix = "{Clock.now()} {printable(name)}"
-  files.root.append_lines("approvals.log", entries.map(entry => "{prefix}: {entry}\n").join(""))
-  files.move(name, :accepting, place)
+// Moves on a summary whose lines are in the log.
+fn finish(files: Workspace, name: Str, end: Place) {
+  files.move(name, :accepting, end) catch e {
+    approvals_log.mark_as_added(files, name, end) catch _ {}  // The log's end shows it meanwhile.
+    fail e
+  }
 }
 
 fn refuse(files: Workspace, name: Str, reason: Str) {
-  finish(files, name, ["refused: {reason}"], :refused)
+  approvals_log.add(files, name, :refused, ["refused: {reason}"])
   Log.line("{name}: refused, see approvals.log")
+  finish(files, name, :refused)
 }
 
 fn is_approved(outcome: Outcome) -> Bool { outcome is :approved | :already_approved }
@@ -57,13 +61,28 @@ fn carry_out(
     last records.find returned some(approvals) and approvals.has(approval)
   }
 
-  // The summary only goes to done/ once each of those is over, in this try or an earlier one.
-  claim before Workspace.move(_, _, _, to) {
-    if to == :done {
-      last records.find returned some(approvals) and every approval in approvals {
-        (old progress).has(approval) or approving.approve(_, approval) returned _
-      }
+  // The summary is only logged as done once each of those is over, in this try or an earlier one.
+  claim before approvals_log.add(_, _, end, entries) {
+    if end == :done {
+      last records.find returned some(approvals)
+        and entries.size == approvals.size
+        and every approval in approvals {
+          (old progress).has(approval) or approving.approve(_, approval) returned _
+        }
     }
+  }
+
+  // It only goes to done/ or refused/ once it's logged as that, and isn't logged if it has been.
+  claim before Workspace.move(_, moved, _, to) {
+    to == :accepted
+      or approvals_log.add(_, moved, to, _) returned _
+      or approvals_log.has_lines(_, moved, to) returned true
+  }
+
+  claim before approvals_log.add(_, logged, _, _) {
+    approvals_log.add never called
+      and approvals_log.has_lines(_, logged, :done) returned false
+      and approvals_log.has_lines(_, logged, :refused) returned false
   }
 
   // Clearing only begins once every approval is over, and only reaches this summary's screens.
@@ -77,6 +96,10 @@ fn carry_out(
     (old progress).get(cleared) is some(:approved | :already_approved)
       or approving.approve(_, cleared) returned :approved | :already_approved
   }
+
+  // Nothing more is done to its screens after that, or the log would no longer be true.
+  if approvals_log.has_lines(files, name, :done) { return finish(files, name, :done) }
+  if approvals_log.has_lines(files, name, :refused) { return finish(files, name, :refused) }
 
   text = match take files.read_finished(Place.accepting.path(name)) {
     :whole(contents) => contents
@@ -121,8 +144,9 @@ fn carry_out(
   }
 
   approved_count = approvals.count(approval => is_approved(progress[approval]))
-  finish(files, name, entries, :done)
+  approvals_log.add(files, name, :done, entries)
   Log.line("{name}: approved {approved_count} of {approvals.size}")
+  finish(files, name, :done)
 }
 
 // The first summary of a screen wins, so those after one that fails have to wait for it.

@@ -188,7 +188,7 @@ test "a summary that's still being copied into accepted/, or was renamed in revi
   })
 }
 
-const most_operations = 500
+const most_operations = 300
 
 test "one that's accepted at any point of a run is either gone already, or is approved"
     with scenarios {

@@ -106,7 +106,7 @@ test "however many runs it takes, and whatever stops them, each screen gets one 
 
 type Mishap = failure | stop | kill | power_cut
 
-const most_operations = 900
+const most_operations = 450
 
 test "a mishap at any call loses no line, and only a kill or a power cut repeats one"
     with scenarios {

@@ -315,7 +315,7 @@ pub fn Watcher.watch(edit self, top: Path) {
     for failure in failures { Log.line("{failure}, so trying again in {retry_interval}") }
 
     // The watch doesn't always say so. If the disk fails, the next round asks again.
-    has_left = @files.has_left(top) catch e { e.reason is :missing | :not_folder }
+    has_left = @files.has_left() catch e { e.reason is :missing | :not_folder }
     if has_left { fail io.error(top, :missing) }
 
     changes = @wait_for_changes(edit tree)

@@ -4,7 +4,7 @@ import file_changes
 import file_details
 import io
 import system
-import unix
+import unix { FileInfo }
 import ./stamp { Stamp }
 
 pub table Place | folder: Str {
@@ -58,6 +58,7 @@ pub data InUse {}
 
 pub type Workspace {
   pub readonly root: io.Folder,
+  top: Path,
   lock: io.Lock,
   // The files that the watch has seen written to, and hasn't seen closed, with when it last did.
   unclosed: Map<Text, MonotonicTime> = Map(),
@@ -85,12 +86,12 @@ pub fn Workspace.open(top: Path) -> Workspace {
   for place in Place.all { root.make_folders(place.folder) }
   for place in [Place.review, Place.images, Place.previews] { remove_temps(top, place) }
 
-  Workspace { root, lock }
+  Workspace { root, top, lock }
 }
 
 // Whether the path has stopped leading to this folder, as it does when one above it is moved.
-pub fn Workspace.has_left(self, top: Path) -> Bool {
-  (some(there), some(ours)) = (io.stat(top), @root.stat()) else return true
+pub fn Workspace.has_left(self) -> Bool {
+  (some(there), some(ours)) = (io.stat(@top), @root.stat()) else return true
   not there.is_same_file(ours)
 }
 
@@ -271,6 +272,17 @@ fn Workspace.free_name(self, place: Place, name: Str) -> Text {
   free
 }
 
+fn Workspace.is_read_only(self, place: Place) -> Bool {
+  folder = @top.inside(place.folder) else panic("every place is inside the folder")
+  FileInfo.check_access(folder, :write) is :failed(:denied | :read_only)
+}
+
+// A rename's failure names the file, even if the trouble is where it's going. Nobody else has any
+// business in accepting/, so a file that has got there is seldom the cause.
+fn Workspace.is_target_at_fault(self, from: Place, to: Place) -> Bool {
+  @is_read_only(to) or (from == :accepting and not @is_read_only(from))
+}
+
 // Does nothing if the file is gone, since a reviewer may have moved it first.
 pub fn Workspace.move(self, name: Str, from: Place, to: Place) {
   claim before io.Folder.rename(_, source, target, _, _) {
@@ -286,7 +298,10 @@ pub fn Workspace.move(self, name: Str, from: Place, to: Place) {
 
   // In outdated/ a name stands for its text, and only one summary is ever being accepted.
   new_name: Text = if to is :outdated | :accepting { name } else { @free_name(to, name) }
-  @root.rename(from.path(name), to.path(new_name)) catch io.Error { reason: :missing, .. } {}
+  @root.rename(from.path(name), to.path(new_name)) catch e {
+    if e.reason is :missing { return }
+    fail if @is_target_at_fault(from, to) { @root.error(to.path(""), e.reason) } else { e }
+  }
 }
 
 // Leaves the file alone if it wouldn't change, so that its time says when it last did.
