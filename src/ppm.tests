@@ -50,3 +50,18 @@ test "any spaces and comments may part the fields of a header" {
 
 // Readers disagree on where the pixels would begin.
 expect decode("P6 1 1 255#\nab") fails :bad_number
+
+test "nothing else parts them, and none of the gaps can be left out" {
+  (magic, pixels) = each(("P6", "abc"), ("P3", "97 98 99\n"))
+  fields: List<Text> = [magic, "1", "1", "255", pixels]
+  at = each(1..fields.size)
+  var gaps: List<List<u8>> = [[]]
+  for byte in 0..=255 {
+    if u8(byte) is not ' ' | '\t' | '\n' | '\r' | 12 | '#' { gaps.push([u8(byte)]) }
+  }
+
+  for gap in gaps {
+    file = concat([fields[..at].join(" "), gap, fields[at..].join(" ")])
+    if at == 1 { expect decode(file) fails :not_ppm } else { expect decode(file) fails _ }
+  }
+}
