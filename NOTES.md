@@ -34,7 +34,7 @@ None.
 - A screen with no approved image is new. New screens share a group only if they look the same, and resized ones only if both their old and their new images do. That goes by all the pixels of the images in the summary, ignored or not.
 - An approved image with no screenshot is left alone, and isn't reported.
 - Files that don't end in .ppm, and paths with a name that begins with a dot, are ignored. But each link below incoming/ that isn't hidden has one line under "Can't be compared", whatever it's named and wherever it leads. No link is followed, and one in place of an approved image is listed there too. These lines change neither the counts nor the exit code.
-- A P3 file has to have a space or a newline after its last number, or it counts as cut short.
+- White space or a comment has to follow P3 or P6, or the file isn't a PPM image. A P3 file has to have a space or a newline after its last number, or it counts as cut short.
 - A file is finished when it has all its pixels and nobody has it open for writing. While a screenshot is open for writing, its screen stays in its group and is counted as before, across a stop, a kill or `--once` too. It leaves if its approved image is replaced or removed, or its regions change, even while nothing is running. A release before this rule saved no comparisons, so the first run after an upgrade can't keep a screen that's open then.
 - A summary's text never changes, and its name comes from that text. It can be renamed or copied. One that's taken out of review/ without being accepted comes back, since there's no way to reject a change but to fix the app. One that's waiting in accepted/, under any name, doesn't. Its group is still counted, and status.txt lists it under "Waiting to be approved".
 - "Exact" means the file's bytes. So an approved image that's saved again with the same pixels and another header counts as replaced.

@@ -19,11 +19,13 @@ fn Reader.skip_spaces_and_comments(edit self) {
   }
 }
 
+fn is_gap(byte: u8) -> Bool { byte.is_space() or byte == '#' }
+
 // A space or a comment has to follow the number. Otherwise the file could be a longer one that was
 // cut off in the middle of it.
 fn Reader.number(edit self) -> Int {
   @skip_spaces_and_comments()
-  end = @rest.find_where(byte => byte.is_space() or byte == '#') else fail Flaw.cut_short
+  end = @rest.find_where(byte => is_gap(byte)) else fail Flaw.cut_short
   number = @rest[..end].parse_digits(10) else fail Flaw.bad_number
   @rest = @rest[end..]
   number
@@ -66,6 +68,7 @@ pub fn decode(file: [u8]) -> Image {
   if file.size < 2 { fail Flaw.cut_short }
   is_binary = file.starts_with("P6")
   if not is_binary and not file.starts_with("P3") { fail Flaw.not_ppm }
+  if file.get(2) is some(next) and not is_gap(next) { fail Flaw.not_ppm }
 
   var reader = Reader { rest: file[2..] }
   width = reader.dimension()
