@@ -97,7 +97,7 @@ fn carry_out(
       or approving.approve(_, cleared) returned :approved | :already_approved
   }
 
-  // Nothing more is done to its screens after that, or the log would no longer be true.
+  // Once it's logged, nothing more is done to its screens, or the log would no longer be true.
   if approvals_log.has_lines(files, name, :done) { return finish(files, name, :done) }
   if approvals_log.has_lines(files, name, :refused) { return finish(files, name, :refused) }
 

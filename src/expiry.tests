@@ -1,8 +1,6 @@
 // These tests run the real main on a disk that fills up, with files that are due to expire.
-import file_details
-import io
 import sim
-import server/scenarios { main_host, run_command, set_disk_fault, start_command, wait, write_file }
+import server/scenarios { run_command, set_disk_fault, start_command, wait, write_file }
 import ./digest
 import ./main as program
 import ./sketches { ppm_of }
@@ -76,16 +74,9 @@ fn set_trouble(trouble: Trouble, is_on: Bool) {
     set_disk_fault(if is_on { :full } else { :ok }, optional: true)
   }
 
-  folder = trouble.folder else return
-  main_host().run_function(() => {
-    file_details.set_metadata(
-      io.Folder.open_to_edit("w"),
-      folder,
-      if is_on { 0o555 } else { 0o755 },
-    ) catch e {
-      panic("{e}")
-    }
-  })
+  if trouble.folder is some(folder) {
+    team.set_mode(folder, if is_on { 0o555 } else { 0o755 })
+  }
 }
 
 type Picture = first | second | third

@@ -1,15 +1,9 @@
 // These tests run the real main while an acceptance can't be finished.
-import file_details
-import io
 import sim
 import server/scenarios { main_host, run_command, start_command, wait, write_file }
 import ./main as program
-import ./team { accept, change, log_entries, names_in, run_clearing, summary_with, text_of }
-
-fn set_mode(path: Str, mode: Int) {
-  main_host().run_function(() => {
-    file_details.set_metadata(io.Folder.open_to_edit("w"), path, mode) catch e { panic("{e}") }
-  })
+import ./team {
+  accept, change, log_entries, names_in, run_clearing, set_mode, summary_with, text_of,
 }
 
 // Passes on the name of the two screens' summary, which is in accepted/.

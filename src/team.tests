@@ -74,6 +74,12 @@ pub fn make_folder(path: Str) {
   })
 }
 
+pub fn set_mode(path: Str, mode: Int) {
+  main_host().run_function(() => {
+    file_details.set_metadata(io.Folder.open_to_edit("w"), path, mode) catch e { panic("{e}") }
+  })
+}
+
 pub fn remove(path: Str) {
   main_host().run_function(() => {
     io.Folder.open_to_edit("w").remove_tree(path) catch e { panic("{e}") }

@@ -287,6 +287,7 @@ fn changes_so_far(edit tree: file_watch.TreeWatch, edit has_failed: Bool) -> Lis
 fn Watcher.wait_for_changes(edit self, edit tree: file_watch.TreeWatch) -> List<unix.Change> {
   time_left = max(@next_wake() - Clock.monotonic(), 1ms)
   changes = tasks.limit_waits(time_left, () => tree.next()) catch failure {
+    // The watch ended during a batch.
     if failure.reason is :closed { return [unix.Change { id: -1, kind: :watch_ended }] }
     Log.line("can't watch {failure}, so looking for changes every {retry_interval}")
     @next_survey = min(@next_survey, Clock.monotonic() + retry_interval)
@@ -305,9 +306,9 @@ pub fn Watcher.watch(edit self, top: Path) {
   ])
   while not tasks.is_canceled() {
     var has_failed = false
-    failures = @catch_up(
-      () => changes_so_far(edit tree, edit has_failed)
-    ).failures catch io.Error(canceled) {
+    failures = {
+      @catch_up(() => changes_so_far(edit tree, edit has_failed)).failures
+    } catch io.Error(canceled) {
       [canceled]
     }
 

@@ -1,6 +1,6 @@
 #!/usr/bin/env python3
 # Runs the built watcher on phone-sized screens while a test run keeps the folder busy.
-# With --full it has the ticket's 600 screens and its times, which takes some five minutes.
+# With --full it has the ticket's 600 screens and its times, which takes some three minutes.
 import contextlib, glob, os, subprocess, sys, threading, time
 
 is_full = "--full" in sys.argv
@@ -145,5 +145,6 @@ with running("batch", "--clear") as watcher:
     accept("batch")
     last = "0 changed in 0 groups, %d as approved, 0 unstable\n" % count
     wait_for("compared in one batch", 300, lambda: status("batch") == last)
+    assert images_read(watcher) < 2 * count + 1
     assert not os.listdir("batch/review") and not os.listdir("batch/outdated")
     assert text_of("batch.log").count("1 screen: a new 4x1 image") == 1
