@@ -327,3 +327,23 @@ test "a batch doesn't hide that the watches have run out, or the folder was move
     }
   })
 }
+
+test "a folder that's moved in just as a survey begins is only read once" with scenarios {
+  with_machine(() => {
+    team.make_folder("incoming")
+    deliver_batch(2)
+    team.rename("incoming/en", "en")
+    _process = start_command("w")
+    (_, came) = sim.pause_at_file_operation(
+      each(1..=200),
+      1m,
+      () => wait(2s),
+      _ => { team.rename("en", "incoming/en") },
+    )
+
+    if came is none { return }
+    wait(2s)
+    expect Machine.reads.count(path => path == "incoming/en/0.ppm") == 1
+    expect text_of("status.txt").contains("2 as approved")
+  })
+}

@@ -123,7 +123,8 @@ fn Watcher.notice(edit self, change: unix.Change) {
   (folder, below) = path.cut('/')
   if folder == Place.review.folder or folder == Place.accepted.folder { @plan_report() }
   if folder == Place.incoming.folder or folder == Place.approved.folder {
-    if below is some(name) and not change.is_folder {
+    // What's listed in a folder that has arrived may have been compared already, after a survey.
+    if below is some(name) and not change.is_folder and not change.was_listed {
       @all.mark(name)
       if folder == Place.incoming.folder { @check_for_link(name) }
     } else {
