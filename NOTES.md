@@ -4,9 +4,9 @@
 None.
 
 ## Rules that must always hold
-1. Accepting a summary approves the exact images that it described, and nothing else, whatever has arrived since.
+1. Accepting a summary approves the exact images that it described, and nothing else, whatever has arrived since, even in the middle of a batch of comparisons.
 2. Screens share a group only if their changed pixels match exactly, and screens with the same patch do share one, wherever it is.
-3. No change goes unseen: a finished screenshot that differs from its approved image outside its regions is in a group, or is listed as unstable.
+3. No change goes unseen, however busy the folder is: a finished screenshot that differs from its approved image outside its regions is in a group, or is listed as unstable.
 4. A comparison with an approved image that has been replaced is redone, and accepting it never overwrites the replacement.
 5. A half-written image is never compared or approved.
 6. A screen that keeps alternating between two appearances is listed as unstable, and is in no group.
@@ -21,6 +21,7 @@ None.
 13. No comparison outlasts the regions that it used.
 14. Without `--clear`, the program never changes or removes a file in incoming/.
 15. `--clear` never changes what an acceptance approves.
+16. Nothing expires before its time, or while a summary in review/ or a waiting acceptance needs it.
 
 ## Other rules
 - If an approved image is replaced after a summary was written, accepting the summary skips that screen, since the reviewer never saw that comparison. The group's other screens are approved.
@@ -46,7 +47,7 @@ None.
 - A group's preview is drawn from the first screen that had its change, so the pixels around the patch may be another screen's. That of a resized screen has only the new image if the two side by side would be over nine tenths background.
 - An unstable screen is listed even while it looks as approved or can't be compared, but not while it has no screenshot. It goes back into review when a third appearance arrives, or five screenshots in a row look the same, and is unstable again if it then switches back. A summary from before it became unstable can still be accepted.
 - A screenshot that looks like the last counts as another if it's a new file or has a new time, so `touch` counts. One that's overwritten before the watcher reads it doesn't count toward alternation. A kill or a power cut forgets the arrivals since the last report.
-- Reports follow a change by half a second. After summaries are written, the next report also waits 10 ms for each screen in them. Acceptances don't wait for that. Nor do they wait for a batch of comparisons, under `--once` too, but just for the screen that's being compared, or 20 ms of small ones. The next report does wait for its batch.
+- Reports follow a change by half a second. After summaries are written, the next report also waits 10 ms for each screen in them. Acceptances don't wait for that. Nor do they wait for a batch of comparisons, under `--once` too, but just for the screen that's being compared, or 20 ms of small ones, or a report that's being written. The next report does wait for its batch.
 - Changes that Linux doesn't announce, such as a write through a hard link elsewhere, are found within a minute, even if the file keeps its size and time. So is the removal of a current summary's image or preview, which is then made again. If the system runs out of watches while the watcher runs, it looks for changes every 5 seconds.
 - A screen is only read again if one of its files has been touched, its regions have changed or its last look failed, however much else is being written. A change of mode, owner or links counts as a touch. On a disk that only keeps whole seconds, a file that was read within two seconds of a change is read once more. FAT doesn't record such touches, so there a change that keeps the size and the time is missed if Linux drops its events.
 - On a full or failing disk the watcher logs the failure, does the rest of its work and tries again every 5 seconds. A screen whose files fail leaves its group meanwhile, and is listed in status.txt. `--once` does the rest too, and exits with 1.

@@ -1,4 +1,5 @@
 # Reviews
+Two of these bugs are still open: the first review's 3 and the second's 5. The first's 4 and the second's 2 are now rules in NOTES.md, as is the answer about `--clear` and clocks. The other bugs are mended.
 
 ## 2027-01-08, at a2d2668
 Four small bugs. None of them loses an image or approves a wrong one. [9 0 0 0] is a 4x1 image of greys, as in TICKET.md, and each approved image is [0 0 0 0].
