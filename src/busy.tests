@@ -9,7 +9,10 @@ import server/scenarios { HostProcess, main_host, start_command, wait }
 import ./digest
 import ./main as program
 import ./sketches { ppm_of }
-import ./team { arrive, change, names_in, set_approved, summary_with, text_of }
+import ./team {
+  arrive, change, groups, make_folder, names_in, remove, rename, summary_with, text_of,
+  with_tool_as,
+}
 
 port Machine {
   note_read(path: Str)
@@ -64,7 +67,7 @@ fn main_on_busy_machine() -> u8 {
   with Fs = SlowDisk {}, Watch = FloodedWatch {} { program.main() }
 }
 
-fn with_machine(scene: fn()) { scenarios.run(main_on_busy_machine, autostart: false, scene) }
+fn with_machine(scene: fn()) { with_tool_as(main_on_busy_machine, scene) }
 
 type Screen = a | b | c
 type Side = incoming | approved

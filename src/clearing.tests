@@ -1,5 +1,4 @@
 // These tests run the real main with --clear, on a simulated machine.
-import file_details
 import sim
 import system { At }
 import tasks
@@ -7,13 +6,9 @@ import server/scenarios { main_host, remove_file, run_command, start_command, wa
 import ./main as program
 import ./sketches { ppm_of }
 import ./team {
-  accept, arrive, change, groups, is_approved, names_in, run_clearing, set_approved, summary_with,
-  log_entries, text_of,
+  accept, arrive, change, counts, groups, is_approved, log_entries, names_in, remove, rename,
+  run_clearing, set_approved, set_mode, summary_with, text_of, with_tool, with_tool_as,
 }
-
-fn with_tool(scene: fn()) { scenarios.run(program.main, autostart: false, scene) }
-
-fn counts() -> Text { text_of("status.txt").lines()[0] }
 
 fn has_screenshot(screen: Str, picture: Str) -> Bool {
   text_of("incoming/{screen}.ppm") == ppm_of(picture)
@@ -120,15 +115,11 @@ test "a refused summary clears nothing" with scenarios {
   })
 }
 
-fn set_mode(path: Path, mode: Int) {
-  main_host().run_function(() => file_details.chmod(path, mode) catch e { panic("{e}") })
-}
-
 test "a screenshot in a read-only folder stays, and holds up nothing" with scenarios {
   with_tool(() => {
     change("en/a", "0000", "9000")
     change("ur/a", "0000", "0009")
-    set_mode("w/incoming/en", 0o555)
+    set_mode("incoming/en", 0o555)
     run_clearing()
     name = summary_with("en/a")
     accept(name)
@@ -147,7 +138,7 @@ test "a read-only screenshot is cleared, but one that can't be read isn't" with 
   with_tool(() => {
     accept_one_screen()
     (mode, ending, left) = each((0o444, "cleared", 0), (0, "couldn't be cleared", 1))
-    set_mode("w/incoming/ur/a.ppm", mode)
+    set_mode("incoming/ur/a.ppm", mode)
     run_clearing()
     expect log_entries() == ["approved ur/a.ppm: {ending} from incoming/"]
     expect names_in("incoming/ur").size == left
@@ -308,7 +299,7 @@ fn clear_until_any_mishap() -> Mishap {
 test "a screenshot that's caught aside comes back after any mishap, even without --clear"
     with scenarios {
   set_time_limit(240s)
-  scenarios.run(main_against_rival, autostart: false, () => {
+  with_tool_as(main_against_rival, () => {
     accept_one_screen()
     write_file("w/new", ppm_of("97"))
     _ = clear_until_any_mishap()
@@ -343,16 +334,16 @@ test "one that can't come back yet is kept, and doesn't pass for a clean run" wi
     write_file(note, "ur/a.ppm")
     write_file("{note}.ppm", ppm_of("97"))
     arrive("ur/b", "50")
-    set_mode("w/incoming/ur", 0o555)
+    set_mode("incoming/ur", 0o555)
     expect run_command("w --once").exit_code == 1 and groups() == "ur/b"
-    set_mode("w/incoming/ur", 0o755)
+    set_mode("incoming/ur", 0o755)
     team.run_once()
     expect groups() == "ur/a, ur/b"
   })
 }
 
 test "with no mishap, the rival's screenshot does come, and is put back" with scenarios {
-  scenarios.run(main_against_rival, autostart: false, () => {
+  with_tool_as(main_against_rival, () => {
     accept_one_screen()
     write_file("w/new", ppm_of("97"))
     run_clearing()

@@ -2,16 +2,17 @@
 import sim
 import server/scenarios { run_command, set_disk_fault, start_command, wait, write_file }
 import ./digest
-import ./main as program
 import ./sketches { ppm_of }
-import ./team { accept, arrive, is_approved, names_in, set_approved, summary_with, text_of }
+import ./team {
+  accept, arrive, is_approved, names_in, set_approved, summary_with, text_of, with_tool,
+}
 
 const once = "w --once --keep-for 5s"
 
 // Passes on the summaries of the screenshots 1000 to 5000, of which the first four are past their
 // time. The disk is about to fill, and has left a screenshot cut short.
 fn with_five_summaries(scene: fn(List<Text>)) {
-  scenarios.run(program.main, autostart: false, () => {
+  with_tool(() => {
     set_approved("a", "0000")
     var names = List<Text>()
     for n in 1..=5 {
@@ -103,7 +104,7 @@ fn files_behind(text: Str) -> List<Text> {
 fn is_there(path: Str) -> Bool { scenarios.read_file_bytes("w/{path}") is not none }
 
 fn play(runs: [Run]) {
-  scenarios.run(program.main, autostart: false, () => {
+  with_tool(() => {
     set_approved("a", "00")
     expect run_command(once).exit_code == 0
     var offered = Map<Text, Offered>()

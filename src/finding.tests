@@ -1,6 +1,4 @@
-import ./sketches { first_pixel, ppm_of }
-
-fn seen(picture: Str) -> Sight { :finished(Shot.decode(ppm_of(picture).into_bytes())) }
+import ./sketches { first_pixel, seen, shot_of }
 
 test "a screen is compared once both files are finished" {
   expect assess(:absent, seen("a"), seen("a")) == :same
@@ -21,9 +19,7 @@ test "a comparison outlasts the writing of a newer screenshot, but not its appro
   expect assess(previous, each(seen("c"), :missing, :unfinished), :unfinished) == :waiting
 }
 
-fn with_clock(picture: Str) -> Sight {
-  :finished(Shot.decode(ppm_of(picture).into_bytes(), first_pixel()))
-}
+fn with_clock(picture: Str) -> Sight { :finished(shot_of(picture, first_pixel())) }
 
 test "a screen that's wholly ignored can't be compared, unless it's new or resized" {
   expect assess(:absent, with_clock("1"), with_clock(each("1", "2")))

@@ -2,15 +2,15 @@
 import io
 import sim
 import server/scenarios { main_host, remove_file, start_command, wait }
-import ./main as program
 import ./team {
-  accept, arrive, change, groups, ignore, is_approved, names_in, run_once, summary_with, text_of,
+  accept, arrive, change, groups, ignore, is_approved, names_in, run_once, set_user, summary_with,
+  text_of, with_tool,
 }
 
 const clock = "0 0 1 1 *\r\n"
 
 test "the watcher takes up an edit or a removal as promptly as a screenshot" with scenarios {
-  scenarios.run(program.main, autostart: false, () => {
+  with_tool(() => {
     change("h", "0000", "1000")
     _process = start_command("w")
     wait(2s)
@@ -34,7 +34,7 @@ test "the watcher takes up an edit or a removal as promptly as a screenshot" wit
 
 test "what to check follows the lines and the screenshots, though no region changes"
     with scenarios {
-  scenarios.run(program.main, autostart: false, () => {
+  with_tool(() => {
     _process = start_command("w")
     wait(2s)
     ignore(clock)
@@ -48,7 +48,7 @@ test "what to check follows the lines and the screenshots, though no region chan
 
 // Any reading without the clock would make the watcher forget that a screen is unstable.
 fn expect_no_change(scene: fn()) {
-  scenarios.run(program.main, autostart: false, () => {
+  with_tool(() => {
     ignore(clock)
     change("steady", "0.", "1x")
     for picture in ["1a", "2b", "3a", "4b"] {
@@ -99,10 +99,10 @@ test "nor does another user's new file, before its first write" with scenarios {
     _process = start_command("w")
     wait(2s)
     remove_file("w/ignore.txt")
-    main_host().edit_disk(disk => disk.user = 1001)
+    set_user(1001)
     writer =
       main_host().run_function(() => io.open_to_write("w/ignore.txt") catch e { panic("{e}") })
-    main_host().edit_disk(disk => disk.user = 1000)
+    set_user(1000)
     wait(250ms)
     team.end_writing(writer, clock)
     wait(2s)
@@ -111,7 +111,7 @@ test "nor does another user's new file, before its first write" with scenarios {
 
 test "a run that starts after the file was removed compares nothing by its regions" with scenarios {
   sim.set_max_delay(0ms)  // The 700 ms allow for one wait of half a second, and not for slow calls.
-  scenarios.run(program.main, autostart: false, () => {
+  with_tool(() => {
     ignore(clock)
     run_once()
     remove_file("w/ignore.txt")

@@ -1,24 +1,20 @@
 // These tests run the real main with an ignore.txt.
-import file_details
 import sim
 import tasks
-import server/scenarios { main_host, remove_file, run_command, start_command, wait, write_file }
+import server/scenarios { remove_file, run_command, start_command, wait, write_file }
 import ./digest
-import ./main as program
 import ./sketches { ppm_of }
 import ./team {
-  accept, arrive, change, groups, ignore, is_approved, names_in, run_once, set_approved,
-  summary_with, text_of,
+  accept, arrive, change, counts, groups, ignore, is_approved, names_in, run_once, set_approved,
+  set_mode, summary_with, test_runs, text_of, with_tool,
 }
 
 fn with_ignored(lines: Str, scene: fn()) {
-  scenarios.run(program.main, autostart: false, () => {
+  with_tool(() => {
     ignore(lines)
     scene()
   })
 }
-
-fn counts() -> Text { text_of("status.txt").lines()[0] }
 
 // The scene is given the name of the one summary.
 fn with_two_clocks(scene: fn(Str)) {
@@ -75,13 +71,6 @@ test "an open screenshot keeps its comparison only while its regions stay" with 
     team.end_writing(english, "")
     team.end_writing(urdu, "")
   })
-}
-
-fn test_runs(screen: Str, pictures: [Str]) {
-  for picture in pictures {
-    arrive(screen, picture)
-    run_once()
-  }
 }
 
 const h_is_unstable = "h.ppm: has switched between two appearances 3 times\n"
@@ -175,8 +164,7 @@ test "nothing is ignored if ignore.txt is a link or a folder, or is private" wit
       1 => team.make_folder("ignore.txt")
       else => {
         ignore(text_of("clocks.txt"))
-        main_host()
-          .run_function(() => file_details.chmod("w/ignore.txt", 0) catch e { panic("{e}") })
+        set_mode("ignore.txt", 0)
       }
     }
 

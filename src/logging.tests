@@ -1,14 +1,13 @@
 // These tests run the real main while an acceptance can't be finished.
 import sim
 import server/scenarios { main_host, run_command, start_command, wait, write_file }
-import ./main as program
 import ./team {
-  accept, change, log_entries, names_in, run_clearing, set_mode, summary_with, text_of,
+  accept, change, log_entries, names_in, run_clearing, set_mode, summary_with, text_of, with_tool,
 }
 
 // Passes on the name of the two screens' summary, which is in accepted/.
 fn with_acceptance(scene: fn(Text)) {
-  scenarios.run(program.main, autostart: false, () => {
+  with_tool(() => {
     change("en/a", "0000", "9000")
     change("ur/a", "0000", "0009")
     run_clearing()
@@ -105,7 +104,7 @@ const most_operations = 450
 test "a mishap at any call loses no line, and only a kill or a power cut repeats one"
     with scenarios {
   set_time_limit(240s)
-  scenarios.run(program.main, autostart: false, () => {
+  with_tool(() => {
     change("a", "0", "9")
     team.run_once()
     accept(summary_with("a"))
@@ -141,7 +140,7 @@ test "a mishap at any call loses no line, and only a kill or a power cut repeats
 }
 
 test "a summary that can't be withdrawn blames the folder that's at fault" with scenarios {
-  scenarios.run(program.main, autostart: false, () => {
+  with_tool(() => {
     change("a", "0", "9")
     team.run_once()
     team.arrive("a", "0")

@@ -6,10 +6,8 @@ import ./digest
 import ./sketches { ppm_of }
 import ./team {
   accept, arrive, change, groups, is_approved, make_link, names_in, rename, run_once, set_approved,
-  summary_with, text_of,
+  summary_with, test_runs, text_of, with_tool,
 }
-
-fn with_tool(scene: fn()) { scenarios.run(main, autostart: false, scene) }
 
 test "screens with the same patch share a summary, at any position and size" with scenarios {
   with_tool(() => {
@@ -320,13 +318,6 @@ test "whatever fails, a summary that has appeared can be accepted" with scenario
     run_once()
     expect is_approved("a", described)
   })
-}
-
-fn test_runs(screen: Str, pictures: [Str]) {
-  for picture in pictures {
-    arrive(screen, picture)
-    run_once()
-  }
 }
 
 test "an alternating screen is listed apart from the groups, until it settles" with scenarios {

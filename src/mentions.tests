@@ -3,9 +3,8 @@
 import file_details
 import io
 import server/scenarios { main_host, start_command, wait, write_file }
-import ./main as program
 import ./sketches { ppm_of }
-import ./team
+import ./team { groups, with_tool }
 
 table Spot | path: Str {
   plain    | "ur"
@@ -68,7 +67,7 @@ fn entries_below(folder: Str) -> List<io.Entry> {
 }
 
 fn play(folder: Str, steps: [Step], check: fn()) {
-  scenarios.run(program.main, autostart: false, () => {
+  with_tool(() => {
     write_file("w/elsewhere/a.ppm", ppm_of("x"))
     var process = start_command("w")
     wait(1s)

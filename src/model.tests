@@ -2,9 +2,8 @@
 import io
 import server/scenarios { HostProcess, remove_file, start_command, wait, write_file }
 import ./digest
-import ./main as program
 import ./sketches { ppm_of }
-import ./team
+import ./team { arrive, ignore, with_tool }
 
 type Screen = a | b | c
 
@@ -375,7 +374,7 @@ fn Model.check_status(self, status: Str) {
 }
 
 fn play(steps: [Step], clears: Bool = false) {
-  scenarios.run(program.main, autostart: false, () => {
+  with_tool(() => {
     var model = Model { clears }
     model.start()
     wait(1s)

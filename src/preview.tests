@@ -1,9 +1,9 @@
 import ./region { Regions }
-import ./sketches { first_pixel, ppm_of }
+import ./sketches { first_pixel, shot_of }
 
 fn drawn(before: Str, after: Str, regions: Regions = Set()) -> Image {
-  approved = Shot.decode(ppm_of(before).into_bytes(), regions)
-  incoming = Shot.decode(ppm_of(after).into_bytes(), regions)
+  approved = shot_of(before, regions)
+  incoming = shot_of(after, regions)
   draw(approved, incoming, shot.compare(approved, incoming) else panic("they differ"))
 }
 

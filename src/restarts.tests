@@ -1,12 +1,14 @@
 // These tests start the real main again while a screenshot that's in review is being rewritten.
 import io
-import server/scenarios { main_host, remove_file, run_command, start_command, wait, write_file }
-import ./main as program
+import server/scenarios { remove_file, run_command, start_command, wait, write_file }
 import ./sketches { ppm_of }
-import ./team { accept, change, groups, is_approved, names_in, run_once, summary_with, text_of }
+import ./team {
+  accept, change, groups, is_approved, names_in, run_once, set_user, summary_with, text_of,
+  with_tool,
+}
 
 fn with_two_in_review(scene: fn()) {
-  scenarios.run(program.main, autostart: false, () => {
+  with_tool(() => {
     for screen in ["g", "h"] { change(screen, "..", "x.") }
     run_once()
     scene()
@@ -75,8 +77,6 @@ test "wherever a run is killed, a screen that has reached review/ stays in its g
     team.end_writing(writer, "")
   })
 }
-
-fn set_user(user: Int) { main_host().edit_disk(disk => disk.user = user) }
 
 // Linux won't say whether this file is open, and no watch has seen it written.
 fn write_half_as_another_user() -> io.File {

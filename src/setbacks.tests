@@ -1,12 +1,12 @@
 // These tests run the real main on a disk where one file keeps giving I/O errors.
 import system { At }
 import unix { FileInfo }
-import server/scenarios { HostProcess, remove_file, run_command, start_command, wait, write_file }
+import server/scenarios { remove_file, run_command, start_command, wait, write_file }
 import ./main as program
 import ./team {
-  accept, arrive, change, groups, is_approved, names_in, set_approved, summary_with, text_of,
+  accept, arrive, change, groups, is_approved, names_in, remove, rename, set_approved, summary_with,
+  text_of, with_tool_as, with_watcher_as,
 }
-
 import ./workspace { Place }
 
 // A file with a bad inode can't even be looked up, which also fails a listing that has its Stat.
@@ -70,18 +70,9 @@ fn main_on_damaged_disk() -> u8 {
   with Fs, FileInfo = DamagedDisk {} { program.main() }
 }
 
-fn with_watcher(scene: fn(HostProcess)) {
-  scenarios.run(main_on_damaged_disk, autostart: false, () => {
-    process = start_command("w")
-    wait(2s)
-    scene(process)
-    expect process.exit_code() is none
-  })
-}
-
 test "a screen with a bad file is listed, holds up no others, and is compared once it mends"
     with scenarios {
-  with_watcher(process => {
+  with_watcher_as(main_on_damaged_disk, process => {
     change("ur/a", "..", "x.")
     wait(2s)
     Damage.bad = ("{each("incoming", "approved")}/ur/a.ppm", each(Flaw.all))
@@ -103,7 +94,7 @@ test "a screen with a bad file is listed, holds up no others, and is compared on
 }
 
 test "--once reports the other screens, and then exits with 1" with scenarios {
-  scenarios.run(main_on_damaged_disk, autostart: false, () => {
+  with_tool_as(main_on_damaged_disk, () => {
     for screen in ["a", "b", "ur/c"] { change(screen, "..", "x.") }
     Damage.bad = ("{each("incoming", "approved")}/a.ppm", each(Flaw.all))
     expect run_command("w --once").exit_code == 1
@@ -112,7 +103,7 @@ test "--once reports the other screens, and then exits with 1" with scenarios {
 }
 
 test "alternation is noticed while the approved image is bad" with scenarios {
-  with_watcher(_ => {
+  with_watcher_as(main_on_damaged_disk, _ => {
     set_approved("a", ".")
     Damage.bad = ("approved/a.ppm", each(Flaw.all))
     for picture in ["a", "b", "a", "b"] {
@@ -125,7 +116,7 @@ test "alternation is noticed while the approved image is bad" with scenarios {
 }
 
 test "whichever of the watcher's own files goes bad, a new change reaches review/" with scenarios {
-  with_watcher(_ => {
+  with_watcher_as(main_on_damaged_disk, _ => {
     change("a", "..", "x.")
     wait(2s)
     folder = each("", "images/", "previews/", "review/", ".shotwatch/records/")
@@ -156,7 +147,7 @@ fn hold_up_acceptance() {
 }
 
 test "an acceptance that's held up is reported, and hides no new change" with scenarios {
-  with_watcher(process => {
+  with_watcher_as(main_on_damaged_disk, process => {
     hold_up_acceptance()
     expect is_approved("b", "x.") and names_in("done").is_empty()
     expect text_of("status.txt").contains("Acceptances are held up\n  \"w/approved/a.ppm\": ")
@@ -174,7 +165,7 @@ test "an acceptance that's held up is reported, and hides no new change" with sc
 }
 
 test "its later tries don't overwrite an image that was changed back meanwhile" with scenarios {
-  with_watcher(_ => {
+  with_watcher_as(main_on_damaged_disk, _ => {
     hold_up_acceptance()
     set_approved("b", "..")
     Damage.bad = none
@@ -188,7 +179,7 @@ test "its later tries don't overwrite an image that was changed back meanwhile" 
 }
 
 test "it doesn't expire, and a later summary of its screen doesn't overtake it" with scenarios {
-  with_watcher(_ => {
+  with_watcher_as(main_on_damaged_disk, _ => {
     change("a", "..", "y.")
     wait(2s)
     later = text_of("review/{summary_with("a")}")
@@ -207,7 +198,7 @@ test "it doesn't expire, and a later summary of its screen doesn't overtake it" 
 }
 
 test "a later run doesn't overwrite an image that was changed back during a holdup" with scenarios {
-  scenarios.run(main_on_damaged_disk, autostart: false, () => {
+  with_tool_as(main_on_damaged_disk, () => {
     for screen in ["a", "b"] { change(screen, "..", "x.") }
     team.run_once()
     Damage.bad = ("approved/a.ppm", :bad_contents)
@@ -226,7 +217,7 @@ test "a later run doesn't overwrite an image that was changed back during a hold
 }
 
 test "nor does --clear remove that screen's screenshot, which is a change again" with scenarios {
-  scenarios.run(main_on_damaged_disk, autostart: false, () => {
+  with_tool_as(main_on_damaged_disk, () => {
     _process = start_command("w --clear")
     hold_up_acceptance()
     expect names_in("incoming") == ["a.ppm", "b.ppm"]
@@ -244,7 +235,7 @@ fn put_file_in_place_of(folder: Str) {
 }
 
 test "status.txt goes on being written while previews/ can't be used" with scenarios {
-  with_watcher(_ => {
+  with_watcher_as(main_on_damaged_disk, _ => {
     put_file_in_place_of("previews")
     change("a", "..", "x.")
     wait(7s)
@@ -253,7 +244,7 @@ test "status.txt goes on being written while previews/ can't be used" with scena
 }
 
 test "whichever of its own folders can't be used, the lists stay up to date" with scenarios {
-  with_watcher(_ => {
+  with_watcher_as(main_on_damaged_disk, _ => {
     folder = each(Place.all.filter(place => place != :incoming)).folder
     put_file_in_place_of(folder)
     arrive("a", "x")
@@ -274,7 +265,7 @@ test "whichever of its own folders can't be used, the lists stay up to date" wit
 }
 
 test "while ignore.txt is bad its last reading stands, and --once exits with 1" with scenarios {
-  scenarios.run(main_on_damaged_disk, autostart: false, () => {
+  with_tool_as(main_on_damaged_disk, () => {
     team.ignore("0 0 1 1 *")
     team.run_once()
     Damage.bad = ("ignore.txt", each(Flaw.all))
@@ -291,7 +282,7 @@ test "while ignore.txt is bad its last reading stands, and --once exits with 1" 
 }
 
 test "the watcher takes up an edit once ignore.txt mends" with scenarios {
-  with_watcher(process => {
+  with_watcher_as(main_on_damaged_disk, process => {
     change("a", "..", "x.")
     Damage.bad = ("ignore.txt", each(Flaw.all))
     team.ignore("0 0 1 1 *")

@@ -1,6 +1,4 @@
-import ./sketches { first_pixel, ppm_of }
-
-fn shot_of(picture: Str) -> Shot { Shot.decode(ppm_of(picture).into_bytes()) }
+import ./sketches { first_pixel, shot_of }
 
 fn difference(before: Str, after: Str) -> Difference {
   approved = shot_of(before)
@@ -51,7 +49,7 @@ test "new screens match only if they look the same" {
 }
 
 // Its first pixel is a clock, which is ignored.
-fn with_clock(picture: Str) -> Shot { Shot.decode(ppm_of(picture).into_bytes(), first_pixel()) }
+fn with_clock(picture: Str) -> Shot { shot_of(picture, first_pixel()) }
 
 test "an ignored pixel is no difference, and no part of an appearance" {
   expect compare(with_clock("1."), with_clock("2.")) is none

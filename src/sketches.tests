@@ -1,6 +1,8 @@
 // Small pictures for tests, written as text: a character for each pixel, and / between rows.
+import ./finding { Sight }
 import ./image { Image }
 import ./region { Region, Regions }
+import ./shot { Shot }
 
 pub fn sketch(picture: Str) -> Image {
   rows = picture.split('/').list()
@@ -17,5 +19,12 @@ pub fn ppm_of(picture: Str) -> Text {
 
   file
 }
+
+pub fn shot_of(picture: Str, regions: Regions = Set()) -> Shot {
+  Shot.decode(ppm_of(picture).into_bytes(), regions)
+}
+
+// What a look at the picture's finished file finds.
+pub fn seen(picture: Str) -> Sight { :finished(shot_of(picture)) }
 
 pub fn first_pixel() -> Regions { Set.of([Region { x: 0, y: 0, width: 1, height: 1 }]) }

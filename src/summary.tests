@@ -1,7 +1,4 @@
-import ./shot { Shot }
-import ./sketches { ppm_of }
-
-fn seen(picture: Str) -> finding.Sight { :finished(Shot.decode(ppm_of(picture).into_bytes())) }
+import ./sketches { ppm_of, seen }
 
 fn member(screen: Str, before: Str, after: Str) -> Member {
   :differs(comparison) =

@@ -1,8 +1,31 @@
-// What test runs and reviewers do in the folder w, on a simulated machine.
+// What test runs and reviewers do in the folder w, on a simulated machine. Paths are below w.
 import file_details
 import io
-import server/scenarios { main_host, read_file, run_command, write_file }
+import server/scenarios {
+  HostProcess, main_host, read_file, run_command, start_command, wait, write_file,
+}
+import ./main as program
 import ./sketches { ppm_of }
+
+// Plays a scene on a machine that has the program, but hasn't started it.
+pub fn with_tool(scene: fn()) { with_tool_as(program.main, scene) }
+
+// `main` is the real one, or wraps it in fakes.
+pub fn with_tool_as(main: concurrent fn() -> u8, scene: fn()) {
+  scenarios.run(main, autostart: false, scene)
+}
+
+// Plays a scene beside the watcher, which has to be running still at the end.
+pub fn with_watcher(scene: fn(HostProcess)) { with_watcher_as(program.main, scene) }
+
+pub fn with_watcher_as(main: concurrent fn() -> u8, scene: fn(HostProcess)) {
+  with_tool_as(main, () => {
+    process = start_command("w")
+    wait(2s)
+    scene(process)
+    expect process.exit_code() is none
+  })
+}
 
 pub fn arrive(screen: Str, picture: Str) { write_file("w/incoming/{screen}.ppm", ppm_of(picture)) }
 
@@ -22,7 +45,17 @@ pub fn run_once() { expect run_command("w --once").exit_code == 0 }
 
 pub fn run_clearing() { expect run_command("w --once --clear").exit_code == 0 }
 
+// Each picture arrives in turn, with a run of the program after it.
+pub fn test_runs(screen: Str, pictures: [Str]) {
+  for picture in pictures {
+    arrive(screen, picture)
+    run_once()
+  }
+}
+
 pub fn text_of(path: Str) -> Text { read_file("w/{path}") else "" }
+
+pub fn counts() -> Text { text_of("status.txt").lines()[0] }
 
 // The lines of approvals.log, without their times and their summaries' names.
 pub fn log_entries() -> List<Text> {
@@ -68,6 +101,11 @@ pub fn make_link(path: Str, target: Str = "nowhere") {
   })
 }
 
+// Unlike the other helpers, this takes whole paths, since one of them may be outside w.
+pub fn make_hard_link(from: Path, at: Path) {
+  main_host().run_function(() => file_details.make_hard_link(from, at) catch e { panic("{e}") })
+}
+
 pub fn make_folder(path: Str) {
   main_host().run_function(() => {
     io.Folder.open_or_create("w").make_folders(path) catch e { panic("{e}") }
@@ -79,6 +117,8 @@ pub fn set_mode(path: Str, mode: Int) {
     file_details.set_metadata(io.Folder.open_to_edit("w"), path, mode) catch e { panic("{e}") }
   })
 }
+
+pub fn set_user(user: Int) { main_host().edit_disk(disk => disk.user = user) }
 
 pub fn remove(path: Str) {
   main_host().run_function(() => {

@@ -7,7 +7,7 @@ import server/scenarios { main_host, start_command, wait }
 import ./digest
 import ./main as program
 import ./sketches { ppm_of }
-import ./team { text_of }
+import ./team { groups, make_hard_link, remove, rename, text_of, with_tool, with_tool_as }
 
 // Writes in place and puts the date back, as `cp -p` does with a build that has one date.
 fn overwrite(path: Path, picture: Str, date: Int = 0) {
@@ -27,17 +27,13 @@ fn copy_over(path: Path, picture: Str, date: Int = 0) {
   main_host().run_function(() => overwrite(path, picture, date))
 }
 
-fn link(from: Path, at: Path) {
-  main_host().run_function(() => file_details.make_hard_link(from, at) catch e { panic("{e}") })
-}
-
 test "a change through a hard link is found, though it keeps the size and the time" with scenarios {
-  scenarios.run(program.main, autostart: false, () => {
+  with_tool(() => {
     (linked, plain) = each(("incoming", "approved"), ("approved", "incoming"))
     scenarios.write_file("w/{plain}/a.ppm", ppm_of("0000"))
     team.make_folder(linked)
     copy_over("x.ppm", "0000")
-    link("x.ppm", "w/{linked}/a.ppm")
+    make_hard_link("x.ppm", "w/{linked}/a.ppm")
     wait(5s)
     _process = start_command("w")
     wait(5s)
@@ -57,11 +53,11 @@ fn Outside.path(self) -> Path {
 }
 
 fn with_linked_files(main: concurrent fn() -> u8, scene: fn()) {
-  scenarios.run(main, autostart: false, () => {
+  with_tool_as(main, () => {
     for folder in ["incoming", "approved"] { team.make_folder(folder) }
     for file in Outside.all { copy_over(file.path(), "00") }
-    link("w/x.ppm", "w/incoming/a.ppm")
-    link("w/y.ppm", "w/approved/a.ppm")
+    make_hard_link("w/x.ppm", "w/incoming/a.ppm")
+    make_hard_link("w/y.ppm", "w/approved/a.ppm")
     scene()
   })
 }

@@ -1,27 +1,16 @@
 // These tests leave the real main running on a simulated machine, while others use its folder.
-import file_details
 import server/scenarios { main_host, remove_file, set_disk_fault, start_command, wait, write_file }
-import ./main as program
 import ./sketches { ppm_of }
 import ./team {
-  accept, arrive, change, groups, is_approved, make_link, names_in, rename, set_approved,
-  summary_with, text_of,
-}
-
-fn with_watcher(scene: fn()) {
-  scenarios.run(program.main, autostart: false, () => {
-    process = start_command("w")
-    settle()
-    scene()
-    expect process.exit_code() is none
-  })
+  accept, arrive, change, groups, is_approved, make_hard_link, make_link, names_in, rename,
+  set_approved, set_mode, summary_with, text_of, with_tool, with_watcher,
 }
 
 fn settle() { wait(2s) }
 
 test "screenshots are grouped as they arrive, and approved when their summary is moved"
     with scenarios {
-  with_watcher(() => {
+  with_watcher(_ => {
     change("en/a", "..", "x.")
     settle()
     expect groups() == "en/a"
@@ -35,7 +24,7 @@ test "screenshots are grouped as they arrive, and approved when their summary is
 }
 
 test "replacing an approved image, or all of approved/, redoes the comparisons" with scenarios {
-  with_watcher(() => {
+  with_watcher(_ => {
     for screen in ["a", "b", "c"] { change(screen, "..", "x.") }
     settle()
     set_approved("a", "o.")
@@ -51,7 +40,7 @@ test "replacing an approved image, or all of approved/, redoes the comparisons" 
 }
 
 test "screens that are removed or moved away leave their group" with scenarios {
-  with_watcher(() => {
+  with_watcher(_ => {
     for screen in ["a", "b", "ur/c"] { change(screen, "..", "x.") }
     settle()
     remove_file("w/incoming/a.ppm")
@@ -62,7 +51,7 @@ test "screens that are removed or moved away leave their group" with scenarios {
 }
 
 test "a folder that takes a screenshot's name isn't listed as a screenshot" with scenarios {
-  with_watcher(() => {
+  with_watcher(_ => {
     if each(true, false) { arrive("a", "x") } else { make_link("incoming/a.ppm") }
     team.make_folder("folder")
     settle()
@@ -76,7 +65,7 @@ test "a folder that takes a screenshot's name isn't listed as a screenshot" with
 }
 
 test "a file isn't compared while it's open for writing, even if it looks whole" with scenarios {
-  with_watcher(() => {
+  with_watcher(_ => {
     change("a", "..", "x.")
     settle()
     first = summary_with("a")
@@ -96,7 +85,7 @@ test "a file isn't compared while it's open for writing, even if it looks whole"
 
 test "a summary that's taken out of review/ comes back, and both copies can be accepted"
     with scenarios {
-  with_watcher(() => {
+  with_watcher(_ => {
     change("a", "..", "x.")
     settle()
     name = summary_with("a")
@@ -110,7 +99,7 @@ test "a summary that's taken out of review/ comes back, and both copies can be a
 }
 
 test "work that a full disk held up is done once there's room" with scenarios {
-  with_watcher(() => {
+  with_watcher(_ => {
     change("a", "..", "x.")
     settle()
     change("b", "..", "y.")
@@ -124,7 +113,7 @@ test "work that a full disk held up is done once there's room" with scenarios {
 }
 
 test "two reviewers and a test run act at the same time" with scenarios {
-  with_watcher(() => {
+  with_watcher(_ => {
     change("a", "..", "x.")
     change("b", "..", "y.")
     settle()
@@ -144,7 +133,7 @@ test "two reviewers and a test run act at the same time" with scenarios {
 }
 
 test "quick alternation is noticed, and SIGTERM doesn't make it forgotten" with scenarios {
-  scenarios.run(program.main, autostart: false, () => {
+  with_tool(() => {
     process = start_command("w")
     settle()
     for picture in ["a", "b", "a", "b"] {
@@ -159,27 +148,23 @@ test "quick alternation is noticed, and SIGTERM doesn't make it forgotten" with 
   })
 }
 
-fn set_mode(path: Path, mode: Int) {
-  main_host().run_function(() => file_details.chmod(path, mode) catch e { panic("{e}") })
-}
-
 test "a folder that can't be listed is reported, and is compared once it can be" with scenarios {
-  with_watcher(() => {
+  with_watcher(_ => {
     change("ur/a", "..", "x.")
     change("b", "..", "x.")
-    set_mode("w/incoming/ur", 0)
+    set_mode("incoming/ur", 0)
     settle()
     expect groups() == "b" and text_of("status.txt").contains("ur/: the folder can't be listed")
-    set_mode("w/incoming/ur", 0o755)
+    set_mode("incoming/ur", 0o755)
     settle()
     expect groups() == "b ur/a" and not text_of("status.txt").contains("can't be listed")
   })
 }
 
 test "a file in accepted/ that can't be read holds up nothing else" with scenarios {
-  with_watcher(() => {
+  with_watcher(_ => {
     write_file("w/secret", "text")
-    set_mode("w/secret", 0)
+    set_mode("secret", 0)
     rename("secret", "accepted/secret")
     change("a", "..", "x.")
     settle()
@@ -188,7 +173,7 @@ test "a file in accepted/ that can't be read holds up nothing else" with scenari
 }
 
 test "an empty file in accepted/ is listed, but not while it's being written" with scenarios {
-  with_watcher(() => {
+  with_watcher(_ => {
     writer = team.start_writing("accepted/mine", "")
     settle()
     expect not text_of("status.txt").contains("Not accepted")
@@ -204,12 +189,9 @@ test "an empty file in accepted/ is listed, but not while it's being written" wi
 }
 
 test "a write through a hard link outside the folder is found within a minute" with scenarios {
-  with_watcher(() => {
+  with_watcher(_ => {
     change("a", "..", "x.")
-    main_host().run_function(() => {
-      file_details.make_hard_link("w/approved/a.ppm", "outside") catch e { panic("{e}") }
-    })
-
+    make_hard_link("w/approved/a.ppm", "outside")
     settle()
     main_host().run_function(() => {
       io.open_to_write("outside").write_at(0, ppm_of("x.")) catch e { panic("{e}") }
@@ -221,7 +203,7 @@ test "a write through a hard link outside the folder is found within a minute" w
 }
 
 test "links are listed as they come and go, apart from hidden ones" with scenarios {
-  with_watcher(() => {
+  with_watcher(_ => {
     set_approved("ur/home", "..")
     write_file("w/elsewhere/home.ppm", ppm_of("x."))
     make_link("incoming/ur", "../elsewhere")
@@ -245,7 +227,7 @@ test "links are listed as they come and go, apart from hidden ones" with scenari
 
 test "a screen goes to review once a link in the way of its approved image is removed"
     with scenarios {
-  with_watcher(() => {
+  with_watcher(_ => {
     make_link("approved/ur")
     arrive("ur/a", "x.")
     settle()
@@ -258,25 +240,19 @@ test "a screen goes to review once a link in the way of its approved image is re
 
 test "whatever kept a screen's file from being read, it leaves no trace once it's gone"
     with scenarios {
-  with_watcher(() => {
+  with_watcher(_ => {
     change("ur/a", "..", "x.")
     arrive("ur/new", "x.")
     settle()
     undisturbed = text_of("status.txt")
 
-    (folder, file): (Path, Path) = if each(true, false) {
-      ("w/approved/ur", "w/approved/ur/a.ppm")
-    } else {
-      ("w/incoming/ur", "w/incoming/ur/a.ppm")
-    }
+    side = each("approved", "incoming")
 
-    // Linux doesn't announce a change of mode through this other name.
-    main_host().run_function(() => {
-      file_details.make_hard_link(file, "outside") catch e { panic("{e}") }
-    })
+    // .git/ isn't watched, so a change of mode through this other name isn't announced.
+    team.make_folder(".git")
+    make_hard_link("w/{side}/ur/a.ppm", "w/.git/other")
 
-    paths: [Path; 3] = [folder, file, "outside"]
-    path = paths[each(0..3)]
+    path: Text = each("{side}/ur", "{side}/ur/a.ppm", ".git/other")
     set_mode(path, 0)
     for screen in ["ur/a", "ur/new"] { arrive(screen, "x.") }
     settle()
@@ -289,7 +265,7 @@ test "whatever kept a screen's file from being read, it leaves no trace once it'
 }
 
 test "a summary in review/ still approves its screen after images/ was cleared out" with scenarios {
-  with_watcher(() => {
+  with_watcher(_ => {
     change("a", "..", "x.")
     settle()
     for name in names_in("images") { remove_file("w/images/{name}") }
@@ -302,7 +278,7 @@ test "a summary in review/ still approves its screen after images/ was cleared o
 
 test "whichever files of a current summary are removed, they're back within a minute"
     with scenarios {
-  with_watcher(() => {
+  with_watcher(_ => {
     change("a", "..", "x.")
     change("resized", "..", "x")
     arrive("new", "y")
@@ -321,7 +297,7 @@ test "whichever files of a current summary are removed, they're back within a mi
 }
 
 test "it carries on when the system has no watch left for a new folder" with scenarios {
-  with_watcher(() => {
+  with_watcher(_ => {
     main_host().edit_disk(disk => disk.max_watches = 1)
     change("ur/a", "..", "x.")
     wait(7s)
@@ -340,7 +316,7 @@ test "it carries on when the system has no watch left for a new folder" with sce
 
 test "whichever call fails, the running watcher catches up" with scenarios {
   set_time_limit(120s)
-  scenarios.run(program.main, autostart: false, () => {
+  with_tool(() => {
     change("a", "..", "x.")
     process = start_command("w")
     settle()
@@ -359,7 +335,7 @@ test "whichever call fails, the running watcher catches up" with scenarios {
 }
 
 test "it exits if its folder goes, even in a way that Linux doesn't announce" with scenarios {
-  scenarios.run(program.main, autostart: false, () => {
+  with_tool(() => {
     process = start_command("w/team/shots")
     settle()
     rename(each("team", "team/shots"), "elsewhere")
