@@ -57,15 +57,15 @@ fn approved_files() -> List<Text> {
 }
 
 // After a failure of one call the program carries on, but after a kill no call does anything.
-type Mishap = failure | kill | power_cut(seed: Int)
+type DiskFault = failure | kill | power_cut(seed: Int)
 
 const most_calls = 300
 
-// Returns false if the approval was over before the mishap came.
-fn approve_until(approval: Approval, mishap: Mishap, calls: Int) -> Bool {
+// Returns false if the approval was over before the fault came.
+fn approve_until(approval: Approval, fault: DiskFault, calls: Int) -> Bool {
   has_come = {
     files = Workspace.open("w")
-    match mishap {
+    match fault {
       :failure => Fs.failing_calls = [calls]
       :kill | :power_cut(_) => Fs.failing_calls = [calls] + List.filled(most_calls, 0)
     }
@@ -76,21 +76,21 @@ fn approve_until(approval: Approval, mishap: Mishap, calls: Int) -> Bool {
   }
 
   Fs.failing_calls = []
-  if mishap is :power_cut(seed) { Disk.restart(seed) }
+  if fault is :power_cut(seed) { Disk.restart(seed) }
   has_come
 }
 
-fn approve_until_any_mishap(approval: Approval) {
-  mishap = each(Mishap.failure, :kill, :power_cut(0), :power_cut(1), :power_cut(2), :power_cut(3))
+fn approve_until_any_fault(approval: Approval) {
+  fault = each(DiskFault.failure, :kill, :power_cut(0), :power_cut(1), :power_cut(2), :power_cut(3))
   calls = each(0..=most_calls)
-  has_come = approve_until(approval, mishap, calls)
+  has_come = approve_until(approval, fault, calls)
   if calls == most_calls { expect not has_come }  // So no call was left out.
 }
 
-test "a replacement that comes just before the swap survives a mishap at any call" {
+test "a replacement that comes just before the swap survives a fault at any call" {
   set_time_limit(120s)
   set_up(replacement_count: 1)
-  approve_until_any_mishap(approval_of("a.ppm"))
+  approve_until_any_fault(approval_of("a.ppm"))
   try_again()
   expect approved_files() == [if has_replaced(1) { "theirs 1" } else { "new" }, "new"]
 }
@@ -98,7 +98,7 @@ test "a replacement that comes just before the swap survives a mishap at any cal
 test "one that comes while another is being put back is never lost either" {
   set_time_limit(120s)
   set_up(replacement_count: 2)
-  approve_until_any_mishap(approval_of("a.ppm"))
+  approve_until_any_fault(approval_of("a.ppm"))
   try_again()
   expect not has_replaced(2) or approved_files().has("theirs 2")
 }
@@ -137,12 +137,12 @@ fn approved_image(screen: Str) -> Text? {
   }
 }
 
-test "an approval is made just once, with a mishap at any call" {
+test "an approval is made just once, with a fault at any call" {
   set_time_limit(120s)
   set_up(replacement_count: 0)
   (screen, original) = each(("a.ppm", some("old")), ("ur/new.ppm", none))
   approval = Approval { ..approval_of(screen), before: original.map(text => digest.of(text)) }
-  approve_until_any_mishap(approval)
+  approve_until_any_fault(approval)
 
   // Someone who sees the approval may undo it.
   is_undone = approved_image(screen) == "new" and each(true, false)

@@ -1,18 +1,15 @@
 // These tests run the real main where images take time to read, and events may be lost.
 import file_details
 import io
-import sim
 import system { At, FileTime }
 import tasks
 import unix { Watch }
 import server/scenarios { HostProcess, main_host, start_command, wait }
 import ./digest
 import ./main as program
+import ./mishaps { at_each_operation }
 import ./sketches { ppm_of }
-import ./team {
-  arrive, change, groups, make_folder, names_in, remove, rename, summary_with, text_of,
-  with_tool_as,
-}
+import ./team { arrive, change, names_in, summary_with, text_of, with_tool_as }
 
 port Machine {
   note_read(path: Str)
@@ -243,15 +240,12 @@ const most_operations = 400
 test "a summary never comes back, at whatever point of a run it's accepted" with scenarios {
   set_time_limit(120s)
   with_one_group(name => {
-    operation = each(1..=most_operations)
-    (result, came) = sim.pause_at_file_operation(
-      operation,
-      1m,
+    (result, came) = at_each_operation(
+      most_operations,
       () => scenarios.run_command("w --once"),
-      _ => team.rename("review/{name}", "accepted/mine"),
+      () => team.rename("review/{name}", "accepted/mine"),
     )
 
-    if operation == most_operations { expect came is none }  // So no operation was left out.
     if came is none { return }
     expect result.exit_code == 0 and names_in("review") == [] and names_in("outdated") == []
     if names_in("done") == [] { team.run_once() }
@@ -332,17 +326,14 @@ test "a batch doesn't hide that the watches have run out, or the folder was move
 }
 
 test "a folder that's moved in just as a survey begins is only read once" with scenarios {
+  set_time_limit(120s)
   with_machine(() => {
     team.make_folder("incoming")
     deliver_batch(2)
     team.rename("incoming/en", "en")
     _process = start_command("w")
-    (_, came) = sim.pause_at_file_operation(
-      each(1..=200),
-      1m,
-      () => wait(2s),
-      _ => { team.rename("en", "incoming/en") },
-    )
+    (_, came) =
+      at_each_operation(most_operations, () => wait(2s), () => { team.rename("en", "incoming/en") })
 
     if came is none { return }
     wait(2s)

@@ -1,13 +1,13 @@
 // These tests run the real main with --clear, on a simulated machine.
-import sim
 import system { At }
 import tasks
 import server/scenarios { main_host, remove_file, run_command, start_command, wait, write_file }
 import ./main as program
+import ./mishaps { Mishap, at_each_operation, run_until_any_mishap }
 import ./sketches { ppm_of }
 import ./team {
-  accept, arrive, change, counts, groups, is_approved, log_entries, names_in, remove, rename,
-  run_clearing, set_approved, set_mode, summary_with, text_of, with_tool, with_tool_as,
+  accept, arrive, change, counts, groups, is_approved, log_entries, names_in, rename, run_clearing,
+  set_approved, set_mode, summary_with, text_of, with_tool, with_tool_as,
 }
 
 fn has_screenshot(screen: Str, picture: Str) -> Bool {
@@ -214,10 +214,7 @@ const most_operations = 600
 // Carries out the acceptance, with `interfere` before each file operation in turn. Returns none if
 // the run was over first.
 fn clear_against<T>(interfere: concurrent fn() -> T) -> T? {
-  operation = each(1..=most_operations)
-  (_, came) = sim.pause_at_file_operation(operation, 1m, run_clearing, _ => interfere())
-  if operation == most_operations { expect came is none }  // So no operation was left out.
-  came
+  at_each_operation(most_operations, run_clearing, interfere).1
 }
 
 test "a newer screenshot reaches review, at whatever point of an acceptance it comes"
@@ -266,33 +263,10 @@ fn main_against_rival() -> u8 {
   with Fs = Rival {} { program.main() }
 }
 
-type Mishap = failure | stop | kill | power_cut
-
 // Carries out the acceptance with each mishap at each file operation in turn.
 fn clear_until_any_mishap() -> Mishap {
-  (mishap, operation) = (each(Mishap.all), each(1..=most_operations))
-  if mishap == :failure {
-    main_host().edit_disk(disk => disk.failing_calls = [operation])
-  }
-
-  process = start_command("w --once --clear")
-  (exit_code, came) = sim.pause_at_file_operation(
-    operation,
-    1m,
-    () => process.wait_for_exit(2m),
-    _ => {
-      match mishap {
-        :failure => {}
-        :stop => process.signal(:term)
-        :kill => process.signal(:kill)
-        :power_cut => scenarios.power_loss()
-      }
-    },
-  )
-
-  if operation == most_operations { expect came is none }  // So no operation was left out.
+  (mishap, exit_code) = run_until_any_mishap("w --once --clear", most_operations)
   if text_of("approvals.log").contains("couldn't be cleared") { expect exit_code == 0 }
-  main_host().edit_disk(disk => disk.failing_calls = [])
   mishap
 }
 

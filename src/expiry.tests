@@ -1,7 +1,7 @@
 // These tests run the real main on a disk that fills up, with files that are due to expire.
-import sim
 import server/scenarios { run_command, set_disk_fault, start_command, wait, write_file }
 import ./digest
+import ./mishaps { at_each_operation }
 import ./sketches { ppm_of }
 import ./team {
   accept, arrive, is_approved, names_in, set_approved, summary_with, text_of, with_tool,
@@ -186,20 +186,16 @@ test "one that's accepted at any point of a run is either gone already, or is ap
     with scenarios {
   set_time_limit(120s)
   with_five_summaries(names => {
-    operation = each(1..=most_operations)
-    (_, was_accepted) = sim.pause_at_file_operation(
-      operation,
-      1m,
+    (_, was_accepted) = at_each_operation(
+      most_operations,
       () => run_command(once),
-      _ => {
+      () => {
         if not is_there("outdated/{names[0]}") { return false }
         accept(names[0], from: "outdated")
         true
       },
     )
 
-    // So no operation was left out.
-    if operation == most_operations { expect was_accepted is none }
     if was_accepted == true {
       expect run_command(once).exit_code == 0 and is_approved("a", "1000")
     }

@@ -3,8 +3,8 @@ import io
 import sim
 import server/scenarios { main_host, remove_file, start_command, wait }
 import ./team {
-  accept, arrive, change, groups, ignore, is_approved, names_in, run_once, set_user, summary_with,
-  text_of, with_tool,
+  accept, arrive, change, ignore, is_approved, names_in, run_once, set_user, summary_with, text_of,
+  with_tool,
 }
 
 const clock = "0 0 1 1 *\r\n"

@@ -1,6 +1,6 @@
 // These tests run the real main while an acceptance can't be finished.
-import sim
-import server/scenarios { main_host, run_command, start_command, wait, write_file }
+import server/scenarios { run_command, start_command, wait, write_file }
+import ./mishaps { run_until_any_mishap }
 import ./team {
   accept, change, log_entries, names_in, run_clearing, set_mode, summary_with, text_of, with_tool,
 }
@@ -97,8 +97,6 @@ test "however many runs it takes, and whatever stops them, each screen gets one 
   })
 }
 
-type Mishap = failure | stop | kill | power_cut
-
 const most_operations = 450
 
 test "a mishap at any call loses no line, and only a kill or a power cut repeats one"
@@ -109,28 +107,7 @@ test "a mishap at any call loses no line, and only a kill or a power cut repeats
     team.run_once()
     accept(summary_with("a"))
     set_mode("done", 0o555)
-    (mishap, operation) = (each(Mishap.all), each(1..=most_operations))
-    if mishap == :failure {
-      main_host().edit_disk(disk => disk.failing_calls = [operation])
-    }
-
-    process = start_command("w --once")
-    (_, came) = sim.pause_at_file_operation(
-      operation,
-      1m,
-      () => process.wait_for_exit(2m),
-      _ => {
-        match mishap {
-          :failure => {}
-          :stop => process.signal(:term)
-          :kill => process.signal(:kill)
-          :power_cut => scenarios.power_loss()
-        }
-      },
-    )
-
-    if operation == most_operations { expect came is none }  // So no operation was left out.
-    main_host().edit_disk(disk => disk.failing_calls = [])
+    (mishap, _) = run_until_any_mishap("w --once", most_operations)
     set_mode("done", 0o755)
     team.run_once()
     scenarios.power_loss()

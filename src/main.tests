@@ -1,8 +1,8 @@
 // These tests run the real main on a simulated machine, one pass at a time.
 import io
-import sim
 import server/scenarios { CommandResult, main_host, remove_file, run_command, write_file }
 import ./digest
+import ./mishaps { at_each_operation }
 import ./sketches { ppm_of }
 import ./team {
   accept, arrive, change, groups, is_approved, make_link, names_in, rename, run_once, set_approved,
@@ -237,13 +237,11 @@ test "a replacement survives at whatever point of an acceptance it comes" with s
     if each(true, false) { set_approved("a", "..") }
     run_once()
     accept(summary_with("a"))
-    operation = each(1..=most_operations)
-    (_, replaced) = sim.pause_at_file_operation(operation, 1m, run_once, _ => {
+    (_, replaced) = at_each_operation(most_operations, run_once, () => {
       write_file("w/new", ppm_of("oo"))
       rename("new", "approved/a.ppm")
     })
 
-    if operation == most_operations { expect replaced is none }  // So no operation was left out.
     expect is_approved("a", if replaced is none { "x." } else { "oo" })
   })
 }
@@ -254,15 +252,12 @@ test "so does one that's written in place, and is still open" with scenarios {
     change("a", "..", "x.")
     run_once()
     accept(summary_with("a"))
-    operation = each(1..=most_operations)
-    (_, writer) = sim.pause_at_file_operation(
-      operation,
-      1m,
+    (_, writer) = at_each_operation(
+      most_operations,
       () => run_command("w --once"),
-      _ => team.start_writing("approved/a.ppm", ""),
+      () => team.start_writing("approved/a.ppm", ""),
     )
 
-    if operation == most_operations { expect writer is none }  // So no operation was left out.
     team.end_writing(writer else return, ppm_of("oo"))
     run_once()
     expect is_approved("a", "oo") and names_in("approved") == ["a.ppm"]
@@ -522,9 +517,7 @@ test "a screenshot counts once, at whatever point of a look it arrives" with sce
   set_time_limit(120s)
   with_tool(() => {
     test_runs("flaky", ["a", "b", "a"])
-    operation = each(1..=most_operations)
-    (_, arrived) = sim.pause_at_file_operation(operation, 1m, run_once, _ => arrive("flaky", "b"))
-    if operation == most_operations { expect arrived is none }  // So no operation was left out.
+    (_, arrived) = at_each_operation(most_operations, run_once, () => arrive("flaky", "b"))
     if arrived is none { return }
 
     run_once()

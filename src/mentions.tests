@@ -4,7 +4,7 @@ import file_details
 import io
 import server/scenarios { main_host, start_command, wait, write_file }
 import ./sketches { ppm_of }
-import ./team { groups, with_tool }
+import ./team { with_tool }
 
 table Spot | path: Str {
   plain    | "ur"

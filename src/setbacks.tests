@@ -4,8 +4,8 @@ import unix { FileInfo }
 import server/scenarios { remove_file, run_command, start_command, wait, write_file }
 import ./main as program
 import ./team {
-  accept, arrive, change, groups, is_approved, names_in, remove, rename, set_approved, summary_with,
-  text_of, with_tool_as, with_watcher_as,
+  accept, arrive, change, groups, is_approved, names_in, set_approved, summary_with, text_of,
+  with_tool_as, with_watcher_as,
 }
 import ./workspace { Place }
 

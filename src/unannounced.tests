@@ -7,7 +7,7 @@ import server/scenarios { main_host, start_command, wait }
 import ./digest
 import ./main as program
 import ./sketches { ppm_of }
-import ./team { groups, make_hard_link, remove, rename, text_of, with_tool, with_tool_as }
+import ./team { make_hard_link, text_of, with_tool, with_tool_as }
 
 // Writes in place and puts the date back, as `cp -p` does with a build that has one date.
 fn overwrite(path: Path, picture: Str, date: Int = 0) {
