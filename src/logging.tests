@@ -1,8 +1,11 @@
 // These tests run the real main while an acceptance can't be finished.
 import server/scenarios { run_command, start_command, wait, write_file }
+import ./digest
 import ./mishaps { run_until_any_mishap }
+import ./sketches { ppm_of }
 import ./team {
-  accept, change, log_entries, names_in, run_clearing, set_mode, summary_with, text_of, with_tool,
+  accept, change, log_entries, names_in, put_a_in_review, rename, run_clearing, set_mode,
+  summary_with, text_of, with_tool,
 }
 
 // Passes on the name of the two screens' summary, which is in accepted/.
@@ -46,6 +49,38 @@ test "while done/ can't be written, status.txt names it, and the log gets no mor
     write_file("w/accepted/{name}", text_of("done/{name}"))
     if is_watching { wait(2s) } else { run_clearing() }
     expect log_entries() == cleared + ["already approved en/a.ppm", "already approved ur/a.ppm"]
+  })
+}
+
+test "a summary that has been logged is only moved, though the log is emptied and --clear is added"
+    with scenarios {
+  with_tool(() => {
+    name = put_a_in_review()
+    accept(name)
+    set_mode("done", 0o555)
+    expect run_command("w --once").exit_code == 1 and log_entries() == ["approved a.ppm"]
+
+    write_file("w/approvals.log", "")
+    set_mode("done", 0o755)
+    run_clearing()
+    expect names_in("done") == [name] and log_entries() == [] and names_in("incoming") == ["a.ppm"]
+  })
+}
+
+// A later release has to finish an acceptance that this one began.
+test "an unfinished acceptance's files keep their names from release to release" with scenarios {
+  with_tool(() => {
+    rename("review/{put_a_in_review()}", "accepted/ok.txt")
+    set_mode("done", 0o555)
+    expect run_command("w --once --clear").exit_code == 1
+
+    approval = digest.of("{digest.of(ppm_of("0000"))} {digest.of(ppm_of("9000"))} a.ppm")
+    expect Set.of(names_in(".shotwatch/begun")) == Set.of([
+      "{approval[..16]}",
+      "cleared-{digest.of("a.ppm")}",
+      "done-lines-{digest.of("ok.txt")}",
+      "done-logged-{digest.of("ok.txt")}",
+    ])
   })
 }
 

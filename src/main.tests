@@ -107,6 +107,14 @@ test "each exit code" with scenarios {
   })
 }
 
+test "a wrong --keep-for is refused before the folder is made" with scenarios {
+  with_tool(() => {
+    result = run_command("w --once --keep-for {each("0s", "soon")}")
+    expect result.exit_code == 2 and result.stderr.contains("--keep-for")
+    expect not main_host().run_function(() => io.exists("w") catch e { panic("{e}") })
+  })
+}
+
 test "accepting a group approves its screens and no others" with scenarios {
   with_tool(() => {
     change("a", "..", "x.")

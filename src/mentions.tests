@@ -2,9 +2,11 @@
 // mentions just those that it should, going by a walk of the folder.
 import file_details
 import io
-import server/scenarios { main_host, start_command, wait, write_file }
+import server/scenarios { main_host, run_command, start_command, wait, write_file }
 import ./sketches { ppm_of }
-import ./team { with_tool }
+import ./team {
+  accept, arrive, counts, end_writing, put_a_in_review, set_mode, start_writing, text_of, with_tool,
+}
 
 table Spot | path: Str {
   plain    | "ur"
@@ -88,7 +90,7 @@ fn play(folder: Str, steps: [Step], check: fn()) {
 
 // The lines of status.txt from this title on.
 fn lines_under(title: Str) -> Text? {
-  status = team.text_of("status.txt")
+  status = text_of("status.txt")
   status.cut_text("\n{title}\n").1.map(lines => "{lines}")
 }
 
@@ -124,7 +126,7 @@ fn check_accepted() {
   left = entries_below("accepted").filter(entry => not entry.name.contains("/"))
   lines = left.map(entry => accepted_line(entry)).join("")
   expect lines_under("Not accepted") == if lines == "" { none } else { some(lines) }
-  expect team.text_of("status.txt").starts_with("0 changed in 0 groups, 0 as approved, 0 unstable")
+  expect text_of("status.txt").starts_with("0 changed in 0 groups, 0 as approved, 0 unstable")
 }
 
 test "each link in incoming/ has one line, unless it's hidden" (steps: [Step; 24]) with scenarios {
@@ -148,4 +150,35 @@ test "so it is when any thing takes any other's place" with scenarios {
   } else {
     play("accepted", steps, check_accepted)
   }
+}
+
+test "status.txt has all seven of its headings, in order" with scenarios {
+  with_tool(() => {
+    accept(put_a_in_review())
+    set_mode("refused", 0o555)
+    for path in ["accepted/a.txt", "incoming/c.ppm", "ignore.txt"] {
+      write_file("w/{path}", "junk")
+    }
+
+    write_file("w/accepted/e.txt", "")
+    arrive("b", "5000")
+    writer = start_writing("incoming/d.ppm", "")
+    expect run_command("w --once").exit_code == 1
+    end_writing(writer, "")
+
+    expect counts() == "2 changed in 2 groups, 0 as approved, 0 unstable"
+    status = text_of("status.txt")
+    parts = status.split_text("\n\n")
+    expect parts[1..].map(section => section.cut('\n').0) == [
+      "To review",
+      "Waiting to be approved",
+      "Still being written",
+      "Can't be compared",
+      "Check ignore.txt",
+      "Acceptances are held up",
+      "Not accepted",
+    ]
+    expect parts[1..].all(section => section.lines().size == 2)
+    expect status.contains("Acceptances are held up\n  \"w/refused/\": ")
+  })
 }

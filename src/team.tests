@@ -86,6 +86,13 @@ pub fn summary_with(screen: Str) -> Text {
     else panic("{screen} isn't in review")
 }
 
+// Has a run put the screen a in review, changed from 0000 to 9000. Returns its summary's name.
+pub fn put_a_in_review() -> Text {
+  change("a", "0000", "9000")
+  run_once()
+  summary_with("a")
+}
+
 pub fn rename(from: Str, to: Str) {
   main_host().run_function(() => {
     io.Folder.open_to_edit("w").rename(from, to) catch e { panic("{e}") }
