@@ -5,8 +5,8 @@ import ./acceptance
 import ./digest { Digest }
 import ./history { History }
 import ./records
-import ./screens { Standing }
 import ./setbacks { Setbacks }
+import ./standing { Standing }
 import ./summary { Summary, printable }
 import ./workspace { Place, Workspace }
 

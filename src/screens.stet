@@ -50,7 +50,7 @@ pub type Screens {
   pub readonly ignoring: IgnoreList,
   // These outlast their files, since a test run may begin by emptying incoming/.
   pub readonly histories: Map<Text, History>,
-  findings: Map<Text, Finding> = Map(),
+  pub readonly findings: Map<Text, Finding> = Map(),
   // The comparisons in the last report. A screenshot that's removed and written again loses its
   // finding at once, but may be back before it leaves review.
   in_review: Map<Text, Comparison> = Map(),
@@ -64,9 +64,9 @@ pub type Screens {
   // meanwhile, or a long test run would put it off for ever.
   pub readonly batch: List<Text> = [],
   // What the last survey couldn't see into, with the reasons.
-  unlisted: List<(Text, Text)> = [],
+  pub readonly unlisted: List<(Text, Text)> = [],
   // The links that aren't named like screens. There may be screenshots behind them.
-  links: Set<Text> = Set(),
+  pub readonly links: Set<Text> = Set(),
 }
   // No comparison, and no count of alternation, outlasts the regions that it used.
   claim every method {
@@ -464,76 +464,6 @@ pub fn Screens.examine_batch(edit self, edit files: Workspace, pause_at: Monoton
   setbacks.fail_if_any()
 }
 
-// Where every screen stands. Each list is sorted by name, so it's the same after a restart.
-pub data Standing {
-  changed: List<Member> = [],
-  unstable: List<(Text, History)> = [],
-  waiting: List<Text> = [],
-  problems: List<(Text, Text)> = [],
-  ignore_warnings: List<Text> = [],  // These are in the order of their lines.
-  same_count: Int = 0,
-}
-
-fn Screens.is_unstable(self, screen: Str) -> Bool {
+pub fn Screens.is_unstable(self, screen: Str) -> Bool {
   @histories.get(screen) is some(past) and past.is_unstable()
-}
-
-// An unstable screen is listed as that, and any other that has changed goes to review. One that
-// can't be compared is listed with the reason.
-spec fn Screens.is_placed(self, screen: Text, standing: Standing) -> Bool {
-  is_sorted_out = if @histories.get(screen) is some(past) and past.is_unstable() {
-    any listed in standing.unstable { listed.0 == screen }
-  } else if @findings.get(screen) is some(:differs(comparison)) {
-    any member in standing.changed { member.screen == screen and member.comparison == comparison }
-  } else {
-    true
-  }
-
-  is_sorted_out
-    and if @findings.get(screen) is some(:problem(reason)) {
-      any listed in standing.problems { listed.0 == screen and listed.1 == reason }
-    }
-}
-
-pub fn Screens.standing(self) -> Standing {
-  claim every screen, _ in @findings { @is_placed(screen, result) }
-  claim every member in result.changed {
-    not (@histories.get(member.screen) is some(past) and past.is_unstable())
-      and @findings.get(member.screen) == :differs(member.comparison)
-  }
-
-  claim every listed in result.unstable {
-    @histories.get(listed.0) is some(past) and past.is_unstable()
-  }
-
-  claim every link in @links {
-    any listed in result.problems { listed.0 == link }
-  }
-
-  var standing = Standing {
-    problems: @links.keys().map(link => (link, "it's a symbolic link, which isn't followed")),
-  }
-
-  names = @findings.keys().sorted()
-  for at, screen in names {
-    invariant every done in 0..at { @is_placed(names[done], standing) }
-
-    is_unstable = @is_unstable(screen)
-    if is_unstable { standing.unstable.push((screen, @histories[screen])) }
-
-    match @findings[screen] {
-      :problem(problem) => standing.problems.push((screen, problem))
-      _ if is_unstable => {}
-      :differs(comparison) => standing.changed.push(Member { screen, comparison })
-      :same => standing.same_count += 1
-      :waiting => standing.waiting.push(screen)
-      :absent => {}
-    }
-  }
-
-  standing.problems.sort_by(problem => problem.0[..])
-  standing.problems = @unlisted.filter(((path, _)) => not @findings.has(path)) + standing.problems
-  standing.ignore_warnings =
-    @ignoring.warnings(names.filter(name => @findings[name] is not :absent))
-  standing
 }

@@ -14,6 +14,7 @@ import ./memory { Memory }
 import ./reports
 import ./screens { Screens }
 import ./setbacks { Setbacks }
+import ./standing { Standing }
 import ./summary { Summary }
 import ./workspace { Place, Workspace }
 
@@ -138,7 +139,7 @@ fn Watcher.report(edit self) {
   proved require @all.batch.is_empty()
 
   claim before reports.publish(_, standing, _, _) {
-    last Screens.standing returned found and found == standing
+    last Standing.of returned found and found == standing
   }
 
   claim before reports.publish(_, standing, summaries, _) {
@@ -155,7 +156,7 @@ fn Watcher.report(edit self) {
       and every at, one in summaries { one.members == groups[at] }
   }
 
-  standing = @all.standing()
+  standing = Standing.of(@all)
   summaries = summary.group(standing.changed).map(members => Summary.of(members))
   @all.note_report(standing.changed)
 
