@@ -7,6 +7,7 @@ import ./history { History }
 import ./ignore_list { IgnoreList }
 import ./png
 import ./preview
+import ./reading { Trace, look }
 import ./region { Regions }
 import ./setbacks { Setbacks }
 import ./shot { Difference, Shot }
@@ -18,32 +19,11 @@ fn is_screen(path: Str) -> Bool {
   path.lower_ascii().ends_with(".ppm") and not workspace.is_hidden(path)
 }
 
-// What a screen's two files were like just before they were read.
-data Stamps {
-  incoming: Stamp?,
-  approved: Stamp?,
-  // Whether any later change gives a file another stamp.
-  are_sure: Bool,
-  // The paths that couldn't be read, with the reasons, which can go away without changing a stamp.
-  unreadable: List<(Text, Text)>,
-}
+data Traces { incoming: Trace, approved: Trace }
 
-fn Stamps.still_hold(self, files: Workspace, screen: Str) -> Bool {
-  @are_sure
-    and files.stamp(Place.incoming.path(screen)) == @incoming
-    and files.stamp(Place.approved.path(screen)) == @approved
-    and @unreadable.all(((path, why)) => {
-      files.read_finished(path) is :unreadable(reason) and "{reason}" == why
-    })
-}
-
-// Takes the stamp of a file that's about to be read. Also returns whether any change from now on
-// is sure to give it another.
-fn stamp_before_reading(files: Workspace, path: Str) -> (Stamp?, Bool) {
-  found = files.stamp(path) else return (none, true)
-  pause = found.time_to_settle(Clock.now())
-  if pause > 0s and tasks.sleep(pause) != :woke { fail files.root.error(path, :canceled) }
-  (found, not found.is_too_coarse(Clock.now()))
+fn Traces.still_hold(self, files: Workspace, screen: Str) -> Bool {
+  @incoming.still_holds(files, Place.incoming.path(screen))
+    and @approved.still_holds(files, Place.approved.path(screen))
 }
 
 pub type Screens {
@@ -54,8 +34,10 @@ pub type Screens {
   // The comparisons in the last report. A screenshot that's removed and written again loses its
   // finding at once, but may be back before it leaves review.
   in_review: Map<Text, Comparison> = Map(),
+  // The screens whose findings were loaded at the start, and haven't had a look since.
+  from_last_run: Set<Text> = Set(),
   // What each screen's files were like just before they were last read, unless that failed.
-  stamps: Map<Text, Stamps> = Map(),
+  traces: Map<Text, Traces> = Map(),
   // The screens that had a file open for writing then.
   unfinished: Set<Text> = Set(),
   // The screens that have to be compared again.
@@ -95,6 +77,7 @@ pub fn Screens.new(
   var all = Screens { ignoring, histories }
   for screen, comparison in comparisons {
     all.findings[screen] = :differs(comparison)
+    all.from_last_run.add(screen)
     all.pending.add(screen)
     if not all.is_unstable(screen) { all.in_review[screen] = comparison }
   }
@@ -171,7 +154,7 @@ pub fn Screens.survey(edit self, files: Workspace) {
   }
 
   for screen, found in @findings {
-    is_unchanged = (@stamps.get(screen) is some(last)
+    is_unchanged = (@traces.get(screen) is some(last)
         and last.still_hold(files, screen)
         and is_still_kept(files, found)) catch _ {
       false
@@ -187,28 +170,6 @@ pub fn Screens.survey(edit self, files: Workspace) {
 
   for (_, e) in listing.failures {
     if not workspace.is_lasting(e.reason) { fail e }
-  }
-}
-
-fn look(files: Workspace, path: Str, regions: Regions) -> Sight {
-  claim if succeeds and result is :finished(found) {
-    last Workspace.read_finished(_, path) returned :whole(contents) and contents == found.file
-  }
-
-  claim if succeeds and result is :finished(found) { found.ignores(regions) }
-
-  // It only says that a file is missing or unfinished if the read did.
-  claim if succeeds and result is :missing { Workspace.read_finished(_, path) returned :missing }
-  claim if succeeds and result is :unfinished {
-    Workspace.read_finished(_, path) returned :unfinished
-  }
-
-  match take files.read_finished(path) {
-    :missing => :missing
-    :unfinished => :unfinished
-    :unreadable(reason) => :unreadable("{reason}")
-    :whole(file) =>
-      :finished(Shot.decode(file, regions) catch flaw { return :malformed(flaw.message) })
   }
 }
 
@@ -239,14 +200,10 @@ fn is_still_kept(files: Workspace, found: Finding) -> Bool {
     and files.has(:previews, summary.preview_name(comparison.difference.change))
 }
 
-// A comparison that this run has made comes with stamps.
-fn Screens.is_from_last_run(self, screen: Str) -> Bool {
-  @findings.get(screen) is some(:differs(_)) and not @stamps.has(screen)
-}
-
 fn Screens.forget(edit self, screen: Str) {
   @findings.swap_remove(screen)
-  @stamps.swap_remove(screen)
+  @from_last_run.swap_remove(screen)
+  @traces.swap_remove(screen)
   @unfinished.swap_remove(screen)
 }
 
@@ -287,6 +244,14 @@ fn Screens.note_arrival(edit self, screen: Str, appearance: Str, stamp: Str) {
     @histories.get(screen)?.after(appearance, stamp) else History.new(appearance, stamp)
 }
 
+// Counts a screenshot that has just been read toward alternation. `file` is its stamp from before
+// the read. One that has come since would count twice, so it's left for the next look.
+fn Screens.count_sight(edit self, files: Workspace, screen: Str, file: Stamp, incoming: Sight) {
+  if incoming is :finished(arrived) and files.stamp(Place.incoming.path(screen)) == file {
+    @note_arrival(screen, arrived.appearance(), arrival_stamp(file))
+  }
+}
+
 // Counts a screenshot toward alternation, for when it may be cleared before its first look. `id` is
 // the digest that it has just been found to have.
 pub fn Screens.count_arrival(edit self, files: Workspace, screen: Str, id: Str) {
@@ -307,10 +272,7 @@ pub fn Screens.count_arrival(edit self, files: Workspace, screen: Str, id: Str) 
     return
   }
 
-  :finished(arrived) = look(files, path, @ignoring.regions_of(screen)) else return
-  if files.stamp(path) == file {
-    @note_arrival(screen, arrived.appearance(), arrival_stamp(file))
-  }
+  @count_sight(files, screen, file, look(files, path, @ignoring.regions_of(screen)))
 }
 
 spec fn look_alike(one: Sight, other: Sight) -> Bool {
@@ -387,23 +349,21 @@ fn Screens.examine(edit self, edit files: Workspace, screen: Str) {
   }
 
   (incoming_path, approved_path) = (Place.incoming.path(screen), Place.approved.path(screen))
-  (some(file), is_sure) = stamp_before_reading(files, incoming_path) else return @forget(screen)
+  incoming_trace = Trace.before_reading(files, incoming_path)
+  file = incoming_trace.stamp else return @forget(screen)
   if file.kind == :folder { return @forget(screen) }
+
   regions = @ignoring.regions_of(screen)
-  var incoming = look(files, incoming_path, regions)
-
-  // No watch has seen what happened to this file since the last run, so it may be half written.
-  if incoming is :malformed(_) and @is_from_last_run(screen) {
-    files.note_unseen_write(incoming_path, file.modified.moment())
-    incoming = look(files, incoming_path, regions)
+  var incoming = if @from_last_run.has(screen) {
+    reading.look_unwatched(edit files, incoming_path, regions, file)
+  } else {
+    look(files, incoming_path, regions)
   }
 
-  // A file that came since the stamp would count twice, so it's left for the next look.
-  if incoming is :finished(arrived) and files.stamp(incoming_path) == file {
-    @note_arrival(screen, arrived.appearance(), arrival_stamp(file))
-  }
+  @from_last_run.swap_remove(screen)
+  @count_sight(files, screen, file, incoming)
 
-  (approved_file, is_approved_sure) = stamp_before_reading(files, approved_path)
+  approved_trace = Trace.before_reading(files, approved_path)
   approved = look(files, approved_path, regions)
   if take @stand_in(files, screen, regions, approved, incoming) is some(kept) { incoming = kept }
   found = finding.assess(@findings.get(screen) else :absent, approved, incoming)
@@ -412,12 +372,10 @@ fn Screens.examine(edit self, edit files: Workspace, screen: Str) {
   }
 
   @findings[screen] = found
-
-  var unreadable = List<(Text, Text)>()
-  if incoming is :unreadable(reason) { unreadable.push((incoming_path, reason)) }
-  if approved is :unreadable(reason) { unreadable.push((approved_path, reason)) }
-  are_sure = is_sure and is_approved_sure
-  @stamps[screen] = Stamps { incoming: file, approved: approved_file, are_sure, unreadable }
+  @traces[screen] = Traces {
+    incoming: incoming_trace.after_reading(incoming),
+    approved: approved_trace.after_reading(approved),
+  }
 
   if incoming is :unfinished or approved is :unfinished {
     @unfinished.add(screen)
