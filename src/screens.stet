@@ -2,15 +2,12 @@
 // has the same path below approved/.
 import io
 import tasks
+import ./copies
 import ./finding { Comparison, Finding, Sight }
 import ./history { History }
 import ./ignore_list { IgnoreList }
-import ./png
-import ./preview
 import ./reading { Trace, look }
-import ./region { Regions }
 import ./setbacks { Setbacks }
-import ./shot { Difference, Shot }
 import ./stamp { Stamp }
 import ./summary { Member }
 import ./workspace { Place, Workspace }
@@ -156,7 +153,7 @@ pub fn Screens.survey(edit self, files: Workspace) {
   for screen, found in @findings {
     is_unchanged = (@traces.get(screen) is some(last)
         and last.still_hold(files, screen)
-        and is_still_kept(files, found)) catch _ {
+        and copies.is_still_kept(files, found)) catch _ {
       false
     }
 
@@ -171,33 +168,6 @@ pub fn Screens.survey(edit self, files: Workspace) {
   for (_, e) in listing.failures {
     if not workspace.is_lasting(e.reason) { fail e }
   }
-}
-
-fn keep_for_review(files: Workspace, approved: Sight, arrived: Shot, difference: Difference) {
-  claim if succeeds {
-    any Workspace.keep(_, place, name, contents) returned _ {
-      place == :images and name == "{arrived.id}.ppm" and contents == arrived.file
-    }
-  }
-
-  // The screenshot may be overwritten at any time, so what a summary describes is a copy.
-  files.keep(:images, summary.image_name(arrived.id), arrived.file)
-
-  name = summary.preview_name(difference.change)
-  if files.has(:previews, name) { return }
-  picture = if approved is :finished(before) {
-    preview.draw(before, arrived, difference)
-  } else {
-    arrived.image
-  }
-
-  files.keep(:previews, name, png.encode(picture))
-}
-
-fn is_still_kept(files: Workspace, found: Finding) -> Bool {
-  :differs(comparison) = found else return true
-  files.has(:images, summary.image_name(comparison.after))
-    and files.has(:previews, summary.preview_name(comparison.difference.change))
 }
 
 fn Screens.forget(edit self, screen: Str) {
@@ -275,35 +245,6 @@ pub fn Screens.count_arrival(edit self, files: Workspace, screen: Str, id: Str) 
   @count_sight(files, screen, file, look(files, path, @ignoring.regions_of(screen)))
 }
 
-spec fn look_alike(one: Sight, other: Sight) -> Bool {
-  one is :finished(ours) and other is :finished(theirs) and ours.visible() == theirs.visible()
-}
-
-// Returns the copy that the screen's summary describes, if it can stand in for the screenshot.
-// Comparing that again gives the same summary, so that a clock doesn't outdate it.
-fn Screens.stand_in(
-  self,
-  files: Workspace,
-  screen: Str,
-  regions: Regions,
-  approved: Sight,
-  incoming: Sight,
-) -> Sight? {
-  claim if succeeds and result is some(kept) {
-    look_alike(kept, incoming) and not regions.is_empty()
-  }
-
-  :finished(arrived) = incoming else return none
-  reported = try @in_review.get(screen)
-  if regions.is_empty() or reported.before != approved.id() or reported.after == arrived.id {
-    return none
-  }
-
-  kept = look(files, Place.images.path(summary.image_name(reported.after)), regions)
-  :finished(earlier) = kept else return none
-  if earlier.id == reported.after and earlier.visible() == arrived.visible() { kept } else { none }
-}
-
 fn Screens.examine(edit self, edit files: Workspace, screen: Str) {
   // The finding comes from this screen's own two files, the right way round, and replaces the last.
   // Only if it has regions can a copy of the same appearance stand in for its screenshot.
@@ -312,7 +253,9 @@ fn Screens.examine(edit self, edit files: Workspace, screen: Str) {
       and any look(_, path, regions) returned seen {
         path == "incoming/{screen}"
           and (seen == incoming
-            or (not regions.is_empty() and look_alike(incoming, seen) and look returned incoming))
+            or (not regions.is_empty()
+              and copies.look_alike(incoming, seen)
+              and look returned incoming))
       }
   }
 
@@ -339,7 +282,7 @@ fn Screens.examine(edit self, edit files: Workspace, screen: Str) {
   claim if succeeds {
     after finding.assess(_, _, incoming) returned assessed {
       if incoming is :finished(arrived) and assessed is :differs(_) {
-        keep_for_review(arrived: arrived) returned _
+        copies.keep_for_review(arrived: arrived) returned _
       }
     }
   }
@@ -365,10 +308,14 @@ fn Screens.examine(edit self, edit files: Workspace, screen: Str) {
 
   approved_trace = Trace.before_reading(files, approved_path)
   approved = look(files, approved_path, regions)
-  if take @stand_in(files, screen, regions, approved, incoming) is some(kept) { incoming = kept }
+  if take copies.stand_in(files, @in_review.get(screen), regions, approved, incoming)
+      is some(kept) {
+    incoming = kept
+  }
+
   found = finding.assess(@findings.get(screen) else :absent, approved, incoming)
   if incoming is :finished(arrived) and found is :differs(comparison) {
-    keep_for_review(files, approved, arrived, comparison.difference)
+    copies.keep_for_review(files, approved, arrived, comparison.difference)
   }
 
   @findings[screen] = found
