@@ -120,13 +120,13 @@ fn carry_out(
     }
 
     if progress.has(approval) { continue }
-    all.mark(approval.screen)
-    progress[approval] = approving.approve(files, approval) catch e {
+    outcome: Outcome? = approving.approve(files, approval) catch e {
       setbacks.add(e)
-      continue
+      none
     }
 
-    all.add_to_batch(approval.screen)
+    all.mark_accepted(approval.screen, has_progressed: outcome is not none)
+    if outcome is some(reached) { progress[approval] = reached }
   }
 
   setbacks.fail_if_any()
@@ -135,7 +135,9 @@ fn carry_out(
   for approval in approvals {
     outcome = progress[approval]
     cleared = if clears and is_approved(outcome) {
-      clearing.clear(files, approval, edit all)
+      tried = clearing.clear(files, approval, edit all)
+      all.mark_accepted(approval.screen, has_progressed: tried == :cleared)
+      tried
     } else {
       clearing.so_far(files, approval)
     }

@@ -15,6 +15,7 @@ import ./workspace { Place, Workspace }
 pub table Clearing | log_ending: Str {
   nothing_to_clear | ""
   cleared          | ": cleared from incoming/"
+  already_cleared  | ": cleared from incoming/"
   failed           | ": couldn't be cleared from incoming/"
 }
 
@@ -92,13 +93,13 @@ pub fn recover(files: Workspace) {
 
 // Whether the acceptance that's under way has cleared this screen, in this run or an earlier one.
 pub fn so_far(files: Workspace, approval: Approval) -> Clearing {
-  if files.has(:begun, mark_name(id_of(approval))) { :cleared } else { :nothing_to_clear }
+  if files.has(:begun, mark_name(id_of(approval))) { :already_cleared } else { :nothing_to_clear }
 }
 
 fn take_out(files: Workspace, approval: Approval, edit all: Screens) -> Clearing {
   id = id_of(approval)
   (screenshot, aside) = (Place.incoming.path(approval.screen), Place.clearing.path(aside_name(id)))
-  if so_far(files, approval) == :cleared { return :cleared }
+  if so_far(files, approval) == :already_cleared { return :already_cleared }
   settle(files, id)
   if not is_clutter(files, approval, screenshot) { return :nothing_to_clear }
 
@@ -107,7 +108,6 @@ fn take_out(files: Workspace, approval: Approval, edit all: Screens) -> Clearing
   files.root.rename(screenshot, aside) catch io.Error { reason: :missing, .. } {}
   if not is_clutter(files, approval, aside) { return :nothing_to_clear }
   files.root.rename(Place.clearing.path(id), Place.begun.path(mark_name(id)))
-  all.add_to_batch(approval.screen)
   :cleared
 }
 
@@ -152,13 +152,12 @@ pub fn clear(files: Workspace, approval: Approval, edit all: Screens) -> Clearin
 
   claim never uses files except [files.read, settle, Workspace.keep, io.Folder.rename]
 
-  all.mark(approval.screen)
   outcome = take_out(files, approval, edit all) catch e {
     log_failure(approval, e)
 
     // A rename can fail after it has been made.
-    is_cleared = (so_far(files, approval) == :cleared) catch _ { false }
-    if is_cleared { Clearing.cleared } else { Clearing.failed }
+    is_cleared = (so_far(files, approval) == :already_cleared) catch _ { false }
+    if is_cleared { Clearing.already_cleared } else { Clearing.failed }
   }
 
   settle(files, id_of(approval)) catch e { log_failure(approval, e) }

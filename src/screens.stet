@@ -2,6 +2,7 @@
 // has the same path below approved/.
 import io
 import tasks
+import ./backlog { Backlog }
 import ./copies
 import ./finding { Comparison, Finding, Sight }
 import ./history { History }
@@ -37,11 +38,7 @@ pub type Screens {
   traces: Map<Text, Traces> = Map(),
   // The screens that had a file open for writing then.
   unfinished: Set<Text> = Set(),
-  // The screens that have to be compared again.
-  pending: Set<Text> = Set(),
-  // Those that the next report waits for, last first. It doesn't wait for any that are marked
-  // meanwhile, or a long test run would put it off for ever.
-  pub readonly batch: List<Text> = [],
+  pub readonly backlog: Backlog = Backlog(),
   // What the last survey couldn't see into, with the reasons.
   pub readonly unlisted: List<(Text, Text)> = [],
   // The links that aren't named like screens. There may be screenshots behind them.
@@ -68,14 +65,14 @@ pub fn Screens.new(
 ) -> Screens {
   // The files may have changed since, so each one only stands until the screen's first look.
   claim every screen, comparison in comparisons {
-    result.findings.get(screen) == :differs(comparison) and result.pending.has(screen)
+    result.findings.get(screen) == :differs(comparison) and result.backlog.pending.has(screen)
   }
 
   var all = Screens { ignoring, histories }
   for screen, comparison in comparisons {
     all.findings[screen] = :differs(comparison)
     all.from_last_run.add(screen)
-    all.pending.add(screen)
+    all.backlog.add(screen)
     if not all.is_unstable(screen) { all.in_review[screen] = comparison }
   }
 
@@ -101,19 +98,18 @@ pub fn Screens.note_report(edit self, changed: [Member]) {
 
 // Has a screen compared again. Any other path is ignored.
 pub fn Screens.mark(edit self, path: Str) {
-  if is_screen(path) { @pending.add(path) }
+  if is_screen(path) { @backlog.add(path) }
 }
 
-// For a screen that an acceptance has dealt with, or a report would offer its summary again.
-pub fn Screens.add_to_batch(edit self, screen: Str) {
-  @pending.add(screen)
-  @batch.push(screen)
+// Has a screen compared again, after any try at approving or clearing it.
+pub fn Screens.mark_accepted(edit self, screen: Str, has_progressed: Bool) {
+  @backlog.add_accepted(screen, has_progressed)
 }
 
 pub fn Screens.begin_batch(edit self) {
-  claim every screen in @pending { @batch.has(screen) }
+  claim every screen in @backlog.pending { @backlog.batch.has(screen) }
 
-  @batch = @pending.keys().sorted().reversed()
+  @backlog.begin_batch()
 }
 
 // Notes whether there's now a link at a path that isn't hidden. Returns true if that's news.
@@ -125,8 +121,6 @@ pub fn Screens.check_for_link(edit self, files: Workspace, path: Str) -> Bool {
   is_link != was_link
 }
 
-pub fn Screens.has_pending(self) -> Bool { not @pending.is_empty() }
-
 pub fn Screens.has_unfinished(self) -> Bool { not @unfinished.is_empty() }
 
 // A file can still count as open just after its close is reported, so one look isn't enough.
@@ -136,7 +130,7 @@ pub fn Screens.mark_newly_finished(edit self, files: Workspace) {
 
     // If this fails, so will the look, which reports it.
     is_open = paths.any(path => files.is_being_written(path)) catch _ { false }
-    if not is_open { @pending.add(screen) }
+    if not is_open { @backlog.add(screen) }
   }
 }
 
@@ -157,7 +151,7 @@ pub fn Screens.survey(edit self, files: Workspace) {
       false
     }
 
-    if not is_unchanged { @pending.add(screen) }
+    if not is_unchanged { @backlog.add(screen) }
   }
 
   @links = Set.of(listing.links.filter(path => not is_screen(path)))
@@ -186,7 +180,7 @@ pub fn Screens.follow(edit self, take ignoring: IgnoreList) {
         and @in_review.get(screen) == (old @in_review).get(screen)
         and @histories.get(screen) == (old @histories).get(screen)
     } else if (old @findings).has(screen) {
-      @pending.has(screen)
+      @backlog.pending.has(screen)
     }
   }
 
@@ -195,7 +189,7 @@ pub fn Screens.follow(edit self, take ignoring: IgnoreList) {
     @forget(screen)
     @histories.swap_remove(screen)
     @in_review.swap_remove(screen)
-    @pending.add(screen)
+    @backlog.add(screen)
   }
 
   @ignoring = ignoring
@@ -341,19 +335,30 @@ spec fn Screens.is_dealt_with(self, screen: Text) -> Bool {
 // only at the end.
 pub fn Screens.examine_batch(edit self, edit files: Workspace, pause_at: MonotonicTime) {
   // No screen stops waiting, or leaves the batch while it waits, without its look.
-  claim every screen in old @pending { @pending.has(screen) or @is_dealt_with(screen) }
-  claim every screen in old @batch { @batch.has(screen) or not @pending.has(screen) }
-  claim @batch.size < old @batch.size
-    or @batch.is_empty()
+  claim every screen in old @backlog.pending {
+    @backlog.pending.has(screen) or @is_dealt_with(screen)
+  }
+
+  claim every screen in old @backlog.batch {
+    @backlog.batch.has(screen) or not @backlog.pending.has(screen)
+  }
+
+  claim @backlog.batch.size < old @backlog.batch.size
+    or @backlog.batch.is_empty()
     or fails io.Error { reason: :canceled, .. }
 
   var setbacks = Setbacks()
-  while copy @batch.last() is some(screen) {
-    invariant every other in old @pending { @pending.has(other) or @is_dealt_with(other) }
-    invariant every other in old @batch { @batch.has(other) or not @pending.has(other) }
+  while copy @backlog.batch.last() is some(screen) {
+    invariant every other in old @backlog.pending {
+      @backlog.pending.has(other) or @is_dealt_with(other)
+    }
+
+    invariant every other in old @backlog.batch {
+      @backlog.batch.has(other) or not @backlog.pending.has(other)
+    }
 
     if not tasks.yield_now() { fail files.root.error("", :canceled) }
-    if @pending.has(screen) {
+    if @backlog.pending.has(screen) {
       @examine(edit files, screen) catch e {
         setbacks.add(e)
         @forget(screen)
@@ -361,8 +366,7 @@ pub fn Screens.examine_batch(edit self, edit files: Workspace, pause_at: Monoton
       }
     }
 
-    @pending.swap_remove(screen)
-    _ = @batch.pop()
+    @backlog.end_turn()
     if Clock.monotonic() >= pause_at { break }
   }
 

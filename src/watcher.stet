@@ -136,7 +136,7 @@ fn Watcher.notice(edit self, change: unix.Change) {
 
 fn Watcher.report(edit self) {
   // A batch is always finished first.
-  proved require @all.batch.is_empty()
+  proved require @all.backlog.batch.is_empty()
 
   claim before reports.publish(_, standing, _, _) {
     last Standing.of returned found and found == standing
@@ -228,7 +228,7 @@ fn Watcher.begin_batch(edit self, edit setbacks: Setbacks) {
   }
 
   @all.mark_newly_finished(@files)
-  if @all.has_pending() { @plan_report() }
+  if not @all.backlog.is_empty() { @plan_report() }
   @all.begin_batch()
 }
 
@@ -237,7 +237,7 @@ fn Watcher.catch_up(edit self, changes_so_far: fn() -> List<unix.Change>) -> Set
   var setbacks = Setbacks(), looks = Setbacks()
   @accept() catch io.Error(e) { setbacks.add(e) }
   @begin_batch(edit looks)
-  while not @all.batch.is_empty() {
+  while not @all.backlog.batch.is_empty() {
     @all.examine_batch(edit @files, Clock.monotonic() + stretch_time) catch e { looks.add(e) }
 
     // Only the events can say that another user is writing a summary or an approved image.
@@ -262,7 +262,7 @@ fn Watcher.catch_up(edit self, changes_so_far: fn() -> List<unix.Change>) -> Set
 
 // When to catch up again, if no event comes first.
 fn Watcher.next_wake(self) -> MonotonicTime {
-  if @all.has_pending() { return Clock.monotonic() }
+  if not @all.backlog.is_empty() { return Clock.monotonic() }
   var wake = min(@next_survey, @next_report else @next_survey)
   if @holdup is some(holdup) { wake = min(wake, holdup.retry_at) }
   if @ignore_file.next_read is some(due) { wake = min(wake, due) }
