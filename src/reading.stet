@@ -6,11 +6,13 @@ import ./shot { Shot }
 import ./stamp { Stamp }
 import ./workspace { Workspace }
 
-// What a file was like just before it was read.
+// What a file was like just before it was read, and what kept it from being read.
 pub type Trace {
   pub readonly stamp: Stamp?,
   // Whether any later change gives the file another stamp.
   is_sure: Bool,
+  // Whether the read found it open for writing.
+  pub readonly is_unfinished: Bool = false,
   // Why it couldn't be read. That can go away without changing its stamp.
   unreadable: Text? = none,
 }
@@ -25,7 +27,11 @@ pub fn Trace.before_reading(files: Workspace, path: Str) -> Trace {
 }
 
 pub fn Trace.after_reading(self, seen: Sight) -> Trace {
-  Trace { ..self, unreadable: if seen is :unreadable(reason) { reason } else { none } }
+  Trace {
+    ..self,
+    is_unfinished: seen is :unfinished,
+    unreadable: if seen is :unreadable(reason) { reason } else { none },
+  }
 }
 
 // Whether another read would find what the last one did.

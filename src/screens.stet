@@ -7,22 +7,12 @@ import ./copies
 import ./finding { Comparison, Finding, Sight }
 import ./history { History }
 import ./ignore_list { IgnoreList }
-import ./reading { Trace, look }
+import ./reading { Trace, look, look_unwatched }
 import ./setbacks { Setbacks }
 import ./stamp { Stamp }
 import ./summary { Member }
+import ./survey { Survey, Traces }
 import ./workspace { Place, Workspace }
-
-fn is_screen(path: Str) -> Bool {
-  path.lower_ascii().ends_with(".ppm") and not workspace.is_hidden(path)
-}
-
-data Traces { incoming: Trace, approved: Trace }
-
-fn Traces.still_hold(self, files: Workspace, screen: Str) -> Bool {
-  @incoming.still_holds(files, Place.incoming.path(screen))
-    and @approved.still_holds(files, Place.approved.path(screen))
-}
 
 pub type Screens {
   pub readonly ignoring: IgnoreList,
@@ -34,15 +24,8 @@ pub type Screens {
   in_review: Map<Text, Comparison> = Map(),
   // The screens whose findings were loaded at the start, and haven't had a look since.
   from_last_run: Set<Text> = Set(),
-  // What each screen's files were like just before they were last read, unless that failed.
-  traces: Map<Text, Traces> = Map(),
-  // The screens that had a file open for writing then.
-  unfinished: Set<Text> = Set(),
   pub readonly backlog: Backlog = Backlog(),
-  // What the last survey couldn't see into, with the reasons.
-  pub readonly unlisted: List<(Text, Text)> = [],
-  // The links that aren't named like screens. There may be screenshots behind them.
-  pub readonly links: Set<Text> = Set(),
+  pub readonly survey: Survey = Survey(),
 }
   // No comparison, and no count of alternation, outlasts the regions that it used.
   claim every method {
@@ -98,7 +81,7 @@ pub fn Screens.note_report(edit self, changed: [Member]) {
 
 // Has a screen compared again. Any other path is ignored.
 pub fn Screens.mark(edit self, path: Str) {
-  if is_screen(path) { @backlog.add(path) }
+  if workspace.is_screen(path) { @backlog.add(path) }
 }
 
 // Has a screen compared again, after any try at approving or clearing it.
@@ -106,69 +89,26 @@ pub fn Screens.mark_accepted(edit self, screen: Str, has_progressed: Bool) {
   @backlog.add_accepted(screen, has_progressed)
 }
 
-pub fn Screens.begin_batch(edit self) {
+pub fn Screens.begin_batch(edit self, files: Workspace) {
+  claim every screen in old @backlog.pending { @backlog.pending.has(screen) }
   claim every screen in @backlog.pending { @backlog.batch.has(screen) }
 
+  @survey.mark_newly_finished(files, edit @backlog)
   @backlog.begin_batch()
 }
 
-// Notes whether there's now a link at a path that isn't hidden. Returns true if that's news.
 pub fn Screens.check_for_link(edit self, files: Workspace, path: Str) -> Bool {
-  if is_screen(path) { return false }
-  was_link = @links.has(path)
-  is_link = files.stat(Place.incoming.path(path))?.kind == :link
-  if is_link { @links.add(path) } else { @links.swap_remove(path) }
-  is_link != was_link
+  @survey.check_for_link(files, path)
 }
 
-pub fn Screens.has_unfinished(self) -> Bool { not @unfinished.is_empty() }
-
-// A file can still count as open just after its close is reported, so one look isn't enough.
-pub fn Screens.mark_newly_finished(edit self, files: Workspace) {
-  for screen in @unfinished {
-    paths = [Place.incoming.path(screen), Place.approved.path(screen)]
-
-    // If this fails, so will the look, which reports it.
-    is_open = paths.any(path => files.is_being_written(path)) catch _ { false }
-    if not is_open { @backlog.add(screen) }
-  }
-}
-
-// Lists incoming/, and marks the screens that are new, gone or different, whose last look
-// failed, or whose files for review have been removed. This finds what no event names, such as the
-// files of a folder that was moved, a write through another hard link, or whatever came while
-// events were lost. It does all that it can before it fails.
-pub fn Screens.survey(edit self, files: Workspace) {
-  listing = files.files_below(:incoming)
-  for path in listing.files {
-    if not @findings.has(path) { @mark(path) }
-  }
-
-  for screen, found in @findings {
-    is_unchanged = (@traces.get(screen) is some(last)
-        and last.still_hold(files, screen)
-        and copies.is_still_kept(files, found)) catch _ {
-      false
-    }
-
-    if not is_unchanged { @backlog.add(screen) }
-  }
-
-  @links = Set.of(listing.links.filter(path => not is_screen(path)))
-  @unlisted = listing.failures.map(((path, e)) => {
-    (path, "{if path.ends_with("/") { "the folder" } else { "it" }} can't be listed: {e.reason}")
-  })
-
-  for (_, e) in listing.failures {
-    if not workspace.is_lasting(e.reason) { fail e }
-  }
+pub fn Screens.take_survey(edit self, files: Workspace) {
+  @survey.mark_changed(files, @findings, edit @backlog)
 }
 
 fn Screens.forget(edit self, screen: Str) {
   @findings.swap_remove(screen)
   @from_last_run.swap_remove(screen)
-  @traces.swap_remove(screen)
-  @unfinished.swap_remove(screen)
+  @survey.forget(screen)
 }
 
 // Goes by a new reading of ignore.txt. Each screen whose regions change starts over.
@@ -292,7 +232,7 @@ fn Screens.examine(edit self, edit files: Workspace, screen: Str) {
 
   regions = @ignoring.regions_of(screen)
   var incoming = if @from_last_run.has(screen) {
-    reading.look_unwatched(edit files, incoming_path, regions, file)
+    look_unwatched(edit files, incoming_path, regions, file)
   } else {
     look(files, incoming_path, regions)
   }
@@ -313,16 +253,10 @@ fn Screens.examine(edit self, edit files: Workspace, screen: Str) {
   }
 
   @findings[screen] = found
-  @traces[screen] = Traces {
+  @survey.note_look(screen, Traces {
     incoming: incoming_trace.after_reading(incoming),
     approved: approved_trace.after_reading(approved),
-  }
-
-  if incoming is :unfinished or approved is :unfinished {
-    @unfinished.add(screen)
-  } else {
-    @unfinished.swap_remove(screen)
-  }
+  })
 }
 
 spec fn Screens.is_dealt_with(self, screen: Text) -> Bool {

@@ -41,12 +41,13 @@ pub fn Standing.of(all: Screens) -> Standing {
     all.histories.get(listed.0) is some(past) and past.is_unstable()
   }
 
-  claim every link in all.links {
+  claim every link in all.survey.links {
     any listed in result.problems { listed.0 == link }
   }
 
   var standing = Standing {
-    problems: all.links.keys().map(link => (link, "it's a symbolic link, which isn't followed")),
+    problems: all.survey.links.keys()
+      .map(link => (link, "it's a symbolic link, which isn't followed")),
   }
 
   names = all.findings.keys().sorted()
@@ -68,7 +69,7 @@ pub fn Standing.of(all: Screens) -> Standing {
 
   standing.problems.sort_by(problem => problem.0[..])
   standing.problems =
-    all.unlisted.filter(((path, _)) => not all.findings.has(path)) + standing.problems
+    all.survey.unlisted.filter(((path, _)) => not all.findings.has(path)) + standing.problems
   standing.ignore_warnings =
     all.ignoring.warnings(names.filter(name => all.findings[name] is not :absent))
   standing

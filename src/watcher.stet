@@ -222,14 +222,13 @@ fn Watcher.begin_batch(edit self, edit setbacks: Setbacks) {
 
   if is_survey_due {
     clearing.recover(@files) catch e { setbacks.add(e) }
-    @all.survey(@files) catch e { setbacks.add(e) }
+    @all.take_survey(@files) catch e { setbacks.add(e) }
     @next_survey = Clock.monotonic() + survey_interval
     @plan_report()
   }
 
-  @all.mark_newly_finished(@files)
+  @all.begin_batch(@files)
   if not @all.backlog.is_empty() { @plan_report() }
-  @all.begin_batch()
 }
 
 // Does all the work that's due. What fails is due again after `retry_interval`.
@@ -266,7 +265,7 @@ fn Watcher.next_wake(self) -> MonotonicTime {
   var wake = min(@next_survey, @next_report else @next_survey)
   if @holdup is some(holdup) { wake = min(wake, holdup.retry_at) }
   if @ignore_file.next_read is some(due) { wake = min(wake, due) }
-  is_waiting = @unfinished_summaries > 0 or @all.has_unfinished()
+  is_waiting = @unfinished_summaries > 0 or @all.survey.has_unfinished()
   if is_waiting { min(wake, Clock.monotonic() + recheck_interval) } else { wake }
 }
 

@@ -37,6 +37,9 @@ pub spec fn is_in_incoming(path: Str) -> Bool {
 // Programs often give a file a hidden name until it's complete.
 pub fn is_hidden(path: Str) -> Bool { path.split('/').any(name => name.starts_with(".")) }
 
+// Whether a path below incoming/ names a screen.
+pub fn is_screen(path: Str) -> Bool { path.lower_ascii().ends_with(".ppm") and not is_hidden(path) }
+
 // Whether the failure is about this one name, so that trying again won't help.
 pub fn is_lasting(reason: system.FsError) -> Bool {
   reason is :denied | :link | :not_file | :is_folder | :not_folder | :invalid | :too_large
