@@ -1,6 +1,7 @@
 // Tells a screen that keeps alternating from one that has changed.
 import json { Json }
 import ./digest { Digest }
+import ./stamp { Stamp }
 
 // A B A is a change that was undone. A B A B is alternation.
 const unstable_flips = 3
@@ -17,14 +18,21 @@ pub type History {
   // How many screenshots in a row have had the latest appearance.
   pub readonly repeats: Size = 1,
   // Identifies the latest file, so that reading it again isn't taken for another arrival.
-  stamp: Text,
+  arrival: Text,
 }
 
-pub History is Json
+pub History is Json { arrival as "stamp" }
 
-pub fn History.new(appearance: Str, stamp: Str) -> History { History { latest: appearance, stamp } }
+// Tells one arrival from the next. It leaves out `changed`, which Linux also sets at a change of
+// mode, owner, links or name, since none of those is a new screenshot. This text is saved, so a new
+// spelling would count every screenshot again.
+pub fn arrival_of(file: Stamp) -> Text { "{file.inode} {file.modified}" }
 
-pub fn History.after(self, appearance: Str, stamp: Str) -> History {
+pub fn History.new(appearance: Str, arrival: Str) -> History {
+  History { latest: appearance, arrival }
+}
+
+pub fn History.after(self, appearance: Str, arrival: Str) -> History {
   claim result.latest == appearance
 
   // A third appearance is a real change, so it's never held back from review as unstable.
@@ -39,17 +47,21 @@ pub fn History.after(self, appearance: Str, stamp: Str) -> History {
   }
 
   // Reading the same file again isn't an arrival.
-  claim if appearance == @latest and stamp == @stamp { result == self }
+  claim if appearance == @latest and arrival == @arrival { result == self }
 
   if appearance == @latest {
-    return if stamp == @stamp { self } else { History { ..self, repeats: @repeats + 1, stamp } }
+    return if arrival == @arrival {
+      self
+    } else {
+      History { ..self, repeats: @repeats + 1, arrival }
+    }
   }
 
   flips = if @other == appearance { @flips + 1 } else { 1 }
-  History { latest: appearance, other: @latest, flips, stamp }
+  History { latest: appearance, other: @latest, flips, arrival }
 }
 
-pub fn History.has_counted(self, stamp: Str) -> Bool { stamp == @stamp }
+pub fn History.has_counted(self, arrival: Str) -> Bool { arrival == @arrival }
 
 pub fn History.is_unstable(self) -> Bool {
   @flips >= unstable_flips and @repeats < settling_arrivals
@@ -59,40 +71,41 @@ pub fn History.is_unstable(self) -> Bool {
 pub spec fn History.has_room(self) -> Bool { @flips < 1 << 55 and @repeats < 1 << 55 }
 
 // Whatever came before, A B A B is unstable.
-pub proof fn alternating_is_unstable(past: History, a: Str, b: Str, stamps: [Text; 4]) {
+pub proof fn alternating_is_unstable(past: History, a: Str, b: Str, arrivals: [Text; 4]) {
   require past.has_room(), a != b
 
-  spec halfway = past.after(a, stamps[0]).after(b, stamps[1])
-  claim halfway.after(a, stamps[2]).after(b, stamps[3]).is_unstable()
+  spec halfway = past.after(a, arrivals[0]).after(b, arrivals[1])
+  claim halfway.after(a, arrivals[2]).after(b, arrivals[3]).is_unstable()
 }
 
 // A switch leaves no trace of the repeats before it, so A A B B B A B is unstable too.
-pub proof fn a_switch_forgets_repeats(past: History, next: Str, stamps: [Text; 2]) {
+pub proof fn a_switch_forgets_repeats(past: History, next: Str, arrivals: [Text; 2]) {
   require past.has_room(), next != past.latest
-  claim past.after(past.latest, stamps[0]).after(next, stamps[1]) == past.after(next, stamps[1])
+  claim past.after(past.latest, arrivals[0]).after(next, arrivals[1])
+    == past.after(next, arrivals[1])
 }
 
 // A screen's first appearance goes to review.
-pub proof fn a_new_screen_is_stable(appearance: Str, stamp: Str) {
-  claim not History.new(appearance, stamp).is_unstable()
-  claim History.new(appearance, stamp).latest == appearance
-    and History.new(appearance, stamp).other is none
+pub proof fn a_new_screen_is_stable(appearance: Str, arrival: Str) {
+  claim not History.new(appearance, arrival).is_unstable()
+  claim History.new(appearance, arrival).latest == appearance
+    and History.new(appearance, arrival).other is none
 }
 
 // A change to a third appearance that's undone once, as in A B A, isn't unstable.
-pub proof fn changing_back_is_stable(past: History, third: Str, stamps: [Text; 2]) {
+pub proof fn changing_back_is_stable(past: History, third: Str, arrivals: [Text; 2]) {
   require third != past.latest and past.other != third
-  claim not past.after(third, stamps[0]).after(past.latest, stamps[1]).is_unstable()
+  claim not past.after(third, arrivals[0]).after(past.latest, arrivals[1]).is_unstable()
 }
 
 // After a switch, an unstable screen stays so through four screenshots alike, and the fifth ends
 // it.
-pub proof fn five_alike_settle_it(past: History, next: Str, stamps: [Text; 5]) {
+pub proof fn five_alike_settle_it(past: History, next: Str, arrivals: [Text; 5]) {
   require past.has_room(), next != past.latest
-  require every at in 1..5 { stamps[at] != stamps[at - 1] }
+  require every at in 1..5 { arrivals[at] != arrivals[at - 1] }
 
-  spec first = past.after(next, stamps[0])
-  spec fourth = first.after(next, stamps[1]).after(next, stamps[2]).after(next, stamps[3])
+  spec first = past.after(next, arrivals[0])
+  spec fourth = first.after(next, arrivals[1]).after(next, arrivals[2]).after(next, arrivals[3])
   claim fourth.is_unstable() == first.is_unstable()
-  claim not fourth.after(next, stamps[4]).is_unstable()
+  claim not fourth.after(next, arrivals[4]).is_unstable()
 }

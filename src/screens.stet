@@ -135,24 +135,22 @@ pub fn Screens.follow(edit self, take ignoring: IgnoreList) {
   @ignoring = ignoring
 }
 
-fn arrival_stamp(file: Stamp) -> Text { "{file.inode} {file.modified}" }
-
-fn Screens.note_arrival(edit self, screen: Str, appearance: Str, stamp: Str) {
+fn Screens.note_arrival(edit self, screen: Str, appearance: Str, arrival: Str) {
   claim if (old @histories).get(screen) is some(past) {
-    @histories.get(screen) == past.after(appearance, stamp)
+    @histories.get(screen) == past.after(appearance, arrival)
   }
 
   claim @histories.get(screen)?.latest == appearance
 
   @histories[screen] =
-    @histories.get(screen)?.after(appearance, stamp) else History.new(appearance, stamp)
+    @histories.get(screen)?.after(appearance, arrival) else History.new(appearance, arrival)
 }
 
 // Counts a screenshot that has just been read toward alternation. `file` is its stamp from before
 // the read. One that has come since would count twice, so it's left for the next look.
 fn Screens.count_sight(edit self, files: Workspace, screen: Str, file: Stamp, incoming: Sight) {
   if incoming is :finished(arrived) and files.stamp(Place.incoming.path(screen)) == file {
-    @note_arrival(screen, arrived.appearance(), arrival_stamp(file))
+    @note_arrival(screen, arrived.appearance(), history.arrival_of(file))
   }
 }
 
@@ -172,7 +170,7 @@ pub fn Screens.count_arrival(edit self, files: Workspace, screen: Str, id: Str) 
   was_compared = @findings.get(screen) is some(:differs(last)) and last.after == id
   if was_compared
       and @histories.get(screen) is some(past)
-      and past.has_counted(arrival_stamp(file)) {
+      and past.has_counted(history.arrival_of(file)) {
     return
   }
 

@@ -98,7 +98,8 @@ pub fn Workspace.has_left(self) -> Bool {
   not there.is_same_file(ours)
 }
 
-// Returns none if there's no such file, or no way to it.
+// Says what's at a path, or none if there's no such file or no way to it. Use this to ask what kind
+// of file it is, or to recognize one after a rename, which keeps its Stat but not its Stamp.
 pub fn Workspace.stat(self, path: Str) -> io.Stat? {
   @root.stat(path) catch e {
     if is_lasting(e.reason) { none } else { fail e }
@@ -109,7 +110,8 @@ fn Workspace.look_up(self, path: Str) -> Stamp? {
   file_details.metadata_in(@root, path).map(found => Stamp.of(found))
 }
 
-// Returns none if there's no such file, or no way to it.
+// Use this in place of `stat` to ask whether a file has changed, since a write can keep its Stat.
+// It's none in the same cases.
 pub fn Workspace.stamp(self, path: Str) -> Stamp? {
   @look_up(path) catch e {
     if is_lasting(e.reason) { none } else { fail e }
