@@ -5,15 +5,12 @@ import ./approvals_log
 import ./approving { Outcome }
 import ./clearing
 import ./digest { Digest }
+import ./progress { Progress }
 import ./records { Approval }
 import ./screens { Screens }
 import ./setbacks { Setbacks }
 import ./summary { printable }
 import ./workspace { Place, Workspace }
-
-// The approvals that are over, of the summary that's being carried out. Another may fail for hours,
-// and these keep their outcomes for the log meanwhile.
-pub type Progress = Map<Approval, Outcome>
 
 fn log_entry(screen: Str, outcome: Outcome) -> Text {
   name = printable(screen)
@@ -67,7 +64,7 @@ fn carry_out(
       last records.find returned some(approvals)
         and entries.size == approvals.size
         and every approval in approvals {
-          (old progress).has(approval) or approving.approve(_, approval) returned _
+          (old progress.outcomes).has(approval) or approving.approve(_, approval) returned _
         }
     }
   }
@@ -93,7 +90,7 @@ fn carry_out(
 
   // It leaves a screen that was skipped alone.
   claim before clearing.clear(_, cleared, _) {
-    (old progress).get(cleared) is some(:approved | :already_approved)
+    (old progress.outcomes).get(cleared) is some(:approved | :already_approved)
       or approving.approve(_, cleared) returned :approved | :already_approved
   }
 
@@ -115,25 +112,25 @@ fn carry_out(
 
   var setbacks = Setbacks()
   for approval in approvals {
-    invariant every over, outcome in progress {
-      (old progress).get(over) == outcome or approving.approve(_, over) returned outcome
+    invariant every over, outcome in progress.outcomes {
+      (old progress.outcomes).get(over) == outcome or approving.approve(_, over) returned outcome
     }
 
-    if progress.has(approval) { continue }
+    if progress.outcomes.has(approval) { continue }
     outcome: Outcome? = approving.approve(files, approval) catch e {
       setbacks.add(e)
       none
     }
 
     all.mark_accepted(approval.screen, has_progressed: outcome is not none)
-    if outcome is some(reached) { progress[approval] = reached }
+    if outcome is some(reached) { progress.note_outcome(approval, reached) }
   }
 
   setbacks.fail_if_any()
 
   var entries = List<Text>()
   for approval in approvals {
-    outcome = progress[approval]
+    outcome = progress.outcomes[approval]
     cleared = if clears and is_approved(outcome) {
       tried = clearing.clear(files, approval, edit all)
       all.mark_accepted(approval.screen, has_progressed: tried == :cleared)
@@ -145,7 +142,7 @@ fn carry_out(
     entries.push(log_entry(approval.screen, outcome) + cleared.log_ending)
   }
 
-  approved_count = approvals.count(approval => is_approved(progress[approval]))
+  approved_count = approvals.count(approval => is_approved(progress.outcomes[approval]))
   approvals_log.add(files, name, :done, entries)
   Log.line("{name}: approved {approved_count} of {approvals.size}")
   finish(files, name, :done)
@@ -167,8 +164,7 @@ pub fn accept_all(
       :unfinished => unfinished += 1
       :whole([]) => {}  // A summary that's being copied in is empty at first.
       else => {
-        progress.clear()
-        approving.clear_marks(files)
+        progress.start_over(files)
         files.move(name, :accepted, :accepting)
         carry_out(files, name, clears, edit progress, edit all)
       }

@@ -1,24 +1,19 @@
 // Writes a summary's lines to approvals.log just once, however many tries its acceptance takes.
 //
 // The lines are saved as a draft first, so a later try can tell by the log's end whether they got
-// there. Someone may rotate the log during a long holdup, so a mark then stands in for that. Both
-// are kept with the acceptance's other marks, and go when the next one begins.
+// there. Someone may rotate the log during a long holdup, so a mark then stands in for that.
 import io
-import ./digest
+import ./progress { Mark }
 import ./summary { printable }
 import ./workspace { Place, Workspace }
 
 const path = "approvals.log"
 
 // `end` is where the summary goes once it has its lines.
-fn draft_name(name: Str, end: Place) -> Text { "{end.name}-lines-{digest.of(name)}" }
-
-fn mark_name(name: Str, end: Place) -> Text { "{end.name}-logged-{digest.of(name)}" }
-
 pub fn add(files: Workspace, name: Str, end: Place, entries: [Text]) {
   prefix = "{Clock.now()} {printable(name)}"
   lines = entries.map(entry => "{prefix}: {entry}\n").join("")
-  files.update(Place.begun.path(draft_name(name, end)), lines)
+  files.update(Mark.log_drafted(name, end).path(), lines)
   files.root.append_lines(path, lines)
 }
 
@@ -30,14 +25,12 @@ fn ends_with(files: Workspace, lines: [u8]) -> Bool {
 
 // Whether an earlier try has added the lines of a summary that's bound for `end`.
 pub fn has_lines(files: Workspace, name: Str, end: Place) -> Bool {
-  if files.has(:begun, mark_name(name, end)) { return true }
-  draft = Place.begun.path(draft_name(name, end))
+  if Mark.logged(name, end).is_made(files) { return true }
+  draft = Mark.log_drafted(name, end).path()
   lines = files.root.read(draft) catch io.Error { reason: :missing, .. } { return false }
   if not ends_with(files, lines) { return false }
   files.root.sync(path)  // That try may have been killed before it synced.
   true
 }
 
-pub fn mark_as_added(files: Workspace, name: Str, end: Place) {
-  files.keep(:begun, mark_name(name, end), "")
-}
+pub fn mark_as_added(files: Workspace, name: Str, end: Place) { Mark.logged(name, end).make(files) }

@@ -9,6 +9,7 @@
 import io
 import system
 import ./digest
+import ./progress { Mark }
 import ./records { Approval }
 import ./summary
 import ./workspace { Contents, Place, Workspace, is_in_incoming }
@@ -30,13 +31,8 @@ fn folder_of(approval: Approval) -> Text {
 
 fn draft_of(approval: Approval) -> Text { "{folder_of(approval)}/.shotwatch-draft" }
 
-fn id_of(approval: Approval) -> Text {
-  id = digest.of("{approval.before else "new"} {approval.after} {approval.screen}")
-  digest.short(id)
-}
-
 // Each approval has a spare of its own, so that what a crash leaves is never taken for another's.
-fn spare_of(approval: Approval) -> Text { "{folder_of(approval)}/.shotwatch-{id_of(approval)}" }
+fn spare_of(approval: Approval) -> Text { "{folder_of(approval)}/.shotwatch-{approval.id()}" }
 
 // Says why an approval mustn't go ahead, given what the screen's approved file holds now.
 fn obstacle(approval: Approval, current: Contents) -> Outcome? {
@@ -107,8 +103,8 @@ fn swap_back(files: Workspace, spare: Str, target: Str, ours: io.Stat?) {
   }
 }
 
-// Clears the spare away. Returns an outcome if it held a replacement.
-fn settle(files: Workspace, approval: Approval) -> Outcome? {
+// Returns an outcome if the spare held a replacement.
+fn dispose_of_spare(files: Workspace, approval: Approval) -> Outcome? {
   (spare, target) = (spare_of(approval), target_of(approval))
   if files.stat(spare) is none or discard(files, approval, spare) { return none }
 
@@ -164,7 +160,7 @@ fn fill_spare(files: Workspace, approval: Approval, image: [u8]) -> Outcome? {
 
 // Returns an outcome if the approval can't go ahead.
 fn begin(files: Workspace, approval: Approval) -> Outcome? {
-  if settle(files, approval) is some(outcome) { return outcome }
+  if dispose_of_spare(files, approval) is some(outcome) { return outcome }
 
   kept = Place.images.path(summary.image_name(approval.after))
   image = files.root.read(kept) catch io.Error { reason: :missing, .. } { return :image_lost }
@@ -174,7 +170,7 @@ fn begin(files: Workspace, approval: Approval) -> Outcome? {
   }
 
   outcome = fill_spare(files, approval, image) catch e { blocked_by(e) }
-  if outcome is none { files.keep(:begun, id_of(approval), "") }
+  if outcome is none { Mark.spare_filled(approval).make(files) }
   outcome
 }
 
@@ -194,17 +190,11 @@ fn install(files: Workspace, approval: Approval) -> Outcome {
   :approved
 }
 
-// Lets the next acceptance make the same approvals as an earlier one.
-pub fn clear_marks(files: Workspace) {
-  for name in files.files_in(:begun) { files.remove(:begun, name) }
-  files.sync(:begun)
-}
-
 // It's safe to repeat this after a crash or a failure.
 pub fn approve(files: Workspace, approval: Approval) -> Outcome {
   // Apart from its mark, the only bytes that it writes are those that the summary named.
   claim before io.Folder.stage(data: written) { digest.of(written) == approval.after }
-  claim before io.Folder.save(path: mark) { mark == ".shotwatch/begun/{id_of(approval)}" }
+  claim before io.Folder.save(path: mark) { mark == ".shotwatch/begun/{approval.id()}" }
 
   // It only puts a file in place that it has found to hold them, and only after the screen's
   // approved file has shown no obstacle.
@@ -282,9 +272,9 @@ pub fn approve(files: Workspace, approval: Approval) -> Outcome {
     io.Folder.sync,
   ]
 
-  has_begun = files.has(:begun, id_of(approval))
+  has_begun = Mark.spare_filled(approval).is_made(files)
   if not has_begun and begin(files, approval) is some(outcome) { return outcome }
 
   outcome = install(files, approval) catch e { blocked_by(e) }
-  settle(files, approval) else outcome
+  dispose_of_spare(files, approval) else outcome
 }

@@ -7,6 +7,7 @@
 import file_changes
 import io
 import ./digest
+import ./progress { Mark }
 import ./records { Approval }
 import ./screens { Screens }
 import ./setbacks { Setbacks }
@@ -19,12 +20,9 @@ pub table Clearing | log_ending: Str {
   failed           | ": couldn't be cleared from incoming/"
 }
 
-// The name of a screen's note.
-fn id_of(approval: Approval) -> Text { digest.of(approval.screen) }
+fn note_name(approval: Approval) -> Text { digest.of(approval.screen) }
 
-fn aside_name(id: Str) -> Text { "{id}.ppm" }
-
-fn mark_name(id: Str) -> Text { "cleared-{id}" }
+fn aside_name(note: Str) -> Text { "{note}.ppm" }
 
 fn holds_accepted_image(files: Workspace, approval: Approval, path: Str) -> Bool {
   match files.read_finished(path) {
@@ -40,10 +38,13 @@ fn is_clutter(files: Workspace, approval: Approval, screenshot: Str) -> Bool {
     and holds_accepted_image(files, approval, screenshot)
 }
 
-fn put_back(files: Workspace, id: Str) {
-  note = files.root.read(Place.clearing.path(id)) catch io.Error { reason: :missing, .. } { return }
-  screenshot = Place.incoming.path(note.utf8_lossy())
-  (folder, aside) = (screenshot.cut_last('/').0, Place.clearing.path(aside_name(id)))
+fn put_back(files: Workspace, note: Str) {
+  screen = files.root.read(Place.clearing.path(note)) catch io.Error { reason: :missing, .. } {
+    return
+  }
+
+  screenshot = Place.incoming.path(screen.utf8_lossy())
+  (folder, aside) = (screenshot.cut_last('/').0, Place.clearing.path(aside_name(note)))
 
   // The run that put it back may have been killed before it synced.
   if not files.root.exists(aside) { return file_changes.sync_reachable(files.root, [folder]) }
@@ -53,8 +54,8 @@ fn put_back(files: Workspace, id: Str) {
   files.root.rename_new(aside, screenshot) catch io.Error { reason: :exists, .. } {}
 }
 
-// Leaves nothing of this screen's aside.
-fn settle(files: Workspace, id: Str) {
+// Puts the note's screenshot back, or removes it if it has been cleared. The note then goes too.
+fn dispose_of_aside(files: Workspace, note: Str) {
   claim before io.Folder.rename_new(_, from, to, _, _) {
     from.starts_with(".shotwatch/clearing/") and to.starts_with("incoming/")
   }
@@ -70,10 +71,10 @@ fn settle(files: Workspace, id: Str) {
   ]
 
   // A power cut can leave a note under both of its names.
-  if not files.has(:begun, mark_name(id)) { put_back(files, id) }
-  files.remove(:clearing, aside_name(id))
+  if not Mark.cleared(note).is_made(files) { put_back(files, note) }
+  files.remove(:clearing, aside_name(note))
   files.sync(:clearing)
-  files.remove(:clearing, id)
+  files.remove(:clearing, note)
 }
 
 // Deals with what a crash or a failure left aside. It does all that it can before it fails.
@@ -85,7 +86,7 @@ pub fn recover(files: Workspace) {
 
   var setbacks = Setbacks()
   for name in names {
-    settle(files, name.trim_suffix(".ppm")) catch e { setbacks.add(e) }
+    dispose_of_aside(files, name.trim_suffix(".ppm")) catch e { setbacks.add(e) }
   }
 
   setbacks.fail_if_any()
@@ -93,21 +94,26 @@ pub fn recover(files: Workspace) {
 
 // Whether the acceptance that's under way has cleared this screen, in this run or an earlier one.
 pub fn so_far(files: Workspace, approval: Approval) -> Clearing {
-  if files.has(:begun, mark_name(id_of(approval))) { :already_cleared } else { :nothing_to_clear }
+  if Mark.cleared(note_name(approval)).is_made(files) {
+    :already_cleared
+  } else {
+    :nothing_to_clear
+  }
 }
 
 fn take_out(files: Workspace, approval: Approval, edit all: Screens) -> Clearing {
-  id = id_of(approval)
-  (screenshot, aside) = (Place.incoming.path(approval.screen), Place.clearing.path(aside_name(id)))
+  note = note_name(approval)
+  (screenshot, aside) =
+    (Place.incoming.path(approval.screen), Place.clearing.path(aside_name(note)))
   if so_far(files, approval) == :already_cleared { return :already_cleared }
-  settle(files, id)
+  dispose_of_aside(files, note)
   if not is_clutter(files, approval, screenshot) { return :nothing_to_clear }
 
-  all.count_arrival(files, approval.screen, approval.after)
-  files.keep(:clearing, id, approval.screen)
+  all.count_before_clearing(files, approval.screen, approval.after)
+  files.keep(:clearing, note, approval.screen)
   files.root.rename(screenshot, aside) catch io.Error { reason: :missing, .. } {}
   if not is_clutter(files, approval, aside) { return :nothing_to_clear }
-  files.root.rename(Place.clearing.path(id), Place.begun.path(mark_name(id)))
+  files.root.rename(Place.clearing.path(note), Mark.cleared(note).path())
   :cleared
 }
 
@@ -134,8 +140,8 @@ pub fn clear(files: Workspace, approval: Approval, edit all: Screens) -> Clearin
   claim before io.Folder.save(path: saved) { saved.starts_with(".shotwatch/clearing/") }
   claim before io.Folder.rename(_, from, to, _, _) {
     (from == "incoming/{approval.screen}" and to == aside_of(approval))
-      or (from == ".shotwatch/clearing/{id_of(approval)}"
-        and to == ".shotwatch/begun/cleared-{id_of(approval)}")
+      or (from == ".shotwatch/clearing/{note_name(approval)}"
+        and to == ".shotwatch/begun/cleared-{note_name(approval)}")
   }
 
   // It only gives a screenshot up once it's aside, out of a test run's reach, and both it and the
@@ -150,7 +156,7 @@ pub fn clear(files: Workspace, approval: Approval, edit all: Screens) -> Clearin
         })
   }
 
-  claim never uses files except [files.read, settle, Workspace.keep, io.Folder.rename]
+  claim never uses files except [files.read, dispose_of_aside, Workspace.keep, io.Folder.rename]
 
   outcome = take_out(files, approval, edit all) catch e {
     log_failure(approval, e)
@@ -160,6 +166,6 @@ pub fn clear(files: Workspace, approval: Approval, edit all: Screens) -> Clearin
     if is_cleared { Clearing.already_cleared } else { Clearing.failed }
   }
 
-  settle(files, id_of(approval)) catch e { log_failure(approval, e) }
+  dispose_of_aside(files, note_name(approval)) catch e { log_failure(approval, e) }
   outcome
 }

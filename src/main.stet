@@ -39,7 +39,7 @@ claim never uses files except [
   files.read,
   approving.approve,
   clearing.clear,
-  clearing.settle,
+  clearing.dispose_of_aside,
   Workspace.open,
   Workspace.keep,
   Workspace.move,

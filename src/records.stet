@@ -9,6 +9,12 @@ import ./workspace { Place, Workspace }
 // The screen's approved image is to go from `before` to `after`. A new screen has no `before`.
 pub data Approval { screen: Text, before: Digest?, after: Digest }
 
+// Names the working files of this approval.
+pub fn Approval.id(self) -> Text {
+  id = digest.of("{@before else "new"} {@after} {@screen}")
+  digest.short(id)
+}
+
 data Record { approvals: List<Approval> }
 
 Record is Json { is_saved = true }

@@ -156,7 +156,7 @@ fn Screens.count_sight(edit self, files: Workspace, screen: Str, file: Stamp, in
 
 // Counts a screenshot toward alternation, for when it may be cleared before its first look. `id` is
 // the digest that it has just been found to have.
-pub fn Screens.count_arrival(edit self, files: Workspace, screen: Str, id: Str) {
+pub fn Screens.count_before_clearing(edit self, files: Workspace, screen: Str, id: Str) {
   claim before Screens.note_arrival(_, noted, appearance, _) {
     noted == screen
       and last look(_, from, regions) returned :finished(arrived)

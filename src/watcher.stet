@@ -11,6 +11,7 @@ import ./expiry { Clocks }
 import ./ignore_file { IgnoreFile }
 import ./ignore_list { IgnoreList }
 import ./memory { Memory }
+import ./progress { Progress }
 import ./reports
 import ./screens { Screens }
 import ./setbacks { Setbacks }
@@ -50,7 +51,7 @@ pub type Watcher {
   paused_until: MonotonicTime,
   ignore_file: IgnoreFile = IgnoreFile(),
   unfinished_summaries: Int = 0,
-  progress: acceptance.Progress = Map(),
+  progress: Progress = Progress(),
   holdup: Holdup? = none,
 }
 
