@@ -3,7 +3,7 @@
 // done/ when all its images are in place. So the next run finishes whatever a crash interrupts.
 import ./approvals_log
 import ./approving { Outcome }
-import ./clearing
+import ./clearing { Clearing }
 import ./digest { Digest }
 import ./progress { Progress }
 import ./records { Approval }
@@ -39,6 +39,84 @@ fn refuse(files: Workspace, name: Str, reason: Str) {
 }
 
 fn is_approved(outcome: Outcome) -> Bool { outcome is :approved | :already_approved }
+
+// What a file in accepting/ asks for.
+type Request = approve(List<Approval>) | invalid(reason: Text) | unfinished
+
+fn read_request(files: Workspace, name: Str) -> Request {
+  text = match take files.read_finished(Place.accepting.path(name)) {
+    :whole(contents) => contents
+    :unreadable(reason) => return :invalid("it can't be read: {reason}")
+    :unfinished | :missing => return :unfinished
+  }
+
+  approvals = records.find(files, text)
+    else return :invalid("it was edited, has expired or isn't a summary from this folder")
+
+  :approve(approvals)
+}
+
+// Tries each approval that isn't over yet. It does all that it can before it fails.
+fn approve_all(
+  files: Workspace,
+  approvals: [Approval],
+  edit progress: Progress,
+  edit all: Screens,
+) {
+  var setbacks = Setbacks()
+  for approval in approvals {
+    invariant every over, outcome in progress.outcomes {
+      (old progress.outcomes).get(over) == outcome or approving.approve(_, over) returned outcome
+    }
+
+    if progress.outcomes.has(approval) { continue }
+    progress.note_outcome(approval, approving.approve(files, approval)) catch e { setbacks.add(e) }
+    all.mark_accepted(approval.screen, has_progressed: progress.outcomes.has(approval))
+  }
+
+  setbacks.fail_if_any()
+}
+
+// Returns what became of each screenshot. Even without `clears`, an earlier run may have cleared
+// some.
+fn clear_all(
+  files: Workspace,
+  approvals: [Approval],
+  clears: Bool,
+  progress: Progress,
+  edit all: Screens,
+) -> List<Clearing> {
+  var clearings = List<Clearing>()
+  for approval in approvals {
+    if clears and is_approved(progress.outcomes[approval]) {
+      tried = clearing.clear(files, approval, edit all)
+      all.mark_accepted(approval.screen, has_progressed: tried == :cleared)
+      clearings.push(tried)
+    } else {
+      clearings.push(clearing.so_far(files, approval))
+    }
+  }
+
+  clearings
+}
+
+fn log_as_done(
+  files: Workspace,
+  name: Str,
+  approvals: [Approval],
+  progress: Progress,
+  clearings: [Clearing],
+) {
+  var entries = List<Text>(), approved_count = 0
+  for at, approval in approvals {
+    outcome = progress.outcomes[approval]
+    entries.push(log_entry(approval.screen, outcome) + clearings[at].log_ending)
+    if is_approved(outcome) { approved_count += 1 }
+  }
+
+  approvals_log.add(files, name, :done, entries)
+  Log.line("{name}: approved {approved_count} of {approvals.size}")
+}
 
 fn carry_out(
   files: Workspace,
@@ -95,56 +173,17 @@ fn carry_out(
   }
 
   // Once it's logged, nothing more is done to its screens, or the log would no longer be true.
-  if approvals_log.has_lines(files, name, :done) { return finish(files, name, :done) }
-  if approvals_log.has_lines(files, name, :refused) { return finish(files, name, :refused) }
+  if approvals_log.logged_end(files, name) is some(end) { return finish(files, name, end) }
 
-  text = match take files.read_finished(Place.accepting.path(name)) {
-    :whole(contents) => contents
-    :unreadable(reason) => return refuse(files, name, "it can't be read: {reason}")
-    :unfinished | :missing => return files.move(name, :accepting, :accepted)
+  approvals = match take read_request(files, name) {
+    :approve(found) => found
+    :invalid(reason) => return refuse(files, name, reason)
+    :unfinished => return files.move(name, :accepting, :accepted)
   }
 
-  approvals = records.find(files, text) else return refuse(
-    files,
-    name,
-    "it was edited, has expired or isn't a summary from this folder",
-  )
-
-  var setbacks = Setbacks()
-  for approval in approvals {
-    invariant every over, outcome in progress.outcomes {
-      (old progress.outcomes).get(over) == outcome or approving.approve(_, over) returned outcome
-    }
-
-    if progress.outcomes.has(approval) { continue }
-    outcome: Outcome? = approving.approve(files, approval) catch e {
-      setbacks.add(e)
-      none
-    }
-
-    all.mark_accepted(approval.screen, has_progressed: outcome is not none)
-    if outcome is some(reached) { progress.note_outcome(approval, reached) }
-  }
-
-  setbacks.fail_if_any()
-
-  var entries = List<Text>()
-  for approval in approvals {
-    outcome = progress.outcomes[approval]
-    cleared = if clears and is_approved(outcome) {
-      tried = clearing.clear(files, approval, edit all)
-      all.mark_accepted(approval.screen, has_progressed: tried == :cleared)
-      tried
-    } else {
-      clearing.so_far(files, approval)
-    }
-
-    entries.push(log_entry(approval.screen, outcome) + cleared.log_ending)
-  }
-
-  approved_count = approvals.count(approval => is_approved(progress.outcomes[approval]))
-  approvals_log.add(files, name, :done, entries)
-  Log.line("{name}: approved {approved_count} of {approvals.size}")
+  approve_all(files, approvals, edit progress, edit all)
+  clearings = clear_all(files, approvals, clears, progress, edit all)
+  log_as_done(files, name, approvals, progress, clearings)
   finish(files, name, :done)
 }
 

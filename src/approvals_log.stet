@@ -24,13 +24,19 @@ fn ends_with(files: Workspace, lines: [u8]) -> Bool {
 }
 
 // Whether an earlier try has added the lines of a summary that's bound for `end`.
-pub fn has_lines(files: Workspace, name: Str, end: Place) -> Bool {
+fn has_lines(files: Workspace, name: Str, end: Place) -> Bool {
   if Mark.logged(name, end).is_made(files) { return true }
   draft = Mark.log_drafted(name, end).path()
   lines = files.root.read(draft) catch io.Error { reason: :missing, .. } { return false }
   if not ends_with(files, lines) { return false }
   files.root.sync(path)  // That try may have been killed before it synced.
   true
+}
+
+// Where the summary is bound, if an earlier try has logged it.
+pub fn logged_end(files: Workspace, name: Str) -> Place? {
+  if has_lines(files, name, :done) { return :done }
+  if has_lines(files, name, :refused) { :refused } else { none }
 }
 
 pub fn mark_as_added(files: Workspace, name: Str, end: Place) { Mark.logged(name, end).make(files) }
