@@ -1,10 +1,8 @@
-// Carries out the summaries that reviewers have moved into accepted/. Each is first moved out of
-// their reach, so that another of the same name can't be mistaken for it, and it only moves on to
-// done/ when all its images are in place. So the next run finishes whatever a crash interrupts.
+// Carries out one accepted summary. It only moves on to done/ when all its images are in place and
+// its lines are in the log, so the next run finishes whatever a crash interrupts.
 import ./approvals_log
 import ./approving { Outcome }
 import ./clearing { Clearing }
-import ./digest { Digest }
 import ./progress { Progress }
 import ./records { Approval }
 import ./screens { Screens }
@@ -118,7 +116,8 @@ fn log_as_done(
   Log.line("{name}: approved {approved_count} of {approvals.size}")
 }
 
-fn carry_out(
+// Takes a summary in accepting/ on from wherever an earlier try left it.
+pub fn carry_out(
   files: Workspace,
   name: Str,
   clears: Bool,
@@ -185,61 +184,4 @@ fn carry_out(
   clearings = clear_all(files, approvals, clears, progress, edit all)
   log_as_done(files, name, approvals, progress, clearings)
   finish(files, name, :done)
-}
-
-// The first summary of a screen wins, so those after one that fails have to wait for it.
-// Returns how many summaries are still being written, and so have to wait.
-pub fn accept_all(
-  files: Workspace,
-  clears: Bool,
-  edit progress: Progress,
-  edit all: Screens,
-) -> Int {
-  for name in files.files_in(:accepting) { carry_out(files, name, clears, edit progress, edit all) }
-
-  var unfinished = 0
-  for name in files.files_in(:accepted) {
-    match files.read_finished(Place.accepted.path(name)) {
-      :unfinished => unfinished += 1
-      :whole([]) => {}  // A summary that's being copied in is empty at first.
-      else => {
-        progress.start_over(files)
-        files.move(name, :accepted, :accepting)
-        carry_out(files, name, clears, edit progress, edit all)
-      }
-    }
-  }
-
-  unfinished
-}
-
-// The digests of the summaries that have been accepted, and aren't in done/ or refused/ yet.
-// What can't be read is left out, for `accept_all` to report.
-pub fn waiting(files: Workspace) -> Set<Digest> {
-  var ids = Set<Digest>()
-  for place in [Place.accepted, Place.accepting] {
-    names = files.names_in(place) catch _ { continue }
-    for name in names {
-      text = files.read_as_is(place.path(name)) catch _ { continue }
-      if not text.is_empty() { ids.add(digest.of(text)) }
-    }
-  }
-
-  ids
-}
-
-// What `accept_all` leaves in accepted/, with the reasons, unless it's still being written.
-pub fn passed_over(files: Workspace) -> List<(Text, Text)> {
-  files.entries_in(:accepted).filter_map(entry => {
-    why = match entry.stat.kind {
-      :file if entry.stat.size > 0 => return none
-      :file if files.is_being_written(Place.accepted.path(entry.name)) => return none
-      :file => "it's empty"
-      :folder => "it's a folder"
-      :link => "it's a symbolic link"
-      else => "it isn't a regular file"
-    }
-
-    (entry.name, why)
-  })
 }

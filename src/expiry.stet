@@ -1,7 +1,7 @@
 // Removes outdated summaries, and the files behind them, once they've been out of use for long
 // enough. Each file has its own clock. An image is in use whenever a summary of it is, so it lasts
 // at least as long as any summary that could approve it.
-import ./acceptance
+import ./acceptor
 import ./digest
 import ./records
 import ./summary { Summary }
@@ -111,7 +111,7 @@ pub fn Clocks.sweep(edit self, files: Workspace, used: Set<Text>, keep_for: Dura
       if now - remaining[path] > keep_for { due.push(name) }
     }
 
-    if due.is_empty() or not acceptance.waiting(files).is_empty() { continue }
+    if due.is_empty() or not acceptor.waiting(files).is_empty() { continue }
     for name in due {
       files.remove(place, name)
       remaining.swap_remove(place.path(name))

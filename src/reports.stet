@@ -1,7 +1,7 @@
 // Brings review/, status.txt and unstable.txt up to date with the screens.
 import io
 import system
-import ./acceptance
+import ./acceptor
 import ./digest { Digest }
 import ./history { History }
 import ./records
@@ -59,7 +59,7 @@ fn absences(files: Workspace, summaries: [Summary]) -> Absences {
   present = Set.of(files.names_in(:review))
   absent = Set.of(summaries.filter(one => not present.has(one.name)).map(one => one.id))
   if absent.is_empty() { return Absences {} }
-  waiting = acceptance.waiting(files)
+  waiting = acceptor.waiting(files)
   Absences { waiting: absent.intersection(waiting), unwritten: absent.difference(waiting) }
 }
 
@@ -143,7 +143,7 @@ pub fn publish(
   unstable = standing.unstable.map(((screen, past)) => unstable_line(screen, past)).join("")
   files.update("unstable.txt", unstable) catch e { setbacks.add(e) }
 
-  passed_over = acceptance.passed_over(files) catch e {
+  passed_over = acceptor.passed_over(files) catch e {
     setbacks.add(e)
     []
   }

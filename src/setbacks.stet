@@ -1,6 +1,9 @@
 // The failures that some work has carried on past, so that one bad file doesn't hold up the others.
 import io
 
+// How soon the watcher tries such work again.
+pub const retry_interval = 5s
+
 pub type Setbacks { pub readonly failures: List<io.Error> }
 
 pub fn Setbacks.new() -> Setbacks { Setbacks { failures: [] } }

@@ -5,16 +5,15 @@ import io
 import system
 import tasks
 import unix
-import ./acceptance
+import ./acceptor { Acceptor }
 import ./clearing
 import ./expiry { Clocks }
 import ./ignore_file { IgnoreFile }
 import ./ignore_list { IgnoreList }
 import ./memory { Memory }
-import ./progress { Progress }
 import ./reports
 import ./screens { Screens }
-import ./setbacks { Setbacks }
+import ./setbacks { Setbacks, retry_interval }
 import ./standing { Standing }
 import ./summary { Summary }
 import ./workspace { Place, Workspace }
@@ -32,27 +31,19 @@ const pause_per_screen = 10ms
 const stretch_time = 20ms
 
 const recheck_interval = 1s
-const retry_interval = 5s
 const survey_interval = 1m
-
-// Why the acceptances are waiting.
-data Holdup { failure: io.Error, retry_at: MonotonicTime }
 
 pub type Watcher {
   files: Workspace,
   all: Screens,
   keep_for: Duration,
-  // Whether accepted screenshots are cleared out of incoming/.
-  clears: Bool,
+  acceptor: Acceptor,
   clocks: Clocks,
   next_survey: MonotonicTime,
   // When to bring the reports up to date. It's none if they are.
   next_report: MonotonicTime?,
   paused_until: MonotonicTime,
   ignore_file: IgnoreFile = IgnoreFile(),
-  unfinished_summaries: Int = 0,
-  progress: Progress = Progress(),
-  holdup: Holdup? = none,
 }
 
 pub fn Watcher.open(top: Path, keep_for: Duration, clears: Bool) -> Watcher {
@@ -64,7 +55,7 @@ pub fn Watcher.open(top: Path, keep_for: Duration, clears: Bool) -> Watcher {
     files,
     all: Screens.new(remembered.ignoring, remembered.histories, remembered.comparisons),
     keep_for,
-    clears,
+    acceptor: Acceptor(clears),
     clocks,
     next_survey: now,
     next_report: now,
@@ -166,7 +157,7 @@ fn Watcher.report(edit self) {
   var setbacks = Setbacks()
   @remember_use(used) catch e { setbacks.add(e) }
 
-  written = reports.publish(@files, standing, summaries, @holdup?.failure) catch e {
+  written = reports.publish(@files, standing, summaries, @acceptor.holdup?.failure) catch e {
     setbacks.add(e)
     0
   }
@@ -174,7 +165,7 @@ fn Watcher.report(edit self) {
   @paused_until = Clock.monotonic() + pause_per_screen * written
 
   // An acceptance that's held up still needs its record and its images.
-  if @holdup is none {
+  if @acceptor.holdup is none {
     @expire(summaries, used) catch e { setbacks.add(e) }
   }
 
@@ -182,28 +173,19 @@ fn Watcher.report(edit self) {
   @next_report = none
 }
 
+// status.txt has to follow a holdup's beginning and its end.
 fn Watcher.accept(edit self) {
-  if @holdup is some(holdup) {
-    // A try causes events of its own, which mustn't set off the next one.
-    if Clock.monotonic() < holdup.retry_at { return }
-    @holdup = none
-    @plan_report()
-  }
+  if not @acceptor.is_due() { return }
+  if @acceptor.holdup is not none { @plan_report() }
 
-  unfinished = acceptance.accept_all(
-    @files,
-    @clears,
-    edit @progress,
-    edit @all,
-  ) catch io.Error(failure) {
-    @holdup = Holdup { failure, retry_at: Clock.monotonic() + retry_interval }
+  were_unfinished = @acceptor.unfinished_count
+  @acceptor.accept_all(@files, edit @all) catch io.Error(failure) {
     @plan_report()
     fail failure
   }
 
   // An empty file is only listed while it's closed, and `notice` doesn't see every change in that.
-  if unfinished != @unfinished_summaries { @plan_report() }
-  @unfinished_summaries = unfinished
+  if @acceptor.unfinished_count != were_unfinished { @plan_report() }
 }
 
 fn Watcher.read_ignore_file(edit self) {
@@ -264,9 +246,9 @@ fn Watcher.catch_up(edit self, changes_so_far: fn() -> List<unix.Change>) -> Set
 fn Watcher.next_wake(self) -> MonotonicTime {
   if not @all.backlog.is_empty() { return Clock.monotonic() }
   var wake = min(@next_survey, @next_report else @next_survey)
-  if @holdup is some(holdup) { wake = min(wake, holdup.retry_at) }
+  if @acceptor.holdup is some(holdup) { wake = min(wake, holdup.retry_at) }
   if @ignore_file.next_read is some(due) { wake = min(wake, due) }
-  is_waiting = @unfinished_summaries > 0 or @all.survey.has_unfinished()
+  is_waiting = @acceptor.unfinished_count > 0 or @all.survey.has_unfinished()
   if is_waiting { min(wake, Clock.monotonic() + recheck_interval) } else { wake }
 }
 
