@@ -2,9 +2,47 @@
 import file_details
 import io
 import system { FileTime }
-import server/scenarios { main_host, write_file }
+import server/scenarios { main_host, remove_file, write_file }
+import ./mishaps { at_each_operation }
 import ./sketches { ppm_of }
-import ./team { counts, run_once, set_mode, text_of, with_tool }
+import ./team {
+  arrive, change, counts, groups, run_once, set_approved, set_mode, test_runs, text_of, with_tool,
+}
+
+test "an alternating screen is listed apart from the groups, until it settles" with scenarios {
+  with_tool(() => {
+    change("steady", "..", "x.")
+    set_approved("flaky", "..")
+    test_runs("flaky", ["..", "x.", ".."])
+    expect text_of("unstable.txt") == ""
+    test_runs("flaky", ["x."])
+    expect text_of("unstable.txt") == "flaky.ppm: has switched between two appearances 3 times\n"
+    expect groups() == "steady"
+
+    // It's still unstable when it happens to look as approved, and a restart isn't an arrival.
+    test_runs("flaky", [".."])
+    for _ in 0..5 { run_once() }
+    expect text_of("status.txt").starts_with("1 changed in 1 group, 0 as approved, 1 unstable")
+
+    test_runs("flaky", ["x.", "x.", "x.", "x."])
+    expect groups() == "steady"
+    test_runs("flaky", ["x."])
+    expect groups() == "flaky steady" and text_of("unstable.txt") == ""
+  })
+}
+
+test "alternation is noticed even if incoming/ is emptied between test runs" with scenarios {
+  with_tool(() => {
+    for picture in ["a", "b", "a"] {
+      test_runs("flaky", [picture])
+      remove_file("w/incoming/flaky.ppm")
+      run_once()
+    }
+
+    test_runs("flaky", ["b"])
+    expect text_of("unstable.txt").starts_with("flaky.ppm")
+  })
+}
 
 fn touch(path: Str) {
   main_host().run_function(() => {
@@ -38,5 +76,22 @@ test "touching a screenshot counts as an arrival, but changing its mode doesn't"
     }
 
     expect counts() == "1 changed in 1 group, 0 as approved, 0 unstable"
+  })
+}
+
+const most_operations = 420
+
+test "a screenshot counts once, at whatever point of a look it arrives" with scenarios {
+  set_time_limit(120s)
+  with_tool(() => {
+    test_runs("flaky", ["a", "b", "a"])
+    (_, arrived) = at_each_operation(most_operations, run_once, () => arrive("flaky", "b"))
+    if arrived is none { return }
+
+    run_once()
+    test_runs("flaky", ["b", "b", "b"])
+    expect text_of("unstable.txt").starts_with("flaky.ppm")
+    test_runs("flaky", ["b"])
+    expect groups() == "flaky"
   })
 }
