@@ -1,12 +1,12 @@
 // These tests run the real main on summaries that have been moved into accepted/.
-import server/scenarios { remove_file, run_command, write_file }
+import server/scenarios { remove_file, run_command, wait, write_file }
 import ./digest
 import ./mishaps { at_each_operation }
 import ./sketches { ppm_of }
 import ./team {
   accept, arrive, change, end_writing, groups, is_approved, log_entries, names_in, put_a_in_review,
-  rename, run_clearing, run_once, set_approved, start_writing, summary_with, test_runs, text_of,
-  with_tool,
+  rename, run_clearing, run_once, set_approved, set_mode, start_writing, summary_with, test_runs,
+  text_of, with_tool, with_watcher,
 }
 
 test "accepting a group approves its screens and no others" with scenarios {
@@ -180,6 +180,32 @@ test "every file that's put in accepted/ is kept, whatever its name" with scenar
     }
 
     expect texts_in(if are_edited { "refused" } else { "done" }).sorted() == sent.sorted()
+  })
+}
+
+test "a summary that's taken out of review/ comes back, and both copies can be accepted"
+    with scenarios {
+  with_watcher(_ => {
+    change("a", "..", "x.")
+    wait(2s)
+    name = summary_with("a")
+    rename("review/{name}", "mine")
+    wait(2s)
+    accept(name)
+    rename("mine", "accepted/mine")
+    wait(2s)
+    expect is_approved("a", "x.") and names_in("done") == [name, "mine"]
+  })
+}
+
+test "a file in accepted/ that can't be read holds up nothing else" with scenarios {
+  with_watcher(_ => {
+    write_file("w/secret", "text")
+    set_mode("secret", 0)
+    rename("secret", "accepted/secret")
+    change("a", "..", "x.")
+    wait(2s)
+    expect names_in("refused") == ["secret"] and groups() == "a"
   })
 }
 

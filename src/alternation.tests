@@ -2,7 +2,7 @@
 import file_details
 import io
 import system { FileTime }
-import server/scenarios { main_host, remove_file, write_file }
+import server/scenarios { main_host, remove_file, start_command, wait, write_file }
 import ./mishaps { at_each_operation }
 import ./sketches { ppm_of }
 import ./team {
@@ -93,5 +93,21 @@ test "a screenshot counts once, at whatever point of a look it arrives" with sce
     expect text_of("unstable.txt").starts_with("flaky.ppm")
     test_runs("flaky", ["b"])
     expect groups() == "flaky"
+  })
+}
+
+test "quick alternation is noticed, and SIGTERM doesn't make it forgotten" with scenarios {
+  with_tool(() => {
+    process = start_command("w")
+    wait(2s)
+    for picture in ["a", "b", "a", "b"] {
+      arrive("flaky", picture)
+      wait(100ms)
+    }
+
+    process.signal(:term)
+    expect process.wait_for_exit(5s) == 143 and process.stderr() == ""
+    run_once()
+    expect text_of("unstable.txt").starts_with("flaky.ppm")
   })
 }

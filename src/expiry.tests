@@ -1,10 +1,124 @@
-// These tests run the real main on a disk that fills up, with files that are due to expire.
-import server/scenarios { run_command, set_disk_fault, start_command, wait, write_file }
+// These tests run the real main with files that are due to expire, and on a disk that fills up.
+import server/scenarios {
+  remove_file, run_command, set_disk_fault, start_command, wait, write_file,
+}
 import ./digest
 import ./mishaps { at_each_operation }
 import ./sketches { ppm_of }
 import ./team {
-  accept, arrive, is_approved, names_in, set_approved, summary_with, text_of, with_tool,
+  accept, arrive, change, end_writing, is_approved, names_in, run_once, set_approved, set_mode,
+  start_writing, summary_with, test_runs, text_of, with_tool,
+}
+
+fn run_after(time: Duration) {
+  scenarios.move_clock(time)
+  run_once()
+}
+
+test "a summary can be accepted for a week after it was last current" with scenarios {
+  with_tool(() => {
+    set_approved("a", "..")
+    test_runs("a", ["x."])
+    name = summary_with("a")
+    run_after(1000h)
+    test_runs("a", ["y."])
+    run_after(100h)
+
+    // It's current again for a moment, which starts its week over.
+    test_runs("a", ["x.", "z."])
+    run_after(167h)
+    accept(name, from: "outdated")
+    run_once()
+    expect is_approved("a", "x.")
+  })
+}
+
+test "after that its files are removed, and a copy of it approves nothing" with scenarios {
+  with_tool(() => {
+    write_file("w/images/logo.ppm", "not ours")
+    set_approved("a", "..")
+    test_runs("a", ["x."])
+    text = text_of("review/{summary_with("a")}")
+    test_runs("a", ["y."])
+    run_after(169h)
+    expect names_in("outdated").is_empty() and names_in("previews").size == 1
+    expect names_in("images") == ["{digest.of(ppm_of("y."))}.ppm", "logo.ppm"]
+
+    write_file("w/accepted/late", text)
+    run_once()
+    expect names_in("refused") == ["late"] and is_approved("a", "..")
+  })
+}
+
+test "a photo and a reviewer's notes don't expire, though their names are like ours"
+    with scenarios {
+  with_tool(() => {
+    paths = ["images/2027010712000000.jpg", "review/group-of-buttons-notes.txt"]
+    for path in paths { write_file("w/{path}", "theirs") }
+    run_once()
+    run_after(169h)
+    for path in paths { expect text_of(path) == "theirs" }
+  })
+}
+
+test "no file is moved or removed for being named nearly like one of ours" with scenarios {
+  with_tool(() => {
+    change("a", "..", "x.")
+    run_once()
+    folders = ["review", "outdated", "images", "previews", ".shotwatch/records"]
+    ours = folders.map(folder => names_in(if folder == "outdated" { "review" } else { folder })[0])
+
+    // Each folder gets the other folders' names, and its own with one character out of place.
+    var theirs = List<Text>()
+    for index, folder in folders {
+      own = ours[index]
+      var names = ours.filter(name => name != own)
+      for at in 0..own.size {
+        (head, tail) = (own[..at], own[at + 1..])
+        names.extend(["{head}{tail}", "{head}Z{tail}", "{own[..at + 1]}Z{tail}"])
+      }
+
+      theirs.append(names.map(name => "{folder}/{name}"))
+    }
+
+    for path in theirs { write_file("w/{path}", "theirs") }
+    run_once()
+    run_after(169h)
+    expect theirs.filter(path => text_of(path) != "theirs") == []
+  })
+}
+
+test "a replacement that was set aside in approved/ doesn't expire" with scenarios {
+  with_tool(() => {
+    write_file("w/approved/displaced-1799000000000", ppm_of("o."))
+    for pause in [2s, 0s] {
+      expect run_command("w --once --keep-for 1s").exit_code == 0
+      scenarios.wait(pause)
+    }
+
+    expect text_of("approved/displaced-1799000000000") == ppm_of("o.")
+  })
+}
+
+test "nor does anything else there, whatever its name and whatever is accepted" with scenarios {
+  with_tool(() => {
+    change("a", "..", "x.")
+    run_once()
+    var names: List<Text> = [
+      "no-screenshot.ppm", "notes.txt", "displaced-1", ".shotwatch-0123456789abcdef", ".keep",
+    ]
+    for folder in ["review", "images", "previews", ".shotwatch/records"] {
+      names.append(names_in(folder))
+    }
+
+    paths = names.flat_map(name => ["approved/{name}", "approved/ur/{name}"])
+    for path in paths { write_file("w/{path}", "theirs") }
+    accept(summary_with("a"))
+    run_once()
+    remove_file("w/incoming/a.ppm")
+    for _ in 0..2 { run_after(169h) }
+    expect is_approved("a", "x.") and paths.filter(path => text_of(path) != "theirs") == []
+  })
 }
 
 const once = "w --once --keep-for 5s"
@@ -76,7 +190,7 @@ fn set_trouble(trouble: Trouble, is_on: Bool) {
   }
 
   if trouble.folder is some(folder) {
-    team.set_mode(folder, if is_on { 0o555 } else { 0o755 })
+    set_mode(folder, if is_on { 0o555 } else { 0o755 })
   }
 }
 
@@ -169,12 +283,12 @@ test "a summary that's still being copied into accepted/, or was renamed in revi
   with_five_summaries(names => {
     text = text_of("outdated/{names[0]}")
     (folder, written) = each(("review", text.size), ("accepted", 9))
-    writer = team.start_writing("{folder}/mine", text[..written])
+    writer = start_writing("{folder}/mine", text[..written])
     if each(true, false) { set_disk_fault(:full) }
     _ = run_command(once)
     set_disk_fault(:ok)
 
-    team.end_writing(writer, text[written..])
+    end_writing(writer, text[written..])
     if folder == "review" { accept("mine") }
     expect run_command(once).exit_code == 0 and is_approved("a", "1000")
   })

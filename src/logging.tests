@@ -4,7 +4,7 @@ import ./digest
 import ./mishaps { run_until_any_mishap }
 import ./sketches { ppm_of }
 import ./team {
-  accept, change, log_entries, names_in, put_a_in_review, rename, run_clearing, set_mode,
+  accept, change, log_entries, names_in, put_a_in_review, rename, run_clearing, run_once, set_mode,
   summary_with, text_of, with_tool,
 }
 
@@ -139,25 +139,14 @@ test "a mishap at any call loses no line, and only a kill or a power cut repeats
   set_time_limit(240s)
   with_tool(() => {
     change("a", "0", "9")
-    team.run_once()
+    run_once()
     accept(summary_with("a"))
     set_mode("done", 0o555)
     (mishap, _) = run_until_any_mishap("w --once", most_operations)
     set_mode("done", 0o755)
-    team.run_once()
+    run_once()
     scenarios.power_loss()
     lines = text_of("approvals.log").count("approved a.ppm\n")
     expect lines == 1 or (lines == 2 and mishap is :kill | :power_cut)
-  })
-}
-
-test "a summary that can't be withdrawn blames the folder that's at fault" with scenarios {
-  with_tool(() => {
-    change("a", "0", "9")
-    team.run_once()
-    team.arrive("a", "0")
-    folder = each("review", "outdated")
-    set_mode(folder, 0o555)
-    expect run_command("w --once").stderr.starts_with("shotwatch: \"w/{folder}/")
   })
 }

@@ -1,4 +1,6 @@
+import server/scenarios { write_file }
 import ./sketches { ppm_of, sketch }
+import ./team { run_once, text_of, with_tool }
 
 const plain = "P3\n# a comment\n2 1\n255\n1 2 3  255 254 253\n"
 
@@ -64,4 +66,22 @@ test "nothing else parts them, and none of the gaps can be left out" {
     file = concat([fields[..at].join(" "), gap, fields[at..].join(" ")])
     if at == 1 { expect decode(file) fails :not_ppm } else { expect decode(file) fails _ }
   }
+}
+
+test "a file whose P3 or P6 runs into its width isn't an image" with scenarios {
+  with_tool(() => {
+    for screen in ["a", "b", "c"] { write_file("w/approved/{screen}.ppm", "P3 1 1 255 1 2 3\n") }
+    write_file("w/incoming/a.ppm", "P31 1 255 1 2 3\n")
+    write_file("w/incoming/b.ppm", "P61 1 255\n\u{1}\u{2}\u{3}")
+    write_file("w/incoming/c.ppm", "P3#x\n1 1 255 1 2 3\n")
+    run_once()
+    expect text_of("status.txt") == """
+      0 changed in 0 groups, 1 as approved, 0 unstable
+
+      Can't be compared
+        a.ppm: the screenshot can't be used: it isn't a PPM image
+        b.ppm: the screenshot can't be used: it isn't a PPM image
+
+      """
+  })
 }

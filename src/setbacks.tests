@@ -1,11 +1,11 @@
-// These tests run the real main on a disk where one file keeps giving I/O errors.
+// These tests run the real main on a disk where one file or folder keeps failing.
 import system { At }
 import unix { FileInfo }
 import server/scenarios { remove_file, run_command, start_command, wait, write_file }
 import ./main as program
 import ./team {
-  accept, arrive, change, groups, is_approved, names_in, set_approved, summary_with, text_of,
-  with_tool_as, with_watcher_as,
+  accept, arrive, change, groups, ignore, is_approved, log_entries, names_in, rename, run_once,
+  set_approved, set_mode, summary_with, text_of, with_tool, with_tool_as, with_watcher_as,
 }
 import ./workspace { Place }
 
@@ -200,18 +200,18 @@ test "it doesn't expire, and a later summary of its screen doesn't overtake it" 
 test "a later run doesn't overwrite an image that was changed back during a holdup" with scenarios {
   with_tool_as(main_on_damaged_disk, () => {
     for screen in ["a", "b"] { change(screen, "..", "x.") }
-    team.run_once()
+    run_once()
     Damage.bad = ("approved/a.ppm", :bad_contents)
     accept(summary_with("a"))
     expect run_command("w --once").exit_code == 1 and is_approved("b", "x.")
 
     set_approved("b", "..")
     Damage.bad = none
-    team.run_once()
+    run_once()
     expect is_approved("a", "x.") and is_approved("b", "..")
 
     accept(summary_with("b"))
-    team.run_once()
+    run_once()
     expect is_approved("b", "x.")
   })
 }
@@ -224,13 +224,13 @@ test "nor does --clear remove that screen's screenshot, which is a change again"
     set_approved("b", "..")
     Damage.bad = none
     wait(6s)
-    expect team.log_entries() == ["approved a.ppm: cleared from incoming/", "approved b.ppm"]
+    expect log_entries() == ["approved a.ppm: cleared from incoming/", "approved b.ppm"]
     expect names_in("incoming") == ["b.ppm"] and groups() == "b"
   })
 }
 
 fn put_file_in_place_of(folder: Str) {
-  team.rename(folder, "gone")
+  rename(folder, "gone")
   write_file("w/{folder}", "")
 }
 
@@ -266,17 +266,17 @@ test "whichever of its own folders can't be used, the lists stay up to date" wit
 
 test "while ignore.txt is bad its last reading stands, and --once exits with 1" with scenarios {
   with_tool_as(main_on_damaged_disk, () => {
-    team.ignore("0 0 1 1 *")
-    team.run_once()
+    ignore("0 0 1 1 *")
+    run_once()
     Damage.bad = ("ignore.txt", each(Flaw.all))
-    team.ignore("1 0 1 1 *")
+    ignore("1 0 1 1 *")
     change("a", "..", "x.")
     change("b", "..", ".x")
     expect run_command("w --once").exit_code == 1 and groups() == "b"
     expect not text_of("status.txt").contains("Check ignore.txt")
 
     Damage.bad = none
-    team.run_once()
+    run_once()
     expect groups() == "a"
   })
 }
@@ -285,12 +285,23 @@ test "the watcher takes up an edit once ignore.txt mends" with scenarios {
   with_watcher_as(main_on_damaged_disk, process => {
     change("a", "..", "x.")
     Damage.bad = ("ignore.txt", each(Flaw.all))
-    team.ignore("0 0 1 1 *")
+    ignore("0 0 1 1 *")
     wait(2s)
     expect groups() == "a" and process.stderr().contains("so trying again in 5s")
 
     Damage.bad = none
     wait(6s)
     expect groups() == ""
+  })
+}
+
+test "a summary that can't be withdrawn blames the folder that's at fault" with scenarios {
+  with_tool(() => {
+    change("a", "0", "9")
+    run_once()
+    arrive("a", "0")
+    folder = each("review", "outdated")
+    set_mode(folder, 0o555)
+    expect run_command("w --once").stderr.starts_with("shotwatch: \"w/{folder}/")
   })
 }

@@ -3,11 +3,14 @@ import file_details
 import io
 import system { At, FileTime }
 import unix { FileInfo }
-import server/scenarios { main_host, start_command, wait }
+import server/scenarios { main_host, remove_file, start_command, wait }
 import ./digest
 import ./main as program
 import ./sketches { ppm_of }
-import ./team { make_hard_link, text_of, with_tool, with_tool_as }
+import ./team {
+  accept, arrive, change, groups, is_approved, make_folder, make_hard_link, names_in, rename,
+  run_clearing, set_mode, summary_with, text_of, with_tool, with_tool_as, with_watcher,
+}
 
 // Writes in place and puts the date back, as `cp -p` does with a build that has one date.
 fn overwrite(path: Path, picture: Str, date: Int = 0) {
@@ -31,7 +34,7 @@ test "a change through a hard link is found, though it keeps the size and the ti
   with_tool(() => {
     (linked, plain) = each(("incoming", "approved"), ("approved", "incoming"))
     scenarios.write_file("w/{plain}/a.ppm", ppm_of("0000"))
-    team.make_folder(linked)
+    make_folder(linked)
     copy_over("x.ppm", "0000")
     make_hard_link("x.ppm", "w/{linked}/a.ppm")
     wait(5s)
@@ -54,7 +57,7 @@ fn Outside.path(self) -> Path {
 
 fn with_linked_files(main: concurrent fn() -> u8, scene: fn()) {
   with_tool_as(main, () => {
-    for folder in ["incoming", "approved"] { team.make_folder(folder) }
+    for folder in ["incoming", "approved"] { make_folder(folder) }
     for file in Outside.all { copy_over(file.path(), "00") }
     make_hard_link("w/x.ppm", "w/incoming/a.ppm")
     make_hard_link("w/y.ppm", "w/approved/a.ppm")
@@ -64,7 +67,7 @@ fn with_linked_files(main: concurrent fn() -> u8, scene: fn()) {
 
 fn expect_compared(before: Str, after: Str) {
   if before == after { return expect_as_approved() }
-  text = text_of("review/{team.summary_with("a")}")
+  text = text_of("review/{summary_with("a")}")
   expect text.contains("replaces {digest.of(ppm_of(before))}\n")
   expect text.contains("images/{digest.of(ppm_of(after))}.ppm\n")
 }
@@ -132,7 +135,7 @@ test "a screenshot that's written over as it's read isn't compared half done" wi
       _process = start_command("w")
       wait(3s)
       expect_compared("00", "22")
-      expect team.names_in("images").size == 1
+      expect names_in("images").size == 1
     },
   )
 }
@@ -182,14 +185,86 @@ test "one that's cleared before its first look counts toward alternation" with s
   with_linked_files(program.main, () => {
     for picture in ["00", "90", "00"] {
       copy_over("w/x.ppm", picture)
-      team.run_clearing()
+      run_clearing()
     }
 
     copy_over("w/x.ppm", "90")
-    team.accept(team.names_in("outdated")[0], from: "outdated")
-    team.run_clearing()
-    team.arrive("a", "90")
-    team.run_clearing()
+    accept(names_in("outdated")[0], from: "outdated")
+    run_clearing()
+    arrive("a", "90")
+    run_clearing()
     expect text_of(".shotwatch/memory.json").contains(`"flips":3,"repeats":2`)
+  })
+}
+
+test "a write through a hard link outside the folder is found within a minute" with scenarios {
+  with_watcher(_ => {
+    change("a", "..", "x.")
+    make_hard_link("w/approved/a.ppm", "outside")
+    wait(2s)
+    main_host().run_function(() => {
+      io.open_to_write("outside").write_at(0, ppm_of("x.")) catch e { panic("{e}") }
+    })
+
+    wait(62s)
+    expect groups() == ""
+  })
+}
+
+test "whatever kept a screen's file from being read, it leaves no trace once it's gone"
+    with scenarios {
+  with_watcher(_ => {
+    change("ur/a", "..", "x.")
+    arrive("ur/new", "x.")
+    wait(2s)
+    undisturbed = text_of("status.txt")
+
+    side = each("approved", "incoming")
+
+    // .git/ isn't watched, so a change of mode through this other name isn't announced.
+    make_folder(".git")
+    make_hard_link("w/{side}/ur/a.ppm", "w/.git/other")
+
+    path: Text = each("{side}/ur", "{side}/ur/a.ppm", ".git/other")
+    set_mode(path, 0)
+    for screen in ["ur/a", "ur/new"] { arrive(screen, "x.") }
+    wait(2s)
+    expect text_of("status.txt").contains("Can't be compared")
+
+    set_mode(path, 0o755)
+    wait(62s)
+    expect text_of("status.txt") == undisturbed
+  })
+}
+
+test "a summary in review/ still approves its screen after images/ was cleared out" with scenarios {
+  with_watcher(_ => {
+    change("a", "..", "x.")
+    wait(2s)
+    for name in names_in("images") { remove_file("w/images/{name}") }
+    wait(62s)
+    accept(summary_with("a"))
+    wait(2s)
+    expect is_approved("a", "x.")
+  })
+}
+
+test "whichever files of a current summary are removed, they're back within a minute"
+    with scenarios {
+  with_watcher(_ => {
+    change("a", "..", "x.")
+    change("resized", "..", "x")
+    arrive("new", "y")
+    wait(2s)
+    folder = each("review", "images", "previews", ".shotwatch/records")
+    names = names_in(folder)
+    if each(true, false) {
+      rename(folder, "gone")
+    } else {
+      remove_file("w/{folder}/{names[each(0..3)]}")
+    }
+
+    wait(62s)
+    expect names_in(folder) == names
   })
 }
