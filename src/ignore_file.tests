@@ -1,9 +1,11 @@
-// These tests edit ignore.txt under the real main.
+// These tests edit, replace and remove ignore.txt under the real main.
 import io
 import sim
-import server/scenarios { main_host, remove_file, start_command, wait }
+import server/scenarios { main_host, remove_file, run_command, start_command, wait, write_file }
+import ./clocks { h_is_unstable, is_described, with_h_unstable, with_ignored, with_two_clocks }
 import ./team {
-  accept, arrive, change, ignore, is_approved, names_in, run_once, set_user, summary_with, text_of,
+  accept, arrive, change, counts, end_writing, groups, ignore, is_approved, make_folder, make_link,
+  names_in, rename, run_once, set_mode, set_user, start_writing, summary_with, test_runs, text_of,
   with_tool,
 }
 
@@ -104,7 +106,7 @@ test "nor does another user's new file, before its first write" with scenarios {
       main_host().run_function(() => io.open_to_write("w/ignore.txt") catch e { panic("{e}") })
     set_user(1000)
     wait(250ms)
-    team.end_writing(writer, clock)
+    end_writing(writer, clock)
     wait(2s)
   })
 }
@@ -119,5 +121,137 @@ test "a run that starts after the file was removed compares nothing by its regio
     _process = start_command(each("w", "w --once"))
     wait(700ms)
     expect text_of("status.txt").contains("2 pixels changed") and names_in("outdated").is_empty()
+  })
+}
+
+test "while ignore.txt is open, its last reading stands" with scenarios {
+  with_two_clocks(name => {
+    if each(true, false) {
+      ignore(text_of("ignore.txt") + "a mistake\n")
+      run_once()
+    }
+
+    status = text_of("status.txt")
+    writer = start_writing("ignore.txt", "")
+    for _ in 0..2 {
+      run_once()
+      expect names_in("review") == [name] and text_of("status.txt") == status
+    }
+
+    end_writing(writer, "")
+    run_once()
+    expect counts() == "4 changed in 4 groups, 0 as approved, 0 unstable"
+  })
+}
+
+test "nothing is ignored if ignore.txt is a link or a folder, or is private" with scenarios {
+  with_two_clocks(_ => {
+    rename("ignore.txt", "clocks.txt")
+    match each(0..3) {
+      0 => {
+        make_link("other/link", "clocks.txt")
+        rename("other/link", "ignore.txt")
+      }
+      1 => make_folder("ignore.txt")
+      else => {
+        ignore(text_of("clocks.txt"))
+        set_mode("ignore.txt", 0)
+      }
+    }
+
+    write_file("w/accepted/e.txt", "")
+    run_once()
+    expect counts() == "4 changed in 4 groups, 0 as approved, 0 unstable"
+    expect text_of("status.txt")
+      .contains("\n\nCheck ignore.txt\n  it can't be read, so nothing is ignored\n\nNot accepted\n")
+  })
+}
+
+test "an open screenshot keeps its comparison only while its regions stay" with scenarios {
+  with_two_clocks(_ => {
+    english = start_writing("incoming/en/s/a.ppm", "")
+    urdu = start_writing("incoming/ur/a.ppm", "")
+    ignore("0 0 1 1 en/*\n-1 0 1 1 ur/*\n")
+    run_once()
+    expect groups() == "en/s/a top"
+    expect text_of("status.txt").ends_with("\nStill being written\n  ur/a.ppm\n")
+    end_writing(english, "")
+    end_writing(urdu, "")
+  })
+}
+
+test "alternation is counted anew just if the screen's regions change" with scenarios {
+  with_h_unstable(() => {
+    ignore("# clock\n0 0 2 1 g.ppm\n0 0 1 1 h*\n" + text_of("ignore.txt"))
+    run_once()
+    expect text_of("unstable.txt") == h_is_unstable
+    ignore(text_of("ignore.txt") + "3 0 1 1 h.ppm\n")
+    run_once()
+    expect counts() == "1 changed in 1 group, 0 as approved, 0 unstable"
+
+    test_runs("h", ["5000", "6900", "7000"])
+    expect text_of("unstable.txt") == h_is_unstable
+  })
+}
+
+test "so it is if they change and change back while it has no screenshot" with scenarios {
+  with_h_unstable(() => {
+    remove_file("w/incoming/h.ppm")
+    for lines in ["0 0 1 1 *", "0 0 1 2 *", "0 0 1 1 *"] {
+      ignore(lines)
+      run_once()
+    }
+
+    test_runs("h", ["5000"])
+    expect counts() == "0 changed in 0 groups, 1 as approved, 0 unstable"
+  })
+}
+
+test "a screenshot with a newer clock is described once the regions change" with scenarios {
+  with_two_clocks(_ => {
+    test_runs("en/s/a", ["4900"])
+    ignore(text_of("ignore.txt") + "9 9 1 1 en/*")
+    run_once()
+    expect groups() == "en/s/a top ur/a" and is_described("en/s/a", "4900")
+  })
+}
+
+test "wherever a run is killed after an edit, a reading that has reached review/ stands"
+    with scenarios {
+  set_time_limit(120s)
+  with_ignored("0 0 1 1 *", () => {
+    change("h", "000", "199")
+    run_once()
+    first = summary_with("h")
+    ignore("0 0 2 1 *")
+    _ = simulate(only: [:crash], () => run_command("w --once"))
+    if each(true, false) { scenarios.power_loss() }
+    offered = names_in("review").filter(name => name != first)
+    writer = start_writing("ignore.txt", "")
+    test_runs("h", ["299"])
+    expect groups() == "h" and is_described("h", "199")
+    expect offered.is_empty() or names_in("review") == offered
+    end_writing(writer, "")
+  })
+}
+
+test "an editor, a reviewer and a test run act at the same time" with scenarios {
+  with_two_clocks(name => {
+    text = text_of("review/{name}")
+    _process = start_command("w")
+    wait(2s)
+    simulate(only: [], () => {
+      sim.set_max_delay(3ms)  // Otherwise one call can be held up for longer than this waits.
+      _ = tasks.all(
+        () => ignore("0 0 1 1 *"),
+        () => write_file("w/accepted/mine", text),
+        () => arrive("top", "5000"),
+      )
+      wait(2s)
+    })
+
+    wait(2s)
+    expect is_approved("top", "9000") and is_approved("ur/a", "0092")
+    expect counts() == "0 changed in 0 groups, 4 as approved, 0 unstable"
   })
 }
