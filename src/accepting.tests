@@ -211,7 +211,8 @@ test "a file in accepted/ that can't be read holds up nothing else" with scenari
 
 const most_operations = 420
 
-test "a replacement survives at whatever point of an acceptance it comes" with scenarios {
+test "a replaced approved image survives, at whatever point of an acceptance it comes"
+    with scenarios {
   set_time_limit(120s)
   with_tool(() => {
     arrive("a", "x.")
@@ -227,7 +228,8 @@ test "a replacement survives at whatever point of an acceptance it comes" with s
   })
 }
 
-test "so does one that's written in place, and is still open" with scenarios {
+test "an approved image that's opened and rewritten at any point of an acceptance survives"
+    with scenarios {
   set_time_limit(120s)
   with_tool(() => {
     change("a", "..", "x.")

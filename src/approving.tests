@@ -95,7 +95,7 @@ test "a replacement that comes just before the swap survives a fault at any call
   expect approved_files() == [if has_replaced(1) { "theirs 1" } else { "new" }, "new"]
 }
 
-test "one that comes while another is being put back is never lost either" {
+test "a replacement that comes while another is being put back is never lost" {
   set_time_limit(120s)
   set_up(replacement_count: 2)
   approve_until_any_fault(approval_of("a.ppm"))

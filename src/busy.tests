@@ -203,7 +203,7 @@ fn find_summary(name: Str) -> Text {
   if names_in("review").has(name) { "review/{name}" } else { "outdated/{name}" }
 }
 
-test "whenever it comes, it waits for one screen at most, and approves just what it described" (
+test "an acceptance in a batch waits for one screen at most, and approves what it described" (
   delay: u8,
   is_renamed: Bool,
   has_newer: Bool,
@@ -253,7 +253,7 @@ test "a summary never comes back, at whatever point of a run it's accepted" with
   })
 }
 
-test "nor does it while it's open, or waits for an acceptance that's held up" with scenarios {
+test "an accepted summary doesn't come back to review/ while it's open or held up" with scenarios {
   with_one_group(name => {
     process = start_command("w")
     wait(2s)

@@ -51,7 +51,7 @@ test "an acceptance clears its screenshots, and their next ones are compared as 
   })
 }
 
-test "without --clear they stay, even through a later run with it" with scenarios {
+test "screenshots accepted without --clear stay, even through a later run with it" with scenarios {
   with_tool(() => {
     set_up_four_screens()
     team.run_once()
@@ -145,7 +145,7 @@ test "a read-only screenshot is cleared, but one that can't be read isn't" with 
   })
 }
 
-test "a newer screenshot stays, even if it only differs in a region" with scenarios {
+test "--clear leaves a newer screenshot, even if it only differs in a region" with scenarios {
   with_tool(() => {
     is_ignored = each(true, false)
     if is_ignored { team.ignore("1 0 1 1 *") }
@@ -158,7 +158,7 @@ test "a newer screenshot stays, even if it only differs in a region" with scenar
   })
 }
 
-test "so does one that's open for writing, though it has the accepted bytes so far" with scenarios {
+test "--clear leaves an open screenshot, though it has the accepted bytes so far" with scenarios {
   with_tool(() => {
     accept_one_screen()
     writer = team.start_writing("incoming/ur/a.ppm", ppm_of("90"))
@@ -168,7 +168,8 @@ test "so does one that's open for writing, though it has the accepted bytes so f
   })
 }
 
-test "so does a link or a folder in its place, and what a link leads to" with scenarios {
+test "--clear leaves a link or a folder in a screenshot's place, and what a link leads to"
+    with scenarios {
   with_tool(() => {
     accept_one_screen()
     team.rename("incoming/ur", "elsewhere")
@@ -230,7 +231,8 @@ test "a newer screenshot reaches review, at whatever point of an acceptance it c
   })
 }
 
-test "so does one that's written in place, and is still open" with scenarios {
+test "a screenshot that's opened and rewritten at any point of its clearing reaches review"
+    with scenarios {
   set_time_limit(120s)
   with_tool(() => {
     accept_one_screen()
@@ -288,7 +290,8 @@ test "a screenshot that's caught aside comes back after any mishap, even without
   })
 }
 
-test "it comes back to a folder that's gone, but never over a newer screenshot" with scenarios {
+test "a screenshot caught aside comes back to a folder that's gone, but never over a newer one"
+    with scenarios {
   with_tool(() => {
     note = "w/.shotwatch/clearing/{digest.of("ur/a.ppm")}"
     write_file(note, "ur/a.ppm")
@@ -302,7 +305,7 @@ test "it comes back to a folder that's gone, but never over a newer screenshot" 
   })
 }
 
-test "one that can't come back yet is kept, and doesn't pass for a clean run" with scenarios {
+test "a screenshot that can't be put back yet is kept, and the run exits with 1" with scenarios {
   with_tool(() => {
     note = "w/.shotwatch/clearing/{digest.of("ur/a.ppm")}"
     write_file(note, "ur/a.ppm")
@@ -316,7 +319,7 @@ test "one that can't come back yet is kept, and doesn't pass for a clean run" wi
   })
 }
 
-test "with no mishap, the rival's screenshot does come, and is put back" with scenarios {
+test "a newer screenshot that comes just before --clear moves it aside is put back" with scenarios {
   with_tool_as(main_against_rival, () => {
     accept_one_screen()
     write_file("w/new", ppm_of("97"))
@@ -371,7 +374,7 @@ test "a screenshot on another mount can't be moved aside, so it stays" with scen
   })
 }
 
-test "two reviewers and a test run act while the watcher clears" with scenarios {
+test "two acceptances during a test run clear none of its newer screenshots" with scenarios {
   with_tool(() => {
     _process = start_command("w --clear")
     for screen in ["a", "c"] { change(screen, "00", "90") }

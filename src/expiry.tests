@@ -33,7 +33,8 @@ test "a summary can be accepted for a week after it was last current" with scena
   })
 }
 
-test "after that its files are removed, and a copy of it approves nothing" with scenarios {
+test "after a week an outdated summary's files go, and a copy of it approves nothing"
+    with scenarios {
   with_tool(() => {
     write_file("w/images/logo.ppm", "not ours")
     set_approved("a", "..")
@@ -100,7 +101,7 @@ test "a replacement that was set aside in approved/ doesn't expire" with scenari
   })
 }
 
-test "nor does anything else there, whatever its name and whatever is accepted" with scenarios {
+test "nothing in approved/ expires, whatever its name and whatever is accepted" with scenarios {
   with_tool(() => {
     change("a", "..", "x.")
     run_once()
@@ -163,7 +164,7 @@ test "what's past its time is removed from a full disk" with scenarios {
   })
 }
 
-test "an acceptance that the full disk holds up stops that" with scenarios {
+test "nothing expires while a full disk holds up an acceptance" with scenarios {
   with_five_summaries(names => {
     accept(names[0], from: "outdated")
     kept = kept_files()
@@ -265,7 +266,8 @@ test "whatever can't be written, a summary's files last their time, and no longe
 }
 
 // Generated runs seldom line up like these.
-test "they do if a summary returns, or stays in review/, while that can't be saved" with scenarios {
+test "files last their time if their summary returns, or stays in review/, while saves fail"
+    with scenarios {
   (one, other) = (each(Trouble.all), each(Trouble.all))
   play([
     Run { picture: :first, is_late: false, trouble: :no_trouble },
@@ -296,7 +298,7 @@ test "a summary that's still being copied into accepted/, or was renamed in revi
 
 const most_operations = 300
 
-test "one that's accepted at any point of a run is either gone already, or is approved"
+test "an expiring summary that's accepted at any point of a run is gone already, or is approved"
     with scenarios {
   set_time_limit(120s)
   with_five_summaries(names => {

@@ -9,7 +9,7 @@ test "alternating is unstable" {
   expect history_of(each("abab", "cabab", "aabbbaab", "ababbbb", "ababbbbba")).is_unstable()
 }
 
-test "changing, changing back, cycling through three and settling aren't" {
+test "changing, changing back, cycling through three and settling aren't unstable" {
   expect not history_of(each("a", "ab", "aba", "abcabc", "ababc", "ababbbbb")).is_unstable()
 }
 

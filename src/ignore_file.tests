@@ -34,7 +34,7 @@ test "the watcher takes up an edit or a removal as promptly as a screenshot" wit
   })
 }
 
-test "what to check follows the lines and the screenshots, though no region changes"
+test "the warnings about ignore.txt follow its lines and the screenshots, though no region changes"
     with scenarios {
   with_tool(() => {
     _process = start_command("w")
@@ -65,7 +65,7 @@ fn expect_no_change(scene: fn()) {
   })
 }
 
-test "saves that each remove the file for a quarter of a second change nothing" with scenarios {
+test "saves that each remove ignore.txt for a quarter of a second change nothing" with scenarios {
   expect_no_change(() => {
     _process = start_command("w")
     wait(2s)
@@ -81,7 +81,7 @@ test "saves that each remove the file for a quarter of a second change nothing" 
   })
 }
 
-test "nor do they if a run starts during one" with scenarios {
+test "a run that starts while a save has removed ignore.txt keeps its regions" with scenarios {
   expect_no_change(() => {
     remove_file("w/ignore.txt")
     process = start_command(each("w", "w --once"))
@@ -96,7 +96,7 @@ test "nor do they if a run starts during one" with scenarios {
   })
 }
 
-test "nor does another user's new file, before its first write" with scenarios {
+test "another user's new ignore.txt changes nothing before its first write" with scenarios {
   expect_no_change(() => {
     _process = start_command("w")
     wait(2s)
@@ -111,7 +111,7 @@ test "nor does another user's new file, before its first write" with scenarios {
   })
 }
 
-test "a run that starts after the file was removed compares nothing by its regions" with scenarios {
+test "a run that starts after ignore.txt is removed doesn't use its regions" with scenarios {
   sim.set_max_delay(0ms)  // The 700 ms allow for one wait of half a second, and not for slow calls.
   with_tool(() => {
     ignore(clock)
@@ -194,7 +194,8 @@ test "alternation is counted anew just if the screen's regions change" with scen
   })
 }
 
-test "so it is if they change and change back while it has no screenshot" with scenarios {
+test "alternation is counted anew if regions change and change back while there's no screenshot"
+    with scenarios {
   with_h_unstable(() => {
     remove_file("w/incoming/h.ppm")
     for lines in ["0 0 1 1 *", "0 0 1 2 *", "0 0 1 1 *"] {
@@ -235,7 +236,8 @@ test "wherever a run is killed after an edit, a reading that has reached review/
   })
 }
 
-test "an editor, a reviewer and a test run act at the same time" with scenarios {
+test "an edit of ignore.txt, an acceptance and a screenshot that come together all take effect"
+    with scenarios {
   with_two_clocks(name => {
     text = text_of("review/{name}")
     _process = start_command("w")

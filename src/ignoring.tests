@@ -77,7 +77,8 @@ test "a screenshot of the same appearance leaves the summary, which approves the
   })
 }
 
-test "the newer one is described once the approved image is replaced" with scenarios {
+test "a screenshot with a newer clock is described once the approved image is replaced"
+    with scenarios {
   with_two_clocks(name => {
     test_runs("en/s/a", ["4900"])
     set_approved("en/s/a", "7000")

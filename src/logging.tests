@@ -102,7 +102,7 @@ fn subjects(entries: [Text]) -> List<Text> {
     .map(word => "{word.trim_suffix(":")}")
 }
 
-test "however many runs it takes, and whatever stops them, each screen gets one line" (
+test "each screen gets one line in the log, however many runs its acceptance takes" (
   tries: [Try; 5],
 ) with scenarios {
   set_time_limit(120s)
@@ -134,7 +134,7 @@ test "however many runs it takes, and whatever stops them, each screen gets one 
 
 const most_operations = 450
 
-test "a mishap at any call loses no line, and only a kill or a power cut repeats one"
+test "a mishap at any call loses no line of the log, and only a kill or a power cut repeats one"
     with scenarios {
   set_time_limit(240s)
   with_tool(() => {

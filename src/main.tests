@@ -3,7 +3,8 @@ import io
 import server/scenarios { CommandResult, main_host, run_command, write_file }
 import ./team { run_once, text_of, with_tool }
 
-test "each exit code" with scenarios {
+test "a wrong command line exits with 2, and a folder that's unusable or in use with 1"
+    with scenarios {
   with_tool(() => {
     expect run_command("").exit_code == 2
     write_file("taken", "")

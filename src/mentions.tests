@@ -312,7 +312,7 @@ test "all that stays in accepted/ has a line, unless it's hidden" (steps: [Step;
 }
 
 // Drawn steps miss some of these.
-test "so it is when any thing takes any other's place" with scenarios {
+test "status.txt keeps up when any kind of file takes any other's place" with scenarios {
   set_time_limit(120s)
   spot = each(Spot.plain, Spot.image)
   steps = [Step.put(spot, each(Thing.all)), Step.put(spot, each(Thing.all))]

@@ -404,13 +404,15 @@ test "the watcher agrees with a plain model" (steps: [Step; 32]) with scenarios 
   play(steps)
 }
 
-test "it does if every screen has regions from the start" (ignored: Ignored, steps: [Step; 24])
-    with scenarios {
+test "the watcher agrees with the model if every screen has regions from the start" (
+  ignored: Ignored,
+  steps: [Step; 24],
+) with scenarios {
   set_time_limit(120s)
   play(Screen.all.map(screen => Step.ignore(screen, ignored)) + steps)
 }
 
-test "it does if it's stopped with every screenshot open, whatever comes before or after" (
+test "the watcher agrees with the model if it's stopped with every screenshot open" (
   mark: Mark,
   before: [Step; 4],
   how: Stop,
@@ -428,7 +430,7 @@ test "it does if it's stopped with every screenshot open, whatever comes before 
 // A reviewer reads a screen's summary and accepts it, with other steps between those and after.
 data Round { screen: Screen, mark: Mark, between: [Step; 2], after: Step }
 
-test "it does with --clear" (rounds: [Round; 6]) with scenarios {
+test "the watcher agrees with the model under --clear" (rounds: [Round; 6]) with scenarios {
   set_time_limit(120s)
   var steps = List<Step>()
   for round in rounds {

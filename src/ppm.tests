@@ -4,7 +4,7 @@ import ./team { run_once, text_of, with_tool }
 
 const plain = "P3\n# a comment\n2 1\n255\n1 2 3  255 254 253\n"
 
-test "both kinds of file give their pixels" {
+test "plain and binary PPM files both give their pixels" {
   expect decode(plain).rows == [[0x010203, 0xfffefd]]
   expect decode(ppm_of("abc/def")) == sketch("abc/def")
   expect decode("P6 1 1 255\nabc").rows == [[0x616263]]
@@ -53,7 +53,7 @@ test "any spaces and comments may part the fields of a header" {
 // Readers disagree on where the pixels would begin.
 expect decode("P6 1 1 255#\nab") fails :bad_number
 
-test "nothing else parts them, and none of the gaps can be left out" {
+test "only spaces and comments part a header's fields, and no gap can be left out" {
   (magic, pixels) = each(("P6", "abc"), ("P3", "97 98 99\n"))
   fields: List<Text> = [magic, "1", "1", "255", pixels]
   at = each(1..fields.size)

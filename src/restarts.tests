@@ -19,7 +19,7 @@ fn write_half_of_h() -> io.File { team.start_writing("incoming/h.ppm", ppm_of("x
 
 const h_is_waiting = "\nStill being written\n  h.ppm\n"
 
-test "a screen whose screenshot is open stays in its group" with scenarios {
+test "a screen whose screenshot is open stays in its group across restarts" with scenarios {
   with_two_in_review(() => {
     (name, status) = (summary_with("h"), text_of("status.txt"))
     writer = write_half_of_h()
@@ -46,7 +46,8 @@ test "a screen whose screenshot is open stays in its group" with scenarios {
   })
 }
 
-test "it leaves if its approved image is replaced or removed while nothing runs" with scenarios {
+test "an open screenshot leaves its group if its approved image changes while nothing runs"
+    with scenarios {
   with_two_in_review(() => {
     name = summary_with("h")
     writer = write_half_of_h()
@@ -103,7 +104,8 @@ test "another user's half-written screenshot keeps its group for five minutes" w
   })
 }
 
-test "a watcher that starts meanwhile waits for its close, or for those minutes" with scenarios {
+test "a new watcher gives another user's half-written screenshot until its close, or five minutes"
+    with scenarios {
   with_two_in_review(() => {
     var writer: io.File? = write_half_as_another_user()
     _process = start_command("w")

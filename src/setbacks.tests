@@ -93,7 +93,7 @@ test "a screen with a bad file is listed, holds up no others, and is compared on
   })
 }
 
-test "--once reports the other screens, and then exits with 1" with scenarios {
+test "--once reports the other screens when one has a bad file, and exits with 1" with scenarios {
   with_tool_as(main_on_damaged_disk, () => {
     for screen in ["a", "b", "ur/c"] { change(screen, "..", "x.") }
     Damage.bad = ("{each("incoming", "approved")}/a.ppm", each(Flaw.all))
@@ -164,7 +164,8 @@ test "an acceptance that's held up is reported, and hides no new change" with sc
   })
 }
 
-test "its later tries don't overwrite an image that was changed back meanwhile" with scenarios {
+test "a held-up acceptance doesn't overwrite an image that was changed back meanwhile"
+    with scenarios {
   with_watcher_as(main_on_damaged_disk, _ => {
     hold_up_acceptance()
     set_approved("b", "..")
@@ -178,7 +179,7 @@ test "its later tries don't overwrite an image that was changed back meanwhile" 
   })
 }
 
-test "it doesn't expire, and a later summary of its screen doesn't overtake it" with scenarios {
+test "a held-up acceptance doesn't expire, and a later one doesn't overtake it" with scenarios {
   with_watcher_as(main_on_damaged_disk, _ => {
     change("a", "..", "y.")
     wait(2s)
@@ -216,7 +217,7 @@ test "a later run doesn't overwrite an image that was changed back during a hold
   })
 }
 
-test "nor does --clear remove that screen's screenshot, which is a change again" with scenarios {
+test "--clear leaves a screenshot whose approval was undone during a holdup" with scenarios {
   with_tool_as(main_on_damaged_disk, () => {
     _process = start_command("w --clear")
     hold_up_acceptance()

@@ -57,7 +57,7 @@ test "an ignored pixel is no difference, and no part of an appearance" {
   expect with_clock("1.").appearance() != with_clock(each("1x", "1/.")).appearance()
 }
 
-test "a patch and its position come from the other pixels" {
+test "a patch and its position come from the pixels that aren't ignored" {
   expect compare(with_clock("1.."), with_clock("1.x")) == difference("...", "..x")
   expect compare(with_clock("1.."), with_clock("2.x"))
     == Difference { ..difference("...", "..x"), ignored: 1 }

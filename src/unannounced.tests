@@ -181,7 +181,8 @@ test "a second write is found, even in the same tick of the disk's clock as the 
   )
 }
 
-test "one that's cleared before its first look counts toward alternation" with scenarios {
+test "a screenshot that's rewritten with its old time, and cleared unseen, counts toward alternation"
+    with scenarios {
   with_linked_files(program.main, () => {
     for picture in ["00", "90", "00"] {
       copy_over("w/x.ppm", picture)

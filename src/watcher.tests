@@ -83,7 +83,7 @@ test "work that a full disk held up is done once there's room" with scenarios {
   })
 }
 
-test "two reviewers and a test run act at the same time" with scenarios {
+test "two acceptances during a test run each approve what they described" with scenarios {
   with_watcher(_ => {
     change("a", "..", "x.")
     change("b", "..", "y.")
@@ -116,7 +116,7 @@ test "a screen goes to review once a link in the way of its approved image is re
   })
 }
 
-test "it carries on when the system has no watch left for a new folder" with scenarios {
+test "the watcher carries on when the system has no watch left for a new folder" with scenarios {
   with_watcher(_ => {
     main_host().edit_disk(disk => disk.max_watches = 1)
     change("ur/a", "..", "x.")
@@ -154,7 +154,7 @@ test "whichever call fails, the running watcher catches up" with scenarios {
   })
 }
 
-test "it exits if its folder goes, even in a way that Linux doesn't announce" with scenarios {
+test "the watcher exits if its folder goes, even if Linux doesn't announce that" with scenarios {
   with_tool(() => {
     process = start_command("w/team/shots")
     settle()
