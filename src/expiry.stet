@@ -1,31 +1,84 @@
 // Removes outdated summaries, and the files behind them, once they've been out of use for long
 // enough. Each file has its own clock. An image is in use whenever a summary of it is, so it lasts
 // at least as long as any summary that could approve it.
+//
+// The work is done around each report, in this order:
+// 1. `before_report` stops the clocks of the files that the report needs, and saves that. Otherwise
+//    a run after a crash could go by an old clock, and remove a file that was just on offer.
+// 2. The report is written, though that may fail.
+// 3. `after_report` removes the files whose time is up, and starts the clocks of those that have
+//    gone out of use. It saves last, since on a full disk it's the removals that make room.
+import io
 import ./acceptor
 import ./digest
 import ./records
 import ./summary { Summary }
 import ./workspace { Place, Workspace }
 
-// The paths of the files that these summaries depend on.
-pub fn files_used_by(summaries: [Summary]) -> Set<Text> {
-  var used = Set<Text>()
-  for one in summaries {
-    used.add(Place.records.path(records.name_for(one.id)))
-    used.add(Place.outdated.path(one.name))  // It may have been outdated once before.
-    used.add(Place.previews.path(summary.preview_name(one.members[0].change())))
-    for member in one.members {
-      used.add(Place.images.path(summary.image_name(member.comparison.after)))
-    }
-  }
+// For each file that no summary in review/ needs, when that was first so.
+pub type Clocks = Map<Text, Moment>
 
-  used
+pub type Expiry {
+  keep_for: Duration,
+  pub readonly clocks: Clocks,
+  // The files that may have a clock in the saved memory, which lags behind while it can't be saved.
+  saved: Set<Text>,
+  // The files that have been found to be in use, since the latest report began.
+  used: Set<Text> = Set(),
 }
 
-// Those that the rest of review/ depends on, such as a summary that couldn't be withdrawn.
-pub fn files_used_by_leftovers(files: Workspace, summaries: [Summary]) -> Set<Text> {
+// While the clocks can't be saved, a note says that a file's saved clock no longer counts. It's
+// empty, so that it fits on a full disk. It's in records/ because no new summary is offered unless
+// that can be written, whereas .shotwatch/ itself may be why the save failed.
+const note_prefix = "back-in-use-"
+
+fn note_name(path: Str) -> Text { "{note_prefix}{digest.of(path)}" }
+
+pub fn Expiry.load(files: Workspace, keep_for: Duration, take clocks: Clocks) -> Expiry {
+  saved = Set.of(clocks.keys())
+
+  // Without the notes no clock can be trusted. The first report says what's wrong with the folder.
+  names = Set.of(files.names_in(:records)) catch _ {
+    return Expiry { keep_for, clocks: Map(), saved }
+  }
+
+  clocks.retain((path, _) => not names.has(note_name(path)))
+  Expiry { keep_for, clocks, saved }
+}
+
+pub fn Expiry.before_report(
+  edit self,
+  files: Workspace,
+  summaries: [Summary],
+  save: fn(Clocks) fails io.Error,
+) {
+  @used.clear()
+  for one in summaries { @use_summary(one.name, one.id, one.paths()) }
+  @save_clocks(files, save)
+}
+
+// This is safe even if `before_report` or the report failed.
+pub fn Expiry.after_report(
+  edit self,
+  files: Workspace,
+  summaries: [Summary],
+  save: fn(Clocks) fails io.Error,
+) {
+  @use_leftovers(files, summaries)
+  @sweep(files)
+  @save_clocks(files, save)
+}
+
+// Counts all that a summary depends on as in use. `paths` are those that its text points to.
+fn Expiry.use_summary(edit self, name: Str, id: Str, take paths: List<Text>) {
+  @used.add(Place.records.path(records.name_for(id)))
+  @used.add(Place.outdated.path(name))  // It may have been outdated once before.
+  for path in take paths { @used.add(path) }
+}
+
+// review/ may hold more than the report's summaries, such as one that couldn't be withdrawn.
+fn Expiry.use_leftovers(edit self, files: Workspace, summaries: [Summary]) {
   current = Set.of(summaries.map(one => one.name))
-  var used = Set<Text>()
   for name in files.files_in(:review) {
     if current.has(name) { continue }
     text = files.read_as_is(Place.review.path(name)) catch e {
@@ -33,16 +86,23 @@ pub fn files_used_by_leftovers(files: Workspace, summaries: [Summary]) -> Set<Te
       fail e
     }
 
-    used.add(Place.records.path(records.name_for(digest.of(text))))
-    used.add(Place.outdated.path(name))
-    for word in text.words() {
-      if word.starts_with("images/") or word.starts_with("previews/") {
-        used.add(word.utf8_lossy())
-      }
-    }
+    @use_summary(name, digest.of(text), summary.paths_in(text))
+  }
+}
+
+// Stops the used files' clocks, and keeps any later run from going by them.
+fn Expiry.save_clocks(edit self, files: Workspace, save: fn(Clocks) fails io.Error) {
+  @clocks.retain((path, _) => not @used.has(path))
+  save(@clocks) catch e {
+    @saved.extend(@clocks.keys())  // A save can fail after it has been made.
+    for path in @saved.intersection(@used) { files.keep(:records, note_name(path), "") }
+    fail e
   }
 
-  used
+  @saved = Set.of(@clocks.keys())
+  for name in files.names_in(:records) {
+    if name.starts_with(note_prefix) { files.remove(:records, name) }
+  }
 }
 
 // The folder may have had an images/ of its own, whose files aren't ours to remove.
@@ -56,48 +116,9 @@ fn is_ours(place: Place, name: Str) -> Bool {
   }
 }
 
-pub type Clocks {
-  // For each file that no summary in review/ needs, when that was first so.
-  pub readonly unused_since: Map<Text, Moment>,
-  // The files that may have a clock in the saved memory, which lags behind while it can't be saved.
-  saved: Set<Text>,
-}
-
-// An empty file of this name takes no room, and says that a saved clock no longer counts.
-const note_prefix = "back-in-use-"
-
-fn note_name(path: Str) -> Text { "{note_prefix}{digest.of(path)}" }
-
-pub fn Clocks.load(files: Workspace, take remembered: Map<Text, Moment>) -> Clocks {
-  saved = Set.of(remembered.keys())
-
-  // Without the notes no clock can be trusted. The first report says what's wrong with the folder.
-  names = Set.of(files.names_in(:records)) catch _ { return Clocks { unused_since: Map(), saved } }
-  remembered.retain((path, _) => not names.has(note_name(path)))
-  Clocks { unused_since: remembered, saved }
-}
-
-// A file that's back in use loses its old clock.
-pub fn Clocks.stop(edit self, used: Set<Text>) {
-  @unused_since.retain((path, _) => not used.has(path))
-}
-
-// The clocks couldn't be saved, so this keeps a later run from going by those of the used files.
-pub fn Clocks.note_unsaved(edit self, files: Workspace, used: Set<Text>) {
-  @saved.extend(@unused_since.keys())  // A save can fail after it has been made.
-  for path in @saved.intersection(used) { files.keep(:records, note_name(path), "") }
-}
-
-pub fn Clocks.note_saved(edit self, files: Workspace) {
-  @saved = Set.of(@unused_since.keys())
-  for name in files.names_in(:records) {
-    if name.starts_with(note_prefix) { files.remove(:records, name) }
-  }
-}
-
 // Removes the files whose time is up, which takes no room, and starts the other unused ones'
 // clocks.
-pub fn Clocks.sweep(edit self, files: Workspace, used: Set<Text>, keep_for: Duration) {
+fn Expiry.sweep(edit self, files: Workspace) {
   now = Clock.now()
   var remaining = Map<Text, Moment>()
 
@@ -106,9 +127,9 @@ pub fn Clocks.sweep(edit self, files: Workspace, used: Set<Text>, keep_for: Dura
     var due = List<Text>()
     for name in files.files_in(place) {
       path = place.path(name)
-      if used.has(path) or not is_ours(place, name) { continue }
-      remaining[path] = @unused_since.get(path) else now
-      if now - remaining[path] > keep_for { due.push(name) }
+      if @used.has(path) or not is_ours(place, name) { continue }
+      remaining[path] = @clocks.get(path) else now
+      if now - remaining[path] > @keep_for { due.push(name) }
     }
 
     if due.is_empty() or not acceptor.waiting(files).is_empty() { continue }
@@ -118,5 +139,5 @@ pub fn Clocks.sweep(edit self, files: Workspace, used: Set<Text>, keep_for: Dura
     }
   }
 
-  @unused_since = remaining
+  @clocks = remaining
 }

@@ -137,6 +137,21 @@ pub fn Summary.of(take members: Group) -> Summary {
   Summary { id, name, text, members }
 }
 
+// The paths that its text points to, which are those of its preview and its images.
+pub fn Summary.paths(self) -> List<Text> {
+  var paths = @members.map(member => "images/{image_name(member.comparison.after)}")
+  paths.push("previews/{preview_name(@members[0].change())}")
+  paths
+}
+
+// Finds those paths in a summary whose members aren't known, and which may have been edited. So
+// `opening` and `describe` have to write each as a word by itself.
+pub fn paths_in(text: [u8]) -> List<Text> {
+  text.words()
+    .filter(word => word.starts_with("images/") or word.starts_with("previews/"))
+    .map(word => word.utf8_lossy())
+}
+
 pub fn is_summary_name(name: Str) -> Bool {
   rest = name.strip_prefix("group-of-") else return false
   (count, some(ending)) = rest.cut('-') else return false

@@ -27,6 +27,11 @@ test "a summary names each screen, its position and both of its images" {
   expect is_summary_name(summary.name)
 }
 
+test "the paths of a summary's preview and images can be read back from its text" {
+  one = Summary.of([member("a", "..", "x."), member("my trip", "..", ".x")])
+  expect one.paths().size == 3 and paths_in(one.text).sorted() == one.paths().sorted()
+}
+
 test "ignored pixels that differ are counted after the position" {
   var one = member("a", "..", ".x")
   (count, words) =

@@ -7,7 +7,7 @@ import tasks
 import unix
 import ./acceptor { Acceptor }
 import ./clearing
-import ./expiry { Clocks }
+import ./expiry { Clocks, Expiry }
 import ./ignore_file { IgnoreFile }
 import ./ignore_list { IgnoreList }
 import ./memory { Memory }
@@ -36,9 +36,8 @@ const survey_interval = 1m
 pub type Watcher {
   files: Workspace,
   all: Screens,
-  keep_for: Duration,
   acceptor: Acceptor,
-  clocks: Clocks,
+  expiry: Expiry,
   next_survey: MonotonicTime,
   // When to bring the reports up to date. It's none if they are.
   next_report: MonotonicTime?,
@@ -49,44 +48,29 @@ pub type Watcher {
 pub fn Watcher.open(top: Path, keep_for: Duration, clears: Bool) -> Watcher {
   files = Workspace.open(top)
   remembered = Memory.load(files)
-  clocks = Clocks.load(files, remembered.unused_since)
+  expiry = Expiry.load(files, keep_for, remembered.unused_since)
   now = Clock.monotonic()
   Watcher {
     files,
     all: Screens.new(remembered.ignoring, remembered.histories, remembered.comparisons),
-    keep_for,
     acceptor: Acceptor(clears),
-    clocks,
+    expiry,
     next_survey: now,
     next_report: now,
     paused_until: now,
   }
 }
 
-pub fn Watcher.remember(self) {
+fn save_memory(files: Workspace, all: Screens, clocks: Clocks) {
   Memory {
-    histories: @all.histories,
-    unused_since: @clocks.unused_since,
-    comparisons: @all.comparisons(),
-    ignoring: @all.ignoring,
-  }.save(@files)
+    histories: all.histories,
+    unused_since: clocks,
+    comparisons: all.comparisons(),
+    ignoring: all.ignoring,
+  }.save(files)
 }
 
-fn Watcher.remember_use(edit self, used: Set<Text>) {
-  @clocks.stop(used)
-  @remember() catch e {
-    @clocks.note_unsaved(@files, used)
-    fail e
-  }
-
-  @clocks.note_saved(@files)
-}
-
-fn Watcher.expire(edit self, summaries: [Summary], current: Set<Text>) {
-  used = current.union(expiry.files_used_by_leftovers(@files, summaries))
-  @clocks.sweep(@files, used, @keep_for)
-  @remember_use(used)
-}
+pub fn Watcher.remember(self) { save_memory(@files, @all, @expiry.clocks) }
 
 fn Watcher.plan_report(edit self) {
   if @next_report is none {
@@ -152,10 +136,10 @@ fn Watcher.report(edit self) {
   summaries = summary.group(standing.changed).map(members => Summary.of(members))
   @all.note_report(standing.changed)
 
-  // A file that's back in use loses its old clock before any summary relies on it.
-  used = expiry.files_used_by(summaries)
   var setbacks = Setbacks()
-  @remember_use(used) catch e { setbacks.add(e) }
+  @expiry.before_report(@files, summaries, clocks => save_memory(@files, @all, clocks)) catch e {
+    setbacks.add(e)
+  }
 
   written = reports.publish(@files, standing, summaries, @acceptor.holdup?.failure) catch e {
     setbacks.add(e)
@@ -166,7 +150,9 @@ fn Watcher.report(edit self) {
 
   // An acceptance that's held up still needs its record and its images.
   if @acceptor.holdup is none {
-    @expire(summaries, used) catch e { setbacks.add(e) }
+    @expiry.after_report(@files, summaries, clocks => save_memory(@files, @all, clocks)) catch e {
+      setbacks.add(e)
+    }
   }
 
   setbacks.fail_if_any()
