@@ -1,12 +1,12 @@
 // The event loop. An event only says where to look, and every decision goes by the files
 // themselves.
-import file_watch
 import io
 import system
 import tasks
 import unix
 import ./acceptor { Acceptor }
 import ./clearing
+import ./events { Events }
 import ./expiry { Clocks, Expiry }
 import ./ignore_file { IgnoreFile }
 import ./ignore_list { IgnoreList }
@@ -76,6 +76,10 @@ fn Watcher.plan_report(edit self) {
   if @next_report is none {
     @next_report = max(Clock.monotonic() + gathering_time, @paused_until)
   }
+}
+
+fn Watcher.survey_again_soon(edit self) {
+  @next_survey = min(@next_survey, Clock.monotonic() + retry_interval)
 }
 
 // A test run may write any number of other files, so one doesn't cause a survey or a report.
@@ -200,22 +204,34 @@ fn Watcher.begin_batch(edit self, edit setbacks: Setbacks) {
   if not @all.backlog.is_empty() { @plan_report() }
 }
 
-// Does all the work that's due. What fails is due again after `retry_interval`.
-fn Watcher.catch_up(edit self, changes_so_far: fn() -> List<unix.Change>) -> Setbacks {
-  var setbacks = Setbacks(), looks = Setbacks()
-  @accept() catch io.Error(e) { setbacks.add(e) }
-  @begin_batch(edit looks)
+// Compares one batch, and stops for acceptances along the way, whose failures go into `setbacks`.
+// Its own come at the end, and just the first, since a bad disk may fail on every screen at every
+// try. status.txt lists each of those screens.
+fn Watcher.compare_batch(
+  edit self,
+  changes_so_far: fn() -> List<unix.Change>,
+  edit setbacks: Setbacks,
+) {
+  var own = Setbacks()
+  @begin_batch(edit own)
   while not @all.backlog.batch.is_empty() {
-    @all.examine_batch(edit @files, Clock.monotonic() + stretch_time) catch e { looks.add(e) }
+    @all.examine_batch(edit @files, Clock.monotonic() + stretch_time) catch e { own.add(e) }
 
     // Only the events can say that another user is writing a summary or an approved image.
     for change in changes_so_far() { @notice(change) }
     @accept() catch io.Error(e) { setbacks.add(e) }
   }
 
-  if looks.failures.first() is some(failure) {
-    setbacks.add(failure)
-    @next_survey = min(@next_survey, Clock.monotonic() + retry_interval)
+  own.fail_if_any()
+}
+
+// Does all the work that's due. What fails is due again after `retry_interval`.
+fn Watcher.catch_up(edit self, changes_so_far: fn() -> List<unix.Change>) -> Setbacks {
+  var setbacks = Setbacks()
+  @accept() catch io.Error(e) { setbacks.add(e) }
+  @compare_batch(changes_so_far, edit setbacks) catch io.Error(e) {
+    setbacks.add(e)
+    @survey_again_soon()
   }
 
   if @next_report is some(due) and Clock.monotonic() >= due {
@@ -240,48 +256,20 @@ fn Watcher.next_wake(self) -> MonotonicTime {
 
 pub fn Watcher.run_once(edit self) { @catch_up(() => []).fail_if_any() }
 
-// Doesn't wait. After a failure it leaves the watch to `wait_for_changes`, which reports that.
-fn changes_so_far(edit tree: file_watch.TreeWatch, edit has_failed: Bool) -> List<unix.Change> {
-  if has_failed { return [] }
-  changes = tasks.limit_waits(1ms, () => tree.next()) catch _ {
-    has_failed = true
-    tree.rescan()
-    none
-  }
-
-  changes else []
-}
-
 // While the watch fails, as it does when the system has none left for a new folder, frequent
 // surveys stand in for it.
-fn Watcher.wait_for_changes(edit self, edit tree: file_watch.TreeWatch) -> List<unix.Change> {
-  time_left = max(@next_wake() - Clock.monotonic(), 1ms)
-  changes = tasks.limit_waits(time_left, () => tree.next()) catch failure {
-    // The watch ended during a batch.
-    if failure.reason is :closed { return [unix.Change { id: -1, kind: :watch_ended }] }
-    Log.line("can't watch {failure}, so looking for changes every {retry_interval}")
-    @next_survey = min(@next_survey, Clock.monotonic() + retry_interval)
-    _ = tasks.sleep(@next_wake() - Clock.monotonic())
-    none
-  }
-
-  changes else []
+fn Watcher.wait_without_watch(edit self, failure: io.Error) {
+  Log.line("can't watch {failure}, so looking for changes every {retry_interval}")
+  @survey_again_soon()
+  _ = tasks.sleep(@next_wake() - Clock.monotonic())
 }
 
 // Runs until the task is canceled. A full or failing disk is waited out.
 pub fn Watcher.watch(edit self, top: Path) {
   // The watch begins before the first survey, so that nothing can arrive unseen between the two.
-  var tree = file_watch.watch_tree(top, [
-    "/.shotwatch", "/images", "/previews", "/outdated", "/done", "/refused", ".git",
-  ])
+  var events = Events.watch(top)
   while not tasks.is_canceled() {
-    var has_failed = false
-    failures = {
-      @catch_up(() => changes_so_far(edit tree, edit has_failed)).failures
-    } catch io.Error(canceled) {
-      [canceled]
-    }
-
+    failures = (@catch_up(() => events.poll()).failures) catch io.Error(canceled) { [canceled] }
     if tasks.is_canceled() { return }
     for failure in failures { Log.line("{failure}, so trying again in {retry_interval}") }
 
@@ -289,10 +277,10 @@ pub fn Watcher.watch(edit self, top: Path) {
     has_left = @files.has_left() catch e { e.reason is :missing | :not_folder }
     if has_left { fail io.error(top, :missing) }
 
-    changes = @wait_for_changes(edit tree)
-    for change in changes {
-      if change.kind is :watch_ended { fail io.error(top, :missing) }
-      @notice(change)
+    match events.wait(max(@next_wake() - Clock.monotonic(), 1ms)) {
+      :changes(changes) => for change in changes { @notice(change) }
+      :failure(failure) => @wait_without_watch(failure)
+      :folder_gone => fail io.error(top, :missing)
     }
   }
 }
