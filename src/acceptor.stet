@@ -60,7 +60,7 @@ fn Acceptor.work_through(edit self, files: Workspace, edit all: Screens) {
 
 // The digests of the summaries that have been accepted, and aren't in done/ or refused/ yet.
 // What can't be read is left out, for `accept_all` to report.
-pub fn waiting(files: Workspace) -> Set<Digest> {
+pub fn accepted_ids(files: Workspace) -> Set<Digest> {
   var ids = Set<Digest>()
   for place in [Place.accepted, Place.accepting] {
     names = files.names_in(place) catch _ { continue }

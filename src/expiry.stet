@@ -132,7 +132,7 @@ fn Expiry.sweep(edit self, files: Workspace) {
       if now - remaining[path] > @keep_for { due.push(name) }
     }
 
-    if due.is_empty() or not acceptor.waiting(files).is_empty() { continue }
+    if due.is_empty() or not acceptor.accepted_ids(files).is_empty() { continue }
     for name in due {
       files.remove(place, name)
       remaining.swap_remove(place.path(name))

@@ -18,7 +18,7 @@ pub fn Sight.id(self) -> Digest? {
 // `before` and `after` are the files that were compared. A new screen has no `before`.
 pub data Comparison { before: Digest?, after: Digest, difference: Difference }
 
-pub type Finding = absent | waiting | problem(Text) | same | differs(Comparison)
+pub type Finding = absent | being_written | problem(Text) | same | differs(Comparison)
 
 fn compared(approved: read Shot?, incoming: Shot) -> Finding {
   difference = shot.compare(approved, incoming) else {
@@ -64,11 +64,15 @@ pub fn assess(previous: Finding, approved: Sight, incoming: Sight) -> Finding {
       :problem("the screenshot can't be used: {reason}")
     (:unreadable(reason) | :malformed(reason), _) =>
       :problem("the approved image can't be used: {reason}")
-    (:unfinished, _) => :waiting
+    (:unfinished, _) => :being_written
     // A test run that writes the same image again shouldn't take its summary from the reviewers,
     // so the last comparison stands meanwhile, unless its approved image has been replaced.
     (_, :unfinished) => {
-      if previous is :differs(last) and last.before == approved.id() { previous } else { :waiting }
+      if previous is :differs(last) and last.before == approved.id() {
+        previous
+      } else {
+        :being_written
+      }
     }
     (:missing, :finished(after)) => compared(none, after)
     (:finished(before), :finished(after)) => compared(before, after)

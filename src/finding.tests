@@ -4,8 +4,8 @@ test "a screen is compared once both files are finished" {
   expect assess(:absent, seen("a"), seen("a")) == :same
   expect assess(:absent, seen("a"), seen("b")) is :differs(_)
   expect assess(:absent, :missing, seen("b")) is :differs(Comparison { before: none, .. })
-  expect assess(:absent, :unfinished, seen("b")) == :waiting
-  expect assess(:absent, seen("a"), :unfinished) == :waiting
+  expect assess(:absent, :unfinished, seen("b")) == :being_written
+  expect assess(:absent, seen("a"), :unfinished) == :being_written
   expect assess(:same, seen("a"), :missing) == :absent
 }
 
@@ -16,7 +16,7 @@ test "an approved image that can't be read isn't taken for a missing one" {
 test "a comparison outlasts the writing of a newer screenshot, but not its approved image" {
   previous = assess(:absent, seen("a"), seen("b"))
   expect assess(previous, seen("a"), :unfinished) == previous
-  expect assess(previous, each(seen("c"), :missing, :unfinished), :unfinished) == :waiting
+  expect assess(previous, each(seen("c"), :missing, :unfinished), :unfinished) == :being_written
 }
 
 fn with_clock(picture: Str) -> Sight { :finished(shot_of(picture, first_pixel())) }

@@ -22,21 +22,21 @@ fn with_reasons(listed: [(Text, Text)]) -> List<Text> {
 fn status(
   standing: Standing,
   summaries: [Summary],
-  waiting: Set<Digest>,
+  accepted: Set<Digest>,
   holdup: io.Error?,
   passed_over: [(Text, Text)],
 ) -> Text {
-  var to_review = List<Text>(), accepted = List<Text>()
+  var to_review = List<Text>(), to_approve = List<Text>()
   for one in summaries.sorted_by(one => -one.members.size) {
     line = "{one.name}  {summary.headline(one.members)}"
-    if waiting.has(one.id) { accepted.push(line) } else { to_review.push("review/{line}") }
+    if accepted.has(one.id) { to_approve.push(line) } else { to_review.push("review/{line}") }
   }
 
   "{standing.changed.size} changed in {summaries.size.with_noun("group", "groups")}, "
     + "{standing.same_count} as approved, {standing.unstable.size} unstable\n"
     + section("To review", to_review)
-    + section("Waiting to be approved", accepted)
-    + section("Still being written", standing.waiting.map(screen => printable(screen)))
+    + section("Waiting to be approved", to_approve)
+    + section("Still being written", standing.being_written.map(screen => printable(screen)))
     + section("Can't be compared", with_reasons(standing.problems))
     + section("Check ignore.txt", standing.ignore_warnings)
     + section(
@@ -50,17 +50,17 @@ fn unstable_line(screen: Str, past: History) -> Text {
   "{printable(screen)}: has switched between two appearances {past.flips} times\n"
 }
 
-// The digests of the summaries that aren't in review/. Those that are waiting have been moved to
-// accepted/, and the others are to be written.
-data Absences { waiting: Set<Digest> = Set(), unwritten: Set<Digest> = Set() }
+// The digests of the summaries that aren't in review/. Some have been accepted, and the others are
+// to be written.
+data Absences { accepted: Set<Digest> = Set(), unwritten: Set<Digest> = Set() }
 
 // A summary may be moved at any time, so this looks in the order that it travels.
 fn absences(files: Workspace, summaries: [Summary]) -> Absences {
   present = Set.of(files.names_in(:review))
   absent = Set.of(summaries.filter(one => not present.has(one.name)).map(one => one.id))
   if absent.is_empty() { return Absences {} }
-  waiting = acceptor.waiting(files)
-  Absences { waiting: absent.intersection(waiting), unwritten: absent.difference(waiting) }
+  accepted = acceptor.accepted_ids(files)
+  Absences { accepted: absent.intersection(accepted), unwritten: absent.difference(accepted) }
 }
 
 // Returns whether it had to write the summary.
@@ -148,7 +148,7 @@ pub fn publish(
     []
   }
 
-  text = status(standing, summaries, absent.waiting, holdup, passed_over)
+  text = status(standing, summaries, absent.accepted, holdup, passed_over)
   files.update("status.txt", text) catch e { setbacks.add(e) }
 
   setbacks.fail_if_any()

@@ -7,7 +7,7 @@ import ./summary { Member }
 pub data Standing {
   changed: List<Member> = [],
   unstable: List<(Text, History)> = [],
-  waiting: List<Text> = [],
+  being_written: List<Text> = [],
   problems: List<(Text, Text)> = [],
   ignore_warnings: List<Text> = [],  // These are in the order of their lines.
   same_count: Int = 0,
@@ -62,7 +62,7 @@ pub fn Standing.of(all: Screens) -> Standing {
       _ if is_unstable => {}
       :differs(comparison) => standing.changed.push(Member { screen, comparison })
       :same => standing.same_count += 1
-      :waiting => standing.waiting.push(screen)
+      :being_written => standing.being_written.push(screen)
       :absent => {}
     }
   }
