@@ -199,17 +199,21 @@ fn with_one_group(scene: fn(Text)) {
   })
 }
 
-fn find_summary(name: Str) -> Text {
-  if names_in("review").has(name) { "review/{name}" } else { "outdated/{name}" }
+// The watcher may move the summary at any moment, so this doesn't look before it tries.
+fn accept_from_anywhere(name: Str, new_name: Str) {
+  main_host().run_function(() => {
+    {
+      top = io.Folder.open_to_edit("w")
+      top.rename("review/{name}", "accepted/{new_name}") catch io.Error { reason: :missing, .. } {
+        top.rename("outdated/{name}", "accepted/{new_name}")
+      }
+    } catch e {
+      panic("{e}")
+    }
+  })
 }
 
-test "an acceptance in a batch waits for one screen at most, and approves what it described" (
-  delay: u8,
-  is_renamed: Bool,
-  has_newer: Bool,
-  clears: Bool,
-) with scenarios {
-  set_time_limit(120s)
+fn accept_during_batch(delay: u8, is_renamed: Bool, has_newer: Bool, clears: Bool) {
   with_one_group(name => {
     process = start_command(if clears { "w --clear" } else { "w" })
     wait(2s)
@@ -221,7 +225,7 @@ test "an acceptance in a batch waits for one screen at most, and approves what i
 
     process.signal(:cont)
     wait(5ms * Int(delay))
-    team.rename(find_summary(name), "accepted/{if is_renamed { "mine" } else { name }}")
+    accept_from_anywhere(name, if is_renamed { "mine" } else { name })
     Machine.reads = []
 
     wait(3s)
@@ -233,6 +237,20 @@ test "an acceptance in a batch waits for one screen at most, and approves what i
     expect names_in("incoming")
       == if clears and not has_newer { ["en"] } else { ["a.ppm", "en", "z.ppm"] }
   })
+}
+
+test "an acceptance in a batch waits for one screen at most, and approves what it described" (
+  delay: u8,
+  is_renamed: Bool,
+  has_newer: Bool,
+  clears: Bool,
+) with scenarios {
+  set_time_limit(120s)
+  accept_during_batch(delay, is_renamed, has_newer, clears)
+}
+
+test "a summary can be accepted just as the batch's report outdates it" with scenarios {
+  accept_during_batch(168, is_renamed: false, has_newer: true, clears: false)
 }
 
 const most_operations = 400
